@@ -1,0 +1,112 @@
+// The meal's heat, and the ledger of where it has gone. This module doesn't know where anything is
+// on the plate, so no digging or stirring can upset its books.
+import ./food { Food }
+import ./morsel { Morsel, Temperature }
+
+pub const room_temperature = 200
+pub const hot_enough = 700
+
+// A morsel's position in the meal's list, which never changes.
+pub type MorselId = Size
+
+// The totals are in millijoules.
+pub type Meal {
+  pub readonly morsels: List<Morsel>,
+  pub readonly absorbed: Int = 0,
+  pub readonly lost_to_air: Int = 0,
+  pub readonly lost_to_steam: Int = 0,
+}
+  // Heat absorbed always equals heat in the food plus heat lost to air and steam.
+  claim @absorbed == @morsels.sum(it => it.heat) + @lost_to_air + @lost_to_steam
+  // The losses can't balance the books by going negative, or by counting steam that never rose.
+  claim @lost_to_air >= 0 and @lost_to_steam == @morsels.sum(it => it.steamed)
+  claim @morsels.size > 0
+
+pub fn Meal.frozen(foods: [Food]) -> Meal {
+  require foods.size > 0
+  claim result.morsels.size == foods.size and result.absorbed == 0
+
+  Meal { morsels: foods.map(food => Morsel.frozen(food)) }
+}
+
+pub fn Meal.heat_in_food(self) -> Int {
+  claim @absorbed == result + @lost_to_air + @lost_to_steam
+
+  @morsels.sum(it => it.heat)
+}
+
+pub fn Meal.absorb(edit self, id: MorselId, amount: Int) {
+  require id < @morsels.size and amount >= 0
+  claim @absorbed == old @absorbed + amount and @morsels.size == old @morsels.size
+  claim every other in 0..@morsels.size { other == id or @morsels[other] == (old @morsels)[other] }
+
+  overflow = @morsels[id].warm(amount)
+  @absorbed += amount
+  @lost_to_steam += overflow.steam
+  @lost_to_air += overflow.air
+}
+
+// Lets one tick's heat creep between two morsels that touch.
+pub fn Meal.conduct(edit self, first: MorselId, second: MorselId) {
+  require first < @morsels.size and second < @morsels.size
+  spec first_was = old @morsels[first]
+  spec second_was = old @morsels[second]
+  claim @absorbed == old @absorbed and @morsels.size == old @morsels.size
+  claim @lost_to_air == old @lost_to_air and @lost_to_steam == old @lost_to_steam
+
+  // Heat never runs from the colder morsel to the hotter.
+  claim if first_was.temperature() <= second_was.temperature() {
+    @morsels[first].heat >= first_was.heat and @morsels[second].heat <= second_was.heat
+  }
+
+  claim if first_was.temperature() >= second_was.temperature() {
+    @morsels[first].heat <= first_was.heat and @morsels[second].heat >= second_was.heat
+  }
+
+  gap = @morsels[first].temperature() - @morsels[second].temperature()
+  if gap == 0 { return }
+  (hotter, colder) = if gap > 0 { (first, second) } else { (second, first) }
+  conductance = min(@morsels[first].food.conductance, @morsels[second].food.conductance)
+  flow = gap.abs() * conductance / 10
+  @morsels[hotter].cool(flow)
+  _ = @morsels[colder].warm(flow)
+}
+
+// Lets one tick's heat escape from a morsel that has this many faces open to the air. The air only
+// ever takes heat, so all that the meal has came from the microwaves.
+pub fn Meal.air(edit self, id: MorselId, open_faces: Int) {
+  require id < @morsels.size and 0 <= open_faces <= 8
+  claim @absorbed == old @absorbed and @morsels.size == old @morsels.size
+  claim @lost_to_air >= old @lost_to_air
+  claim @morsels[id].temperature() >= min(old @morsels[id].temperature(), room_temperature)
+
+  loss = max(@morsels[id].temperature() - room_temperature, 0) * open_faces / 25
+  @morsels[id].cool(loss)
+  @lost_to_air += loss
+}
+
+pub fn Meal.coldest(self) -> MorselId {
+  claim result < @morsels.size
+  claim every other in @morsels { @morsels[result].temperature() <= other.temperature() }
+
+  var found = 0
+  for id, morsel in @morsels {
+    if morsel.temperature() < @morsels[found].temperature() { found = id }
+  }
+
+  found
+}
+
+pub fn Meal.lowest_temperature(self) -> Temperature { @morsels[@coldest()].temperature() }
+
+pub fn Meal.is_ready(self) -> Bool {
+  // Dinner is ready exactly when its coldest morsel has reached 70 °C.
+  claim result == (every it in @morsels { it.temperature() >= 700 })
+
+  // Nobody is told that a dinner is ready while it has ice in it.
+  claim if result {
+    every it in @morsels { not it.has_ice() }
+  }
+
+  @lowest_temperature() >= hot_enough
+}
