@@ -2,7 +2,7 @@
 
 // `water` is a percentage of the weight. `thirst` is how strongly the thawed food soaks up
 // microwaves, and salty sauces are the thirstiest. `conductance` is the millijoules that cross into
-// a neighbor in one tick, for each degree between them. `steepness` is the tallest step, in
+// a neighbor in a second, for each degree between them. `steepness` is the tallest step, in
 // morsels, that the thawed food can hold without sliding.
 pub table Food | water: Int | thirst: Int | conductance: Int | steepness: Int {
   pasta        | 62         | 70          | 9                | 6

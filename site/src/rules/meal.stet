@@ -46,7 +46,7 @@ pub fn Meal.absorb(edit self, id: MorselId, amount: Int) {
   @lost_to_air += overflow.air
 }
 
-// Lets one tick's heat creep between two morsels that touch.
+// Lets heat creep between two morsels that touch, for one tick, which is half a second.
 pub fn Meal.conduct(edit self, first: MorselId, second: MorselId) {
   require first < @morsels.size and second < @morsels.size
   spec first_was = old @morsels[first]
@@ -67,7 +67,7 @@ pub fn Meal.conduct(edit self, first: MorselId, second: MorselId) {
   if gap == 0 { return }
   (hotter, colder) = if gap > 0 { (first, second) } else { (second, first) }
   conductance = min(@morsels[first].food.conductance, @morsels[second].food.conductance)
-  flow = gap.abs() * conductance / 10
+  flow = gap.abs() * conductance / 20
   @morsels[hotter].cool(flow)
   _ = @morsels[colder].warm(flow)
 }

@@ -15,8 +15,10 @@ test "heat creeps from a hot morsel until its neighbor is as warm" {
   var meal = peas_at([20, 80])
   meal.conduct(0, 1)
   expect meal.morsels[0].heat > peas_at([20]).morsels[0].heat
-  for _ in 0..1000 { meal.conduct(1, 0) }
-  expect meal.morsels.all(it => 499 <= it.temperature() <= 500)
+  for _ in 0..2000 { meal.conduct(1, 0) }
+
+  // Across the last fifth of a degree, the flow is less than a millijoule.
+  expect meal.morsels.map(it => it.temperature()) == [499, 501]
 }
 
 test "the air cools hot food toward room temperature, and leaves ice alone" {

@@ -1,0 +1,53 @@
+// What goes on in the food whether or not the power is on: heat creeps, and thawed food slumps.
+import shading { random }
+import ./meal { Meal }
+import ./pile { Pile }
+import ./plate { Spot }
+
+// For one tick, each morsel trades heat with those that it touches, and loses some to the air.
+pub fn spread_heat(edit meal: Meal, pile: Pile) {
+  claim meal.absorbed == old meal.absorbed
+
+  for spot in plate.spots {
+    stack = pile.stacks[spot]
+    for layer, id in stack {
+      var open_faces = 0
+      if layer + 1 < stack.size { meal.conduct(id, stack[layer + 1]) } else { open_faces += 2 }
+      for offset in plate.side_offsets {
+        beside = pile.stacks[spot + offset]
+        if layer >= beside.size {
+          open_faces += 1
+        } else if offset > 0 {
+          // Only one of each pair does the trade, so that it's done once.
+          meal.conduct(id, beside[layer])
+        }
+      }
+
+      if open_faces > 0 { meal.air(id, open_faces) }
+    }
+  }
+}
+
+// The chance in each tick that a morsel slides, if it's loose.
+const slide_chance: F32 = 0.12
+
+// Thawed morsels slide off steps that are too steep for them. Frozen ones hold any shape.
+pub fn slump(edit pile: Pile, meal: Meal, tick: Int) {
+  for spot in plate.spots {
+    top = meal.morsels[pile.stacks[spot].last() else continue]
+    if top.has_ice() or random(tick *% plate.spot_count +% spot) > slide_chance { continue }
+    lowest = lowest_beside(pile, spot, tick)
+    if pile.height(spot) - pile.height(lowest) > top.food.steepness { pile.shift_top(spot, lowest) }
+  }
+}
+
+// Each tick looks at a different side first, so that ties don't all go the same way.
+fn lowest_beside(pile: Pile, spot: Spot, tick: Int) -> Spot {
+  var lowest = spot
+  for side in 0..6 {
+    beside = spot + plate.side_offsets[(side + tick).floor_mod(6)]
+    if plate.holds_food(beside) and pile.height(beside) < pile.height(lowest) { lowest = beside }
+  }
+
+  lowest
+}
