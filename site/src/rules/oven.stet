@@ -1,0 +1,83 @@
+// The oven, which turns the plate and pulses the power.
+import math { tau }
+import shading { Vec2, direction }
+import ./creep
+import ./dishes { Dish }
+import ./meal { Meal }
+import ./pile { Pile }
+import ./waves
+
+// The plate turns a little at every step, and heat moves once in each tick.
+pub const steps_per_second = 10
+const steps_per_tick = 5
+const steps_per_turn = 72 * steps_per_second
+const steps_per_pulse = 20 * steps_per_second
+
+const watts = 800
+const millijoules_per_tick = watts * 1000 * steps_per_tick / steps_per_second
+
+// As in a real oven, the lower settings are full power for a part of each pulse.
+pub table Power | label: Str | percent: Int {
+  rest          | "Rest"     | 0
+  defrost       | "Defrost"  | 30
+  pulse         | "Pulse"    | 60
+  full          | "Full"     | 100
+}
+
+// `supplied` is the millijoules that the oven has sent out.
+pub type Oven {
+  pub readonly meal: Meal,
+  pub pile: Pile,
+  pub power: Power = :full,
+  pub is_door_open: Bool = false,
+  pub has_turntable: Bool = true,
+  pub readonly steps: Int = 0,
+  pub readonly supplied: Int = 0,
+  steps_turned: Int = 0,
+}
+  // The food never absorbs more than the oven has sent out.
+  claim @meal.absorbed <= @supplied
+
+pub fn Oven.new(dish: Dish) -> Oven {
+  (meal, pile) = dish.plate_up()
+  Oven { meal, pile }
+}
+
+pub fn Oven.seconds(self) -> Int { @steps / steps_per_second }
+
+pub fn Oven.is_running(self) -> Bool { @power != :rest and not @is_door_open }
+
+pub fn Oven.is_heating(self) -> Bool {
+  @is_running() and @steps % steps_per_pulse * 100 < @power.percent * steps_per_pulse
+}
+
+// How far the plate has turned, as a unit vector.
+pub fn Oven.turn(self) -> Vec2 {
+  direction(F32(@steps_turned % steps_per_turn) / F32(steps_per_turn) * tau)
+}
+
+pub fn Oven.step(edit self) {
+  // Nothing is absorbed during a rest, or while the door is open.
+  claim if old @is_door_open or old @power == :rest { @meal.absorbed == old @meal.absorbed }
+
+  if @is_running() and @has_turntable { @steps_turned += 1 }
+  if @steps % steps_per_tick == 0 { @tick() }
+  @steps += 1
+}
+
+fn Oven.tick(edit self) {
+  if @is_heating() {
+    shares = waves.share_out(millijoules_per_tick, waves.appetites(@meal, @pile, @turn()))
+    absorb_all(edit @meal, shares)
+    @supplied += millijoules_per_tick
+  }
+
+  creep.spread_heat(edit @meal, @pile)
+  creep.slump(edit @pile, @meal, @steps / steps_per_tick)
+}
+
+fn absorb_all(edit meal: Meal, shares: [Int]) {
+  claim meal.absorbed == old meal.absorbed + shares.sum()
+
+  for id, share in shares { meal.absorb(id, share) }
+}
