@@ -1,0 +1,41 @@
+// The picture's own state, which follows the oven smoothly, and the order that things are drawn in.
+import browser
+import graphics { Frame }
+import shading { Camera2d, Vec2, black, mix, vec2 }
+import ../rules/oven { Oven }
+import ./cavity
+import ./paint
+import ./stage { Stage }
+
+pub type Scene { time: F64 = 0.0, turn: Vec2 = vec2(1, 0), lamp: F32 = 0, waves: F32 = 0 }
+
+pub fn Scene.new() -> Scene { Scene {} }
+
+pub fn Scene.follow(edit self, oven: Oven, seconds: F32) {
+  ease = 1 - shading.exp(seconds * -10)
+  @time += seconds
+  @turn = oven.turn()
+  @lamp = mix(@lamp, if oven.is_running() { 1 } else { 0 }, ease)
+  @waves = mix(@waves, if oven.is_heating() { 1 } else { 0 }, ease)
+}
+
+// The part of the oven that a picture of this many pixels shows.
+pub fn oven_camera(pixels: Vec2) -> Camera2d {
+  paint.camera_around(Vec2.zero(), vec2(48, 48), pixels)
+}
+
+fn Scene.stage(self, camera: Camera2d, frame: Frame) -> Stage {
+  // The time starts again each hour, so that it keeps its precision on the GPU.
+  time = F32(@time % 3600.0)
+  Stage { time, turn: @turn, blur: camera.size.y / F32(frame.height), lamp: @lamp, waves: @waves }
+}
+
+pub fn Scene.draw(self, canvas: HTMLCanvasElement) {
+  frame = Frame.new(canvas)
+  camera = oven_camera(vec2(F32(frame.width), F32(frame.height)))
+  stage = @stage(camera, frame)
+  frame.render_to_screen(black, (edit pass) => {
+    pass.camera = camera
+    pass.fill(pixel => cavity.color_at(pixel.position_2d(), camera.size / 2, stage))
+  })
+}
