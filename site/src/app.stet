@@ -25,7 +25,8 @@ task find_gpu {
 
 // Nothing is kept on the GPU between frames, so losing it only pauses the game.
 task play {
-  var oven = Oven(:lasagne), scene = Scene()
+  var oven = Oven(:lasagne)
+  var scene = Scene(oven)
   var last_frame = await Window.next_frame(), unspent = step_seconds / 4.0
   loop {
     now = await Window.next_frame()

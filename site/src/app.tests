@@ -42,3 +42,16 @@ test "a browser with no GPU is told what it lacks" {
   wait(100ms)
   expect tab.is_visible("This page needs WebGPU.")
 }
+
+test "the lasagne starts frosty, and thaws at the edge before the middle" {
+  set_time_limit(120s)
+  tab = open_kitchen()
+  look(tab)
+  frozen = oven_color(tab, 0.0, 5.0)
+  expect frozen.b > 170 and frozen.r > 120
+
+  wait(22s)
+  look(tab)
+  (middle, edge) = (oven_color(tab, 0.0, 0.0), oven_color(tab, 0.0, 5.5))
+  expect middle.b > 130 and edge.r > edge.b + 90
+}

@@ -1,20 +1,31 @@
 // The picture's own state, which follows the oven smoothly, and the order that things are drawn in.
 import browser
+import gpu
 import graphics { Frame }
 import shading { Camera2d, Vec2, black, mix, vec2 }
 import ../rules/oven { Oven }
 import ./cavity
+import ./crumbs { Crumb }
+import ./dinner
 import ./paint
 import ./stage { Stage }
+import ./surface { Surface }
 
-pub type Scene { time: F64 = 0.0, turn: Vec2 = vec2(1, 0), lamp: F32 = 0, waves: F32 = 0 }
+pub type Scene {
+  crumbs: List<Crumb>,
+  time: F64 = 0.0,
+  turn: Vec2 = vec2(1, 0),
+  lamp: F32 = 0,
+  waves: F32 = 0,
+}
 
-pub fn Scene.new() -> Scene { Scene {} }
+pub fn Scene.new(oven: Oven) -> Scene { Scene { crumbs: crumbs.crumbs_of(oven) } }
 
 pub fn Scene.follow(edit self, oven: Oven, seconds: F32) {
   ease = 1 - shading.exp(seconds * -10)
   @time += seconds
   @turn = oven.turn()
+  crumbs.follow(edit @crumbs, oven, ease)
   @lamp = mix(@lamp, if oven.is_running() { 1 } else { 0 }, ease)
   @waves = mix(@waves, if oven.is_heating() { 1 } else { 0 }, ease)
 }
@@ -31,11 +42,13 @@ fn Scene.stage(self, camera: Camera2d, frame: Frame) -> Stage {
 }
 
 pub fn Scene.draw(self, canvas: HTMLCanvasElement) {
-  frame = Frame.new(canvas)
+  var frame = Frame.new(canvas)
   camera = oven_camera(vec2(F32(frame.width), F32(frame.height)))
   stage = @stage(camera, frame)
+  food = Surface.of(edit frame, gpu.Buffer.of(@crumbs), @turn)
   frame.render_to_screen(black, (edit pass) => {
     pass.camera = camera
     pass.fill(pixel => cavity.color_at(pixel.position_2d(), camera.size / 2, stage))
+    pass.fill_with_alpha(:premultiplied, pixel => dinner.color_at(pixel.position_2d(), food, stage))
   })
 }

@@ -1,0 +1,70 @@
+// A crumb is a morsel as it's drawn. It glides after its morsel, so that moved food is seen to
+// move.
+import shading { Rgb, Vec2, mix, saturate, srgb }
+import ../rules/food { Food }
+import ../rules/morsel { Morsel }
+import ../rules/oven { Oven }
+import ../rules/plate
+
+// `at` is its place on the plate, and `level` is its height in morsels. `on_top`, `ice` and `burn`
+// run from 0 to 1.
+pub data Crumb {
+  id: u32,
+  food: Food,
+  color: Rgb,
+  gloss: F32,
+  at: Vec2 = Vec2.zero(),
+  level: F32 = 0,
+  on_top: F32 = 0,
+  celsius: F32 = 0,
+  ice: F32 = 1,
+  burn: F32 = 0,
+}
+
+// The color and gloss of each food in bulk. Loose foods are dark here, since this is what shows
+// between their pieces.
+table look_of(food: Food) -> (u32, F32) {
+  :pasta    => (0xeec679, 0.5)
+  :ragu     => (0xb02e12, 0.9)
+  :cheese   => (0xf7c548, 0.7)
+  :rice     => (0xd2c3a0, 0.0)
+  :curry    => (0xd9700e, 1.0)
+  :mash     => (0xf6e2a4, 0.1)
+  :sausage  => (0x9c4a26, 1.0)
+  :peas     => (0x3f6a1c, 0.3)
+  :gravy    => (0x7d3614, 1.0)
+  :carrot   => (0x96420f, 1.0)
+  :macaroni => (0xe39c22, 0.8)
+  :broccoli => (0x6a7a1e, 0.2)
+}
+
+pub fn crumbs_of(oven: Oven) -> List<Crumb> {
+  var crumbs = List<Crumb>()
+  for id, morsel in oven.meal.morsels {
+    (color, gloss) = look_of(morsel.food)
+    crumbs.push(Crumb { id: u32(id), food: morsel.food, color: srgb(color), gloss })
+  }
+
+  follow(edit crumbs, oven, 1)
+  crumbs
+}
+
+// Moves each crumb this fraction of the way to its morsel.
+pub fn follow(edit crumbs: List<Crumb>, oven: Oven, ease: F32) {
+  for spot in plate.spots {
+    (stack, place) = (oven.pile.stacks[spot], plate.place_of(spot))
+    for layer, id in stack {
+      edit crumb = crumbs[id]
+      crumb.at = crumb.at.mix(place, ease)
+      crumb.level = mix(crumb.level, F32(layer) + 0.5, ease)
+      crumb.on_top = mix(crumb.on_top, if layer == stack.size - 1 { 1 } else { 0 }, ease)
+      crumb.take_heat_of(oven.meal.morsels[id], ease)
+    }
+  }
+}
+
+fn Crumb.take_heat_of(edit self, morsel: Morsel, ease: F32) {
+  @celsius = mix(@celsius, F32(morsel.temperature()) / 10, ease)
+  @ice = mix(@ice, 1 - F32(morsel.thaw()) / 100, ease)
+  @burn = saturate(F32(morsel.steamed) / F32(morsel.food.drying_heat()) * 2)
+}
