@@ -1,5 +1,5 @@
 // The inside of the oven, seen from above: its floor, its glass turntable and its waves.
-import shading { Rgb, Vec2, cos, exp, fract, gray, noise, rgb, sin, smoothstep, vec2 }
+import shading { Rgb, Rgba, Vec2, cos, exp, fract, gray, noise, rgb, sin, smoothstep, vec2 }
 import ../rules/waves
 import ./crockery
 import ./paint { inside, line }
@@ -9,7 +9,7 @@ const turntable_radius: F32 = 22.8
 
 // The empty plate in an oven whose walls are `half_size` from its center.
 pub fn color_at(at: Vec2, half_size: Vec2, stage: Stage) -> Rgb {
-  below = under_glass(floor_color(at, half_size, stage) + wave_glow(at, stage), at, stage)
+  below = under_glass(floor_color(at, half_size, stage) + wave_glow(at, stage, 0.6), at, stage)
   shadow = inside((at + vec2(0.7, -0.7)).length() - crockery.radius, 1.1)
   plate = inside(at.length() - crockery.radius, stage.blur)
   (below * (1 - shadow * 0.7)).mix(crockery.color_at(at, stage) * stage.light_at(at), plate)
@@ -41,10 +41,15 @@ fn under_glass(color: Rgb, at: Vec2, stage: Stage) -> Rgb {
 }
 
 // The standing waves, drawn as rings that well up out of each strong spot.
-pub fn wave_glow(at: Vec2, stage: Stage) -> Rgb {
+fn wave_glow(at: Vec2, stage: Stage, between_rings: F32) -> Rgb {
   strength = waves.strength_at(at)
   rings = smoothstep(0.75, 1, sin(strength * 26 + stage.time * 4))
-  amount = smoothstep(0.35, 1.7, strength) * (0.6 + rings * 0.7)
+  amount = smoothstep(0.35, 1.7, strength) * (between_rings + rings * 0.7)
   rgb(0.2, 0.025, 0.11).mix(rgb(0.42, 0.1, 0.02), smoothstep(0.6, 1.5, strength))
     * (amount * (0.06 + stage.waves * 0.94))
+}
+
+// The same rings show faintly over the plate, so that food can be seen passing through them.
+pub fn veil_at(at: Vec2, stage: Stage) -> Rgba {
+  wave_glow(at, stage, 0.04).with_alpha(inside(at.length() - crockery.radius, stage.blur) * 1.6)
 }

@@ -27,10 +27,10 @@ table look_of(food: Food) -> (u32, F32) {
   :pasta    => (0xeec679, 0.5)
   :ragu     => (0xb02e12, 0.9)
   :cheese   => (0xf7c548, 0.7)
-  :rice     => (0xd2c3a0, 0.0)
+  :rice     => (0xd8d2c0, 0.0)
   :curry    => (0xd9700e, 1.0)
-  :mash     => (0xf6e2a4, 0.1)
-  :sausage  => (0x9c4a26, 1.0)
+  :mash     => (0xe6d49e, 0.1)
+  :sausage  => (0x96502c, 1.0)
   :peas     => (0x3f6a1c, 0.3)
   :gravy    => (0x7d3614, 1.0)
   :carrot   => (0x96420f, 1.0)

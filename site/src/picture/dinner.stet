@@ -43,9 +43,9 @@ pub fn weathered(skin: Skin, on_plate: Vec2) -> Rgb {
 }
 
 fn bumps_at(on_plate: Vec2) -> Vec2 {
-  at = on_plate * 0.8
+  at = on_plate * 0.5
   here = lumps(at)
-  vec2(lumps(at + vec2(0.1, 0)) - here, lumps(at + vec2(0, 0.1)) - here) * 3.5
+  vec2(lumps(at + vec2(0.1, 0)) - here, lumps(at + vec2(0, 0.1)) - here) * 5
 }
 
 // Numbers the squares of a grid, so that each can have its own random numbers.

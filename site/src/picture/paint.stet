@@ -34,7 +34,7 @@ pub fn lumps(at: Vec2) -> F32 { noise(at) * 0.65 + noise(at.rotate(vec2(1.9, 1.4
 // Lights a surface that faces this way. `gloss` runs from 0 for chalk to 1 for gravy.
 pub fn lit(color: Rgb, normal: Vec3, gloss: F32) -> Rgb {
   facing = saturate(normal.dot(toward_light) * 0.8 + 0.3)
-  glint = saturate(normal.dot(halfway_to_light)).powi(70) * gloss
+  glint = saturate(normal.dot(halfway_to_light)).powi(180) * gloss
 
   // Shadows in food are richer than gray, since the light in them has passed through it.
   color * (0.16 + facing * 0.85) + color * color * (0.2 * (1 - facing)) + shading.gray(glint * 0.5)

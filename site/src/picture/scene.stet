@@ -1,14 +1,16 @@
 // The picture's own state, which follows the oven smoothly, and the order that things are drawn in.
 import browser
 import gpu
-import graphics { Frame }
+import graphics { Frame, RenderPass }
 import shading { Camera2d, Vec2, black, mix, vec2 }
 import ../rules/oven { Oven }
 import ./cavity
 import ./crumbs { Crumb }
 import ./dinner
 import ./paint
+import ./pieces
 import ./stage { Stage }
+import ./steam
 import ./surface { Surface }
 
 pub type Scene {
@@ -49,6 +51,27 @@ pub fn Scene.draw(self, canvas: HTMLCanvasElement) {
   frame.render_to_screen(black, (edit pass) => {
     pass.camera = camera
     pass.fill(pixel => cavity.color_at(pixel.position_2d(), camera.size / 2, stage))
-    pass.fill_with_alpha(:premultiplied, pixel => dinner.color_at(pixel.position_2d(), food, stage))
+    @draw_food(edit pass, food, stage)
+    pass.fill_with_alpha(:add, pixel => cavity.veil_at(pixel.position_2d(), stage))
+    @draw_steam(edit pass, stage)
   })
+}
+
+fn Scene.draw_food(self, edit pass: RenderPass, food: Surface, stage: Stage) {
+  pass.fill_with_alpha(:premultiplied, pixel => dinner.color_at(pixel.position_2d(), food, stage))
+  pass.draw_quads(
+    gpu.Buffer.of(pieces.showing(@crumbs)),
+    :premultiplied,
+    crumb => pieces.quad_of(crumb, stage),
+    (pixel, crumb) => pieces.color_at(pixel.position_2d(), crumb, food, stage),
+  )
+}
+
+fn Scene.draw_steam(self, edit pass: RenderPass, stage: Stage) {
+  pass.draw_quads(
+    gpu.Buffer.of(steam.wisps(@crumbs, stage)),
+    :alpha,
+    wisp => wisp.quad(),
+    (pixel, wisp) => wisp.color_at(pixel.position_2d(), stage),
+  )
 }

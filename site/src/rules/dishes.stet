@@ -57,15 +57,15 @@ fn curry_and_rice(place: Vec2, seed: Int) -> List<Food> {
 
 fn sausage_and_mash(place: Vec2) -> List<Food> {
   along_sausages = place.rotate(vec2(0.92, -0.39))
-  for middle in [vec2(1, -10.2), vec2(2, -5.4)] {
+  for middle in [vec2(0, -12), vec2(1.5, -5.7)] {
     offset = (along_sausages - middle).abs()
-    height = dome(vec2(max(offset.x - 6.5, 0), offset.y), Vec2.zero(), vec2(2.2, 2.2), 4)
+    height = dome(vec2(max(offset.x - 6, 0), offset.y), Vec2.zero(), vec2(2, 2), 4)
     if height > 0 { return List.filled(height, :sausage) }
   }
 
-  mash = dome(place, vec2(-5.5, 4), vec2(7.5, 7.5), 9)
+  mash = dome(place, vec2(-6, 4.5), vec2(7.3, 7.3), 9)
   if mash > 0 { return List.filled(mash, :mash) }
-  List.filled(dome(place, vec2(7, 7), vec2(5.5, 5.5), 3), :peas)
+  List.filled(dome(place, vec2(7, 8), vec2(5.2, 5.2), 3), :peas)
 }
 
 fn macaroni_cheese(place: Vec2) -> List<Food> {
