@@ -5,12 +5,13 @@ import ./meal { Meal }
 import ./pile { Pile }
 import ./plate
 
-pub table Dish | title: Str {
-  lasagne      | "Lasagne"
-  curry        | "Curry and rice"
-  sausages     | "Sausage and mash"
-  macaroni     | "Macaroni cheese"
-  stew         | "Stew"
+// `par_seconds` is the time to beat.
+pub table Dish | title: Str | par_seconds: Int {
+  lasagne      | "Lasagne"          | 480
+  curry        | "Curry and rice"   | 480
+  sausages     | "Sausage and mash" | 480
+  macaroni     | "Macaroni cheese"  | 480
+  stew         | "Stew"             | 480
 }
 
 // Takes a dish out of the freezer and puts it on the plate.

@@ -99,6 +99,10 @@ pub fn Meal.coldest(self) -> MorselId {
 
 pub fn Meal.lowest_temperature(self) -> Temperature { @morsels[@coldest()].temperature() }
 
+pub fn Meal.highest_temperature(self) -> Temperature {
+  @morsels.map(it => it.temperature()).max() else panic("a meal is never empty")
+}
+
 pub fn Meal.is_ready(self) -> Bool {
   // Dinner is ready exactly when its coldest morsel has reached 70 °C.
   claim result == (every it in @morsels { it.temperature() >= 700 })

@@ -5,6 +5,7 @@ import ./creep
 import ./dishes { Dish }
 import ./meal { Meal }
 import ./pile { Pile }
+import ./tools { Stroke }
 import ./waves
 
 // The plate turns a little at every step, and heat moves once in each tick.
@@ -27,7 +28,7 @@ pub table Power | label: Str | percent: Int {
 // `supplied` is the millijoules that the oven has sent out.
 pub type Oven {
   pub readonly meal: Meal,
-  pub pile: Pile,
+  pub readonly pile: Pile,
   pub power: Power = :full,
   pub is_door_open: Bool = false,
   pub has_turntable: Bool = true,
@@ -54,6 +55,13 @@ pub fn Oven.is_heating(self) -> Bool {
 // How far the plate has turned, as a unit vector.
 pub fn Oven.turn(self) -> Vec2 {
   direction(F32(@steps_turned % steps_per_turn) / F32(steps_per_turn) * tau)
+}
+
+pub fn Oven.work(edit self, stroke: Stroke) {
+  // Moving food about neither makes heat nor loses any.
+  claim identical(@meal, old @meal)
+
+  stroke.apply(edit @pile, @meal)
 }
 
 pub fn Oven.step(edit self) {

@@ -1,0 +1,77 @@
+// One dinner, from the freezer to the table.
+import shading { Vec2, vec2 }
+import ./dishes { Dish }
+import ./oven { Oven, Power }
+import ./plate
+import ./tools { Stroke, Tool }
+import ./verdict { Verdict }
+
+pub type Order =
+  | choose(Dish)
+  | set_power(Power)
+  | set_turntable(Bool)
+  | pick(Tool)
+  | serve
+  | put_back
+
+// `at` is a place in the oven, and doesn't turn with the plate.
+pub data Hand { at: Vec2, is_pressed: Bool }
+
+// The dinner is on the table while it has a `verdict`, and in the oven otherwise.
+pub type Kitchen {
+  pub readonly dish: Dish,
+  pub readonly oven: Oven,
+  pub readonly tool: Tool = :dig,
+  pub readonly hand: Hand? = none,
+  pub readonly verdict: Verdict? = none,
+  strokes: Int = 0,
+}
+
+pub fn Kitchen.new(dish: Dish) -> Kitchen {
+  var oven = Oven(dish)
+  oven.power = :rest
+  Kitchen { dish, oven }
+}
+
+pub fn Kitchen.obey(edit self, order: Order) {
+  match order {
+    :choose(dish) => self = Kitchen { ..Kitchen(dish), tool: @tool }
+    :set_power(power) => if @verdict is none { @oven.power = power }
+    :set_turntable(is_on) => @oven.has_turntable = is_on
+    :pick(tool) => @tool = tool
+    :serve => {
+      @oven.power = :rest
+      @verdict = verdict.judge(@oven.meal, @oven.seconds(), @dish.par_seconds)
+    }
+    :put_back => @verdict = none
+  }
+}
+
+// Moves everything on by one of the oven's steps. `hand` is none if there's none near the oven.
+pub fn Kitchen.step(edit self, hand: Hand?) {
+  last = replace(edit @hand, hand)
+  if @verdict is not none { return }
+
+  // Reaching for the food opens the door, which stops the waves but not the clock.
+  @oven.is_door_open = false
+  if hand is some(now) and now.is_pressed and now.at.length() < plate.radius + @tool.reach {
+    @oven.is_door_open = true
+    @use_tool(now.at, from: last?.at else now.at)
+  }
+
+  // The clock waits until the oven first runs, so arranging the frozen food costs no time.
+  if @oven.steps > 0 or @oven.is_running() { @oven.step() }
+}
+
+fn Kitchen.use_tool(edit self, at: Vec2, from: Vec2) {
+  back = @oven.turn() * vec2(1, -1)
+  stroke = Stroke {
+    tool: @tool,
+    at: at.rotate(back),
+    sweep: (at - from).rotate(back),
+    seed: @strokes,
+  }
+
+  @oven.work(stroke)
+  @strokes += 1
+}

@@ -1,0 +1,59 @@
+fn run(edit kitchen: Kitchen, steps: Int, hand: Hand? = none) {
+  for _ in 0..steps { kitchen.step(hand) }
+}
+
+fn press(x: F32, y: F32) -> Hand { Hand { at: vec2(x, y), is_pressed: true } }
+
+fn height_at(kitchen: Kitchen, x: F32, y: F32) -> Int {
+  kitchen.oven.pile.height(plate.spot_at(vec2(x, y)) else panic("it's off the plate"))
+}
+
+test "the clock waits for the power, and then runs through rests" {
+  var kitchen = Kitchen(:lasagne)
+  run(edit kitchen, 100, hand: press(0, 0))
+  expect kitchen.oven.seconds() == 0 and height_at(kitchen, 0, 0) == 0
+
+  kitchen.obey(:set_power(:full))
+  run(edit kitchen, 10)
+  kitchen.obey(:set_power(:rest))
+  run(edit kitchen, 20)
+  expect kitchen.oven.seconds() == 3
+}
+
+test "a press on the food opens the door, but a hover or a press far from it doesn't" {
+  for (hand, is_open) in [
+    (press(0, 0), true),
+    (press(30, 0), false),
+    (Hand { at: vec2(0, 0), is_pressed: false }, false),
+  ] {
+    var kitchen = Kitchen(:lasagne)
+    kitchen.obey(:set_power(:full))
+    run(edit kitchen, 1)
+    absorbed = kitchen.oven.meal.absorbed
+    run(edit kitchen, 20, hand: hand)
+    expect (kitchen.oven.meal.absorbed == absorbed) == is_open
+  }
+}
+
+test "a tool works where the hand is, however far the plate has turned" {
+  var kitchen = Kitchen(:lasagne)
+  kitchen.obey(:set_power(:full))
+  run(edit kitchen, 180)
+  run(edit kitchen, 120, hand: press(0, 6))
+  expect height_at(kitchen, 6, 0) == 0 and height_at(kitchen, -6, 0) == 7
+}
+
+test "a served dinner stays as it was judged until it's put back" {
+  var kitchen = Kitchen(:stew)
+  kitchen.obey(:set_power(:full))
+  run(edit kitchen, 50)
+  kitchen.obey(:serve)
+  served = copy kitchen.oven
+  kitchen.obey(:set_power(:full))
+  run(edit kitchen, 50, hand: press(0, 0))
+  expect kitchen.oven == served and kitchen.verdict?.outcome == :frozen
+
+  kitchen.obey(:put_back)
+  run(edit kitchen, 10)
+  expect kitchen.verdict is none and kitchen.oven.seconds() == 6
+}

@@ -1,0 +1,23 @@
+import ./food { Food }
+
+// Peas are thawed by 60,640 mJ, reach 70 °C at 109,640, and are dried out at 166,800.
+fn peas(ready: Int, others: [Int]) -> Meal {
+  var meal = Meal.frozen(List.filled(ready + others.size, Food.peas))
+  for id in 0..ready { meal.absorb(id, 109_640) }
+  for k, heat in others { meal.absorb(ready + k, heat) }
+  meal
+}
+
+test "one bad morsel in twenty decides whether dinner can be eaten" {
+  expect judge(peas(19, [60_639]), 100, 100).outcome == :frozen
+  expect judge(peas(19, [60_640]), 100, 100).outcome == :lukewarm
+  expect judge(peas(19, [109_639]), 100, 100).outcome == :lukewarm
+  expect judge(peas(19, [109_640]), 100, 100).outcome == :perfect
+}
+
+test "a ready dinner is marked down for being dry, and then for being late" {
+  expect judge(peas(19, [166_800]), 100, 100)
+    == Verdict { outcome: :perfect, coldest: 700, hottest: 1000, dried_percent: 5, seconds: 100 }
+  expect judge(peas(18, [166_800]), 101, 100).outcome == :dried_out
+  expect judge(peas(18, [166_799]), 101, 100).outcome == :slow
+}
