@@ -1,4 +1,4 @@
-import test_tabs { BrowserTab, TestColor, css, open_blank_tab, open_tab, wait }
+import test_tabs { BrowserTab, TestColor, css, open_blank_tab, open_tab, role, wait }
 
 with test_tabs
 
@@ -19,20 +19,30 @@ fn look(tab: BrowserTab) {
   tab.set_gpu_drawing(false)
 }
 
-// The color at a place in the oven, in morsel widths from its center. The picture is 48 high.
-fn oven_color(tab: BrowserTab, x: F64, y: F64) -> TestColor {
+// The pixel for a place in the oven, in morsel widths from its center. The picture is 48 high.
+fn oven_pixel(tab: BrowserTab, x: F64, y: F64) -> (F64, F64) {
   box = tab.bounding_box(css("#oven"))
-  scale = box.height / 48.0
-  tab.color_at(css("#oven"), box.width / 2.0 + x * scale, box.height / 2.0 + y * scale)
+  (box.width / 2.0 + x * box.height / 48.0, box.height / 2.0 + y * box.height / 48.0)
+}
+
+fn oven_color(tab: BrowserTab, x: F64, y: F64) -> TestColor {
+  (left, top) = oven_pixel(tab, x, y)
+  tab.color_at(css("#oven"), left, top)
+}
+
+fn point_in_oven(tab: BrowserTab, x: F64, y: F64) {
+  (left, top) = oven_pixel(tab, x, y)
+  tab.point_at(css("#oven"), left, top)
 }
 
 test "the oven has a teal plate, and glows only where the waves are strong" {
   set_time_limit(120s)
   tab = open_kitchen()
+  tab.click("Full")
   wait(1s)
   look(tab)
   (plate, strong, weak) =
-    (oven_color(tab, 0.0, 16.0), oven_color(tab, -30.4, -13.8), oven_color(tab, -24.0, 7.0))
+    (oven_color(tab, 0.0, 16.0), oven_color(tab, -18.7, -13.8), oven_color(tab, -24.0, 7.0))
   expect plate.b > plate.r + 30
   expect strong.r > 120 and weak.r < 50
 }
@@ -50,8 +60,48 @@ test "the lasagne starts frosty, and thaws at the edge before the middle" {
   frozen = oven_color(tab, 0.0, 5.0)
   expect frozen.b > 170 and frozen.r > 120
 
+  tab.click("Full")
   wait(22s)
   look(tab)
   (middle, edge) = (oven_color(tab, 0.0, 0.0), oven_color(tab, 0.0, 5.5))
   expect middle.b > 130 and edge.r > edge.b + 90
+}
+
+test "digging opens the door, shows the spoon, and leaves a hole down to the plate" {
+  set_time_limit(120s)
+  tab = open_kitchen()
+  tab.click("Full")
+  point_in_oven(tab, 0.0, 0.0)
+  tab.pointer_down()
+  wait(2s)
+  expect tab.is_visible("Door open")
+  look(tab)
+  handle = oven_color(tab, 8.7, 11.0)
+  expect handle.r > handle.b + 50
+
+  tab.pointer_up()
+  point_in_oven(tab, 22.0, 20.0)
+  look(tab)
+  hole = oven_color(tab, 0.0, 0.0)
+  expect tab.is_visible("Heating") and hole.b > hole.r + 20 and hole.r < 70
+}
+
+test "the display keeps the oven's time, and starts afresh with a new dish" {
+  set_time_limit(120s)
+  tab = open_kitchen()
+  wait(1s)
+  expect tab.texts(css(".display dd")) == ["−18°", "−18°", "0%"]
+    and tab.is_visible("Choose a power")
+
+  tab.click("Full")
+  wait(2s)
+  expect tab.texts(role(:timer)) == ["0:12"]
+  tab.click("Rest")
+  tab.click("Hurry")
+  wait(1s)
+  expect tab.texts(role(:timer)) == ["0:30"] and tab.is_visible("Resting")
+
+  tab.click("Stew")
+  wait(1s)
+  expect tab.texts(role(:timer)) == ["0:00"] and tab.attribute("Stew", "aria-pressed") == "true"
 }

@@ -3,7 +3,8 @@ import browser
 import gpu
 import graphics { Frame, RenderPass }
 import shading { Camera2d, Vec2, black, mix, vec2 }
-import ../rules/oven { Oven }
+import ../rules/dishes { Dish }
+import ../rules/kitchen { Kitchen }
 import ./cavity
 import ./crumbs { Crumb }
 import ./dinner
@@ -12,24 +13,34 @@ import ./pieces
 import ./stage { Stage }
 import ./steam
 import ./surface { Surface }
+import ./utensil { Utensil }
 
 pub type Scene {
+  dish: Dish,
   crumbs: List<Crumb>,
   time: F64 = 0.0,
   turn: Vec2 = vec2(1, 0),
   lamp: F32 = 0,
   waves: F32 = 0,
+  utensil: Utensil? = none,
 }
 
-pub fn Scene.new(oven: Oven) -> Scene { Scene { crumbs: crumbs.crumbs_of(oven) } }
+pub fn Scene.new(kitchen: Kitchen) -> Scene {
+  Scene { dish: kitchen.dish, crumbs: crumbs.crumbs_of(kitchen.oven) }
+}
 
-pub fn Scene.follow(edit self, oven: Oven, seconds: F32) {
+pub fn Scene.follow(edit self, kitchen: Kitchen, seconds: F32) {
+  oven = kitchen.oven
+  if kitchen.dish != @dish { (@dish, @crumbs) = (kitchen.dish, crumbs.crumbs_of(oven)) }
+
   ease = 1 - shading.exp(seconds * -10)
   @time += seconds
   @turn = oven.turn()
   crumbs.follow(edit @crumbs, oven, ease)
   @lamp = mix(@lamp, if oven.is_running() { 1 } else { 0 }, ease)
   @waves = mix(@waves, if oven.is_heating() { 1 } else { 0 }, ease)
+  pressed = mix(@utensil?.pressed else 0, if oven.is_door_open { 1 } else { 0 }, ease)
+  @utensil = kitchen.hand.map(hand => Utensil { tool: kitchen.tool, at: hand.at, pressed })
 }
 
 // The part of the oven that a picture of this many pixels shows.
@@ -54,6 +65,7 @@ pub fn Scene.draw(self, canvas: HTMLCanvasElement) {
     @draw_food(edit pass, food, stage)
     pass.fill_with_alpha(:add, pixel => cavity.veil_at(pixel.position_2d(), stage))
     @draw_steam(edit pass, stage)
+    @draw_utensil(edit pass, stage)
   })
 }
 
@@ -73,5 +85,15 @@ fn Scene.draw_steam(self, edit pass: RenderPass, stage: Stage) {
     :alpha,
     wisp => wisp.quad(),
     (pixel, wisp) => wisp.color_at(pixel.position_2d(), stage),
+  )
+}
+
+fn Scene.draw_utensil(self, edit pass: RenderPass, stage: Stage) {
+  held = @utensil else return
+  pass.draw_quads(
+    gpu.Buffer.of([held]),
+    :premultiplied,
+    it => it.quad(),
+    (pixel, it) => it.color_at(pixel.position_2d(), stage),
   )
 }

@@ -6,7 +6,7 @@ import ./pile { Pile }
 import ./plate
 
 // `par_seconds` is the time to beat.
-pub table Dish | title: Str | par_seconds: Int {
+pub table Dish | title: Str         | par_seconds: Int {
   lasagne      | "Lasagne"          | 480
   curry        | "Curry and rice"   | 480
   sausages     | "Sausage and mash" | 480

@@ -1,0 +1,94 @@
+// The page's state, and the loop that steps the kitchen and draws it.
+import browser
+import gpu
+import graphics
+import shading { Vec2, vec2 }
+import ../picture/scene { Scene }
+import ../rules/kitchen { Hand, Kitchen, Order }
+import ./readout { Readout }
+
+// The oven takes 60 steps in a second, so its clock runs six times as fast as a real one.
+const step_seconds = 1.0 / 60.0
+
+pub var has_gpu: Bool? = none
+pub var shown = Readout.of(Kitchen(:lasagne))
+pub var is_hurrying = false
+
+var oven_canvas: HTMLCanvasElement? = none
+var orders: List<Order> = []
+var pointer: Hand? = none
+
+pub fn draw_oven_on(canvas: HTMLCanvasElement) { @oven_canvas = canvas }
+
+pub fn order(order: Order) { @orders.push(order) }
+
+pub fn toggle_hurry() { @is_hurrying = not @is_hurrying }
+
+pub fn press(event: PointerEvent) {
+  @pointer = Hand { at: place_of(event), is_pressed: event.button == 0 }
+}
+
+pub fn move(event: PointerEvent) {
+  @pointer = Hand { at: place_of(event), is_pressed: @pointer?.is_pressed == true }
+}
+
+// A mouse is still there after it lets go, but a finger isn't.
+pub fn release(event: PointerEvent) {
+  @pointer = if event.touch { none } else { Hand { at: place_of(event), is_pressed: false } }
+}
+
+pub fn leave() { @pointer = none }
+
+fn place_of(event: PointerEvent) -> Vec2 {
+  pixels = vec2(F32(max(event.width, 1.0)), F32(max(event.height, 1.0)))
+  camera = scene.oven_camera(pixels)
+  camera.top_left + vec2(F32(event.x), F32(event.y)) / pixels * camera.size
+}
+
+// A browser may take its GPU away, as after a long sleep, and then have none for a while.
+task find_gpu {
+  loop {
+    @has_gpu = await gpu.start()
+    if @has_gpu == true {
+      await gpu.lost()
+      @has_gpu = none
+    }
+
+    await sleep(2s)
+  }
+}
+
+// Nothing is kept on the GPU between frames, so losing it only pauses the game.
+task play {
+  var kitchen = Kitchen(:lasagne)
+  var picture = Scene(kitchen)
+  var last_frame = await Window.next_frame(), unspent = step_seconds / 4.0
+  loop {
+    now = await Window.next_frame()
+
+    // A hidden tab gets no frames, so the gap is limited.
+    seconds = min((now - last_frame) / 1000.0, 0.1)
+    last_frame = now
+    if @has_gpu != true { continue }
+
+    for order in replace(edit @orders, []) { kitchen.obey(order) }
+
+    // Hurrying waits while a tool is in use, so that the tool is still easy to control.
+    unspent += seconds * (if @is_hurrying and not kitchen.oven.is_door_open { 3.0 } else { 1.0 })
+    while unspent >= step_seconds {
+      kitchen.step(@pointer)
+      unspent -= step_seconds
+    }
+
+    @shown = Readout.of(kitchen)
+    picture.follow(kitchen, F32(seconds))
+    draw(picture)
+  }
+}
+
+fn draw(picture: Scene) {
+  if @oven_canvas is some(canvas) {
+    graphics.resize_to_display(canvas, most_pixels: 2_500_000)
+    picture.draw(canvas)
+  }
+}
