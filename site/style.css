@@ -18,7 +18,7 @@ p, dl, dd, figure { margin: 0; }
 
 main {
   display: grid;
-  grid-template: "top top" auto "window panel" minmax(0, 1fr) "gauges panel" auto / minmax(0, 1fr) 19rem;
+  grid-template: "top top" auto "window panel" minmax(0, 1fr) "cutaway panel" clamp(6rem, 21dvh, 13rem) / minmax(0, 1fr) 19rem;
   gap: 0.6rem;
   box-sizing: border-box;
   height: 100dvh;
@@ -48,6 +48,17 @@ button[aria-pressed="true"] { border-color: var(--heat); background: #43301f; co
 .window { grid-area: window; position: relative; overflow: hidden; border-radius: 1rem; background: black; }
 .window canvas { position: absolute; inset: 0; width: 100%; height: 100%; touch-action: none; cursor: crosshair; }
 .notice { position: absolute; inset: 0; display: grid; place-content: center; }
+
+/* The cutaway, with a key to its colors. */
+.cutaway { grid-area: cutaway; position: relative; overflow: hidden; border-radius: 1rem; }
+.cutaway canvas { position: absolute; inset: 0; width: 100%; height: 100%; }
+.cutaway figcaption { position: absolute; top: 0.5rem; left: 0.9rem; }
+.key { position: absolute; top: 0.6rem; right: 0.9rem; display: grid; gap: 0.15rem; color: var(--faint); font-size: 0.7rem; }
+.key span::before { content: ""; display: inline-block; width: 1.8rem; height: 0.55rem; margin-right: 0.4rem; border-radius: 2px; background: var(--swatch); }
+.key-ice { --swatch: linear-gradient(90deg, #d8f6ff, #3d9bf0); }
+.key-warming { --swatch: linear-gradient(90deg, #2b2a86, #8a2390, #e8383f); }
+.key-ready { --swatch: linear-gradient(90deg, #ff9420, #fff0a0); }
+.key-dried { --swatch: #7a4524; }
 
 /* The front panel. */
 aside {
@@ -106,5 +117,5 @@ aside {
 @keyframes blink { to { opacity: 0.4; } }
 
 @media (max-width: 760px) {
-  main { grid-template: "top" auto "window" min(96vw, 62dvh) "panel" auto "gauges" auto / minmax(0, 1fr); height: auto; }
+  main { grid-template: "top" auto "window" min(96vw, 62dvh) "cutaway" 8rem "panel" auto / minmax(0, 1fr); height: auto; }
 }

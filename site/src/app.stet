@@ -2,6 +2,7 @@
 // rules/.
 import browser
 import ./page/game
+import ./page/gauges { Cutaway }
 import ./page/menu { Menu }
 import ./page/panel { Display, PowerKeys, Switches, ToolKeys }
 
@@ -12,6 +13,7 @@ view Page() {
       <Menu/>
     </header>
     <OvenWindow/>
+    <Cutaway/>
     <aside>
       <Display/>
       <PowerKeys/>

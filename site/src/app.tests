@@ -105,3 +105,31 @@ test "the display keeps the oven's time, and starts afresh with a new dish" {
   wait(1s)
   expect tab.texts(role(:timer)) == ["0:00"] and tab.attribute("Stew", "aria-pressed") == "true"
 }
+
+// The color in the cutaway, at a distance from its center and a height above the plate.
+fn cutaway_color(tab: BrowserTab, x: F64, height: F64) -> TestColor {
+  box = tab.bounding_box(css("#cutaway"))
+  scale = box.height / 9.6
+  (left, top) = (box.width / 2.0 + x * scale, box.height / 2.0 + (3.7 - height * 0.8) * scale)
+  tab.color_at(css("#cutaway"), left, top)
+}
+
+fn is_ice_blue(color: TestColor) -> Bool {
+  color.b > 200 and color.b > color.r + 20 and color.g > 140
+}
+
+fn is_hot_gold(color: TestColor) -> Bool { color.r > 200 and color.g > 120 and color.b < 170 }
+
+// With the turntable off, the lasagne has a strong spot under its left end.
+test "the cutaway and the heat map show ice in the middle of a dinner that's boiling" {
+  set_time_limit(120s)
+  tab = open_kitchen()
+  for button in ["Turntable", "Heat map", "Hurry", "Full"] { tab.click(button) }
+  wait(8s)
+  point_in_oven(tab, 15.0, 0.5)
+  wait(1s)
+  look(tab)
+  expect is_ice_blue(cutaway_color(tab, 0.0, 2.0)) and is_hot_gold(cutaway_color(tab, -8.0, 2.0))
+  expect cutaway_color(tab, 0.0, 9.0).b < 60
+  expect is_ice_blue(oven_color(tab, 0.0, 2.0)) and is_hot_gold(oven_color(tab, -8.0, 2.0))
+}

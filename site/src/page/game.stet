@@ -13,16 +13,22 @@ const step_seconds = 1.0 / 60.0
 pub var has_gpu: Bool? = none
 pub var shown = Readout.of(Kitchen(:lasagne))
 pub var is_hurrying = false
+pub var shows_heat = false
 
 var oven_canvas: HTMLCanvasElement? = none
+var cutaway_canvas: HTMLCanvasElement? = none
 var orders: List<Order> = []
 var pointer: Hand? = none
 
 pub fn draw_oven_on(canvas: HTMLCanvasElement) { @oven_canvas = canvas }
 
+pub fn draw_cutaway_on(canvas: HTMLCanvasElement) { @cutaway_canvas = canvas }
+
 pub fn order(order: Order) { @orders.push(order) }
 
 pub fn toggle_hurry() { @is_hurrying = not @is_hurrying }
+
+pub fn toggle_heat() { @shows_heat = not @shows_heat }
 
 pub fn press(event: PointerEvent) {
   @pointer = Hand { at: place_of(event), is_pressed: event.button == 0 }
@@ -81,7 +87,7 @@ task play {
     }
 
     @shown = Readout.of(kitchen)
-    picture.follow(kitchen, F32(seconds))
+    picture.follow(kitchen, @shows_heat, F32(seconds))
     draw(picture)
   }
 }
@@ -90,5 +96,10 @@ fn draw(picture: Scene) {
   if @oven_canvas is some(canvas) {
     graphics.resize_to_display(canvas, most_pixels: 2_500_000)
     picture.draw(canvas)
+  }
+
+  if @cutaway_canvas is some(canvas) {
+    graphics.resize_to_display(canvas)
+    picture.draw_cutaway(canvas)
   }
 }

@@ -74,6 +74,7 @@ pub view ToolKeys() {
 
 pub view Switches() {
   <div class="switches">
+    <Switch label="Heat map" is_on={game.shows_heat} on.flip={game.toggle_heat()}/>
     <Switch
       label="Turntable"
       is_on={game.shown.has_turntable}

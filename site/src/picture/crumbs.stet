@@ -5,9 +5,10 @@ import ../rules/food { Food }
 import ../rules/morsel { Morsel }
 import ../rules/oven { Oven }
 import ../rules/plate
+import ./thermal
 
 // `at` is its place on the plate, and `level` is its height in morsels. `on_top`, `ice` and `burn`
-// run from 0 to 1.
+// run from 0 to 1. `warmth` is on thermal.stet's scale, and `least_warmth` is its stack's lowest.
 pub data Crumb {
   id: u32,
   food: Food,
@@ -19,6 +20,8 @@ pub data Crumb {
   celsius: F32 = 0,
   ice: F32 = 1,
   burn: F32 = 0,
+  warmth: F32 = 0,
+  least_warmth: F32 = 0,
 }
 
 // The color and gloss of each food in bulk. Loose foods are dark here, since this is what shows
@@ -53,18 +56,23 @@ pub fn crumbs_of(oven: Oven) -> List<Crumb> {
 pub fn follow(edit crumbs: List<Crumb>, oven: Oven, ease: F32) {
   for spot in plate.spots {
     (stack, place) = (oven.pile.stacks[spot], plate.place_of(spot))
+    var least: F32 = 100
     for layer, id in stack {
       edit crumb = crumbs[id]
       crumb.at = crumb.at.mix(place, ease)
       crumb.level = mix(crumb.level, F32(layer) + 0.5, ease)
       crumb.on_top = mix(crumb.on_top, if layer == stack.size - 1 { 1 } else { 0 }, ease)
       crumb.take_heat_of(oven.meal.morsels[id], ease)
+      least = min(least, crumb.warmth)
     }
+
+    for id in stack { crumbs[id].least_warmth = least }
   }
 }
 
 fn Crumb.take_heat_of(edit self, morsel: Morsel, ease: F32) {
   @celsius = mix(@celsius, F32(morsel.temperature()) / 10, ease)
   @ice = mix(@ice, 1 - F32(morsel.thaw()) / 100, ease)
+  @warmth = mix(@warmth, thermal.warmth_of(morsel), ease)
   @burn = saturate(F32(morsel.steamed) / F32(morsel.food.drying_heat()) * 2)
 }

@@ -17,11 +17,14 @@ fn soft_blot(offset: Vec2) -> F32 { max(exp(offset.length_squared() * -1.3) - 0.
 // This one lets the nearest morsel win, which keeps the borders between foods crisp.
 fn sharp_blot(offset: Vec2) -> F32 { exp(offset.length_squared() * -3) * 20 }
 
-// `paint` and `heat` are weighted sums over the top layer, and the alpha of `paint` is the weight.
+// Apart from the height, the maps hold weighted sums over the top layer, along with their weights.
 pub data Surface { shape: Texture, paint: Texture, heat: Texture }
 
 pub fn Surface.of(edit frame: Frame, crumbs: gpu.Buffer<Crumb>, turn: Vec2) -> Surface {
-  shape = add_up(edit frame, crumbs, turn, (_, offset) => rgba(soft_blot(offset), 0, 0, 0))
+  shape = add_up(edit frame, crumbs, turn, (it, offset) => {
+    rgba(1, it.least_warmth * it.on_top, it.on_top, 0) * soft_blot(offset)
+  })
+
   paint = add_up(edit frame, crumbs, turn, (it, offset) => {
     it.color.opaque() * (it.on_top * sharp_blot(offset))
   })
@@ -55,6 +58,12 @@ pub fn map_uv(at: Vec2) -> Vec2 { (at - area.top_left) / area.size }
 
 // The food's height at a place in the oven, in morsels.
 pub fn Surface.height_at(self, at: Vec2) -> F32 { @shape.sample(map_uv(at)).r }
+
+// The warmth of the coldest food under a place.
+pub fn Surface.coldest_at(self, at: Vec2) -> F32 {
+  sums = @shape.sample(map_uv(at))
+  sums.g / max(sums.b, 0.0001)
+}
 
 pub fn Surface.slope_at(self, at: Vec2) -> Vec2 {
   (across, down) = (vec2(0.25, 0), vec2(0, 0.25))

@@ -1,0 +1,43 @@
+// The false colors that show heat. They go by warmth, which is the temperature in Celsius once a
+// morsel has thawed. Below that it's stretched, so that melting shows: it's -10 for ice at 0 °C,
+// and -20 in the freezer.
+import graphics { Fragment }
+import shading { Rgb, Rgba, Vec2, fract, saturate, smoothstep, srgb }
+import ../rules/morsel { Morsel }
+import ./dinner
+import ./paint
+import ./stage { Stage }
+import ./surface { Surface }
+
+pub fn warmth_of(morsel: Morsel) -> F32 {
+  celsius = F32(morsel.temperature()) / 10
+  if celsius < 0 { celsius / 1.8 - 10 } else { celsius + F32(morsel.thaw() - 100) / 10 }
+}
+
+// Ice is blue and white. Thawed food goes from indigo through crimson, and is gold once it's ready.
+// The key in style.css has the same colors.
+fn color_of(warmth: F32) -> Rgb {
+  ice = srgb(0x3d9bf0).mix(srgb(0xd8f6ff), saturate(-warmth / 15))
+  thawed = srgb(0x2b2a86)
+    .mix(srgb(0x8a2390), saturate(warmth / 30))
+    .mix(srgb(0xe8383f), saturate(warmth / 40 - 0.75))
+  ready = srgb(0xff9420).mix(srgb(0xfff0a0), saturate((warmth - 70) / 30))
+  ice.mix(thawed, smoothstep(-0.8, -0.1, warmth)).mix(ready, smoothstep(69.5, 70.5, warmth))
+}
+
+// The colors, with a contour every ten degrees. Call this outside any branch, as it compares
+// pixels.
+pub inline fn map_color(pixel: Fragment, warmth: F32) -> Rgb {
+  per_pixel = max(pixel.width_of(_ => warmth), 0.001)
+  from_contour = (fract(warmth / 10 + 0.5) - 0.5).abs() * 10
+  contour = smoothstep(1.2, 0.2, from_contour / per_pixel) * (if 5 < warmth < 95 { 1 } else { 0 })
+  color_of(warmth) * (1 - contour * 0.3)
+}
+
+// The food from above, colored by the coldest morsel in each stack.
+pub inline fn overhead(pixel: Fragment, at: Vec2, food: Surface, stage: Stage) -> Rgba {
+  slope = food.slope_at(at)
+  relief = 0.92 - slope.dot(paint.toward_light.xy()) / (3 + slope.length()) * 0.7
+  coverage = paint.inside(dinner.thinnest - food.height_at(at), stage.blur * slope.length() + 0.01)
+  (map_color(pixel, food.coldest_at(at)) * relief).with_alpha(coverage)
+}
