@@ -114,6 +114,20 @@ aside {
 .switch[aria-pressed="true"] { border-color: #ffffff14; background: var(--key); color: var(--ink); }
 .switch[aria-pressed="true"]::before { background: var(--glow); box-shadow: 0 0 0.5rem var(--glow); }
 
+.serving { display: flex; gap: 0.35rem; }
+.serving button { flex: 1; height: 2.6rem; font-size: 1rem; }
+.serve { border-color: #ffa34770; }
+.serve.is-ready { background: var(--heat); color: #241303; }
+
+/* The diner's verdict, over the served plate. */
+.headline { position: absolute; inset: 0.8rem 1rem auto; text-align: center; text-shadow: 0 1px 0.5rem black; pointer-events: none; animation: arrive 0.8s; }
+.headline h2 { margin: 0; font: italic 700 clamp(1.3rem, 4.6vmin, 2.6rem)/1.15 Georgia, "Times New Roman", serif; }
+.headline p { font-size: clamp(0.8rem, 2vmin, 1rem); }
+.headline .stars { font-size: clamp(1.1rem, 3.4vmin, 1.9rem); line-height: 1; }
+.stars { color: #ffffff70; }
+.stars .won { color: #ffc94d; }
+
+@keyframes arrive { from { opacity: 0; translate: 0 -1rem; } }
 @keyframes blink { to { opacity: 0.4; } }
 
 @media (max-width: 760px) {

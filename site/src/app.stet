@@ -5,6 +5,7 @@ import ./page/game
 import ./page/gauges { Cutaway }
 import ./page/menu { Menu }
 import ./page/panel { Display, PowerKeys, Switches, ToolKeys }
+import ./page/review { Headline, ServingKeys }
 
 view Page() {
   <main class="dark">
@@ -19,6 +20,7 @@ view Page() {
       <PowerKeys/>
       <ToolKeys/>
       <Switches/>
+      <ServingKeys/>
     </aside>
   </main>
 }
@@ -36,6 +38,7 @@ view OvenWindow() {
       on.pointercancel={game.leave()}
       on.pointerleave={game.leave()}
     ></canvas>
+    if game.shown.verdict is some(served) { <Headline served={served}/> }
     if game.has_gpu == false { <p class="notice">"This page needs WebGPU."</p> }
   </div>
 }

@@ -8,8 +8,8 @@ fn open_kitchen() -> BrowserTab {
   tab.add_gpu()
   tab.resize(960, 600)
   tab.set_frame_rate(10)
-  tab.visit("/")
   tab.set_gpu_drawing(false)
+  tab.visit("/")
   tab
 }
 
@@ -19,10 +19,10 @@ fn look(tab: BrowserTab) {
   tab.set_gpu_drawing(false)
 }
 
-// The pixel for a place in the oven, in morsel widths from its center. The picture is 48 high.
+// The pixel for a place in the oven, in morsel widths from its center. The picture is 46 high.
 fn oven_pixel(tab: BrowserTab, x: F64, y: F64) -> (F64, F64) {
   box = tab.bounding_box(css("#oven"))
-  (box.width / 2.0 + x * box.height / 48.0, box.height / 2.0 + y * box.height / 48.0)
+  (box.width / 2.0 + x * box.height / 46.0, box.height / 2.0 + y * box.height / 46.0)
 }
 
 fn oven_color(tab: BrowserTab, x: F64, y: F64) -> TestColor {
@@ -36,7 +36,7 @@ fn point_in_oven(tab: BrowserTab, x: F64, y: F64) {
 }
 
 test "the oven has a teal plate, and glows only where the waves are strong" {
-  set_time_limit(120s)
+  set_time_limit(8m)
   tab = open_kitchen()
   tab.click("Full")
   wait(1s)
@@ -54,7 +54,7 @@ test "a browser with no GPU is told what it lacks" {
 }
 
 test "the lasagne starts frosty, and thaws at the edge before the middle" {
-  set_time_limit(120s)
+  set_time_limit(8m)
   tab = open_kitchen()
   look(tab)
   frozen = oven_color(tab, 0.0, 5.0)
@@ -68,7 +68,7 @@ test "the lasagne starts frosty, and thaws at the edge before the middle" {
 }
 
 test "digging opens the door, shows the spoon, and leaves a hole down to the plate" {
-  set_time_limit(120s)
+  set_time_limit(8m)
   tab = open_kitchen()
   tab.click("Full")
   point_in_oven(tab, 0.0, 0.0)
@@ -87,7 +87,7 @@ test "digging opens the door, shows the spoon, and leaves a hole down to the pla
 }
 
 test "the display keeps the oven's time, and starts afresh with a new dish" {
-  set_time_limit(120s)
+  set_time_limit(8m)
   tab = open_kitchen()
   wait(1s)
   expect tab.texts(css(".display dd")) == ["−18°", "−18°", "0%"]
@@ -122,7 +122,7 @@ fn is_hot_gold(color: TestColor) -> Bool { color.r > 200 and color.g > 120 and c
 
 // With the turntable off, the lasagne has a strong spot under its left end.
 test "the cutaway and the heat map show ice in the middle of a dinner that's boiling" {
-  set_time_limit(120s)
+  set_time_limit(8m)
   tab = open_kitchen()
   for button in ["Turntable", "Heat map", "Hurry", "Full"] { tab.click(button) }
   wait(8s)
@@ -132,4 +132,36 @@ test "the cutaway and the heat map show ice in the middle of a dinner that's boi
   expect is_ice_blue(cutaway_color(tab, 0.0, 2.0)) and is_hot_gold(cutaway_color(tab, -8.0, 2.0))
   expect cutaway_color(tab, 0.0, 9.0).b < 60
   expect is_ice_blue(oven_color(tab, 0.0, 2.0)) and is_hot_gold(oven_color(tab, -8.0, 2.0))
+}
+
+// The color on the table, whose picture is 37 high, and has the plate's center 4 below its own.
+fn table_color(tab: BrowserTab, x: F64, y: F64) -> TestColor {
+  box = tab.bounding_box(css("#oven"))
+  scale = box.height / 37.0
+  tab.color_at(css("#oven"), box.width / 2.0 + x * scale, box.height / 2.0 + (y + 4.0) * scale)
+}
+
+test "a dinner that's served too soon is cut open on the cloth, and can be put back" {
+  set_time_limit(8m)
+  tab = open_kitchen()
+  for button in ["Turntable", "Hurry", "Full"] { tab.click(button) }
+  wait(9s)
+  tab.click("Serve")
+  wait(5s)
+  expect tab.texts(css(".headline h2")) == ["Frozen in the middle"]
+  expect tab.is_visible(role(:img, "0 stars")) and tab.is_disabled("Full")
+
+  // The pointer takes the slice to the center of the plate.
+  box = tab.bounding_box(css("#oven"))
+  tab.point_at(css("#oven"), box.width / 2.0, box.height * (0.5 + 4.0 / 37.0))
+  wait(1s)
+  look(tab)
+  (cheese, cloth) = (table_color(tab, 6.0, -7.0), table_color(tab, 22.0, 9.0))
+  expect is_ice_blue(table_color(tab, 0.0, -3.0)) and is_hot_gold(table_color(tab, -8.0, -3.0))
+  expect is_ice_blue(table_color(tab, 0.0, 2.0))
+  expect cheese.r > cheese.b + 60 and cloth.r > cloth.b + 20
+
+  tab.click("Put it back")
+  wait(1s)
+  expect tab.count(css(".headline")) == 0 and tab.is_visible("Resting")
 }

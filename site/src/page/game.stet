@@ -4,6 +4,7 @@ import gpu
 import graphics
 import shading { Vec2, vec2 }
 import ../picture/scene { Scene }
+import ../picture/views
 import ../rules/kitchen { Hand, Kitchen, Order }
 import ./readout { Readout }
 
@@ -47,8 +48,7 @@ pub fn leave() { @pointer = none }
 
 fn place_of(event: PointerEvent) -> Vec2 {
   pixels = vec2(F32(max(event.width, 1.0)), F32(max(event.height, 1.0)))
-  camera = scene.oven_camera(pixels)
-  camera.top_left + vec2(F32(event.x), F32(event.y)) / pixels * camera.size
+  views.place_under(vec2(F32(event.x), F32(event.y)), pixels, @shown.verdict is not none)
 }
 
 // A browser may take its GPU away, as after a long sleep, and then have none for a while.
@@ -95,11 +95,11 @@ task play {
 fn draw(picture: Scene) {
   if @oven_canvas is some(canvas) {
     graphics.resize_to_display(canvas, most_pixels: 2_500_000)
-    picture.draw(canvas)
+    views.draw_window(picture, canvas)
   }
 
   if @cutaway_canvas is some(canvas) {
     graphics.resize_to_display(canvas)
-    picture.draw_cutaway(canvas)
+    views.draw_cutaway(picture, canvas)
   }
 }

@@ -34,10 +34,17 @@ pub inline fn map_color(pixel: Fragment, warmth: F32) -> Rgb {
   color_of(warmth) * (1 - contour * 0.3)
 }
 
-// The food from above, colored by the coldest morsel in each stack.
-pub inline fn overhead(pixel: Fragment, at: Vec2, food: Surface, stage: Stage) -> Rgba {
+// The food from above, colored by the coldest morsel in each stack. `relief` is how strongly its
+// slopes are shaded.
+pub inline fn overhead(
+  pixel: Fragment,
+  at: Vec2,
+  food: Surface,
+  stage: Stage,
+  relief: F32,
+) -> Rgba {
   slope = food.slope_at(at)
-  relief = 0.92 - slope.dot(paint.toward_light.xy()) / (3 + slope.length()) * 0.7
+  light = 0.92 - slope.dot(paint.toward_light.xy()) / (3 + slope.length()) * relief
   coverage = paint.inside(dinner.thinnest - food.height_at(at), stage.blur * slope.length() + 0.01)
-  (map_color(pixel, food.coldest_at(at)) * relief).with_alpha(coverage)
+  (map_color(pixel, food.coldest_at(at)) * light).with_alpha(coverage)
 }

@@ -14,6 +14,8 @@ pub table Dish | title: Str         | par_seconds: Int {
   stew         | "Stew"             | 480
 }
 
+pub fn Dish.next(self) -> Dish { Dish.all[(Int(self) + 1) % Dish.all.size] }
+
 // Takes a dish out of the freezer and puts it on the plate.
 pub fn Dish.plate_up(self) -> (Meal, Pile) {
   var foods = List<Food>(), stacks = Pile.empty()
