@@ -49,6 +49,20 @@ button[aria-pressed="true"] { border-color: var(--heat); background: #43301f; co
 .window canvas { position: absolute; inset: 0; width: 100%; height: 100%; touch-action: none; cursor: crosshair; }
 .notice { position: absolute; inset: 0; display: grid; place-content: center; }
 
+.caption {
+  position: absolute;
+  bottom: 0.7rem;
+  left: 0.7rem;
+  max-width: 12.5rem;
+  padding: 0.5rem 0.75rem;
+  border-radius: 0.6rem;
+  background: #0c0d13d8;
+  font-size: 0.85rem;
+  line-height: 1.35;
+  pointer-events: none;
+}
+.caption small { display: block; margin-top: 0.25rem; color: var(--heat); font-size: 0.78rem; }
+
 /* The cutaway, with a key to its colors. */
 .cutaway { grid-area: cutaway; position: relative; overflow: hidden; border-radius: 1rem; }
 .cutaway canvas { position: absolute; inset: 0; width: 100%; height: 100%; }

@@ -1,6 +1,7 @@
 // The page's layout. Its parts are in page/, the drawing is in picture/, and the rules are in
 // rules/.
 import browser
+import ./page/caption { Caption }
 import ./page/game
 import ./page/gauges { Cutaway }
 import ./page/menu { Menu }
@@ -39,6 +40,7 @@ view OvenWindow() {
       on.pointerleave={game.leave()}
     ></canvas>
     if game.shown.verdict is some(served) { <Headline served={served}/> }
+    if game.has_gpu == true { <Caption/> }
     if game.has_gpu == false { <p class="notice">"This page needs WebGPU."</p> }
   </div>
 }

@@ -3,13 +3,21 @@ import test_tabs { BrowserTab, TestColor, css, open_blank_tab, open_tab, role, w
 with test_tabs
 
 // The GPU is drawn in software, so it draws only when a test is about to look.
-fn open_kitchen() -> BrowserTab {
+fn open_page() -> BrowserTab {
   tab = open_blank_tab()
   tab.add_gpu()
   tab.resize(960, 600)
   tab.set_frame_rate(10)
   tab.set_gpu_drawing(false)
   tab.visit("/")
+  tab
+}
+
+// Choosing a dish takes over from the cook.
+fn open_kitchen() -> BrowserTab {
+  tab = open_page()
+  tab.click("Lasagne")
+  wait(200ms)
   tab
 }
 
@@ -164,4 +172,23 @@ test "a dinner that's served too soon is cut open on the cloth, and can be put b
   tab.click("Put it back")
   wait(1s)
   expect tab.count(css(".headline")) == 0 and tab.is_visible("Resting")
+}
+
+test "the cook is at work when the page opens, until someone presses the food" {
+  set_time_limit(8m)
+  tab = open_page()
+  wait(2s)
+  expect tab.is_visible("Heating") and tab.has_text(css(".caption"), "The hasty cook")
+
+  point_in_oven(tab, 0.0, 0.0)
+  tab.pointer_down()
+  wait(200ms)
+  expect tab.attribute("Auto cook", "aria-pressed") == "false"
+
+  tab.pointer_up()
+  tab.click("Stew")
+  wait(200ms)
+  tab.click("Auto cook")
+  wait(1s)
+  expect tab.has_text(css(".caption"), "The careful cook digs a hole")
 }

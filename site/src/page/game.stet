@@ -5,6 +5,7 @@ import graphics
 import shading { Vec2, vec2 }
 import ../picture/scene { Scene }
 import ../picture/views
+import ../rules/cook { Cook }
 import ../rules/kitchen { Hand, Kitchen, Order }
 import ./readout { Readout }
 
@@ -16,6 +17,9 @@ pub var shown = Readout.of(Kitchen(:lasagne))
 pub var is_hurrying = false
 pub var shows_heat = false
 
+// The cook plays until someone takes over.
+pub var cook: Cook? = Cook(:hasty)
+
 var oven_canvas: HTMLCanvasElement? = none
 var cutaway_canvas: HTMLCanvasElement? = none
 var orders: List<Order> = []
@@ -25,13 +29,21 @@ pub fn draw_oven_on(canvas: HTMLCanvasElement) { @oven_canvas = canvas }
 
 pub fn draw_cutaway_on(canvas: HTMLCanvasElement) { @cutaway_canvas = canvas }
 
-pub fn order(order: Order) { @orders.push(order) }
+pub fn order(order: Order) {
+  @cook = none
+  @orders.push(order)
+}
+
+pub fn toggle_cook() {
+  @cook = if @cook is none { Cook(:careful, has_begun: @shown.seconds > 0) } else { none }
+}
 
 pub fn toggle_hurry() { @is_hurrying = not @is_hurrying }
 
 pub fn toggle_heat() { @shows_heat = not @shows_heat }
 
 pub fn press(event: PointerEvent) {
+  @cook = none
   @pointer = Hand { at: place_of(event), is_pressed: event.button == 0 }
 }
 
@@ -82,7 +94,7 @@ task play {
     // Hurrying waits while a tool is in use, so that the tool is still easy to control.
     unspent += seconds * (if @is_hurrying and not kitchen.oven.is_door_open { 3.0 } else { 1.0 })
     while unspent >= step_seconds {
-      kitchen.step(@pointer)
+      if edit @cook is some(cook) { cook.step(edit kitchen) } else { kitchen.step(@pointer) }
       unspent -= step_seconds
     }
 

@@ -81,6 +81,7 @@ pub view Switches() {
       on.flip={game.order(:set_turntable(not game.shown.has_turntable))}
     />
     <Switch label="Hurry" is_on={game.is_hurrying} on.flip={game.toggle_hurry()}/>
+    <Switch label="Auto cook" is_on={game.cook is not none} on.flip={game.toggle_cook()}/>
   </div>
 }
 

@@ -5,13 +5,13 @@ import ./meal { Meal }
 import ./pile { Pile }
 import ./plate
 
-// `par_seconds` is the time to beat.
+// `par_seconds` is the time to beat, and is a little more than the careful cook needs.
 pub table Dish | title: Str         | par_seconds: Int {
-  lasagne      | "Lasagne"          | 480
-  curry        | "Curry and rice"   | 480
-  sausages     | "Sausage and mash" | 480
-  macaroni     | "Macaroni cheese"  | 480
+  lasagne      | "Lasagne"          | 510
+  curry        | "Curry and rice"   | 510
   stew         | "Stew"             | 480
+  macaroni     | "Macaroni cheese"  | 600
+  sausages     | "Sausage and mash" | 780
 }
 
 pub fn Dish.next(self) -> Dish { Dish.all[(Int(self) + 1) % Dish.all.size] }

@@ -5,7 +5,7 @@ import ./morsel { Morsel, Temperature }
 pub type Outcome = frozen | lukewarm | dried_out | slow | perfect
 
 // A meal counts as dried out when more than this percentage of its morsels are.
-pub const most_dried_percent = 5
+pub const most_dried_percent = 10
 
 pub data Verdict {
   outcome: Outcome,

@@ -16,8 +16,8 @@ test "one bad morsel in twenty decides whether dinner can be eaten" {
 }
 
 test "a ready dinner is marked down for being dry, and then for being late" {
-  expect judge(peas(19, [166_800]), 100, 100)
-    == Verdict { outcome: :perfect, coldest: 700, hottest: 1000, dried_percent: 5, seconds: 100 }
-  expect judge(peas(18, [166_800]), 101, 100).outcome == :dried_out
-  expect judge(peas(18, [166_799]), 101, 100).outcome == :slow
+  expect judge(peas(9, [166_800]), 100, 100)
+    == Verdict { outcome: :perfect, coldest: 700, hottest: 1000, dried_percent: 10, seconds: 100 }
+  expect judge(peas(8, [166_800]), 101, 100).outcome == :dried_out
+  expect judge(peas(8, [166_799]), 101, 100).outcome == :slow
 }

@@ -1,0 +1,32 @@
+// A line in the corner of the window, which says what the cook is doing or what to do next.
+import ../rules/cook { Job, Style }
+import ./game
+import ./readout { Status }
+
+table story_of(style: Style, job: Job) -> Str {
+  :hasty   | :admiring  => "The hasty cook will try again, with more care."
+  :hasty   | _          => "The hasty cook uses full power, and will serve as soon as it bubbles."
+  :careful | :digging   => "The careful cook digs a hole, so that there's no middle."
+  :careful | :spreading => "The careful cook spreads the food into a ring."
+  :careful | :heating   => "The careful cook eases off the power as the food nears boiling."
+  :careful | :stirring  => "The careful cook stirs the hottest food into the coldest."
+  :careful | :admiring  => "The careful cook has served."
+}
+
+table hint_for(status: Status) -> Str {
+  :waiting => "Arrange the food, and then choose a power. The clock waits until you do."
+  :ready   => "Every bite has reached 70°. Serve it now!"
+  :served  => "Move over the plate to cut somewhere else."
+  else     => "Get the coldest bite to 70°, with no more than 10% dried out."
+}
+
+pub view Caption() {
+  <p class="caption">
+    if game.cook is some(cook) {
+      {story_of(cook.style, cook.job)}
+      <small>"Press the food to take over."</small>
+    } else {
+      {hint_for(game.shown.status)}
+    }
+  </p>
+}

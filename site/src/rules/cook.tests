@@ -1,0 +1,51 @@
+import ./dishes { Dish }
+import ./verdict { Verdict }
+
+fn cook_until_served(edit cook: Cook, edit kitchen: Kitchen) -> Verdict {
+  for _ in 0..20_000 {
+    cook.step(edit kitchen)
+    if kitchen.verdict is some(served) { return served }
+  }
+
+  panic("dinner was never served")
+}
+
+fn verdict_on(dish: Dish, style: Style) -> Verdict {
+  var cook = Cook(style), kitchen = Kitchen(dish)
+  cook_until_served(edit cook, edit kitchen)
+}
+
+test "in haste, every dish comes out boiling in places and frozen in others" {
+  set_time_limit(2m)
+  for dish in Dish.all {
+    served = verdict_on(dish, :hasty)
+    expect served.outcome == :frozen and served.hottest >= 970
+  }
+}
+
+test "with care, every dish can earn three stars" {
+  set_time_limit(2m)
+  for dish in Dish.all { expect verdict_on(dish, :careful).outcome == :perfect }
+}
+
+test "full power alone dries every dish out before it's ready" {
+  set_time_limit(2m)
+  for dish in Dish.all {
+    var oven = Oven(dish)
+    while verdict.dried_percent(oven.meal) <= verdict.most_dried_percent {
+      for _ in 0..50 { oven.step() }
+    }
+
+    expect not oven.meal.is_ready()
+  }
+}
+
+test "the cook tries a failed dish again with care, and then goes on to the next" {
+  set_time_limit(2m)
+  var cook = Cook(:hasty), kitchen = Kitchen(:sausages)
+  for (dish, style) in [(Dish.sausages, Style.careful), (:lasagne, :hasty)] {
+    _ = cook_until_served(edit cook, edit kitchen)
+    for _ in 0..600 { cook.step(edit kitchen) }
+    expect kitchen.verdict is none and kitchen.dish == dish and cook.style == style
+  }
+}
