@@ -133,6 +133,25 @@ aside {
 .serve { border-color: #ffa34770; }
 .serve.is-ready { background: var(--heat); color: #241303; }
 
+.chart { margin-top: auto; }
+.chart svg { display: block; width: 100%; }
+.chart polygon { fill: #b8407a40; }
+.chart polyline { fill: none; stroke-width: 2; stroke-linejoin: round; }
+.chart .hottest { stroke: var(--heat); }
+.chart .coldest { stroke: var(--ice); }
+.chart line { stroke: #ffffff24; }
+.chart text { fill: var(--faint); font-size: 10px; text-anchor: end; }
+.chart .goal line { stroke: var(--glow); stroke-dasharray: 3 3; }
+.chart .goal text { fill: var(--glow); }
+
+.ledger { color: var(--faint); font-size: 0.78rem; font-variant-numeric: tabular-nums; }
+.ledger b { color: var(--ink); text-transform: none; }
+.shares { display: flex; height: 0.6rem; margin-bottom: 0.25rem; overflow: hidden; border-radius: 3px; background: #00000066; }
+.shares i { background: currentColor; }
+.in-food { color: var(--heat); }
+.in-air { color: #b79cff; }
+.in-steam { color: #e6eef5; }
+
 /* The diner's verdict, over the served plate. */
 .headline { position: absolute; inset: 0.8rem 1rem auto; text-align: center; text-shadow: 0 1px 0.5rem black; pointer-events: none; animation: arrive 0.8s; }
 .headline h2 { margin: 0; font: italic 700 clamp(1.3rem, 4.6vmin, 2.6rem)/1.15 Georgia, "Times New Roman", serif; }

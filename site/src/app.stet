@@ -3,7 +3,7 @@
 import browser
 import ./page/caption { Caption }
 import ./page/game
-import ./page/gauges { Cutaway }
+import ./page/gauges { Chart, Cutaway, Ledger }
 import ./page/menu { Menu }
 import ./page/panel { Display, PowerKeys, Switches, ToolKeys }
 import ./page/review { Headline, ServingKeys }
@@ -22,6 +22,8 @@ view Page() {
       <ToolKeys/>
       <Switches/>
       <ServingKeys/>
+      <Chart/>
+      <Ledger/>
     </aside>
   </main>
 }

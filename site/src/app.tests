@@ -192,3 +192,23 @@ test "the cook is at work when the page opens, until someone presses the food" {
   wait(1s)
   expect tab.has_text(css(".caption"), "The careful cook digs a hole")
 }
+
+test "the ledger adds up, and the chart shows the hottest bite running away from the coldest" {
+  set_time_limit(8m)
+  tab = open_kitchen()
+  expect tab.texts(css(".ledger b, .ledger span"))
+    == ["0 kJ", "0 in food", "0 to air", "0 to steam"]
+
+  for button in ["Hurry", "Full"] { tab.click(button) }
+  wait(15s)
+  figures = tab.texts(css(".ledger b, .ledger span")).filter_map(text => text.cut(' ').0.to_int())
+  [absorbed, in_food, air, steam] = figures else panic("the ledger has four figures")
+
+  // In 270 seconds the oven sends out 216 kJ.
+  expect 180 < absorbed <= 216 and absorbed == in_food + air + steam
+  expect in_food > steam > air > 0
+
+  // The chart has 100° at a height of 6, and 0° at 90.7.
+  expect (tab.attribute(css(".hottest"), "points") else "").contains(",6.")
+  expect (tab.attribute(css(".coldest"), "points") else "").ends_with(",90.7")
+}

@@ -7,6 +7,7 @@ import ../picture/scene { Scene }
 import ../picture/views
 import ../rules/cook { Cook }
 import ../rules/kitchen { Hand, Kitchen, Order }
+import ./history { History, Sample }
 import ./readout { Readout }
 
 // The oven takes 60 steps in a second, so its clock runs six times as fast as a real one.
@@ -14,6 +15,7 @@ const step_seconds = 1.0 / 60.0
 
 pub var has_gpu: Bool? = none
 pub var shown = Readout.of(Kitchen(:lasagne))
+pub var history = History()
 pub var is_hurrying = false
 pub var shows_heat = false
 
@@ -98,10 +100,15 @@ task play {
       unspent -= step_seconds
     }
 
-    @shown = Readout.of(kitchen)
+    show(Readout.of(kitchen))
     picture.follow(kitchen, @shows_heat, F32(seconds))
     draw(picture)
   }
+}
+
+fn show(readout: Readout) {
+  @shown = readout
+  @history.record(Sample { seconds: readout.seconds, coldest: readout.coldest, hottest: readout.hottest })
 }
 
 fn draw(picture: Scene) {

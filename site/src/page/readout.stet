@@ -6,6 +6,7 @@ import ../rules/morsel { Temperature }
 import ../rules/oven { Power }
 import ../rules/tools { Tool }
 import ../rules/verdict { Verdict }
+import ./books { Books }
 
 pub table Status | label: Str {
   waiting        | "Choose a power"
@@ -27,6 +28,7 @@ pub data Readout {
   coldest: Temperature,
   hottest: Temperature,
   dried_percent: Int,
+  books: Books,
   verdict: Verdict?,
 }
 
@@ -42,6 +44,7 @@ pub fn Readout.of(kitchen: Kitchen) -> Readout {
     coldest: oven.meal.lowest_temperature(),
     hottest: oven.meal.highest_temperature(),
     dried_percent: verdict.dried_percent(oven.meal),
+    books: Books.of(oven.meal),
     verdict: kitchen.verdict,
   }
 }
