@@ -163,6 +163,29 @@ aside {
 @keyframes arrive { from { opacity: 0; translate: 0 -1rem; } }
 @keyframes blink { to { opacity: 0.4; } }
 
+@media (max-height: 790px) {
+  aside { gap: 0.4rem; padding: 0.6rem 0.8rem; }
+  .clock { font-size: 1.8rem; }
+  .display dl { margin-top: 0.2rem; }
+  .keys button { gap: 0.1rem; padding: 0.3rem 0 0.2rem; }
+  .serving button { height: 2.2rem; }
+}
+
 @media (max-width: 760px) {
-  main { grid-template: "top" auto "window" min(96vw, 62dvh) "cutaway" 8rem "panel" auto / minmax(0, 1fr); height: auto; }
+  main { grid-template: "top" auto "window" min(104vw, 70dvh) "cutaway" 6.2rem "panel" auto / minmax(0, 1fr); height: auto; }
+  .window canvas { height: calc(100% - 2.7rem); }
+  .caption { inset: auto 0 0; box-sizing: border-box; height: 2.7rem; max-width: none; padding: 0.3rem 0.7rem; border-radius: 0; background: var(--casing); font-size: 0.78rem; }
+  .caption small { display: inline; margin-left: 0.4em; }
+  .key { gap: 0; font-size: 0.6rem; }
+  .key span::before { width: 0.7rem; }
+  .display { display: grid; grid-template-columns: 7.5rem 1fr; padding: 0.4rem 0.7rem; }
+  .display dl { grid-area: 1 / 2 / 3; }
+  .clock { font-size: 1.4rem; }
+  .clock small, .state, .display dt { font-size: 0.6rem; letter-spacing: 0; }
+  .clock small { margin-right: auto; padding-left: 0.3rem; }
+  .display dd { font-size: 1.1rem; }
+}
+
+@media (prefers-reduced-motion: reduce) {
+  .state, .headline { animation: none; }
 }

@@ -17,7 +17,7 @@ fn open_page() -> BrowserTab {
 fn open_kitchen() -> BrowserTab {
   tab = open_page()
   tab.click("Lasagne")
-  wait(200ms)
+  wait(500ms)
   tab
 }
 
@@ -61,18 +61,32 @@ test "a browser with no GPU is told what it lacks" {
   expect tab.is_visible("This page needs WebGPU.")
 }
 
+// The colors at 20 places on a circle around the center of the plate.
+fn colors_around(tab: BrowserTab, radius: F64) -> List<TestColor> {
+  List.filled_by(20, k => {
+    angle = F64(k) * 0.314
+    oven_color(tab, angle.cos() * radius, angle.sin() * radius)
+  })
+}
+
+// Frost is patchy, so this counts it at several places.
+fn frost_around(tab: BrowserTab, radius: F64) -> Int {
+  colors_around(tab, radius)
+    .count(color => color.b > 160 and color.r > 120 and color.b > color.r - 15)
+}
+
 test "the lasagne starts frosty, and thaws at the edge before the middle" {
   set_time_limit(8m)
   tab = open_kitchen()
   look(tab)
-  frozen = oven_color(tab, 0.0, 5.0)
-  expect frozen.b > 170 and frozen.r > 120
+  expect frost_around(tab, 5.0) > 10 and frost_around(tab, 1.0) > 10
 
   tab.click("Full")
-  wait(22s)
+  wait(14s)
   look(tab)
-  (middle, edge) = (oven_color(tab, 0.0, 0.0), oven_color(tab, 0.0, 5.5))
-  expect middle.b > 130 and edge.r > edge.b + 90
+  expect frost_around(tab, 5.0) == 0 and frost_around(tab, 1.0) > 5
+  edge = oven_color(tab, 0.0, 5.5)
+  expect edge.r > edge.b + 90
 }
 
 test "digging opens the door, shows the spoon, and leaves a hole down to the plate" {
@@ -179,6 +193,7 @@ test "the cook is at work when the page opens, until someone presses the food" {
   tab = open_page()
   wait(2s)
   expect tab.is_visible("Heating") and tab.has_text(css(".caption"), "The hasty cook")
+  expect tab.texts(role(:timer))[0].starts_with("1:3")
 
   point_in_oven(tab, 0.0, 0.0)
   tab.pointer_down()

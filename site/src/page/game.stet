@@ -78,9 +78,21 @@ task find_gpu {
   }
 }
 
+// The page opens partway through a dinner, when the first thawed spots are running away.
+fn opening_kitchen() -> Kitchen {
+  var kitchen = Kitchen(:lasagne)
+  kitchen.obey(:set_power(:full))
+  for _ in 0..20 {
+    show(Readout.of(kitchen))
+    for _ in 0..40 { kitchen.step(none) }
+  }
+
+  kitchen
+}
+
 // Nothing is kept on the GPU between frames, so losing it only pauses the game.
 task play {
-  var kitchen = Kitchen(:lasagne)
+  var kitchen = opening_kitchen()
   var picture = Scene(kitchen)
   var last_frame = await Window.next_frame(), unspent = step_seconds / 4.0
   loop {
@@ -108,7 +120,11 @@ task play {
 
 fn show(readout: Readout) {
   @shown = readout
-  @history.record(Sample { seconds: readout.seconds, coldest: readout.coldest, hottest: readout.hottest })
+  @history.record(Sample {
+    seconds: readout.seconds,
+    coldest: readout.coldest,
+    hottest: readout.hottest,
+  })
 }
 
 fn draw(picture: Scene) {

@@ -43,10 +43,10 @@ fn under_glass(color: Rgb, at: Vec2, stage: Stage) -> Rgb {
 // The standing waves, drawn as rings that well up out of each strong spot.
 fn wave_glow(at: Vec2, stage: Stage, between_rings: F32) -> Rgb {
   strength = waves.strength_at(at)
-  rings = smoothstep(0.75, 1, sin(strength * 26 + stage.time * 4))
+  rings = smoothstep(0.75, 1, sin(strength * 26 + stage.ripple))
   amount = smoothstep(0.35, 1.7, strength) * (between_rings + rings * 0.7)
   rgb(0.2, 0.025, 0.11).mix(rgb(0.42, 0.1, 0.02), smoothstep(0.6, 1.5, strength))
-    * (amount * (0.06 + stage.waves * 0.94))
+    * (amount * (0.14 + stage.waves * 0.86))
 }
 
 // The same rings show faintly over the plate, so that food can be seen passing through them.

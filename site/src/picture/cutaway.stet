@@ -41,8 +41,22 @@ pub fn Slice.of(edit frame: Frame, crumbs: [Crumb], turn: Vec2, y: F32) -> Slice
 pub inline fn Slice.face_at(self, pixel: Fragment, at: Vec2) -> Rgb {
   sums = @heat.sample((at - area.top_left) / area.size)
   heat = sums / max(sums.a, 0.0001)
-  char = smoothstep(0.08, 0.45, heat.g * (0.5 + paint.lumps(at * 2.5)))
-  thermal.map_color(pixel, heat.r).mix(rgb(0.16, 0.035, 0.008), char * 0.9)
+  grain = paint.lumps(at * 2.5)
+  char = smoothstep(0.08, 0.45, heat.g * (0.5 + grain))
+  crust = srgb(0x8a4a1e).mix(srgb(0x24120c), smoothstep(0.3, 1.3, heat.g * (0.4 + grain)))
+  color = thermal.map_color(pixel, heat.r) + gray(facets_at(at) * smoothstep(0, -4, heat.r))
+  color.mix(crust, char)
+}
+
+// Three sets of bands that cross at random, which look like the facets in a block of ice.
+fn facets_at(at: Vec2) -> F32 {
+  var sum: F32 = 0
+  for k in 0..3 {
+    across = at.dot(shading.direction(F32(k) * 1.05 + 0.4)) * 0.55
+    sum += shading.noise(vec2(shading.floor(across), F32(k) * 9))
+  }
+
+  sum * 0.09 - 0.1
 }
 
 // The height of the cut face. Averaging a few samples hides the rounding in the map of heights.

@@ -90,9 +90,3 @@ fn Serving.crust_at(self, at: Vec2, from_height: F32) -> Rgba {
 
   @top_view.sample(surface.map_uv(@tilt.unproject(at, height)))
 }
-
-// A ring that points out the coldest morsel.
-pub fn marker_at(offset: Vec2, stage: Stage) -> Rgba {
-  from_ring = offset.length() - 1 - shading.sin(stage.time * 4) * 0.12
-  gray(paint.line(from_ring, 0.08, stage.blur)).with_alpha(paint.line(from_ring, 0.18, stage.blur))
-}

@@ -6,15 +6,16 @@ import ./paint { lumps }
 import ./stage { Stage }
 import ./surface { Skin, Surface }
 
-// The food ends where it gets thinner than this.
-pub const thinnest: F32 = 0.4
+// The food ends where it gets thinner than this. A morsel on its own is 0.36 high, so it still
+// shows.
+pub const thinnest: F32 = 0.25
 
 // The food and its shadow on the plate, with the color multiplied by the alpha.
 pub fn color_at(at: Vec2, surface: Surface, stage: Stage) -> Rgba {
   on_plate = paint.unturn(at, stage.turn)
   height = surface.height_at(at)
   slope = surface.slope_at(at)
-  edge = thinnest + (lumps(on_plate * 0.9) - 0.5) * 0.35
+  edge = thinnest + (lumps(on_plate * 0.9) - 0.5) * 0.2
   coverage = paint.inside(edge - height, stage.blur * slope.length() + 0.01)
   sunlight = surface.sunlight_at(at, height)
   shadow = 1 - sunlight * (1 - smoothstep(0, thinnest, height) * 0.5)
@@ -38,8 +39,9 @@ pub fn weathered(skin: Skin, on_plate: Vec2) -> Rgb {
     skin.color.mix(rgb(0.2, 0.05, 0.008), smoothstep(0.05, 0.7, skin.burn * (0.3 + patches * 1.4)))
   burnt = browned.mix(rgb(0.02, 0.01, 0.008), smoothstep(0.6, 1.3, skin.burn * (0.5 + patches)))
   crystals = lumps(on_plate * 5)
-  frost = smoothstep(0, 0.9, skin.ice * (0.6 + patches * 0.8)) * (0.4 + crystals * 0.6)
-  burnt.mix(rgb(0.36, 0.72, 1.35), frost)
+  frost =
+    smoothstep(0, 0.4, shading.sqrt(max(skin.ice, 0)) * 0.74 - crystals * 0.45 - patches * 0.6)
+  burnt.mix(rgb(0.3, 0.66, 1.4).mix(rgb(0.75, 1, 1.5), lumps(on_plate * 3.7)), frost * 0.85)
 }
 
 fn bumps_at(on_plate: Vec2) -> Vec2 {

@@ -1,5 +1,6 @@
 // The picture's own state, which follows the kitchen smoothly.
-import shading { Vec2, exp, mix, vec2 }
+import math { tau }
+import shading { Vec2, Vec3, exp, mix, vec2 }
 import ../rules/dishes { Dish }
 import ../rules/kitchen { Kitchen }
 import ../rules/plate
@@ -16,6 +17,7 @@ pub data Scene {
   turn: Vec2 = vec2(1, 0),
   lamp: F32 = 0,
   waves: F32 = 0,
+  ripple: F32 = 0,
   heat_map: F32 = 0,
   slice_y: F32 = 0,
   tip: F32? = none,
@@ -36,6 +38,7 @@ pub fn Scene.follow(edit self, kitchen: Kitchen, shows_heat: Bool, seconds: F32)
   crumbs.follow(edit @crumbs, oven, ease)
   @lamp = fade(@lamp, oven.is_running(), ease)
   @waves = fade(@waves, oven.is_heating(), ease)
+  @ripple = shading.modulo(@ripple + @waves * seconds * 4, tau)
   @heat_map = fade(@heat_map, shows_heat, ease)
   pressed = fade(@utensil?.pressed else 0, oven.is_door_open, ease)
   @utensil = kitchen.hand.map(hand => Utensil { tool: kitchen.tool, at: hand.at, pressed })
@@ -62,14 +65,23 @@ fn Scene.follow_serving(edit self, kitchen: Kitchen, seconds: F32) {
 // The slice goes through the hand if it's over the plate, and otherwise through the coldest crumb.
 fn Scene.place_to_slice(self, kitchen: Kitchen) -> Vec2 {
   if kitchen.hand is some(hand) and hand.at.length() < plate.radius { return hand.at }
-  @coldest_crumb().at.rotate(@turn)
+  @coldest_place().xy()
 }
 
-pub fn Scene.coldest_crumb(self) -> Crumb {
-  @crumbs.min_by(crumb => crumb.warmth) else panic("a meal is never empty")
+// The place in the oven of the coldest crumb, and its height.
+pub fn Scene.coldest_place(self) -> Vec3 {
+  coldest = @crumbs.min_by(crumb => crumb.warmth) else panic("a meal is never empty")
+  Vec3.of(coldest.at.rotate(@turn), coldest.level)
 }
 
 pub fn Scene.stage(self, blur: F32) -> Stage {
   // The time starts again each hour, so that it keeps its precision on the GPU.
-  Stage { time: F32(@time % 3600.0), turn: @turn, blur, lamp: @lamp, waves: @waves }
+  Stage {
+    time: F32(@time % 3600.0),
+    turn: @turn,
+    blur,
+    lamp: @lamp,
+    waves: @waves,
+    ripple: @ripple,
+  }
 }

@@ -2,7 +2,7 @@
 // morsel has thawed. Below that it's stretched, so that melting shows: it's -10 for ice at 0 °C,
 // and -20 in the freezer.
 import graphics { Fragment }
-import shading { Rgb, Rgba, Vec2, fract, saturate, smoothstep, srgb }
+import shading { Rgb, Rgba, Vec2, fract, gray, saturate, smoothstep, srgb }
 import ../rules/morsel { Morsel }
 import ./dinner
 import ./paint
@@ -17,7 +17,7 @@ pub fn warmth_of(morsel: Morsel) -> F32 {
 // Ice is blue and white. Thawed food goes from indigo through crimson, and is gold once it's ready.
 // The key in style.css has the same colors.
 fn color_of(warmth: F32) -> Rgb {
-  ice = srgb(0x3d9bf0).mix(srgb(0xd8f6ff), saturate(-warmth / 15))
+  ice = srgb(0x3d9bf0).mix(srgb(0xd8f6ff), saturate(-warmth / 20).powi(2) * 0.5 + 0.12)
   thawed = srgb(0x2b2a86)
     .mix(srgb(0x8a2390), saturate(warmth / 30))
     .mix(srgb(0xe8383f), saturate(warmth / 40 - 0.75))
@@ -47,4 +47,10 @@ pub inline fn overhead(
   light = 0.92 - slope.dot(paint.toward_light.xy()) / (3 + slope.length()) * relief
   coverage = paint.inside(dinner.thinnest - food.height_at(at), stage.blur * slope.length() + 0.01)
   (map_color(pixel, food.coldest_at(at)) * light).with_alpha(coverage)
+}
+
+// A ring that points out the coldest morsel.
+pub fn marker_at(offset: Vec2, stage: Stage) -> Rgba {
+  from_ring = offset.length() - 1 - shading.sin(stage.time * 4) * 0.12
+  gray(paint.line(from_ring, 0.08, stage.blur)).with_alpha(paint.line(from_ring, 0.18, stage.blur))
 }

@@ -48,6 +48,7 @@ fn draw_oven(scene: Scene, take frame: Frame) {
     if scene.heat_map > 0.01 { draw_heat_map(edit pass, food, stage, scene.heat_map) }
     pass.fill_with_alpha(:add, pixel => cavity.veil_at(pixel.position_2d(), stage))
     pass.fill_with_alpha(:alpha, pixel => cutaway.guide_at(pixel.position_2d(), slice_y, stage))
+    if scene.heat_map > 0.5 { draw_marker(edit pass, scene.coldest_place().xy(), stage) }
     draw_utensil(edit pass, scene, stage)
   })
 }
@@ -71,7 +72,12 @@ fn draw_table(scene: Scene, take frame: Frame, tilt: Tilt) {
     pass.fill(pixel => dining.setting_at(pixel.position_2d(), tilt, stage))
     pass.fill_with_alpha(:premultiplied, pixel => serving.color_at(pixel, stage))
     draw_steam(edit pass, wisps.map(it => Wisp { ..it, at: tilt.project(it.at, 6) }), stage)
-    draw_marker(edit pass, scene, tilt, stage)
+
+    // The coldest morsel is ringed whenever the slice passes through it.
+    coldest = scene.coldest_place()
+    if (coldest.y - slice.y).abs() < 1 {
+      draw_marker(edit pass, tilt.project(coldest.xy(), coldest.z), stage)
+    }
   })
 }
 
@@ -124,15 +130,11 @@ fn draw_utensil(edit pass: RenderPass, scene: Scene, stage: Stage) {
   )
 }
 
-// The coldest morsel is ringed whenever the slice passes through it.
-fn draw_marker(edit pass: RenderPass, scene: Scene, tilt: Tilt, stage: Stage) {
-  coldest = scene.coldest_crumb()
-  place = coldest.at.rotate(scene.turn)
-  if (place.y - scene.slice_y).abs() > 1 { return }
+fn draw_marker(edit pass: RenderPass, at: Vec2, stage: Stage) {
   pass.draw_quads(
-    gpu.Buffer.of([tilt.project(place, coldest.level)]),
+    gpu.Buffer.of([at]),
     :alpha,
     center => Quad.square(center, 1.6),
-    (pixel, center) => dining.marker_at(pixel.position_2d() - center, stage),
+    (pixel, center) => thermal.marker_at(pixel.position_2d() - center, stage),
   )
 }
