@@ -227,3 +227,42 @@ test "the ledger adds up, and the chart shows the hottest bite running away from
   expect (tab.attribute(css(".hottest"), "points") else "").contains(",6.")
   expect (tab.attribute(css(".coldest"), "points") else "").ends_with(",90.7")
 }
+
+test "a dinner that's left on full power gets ready, steams, and earns one star, which is kept" {
+  set_time_limit(8m)
+  tab = open_kitchen()
+  for button in ["Hurry", "Full"] { tab.click(button) }
+  wait(30s)
+  expect tab.is_visible("Heating")
+  wait(8s)
+  expect tab.texts(css(".state")) == ["Ready"]
+
+  // The top of it has burnt. Steam drifts up the picture, and pales the plate there.
+  look(tab)
+  expect colors_around(tab, 4.5).count(color => color.g < 130 and color.r > color.b) > 10
+  (above, below) = (oven_color(tab, -2.0, -12.5), oven_color(tab, -2.0, 13.5))
+  expect above.r > below.r + 15
+
+  tab.click("Serve")
+  wait(200ms)
+  expect tab.texts(css(".headline h2")) == ["Hot, but leathery"]
+  tab.click("Next dish")
+  wait(200ms)
+  expect tab.attribute("Curry and rice", "aria-pressed") == "true"
+  tab.reload()
+  expect tab.texts(css(".menu button"))[..2] == ["Lasagne ★☆☆", "Curry and rice"]
+}
+
+test "peas are drawn one by one" {
+  set_time_limit(8m)
+  tab = open_kitchen()
+  for button in ["Sausage and mash", "Turntable", "Hurry", "Full"] { tab.click(button) }
+  wait(14s)
+  tab.click("Rest")
+  wait(1s)
+  look(tab)
+
+  // What shows between the peas is a much darker green than they are.
+  across = List.filled_by(30, k => oven_color(tab, 4.0 + F64(k) * 0.2, 8.5))
+  expect across.count(color => color.g > 140 and color.g > color.r + 30) > 8
+}

@@ -7,8 +7,10 @@ import ../picture/scene { Scene }
 import ../picture/views
 import ../rules/cook { Cook }
 import ../rules/kitchen { Hand, Kitchen, Order }
+import ../rules/verdict
 import ./history { History, Sample }
 import ./readout { Readout }
+import ./scores
 
 // The oven takes 60 steps in a second, so its clock runs six times as fast as a real one.
 const step_seconds = 1.0 / 60.0
@@ -103,7 +105,7 @@ task play {
     last_frame = now
     if @has_gpu != true { continue }
 
-    for order in replace(edit @orders, []) { kitchen.obey(order) }
+    for order in replace(edit @orders, []) { obey(edit kitchen, order) }
 
     // Hurrying waits while a tool is in use, so that the tool is still easy to control.
     unspent += seconds * (if @is_hurrying and not kitchen.oven.is_door_open { 3.0 } else { 1.0 })
@@ -115,6 +117,14 @@ task play {
     show(Readout.of(kitchen))
     picture.follow(kitchen, @shows_heat, F32(seconds))
     draw(picture)
+  }
+}
+
+// The cook's orders don't come this way, so only a dinner that the player serves earns stars.
+fn obey(edit kitchen: Kitchen, order: Order) {
+  kitchen.obey(order)
+  if order == :serve and kitchen.verdict is some(served) {
+    scores.record(kitchen.dish, verdict.stars_for(served.outcome))
   }
 }
 
