@@ -27,7 +27,7 @@ main {
   color: var(--ink);
 }
 
-header { grid-area: top; display: flex; flex-wrap: wrap; align-items: center; gap: 0.3rem 1.2rem; }
+header { grid-area: top; display: flex; flex-wrap: wrap; align-items: center; gap: 0.3rem 0.6rem; }
 
 h1 {
   margin: 0 auto 0 0.4rem;
@@ -43,6 +43,11 @@ button[aria-pressed="true"] { border-color: var(--heat); background: #43301f; co
 
 .menu { display: flex; gap: 0.35rem; max-width: 100%; overflow-x: auto; }
 .menu button { flex: none; font-size: 0.85rem; }
+
+.help { width: min(36rem, 92vw); max-width: none; font-size: 0.92rem; }
+.help p { margin: 0.8rem 0; }
+.help .shortcuts { display: block; columns: 8rem 3; column-gap: 1.5rem; margin-bottom: 1rem; }
+.help .shortcuts > * { break-inside: avoid; }
 
 /* The oven's window. */
 .window { grid-area: window; position: relative; overflow: hidden; border-radius: 1rem; background: black; }

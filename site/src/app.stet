@@ -4,14 +4,17 @@ import browser
 import ./page/caption { Caption }
 import ./page/game
 import ./page/gauges { Chart, Cutaway, Ledger }
+import ./page/help { Help }
+import ./page/keys
 import ./page/menu { Menu }
 import ./page/panel { Display, PowerKeys, Switches, ToolKeys }
 import ./page/review { Headline, ServingKeys }
 
 view Page() {
-  <main class="dark">
+  <main class="dark" on.keydown={keys.hear(event)}>
     <header>
       <h1>"Frozen in the Middle"</h1>
+      <Help/>
       <Menu/>
     </header>
     <OvenWindow/>

@@ -266,3 +266,46 @@ test "peas are drawn one by one" {
   across = List.filled_by(30, k => oven_color(tab, 4.0 + F64(k) * 0.2, 8.5))
   expect across.count(color => color.g > 140 and color.g > color.r + 30) > 8
 }
+
+test "the keys work the oven, and the guide lists them" {
+  set_time_limit(8m)
+  tab = open_kitchen()
+  for key in ["3", "e", "m"] { tab.press(key) }
+  wait(200ms)
+  expect tab.texts(css("aside [aria-pressed=true]")) == ["Pulse", "Stir", "Heat map", "Turntable"]
+
+  tab.click("How it works")
+  expect tab.is_visible("Why is it frozen in the middle?") and tab.count(css(".shortcuts dt")) == 12
+  tab.click("Close")
+  expect not tab.is_visible("Why is it frozen in the middle?")
+}
+
+test "the page fits a phone, where a finger digs and then leaves no tool behind" {
+  set_time_limit(8m)
+  tab = open_kitchen()
+  tab.resize(390, 800)
+  expect not tab.overflows_horizontally(css("html"))
+
+  box = tab.bounding_box(css("#oven"))
+  tab.finger_down(css("#oven"), box.width / 2.0, box.height / 2.0)
+  wait(2s)
+  tab.finger_up()
+  look(tab)
+  hole = oven_color(tab, 0.0, 0.5)
+  expect hole.b > hole.r + 20 and hole.r < 70
+}
+
+test "the dinner waits while the GPU is away, and is drawn again when it's back" {
+  set_time_limit(8m)
+  tab = open_kitchen()
+  tab.click("Full")
+  wait(5s)
+  tab.lose_gpu(missing_for: 5s)
+  wait(4s)
+  expect tab.texts(role(:timer)) == ["0:30"]
+
+  wait(4s)
+  look(tab)
+  plate = oven_color(tab, 0.0, 16.0)
+  expect tab.texts(role(:timer))[0].starts_with("0:4") and plate.b > plate.r + 30
+}

@@ -1,0 +1,32 @@
+// A short guide to the game, in a dialog.
+import icons { Icon }
+import widgets/dialog
+import widgets/shortcuts
+import ./keys
+
+pub view Help() {
+  var is_open = false
+
+  <button class="icon" aria-label="How it works" on.click={@is_open = true}>
+    <Icon name={icons.circle_question_mark}/>
+  </button>
+  if @is_open {
+    <dialog.Dialog class="help" aria-label="How it works" on.close={@is_open = false}>
+      <h2>"Why is it frozen in the middle?"</h2>
+      <ul>
+        <li>"The waves stand still, in strong and weak spots. The plate turns through them."</li>
+        <li>"Thawed food soaks up five to nine times as much as ice, so it runs away."</li>
+        <li>"Outer food shields inner food, and shields it more once it has thawed."</li>
+        <li>"Ice waits at 0° until it has taken all of its melting heat."</li>
+        <li>"Heat creeps between neighbors, so a rest or a stir evens things out."</li>
+      </ul>
+      <p>
+        "You earn a star if the coldest bite is at 70°, a second if no more than 10% has dried out, "
+        "and a third if you're also within par. Using a tool opens the door, which stops the waves "
+        "but not the clock."
+      </p>
+      <shortcuts.Sheet commands={keys.commands}/>
+      <button on.click={@is_open = false}>"Close"</button>
+    </dialog.Dialog>
+  }
+}

@@ -1,0 +1,33 @@
+// The keyboard's shortcuts.
+import widgets/shortcuts { Command }
+import ../rules/kitchen { Order }
+import ./game
+
+pub type Action = order(Order) | toggle_heat | toggle_hurry | toggle_cook
+
+pub live commands: List<Command<Action>> = [
+  Command { id: :order(:set_power(:rest)), label: "Rest", keys: "1" },
+  Command { id: :order(:set_power(:defrost)), label: "Defrost", keys: "2" },
+  Command { id: :order(:set_power(:pulse)), label: "Pulse", keys: "3" },
+  Command { id: :order(:set_power(:full)), label: "Full power", keys: "4" },
+  Command { id: :order(:pick(:spread)), label: "Spread", keys: "q" },
+  Command { id: :order(:pick(:dig)), label: "Dig", keys: "w" },
+  Command { id: :order(:pick(:stir)), label: "Stir", keys: "e" },
+  Command { id: :order(:pick(:heap)), label: "Heap", keys: "r" },
+  Command { id: :order(:serve), label: "Serve", keys: "s" },
+  Command { id: :toggle_heat, label: "Heat map", keys: "m" },
+  Command { id: :toggle_hurry, label: "Hurry", keys: "h" },
+  Command { id: :toggle_cook, label: "Auto cook", keys: "a" },
+]
+
+var listener = shortcuts.Listener()
+
+pub fn hear(event: KeyEvent) {
+  chosen = @listener.press(event, @commands) else return
+  match chosen {
+    :order(order) => game.order(order)
+    :toggle_heat => game.toggle_heat()
+    :toggle_hurry => game.toggle_hurry()
+    :toggle_cook => game.toggle_cook()
+  }
+}
