@@ -8,6 +8,7 @@ import ../picture/views
 import ../rules/cook { Cook }
 import ../rules/kitchen { Hand, Kitchen, Order }
 import ../rules/verdict
+import ./bell
 import ./history { History, Sample }
 import ./readout { Readout }
 import ./scores
@@ -129,6 +130,7 @@ fn obey(edit kitchen: Kitchen, order: Order) {
 }
 
 fn show(readout: Readout) {
+  if readout.status == :ready and @shown.status != :ready and @cook is none { bell.ring() }
   @shown = readout
   @history.record(Sample {
     seconds: readout.seconds,
