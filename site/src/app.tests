@@ -1,47 +1,10 @@
-import test_tabs { BrowserTab, TestColor, css, open_blank_tab, open_tab, role, wait }
+import test_tabs { css, open_tab, role, wait }
+import ./helpers {
+  colors_around, cutaway_color, frost_around, is_hot_gold, is_ice_blue, look, open_kitchen,
+  open_page, oven_color, oven_pixel, point_in_oven, table_color,
+}
 
 with test_tabs
-
-// The GPU is drawn in software, so it draws only when a test is about to look.
-fn open_page() -> BrowserTab {
-  tab = open_blank_tab()
-  tab.add_gpu()
-  tab.resize(960, 600)
-  tab.set_frame_rate(10)
-  tab.set_gpu_drawing(false)
-  tab.visit("/")
-  tab
-}
-
-// Choosing a dish takes over from the cook.
-fn open_kitchen() -> BrowserTab {
-  tab = open_page()
-  tab.click("Lasagne")
-  wait(500ms)
-  tab
-}
-
-fn look(tab: BrowserTab) {
-  tab.set_gpu_drawing(true)
-  wait(200ms)
-  tab.set_gpu_drawing(false)
-}
-
-// The pixel for a place in the oven, in morsel widths from its center. The picture is 46 high.
-fn oven_pixel(tab: BrowserTab, x: F64, y: F64) -> (F64, F64) {
-  box = tab.bounding_box(css("#oven"))
-  (box.width / 2.0 + x * box.height / 46.0, box.height / 2.0 + y * box.height / 46.0)
-}
-
-fn oven_color(tab: BrowserTab, x: F64, y: F64) -> TestColor {
-  (left, top) = oven_pixel(tab, x, y)
-  tab.color_at(css("#oven"), left, top)
-}
-
-fn point_in_oven(tab: BrowserTab, x: F64, y: F64) {
-  (left, top) = oven_pixel(tab, x, y)
-  tab.point_at(css("#oven"), left, top)
-}
 
 test "the oven has a teal plate, and glows only where the waves are strong" {
   set_time_limit(8m)
@@ -59,20 +22,6 @@ test "a browser with no GPU is told what it lacks" {
   tab = open_tab("/")
   wait(100ms)
   expect tab.is_visible("This page needs WebGPU.")
-}
-
-// The colors at 20 places on a circle around the center of the plate.
-fn colors_around(tab: BrowserTab, radius: F64) -> List<TestColor> {
-  List.filled_by(20, k => {
-    angle = F64(k) * 0.314
-    oven_color(tab, angle.cos() * radius, angle.sin() * radius)
-  })
-}
-
-// Frost is patchy, so this counts it at several places.
-fn frost_around(tab: BrowserTab, radius: F64) -> Int {
-  colors_around(tab, radius)
-    .count(color => color.b > 160 and color.r > 120 and color.b > color.r - 15)
 }
 
 test "the lasagne starts frosty, and thaws at the edge before the middle" {
@@ -128,20 +77,6 @@ test "the display keeps the oven's time, and starts afresh with a new dish" {
   expect tab.texts(role(:timer)) == ["0:00"] and tab.attribute("Stew", "aria-pressed") == "true"
 }
 
-// The color in the cutaway, at a distance from its center and a height above the plate.
-fn cutaway_color(tab: BrowserTab, x: F64, height: F64) -> TestColor {
-  box = tab.bounding_box(css("#cutaway"))
-  scale = box.height / 9.6
-  (left, top) = (box.width / 2.0 + x * scale, box.height / 2.0 + (3.7 - height * 0.8) * scale)
-  tab.color_at(css("#cutaway"), left, top)
-}
-
-fn is_ice_blue(color: TestColor) -> Bool {
-  color.b > 200 and color.b > color.r + 20 and color.g > 140
-}
-
-fn is_hot_gold(color: TestColor) -> Bool { color.r > 200 and color.g > 120 and color.b < 170 }
-
 // With the turntable off, the lasagne has a strong spot under its left end.
 test "the cutaway and the heat map show ice in the middle of a dinner that's boiling" {
   set_time_limit(8m)
@@ -154,13 +89,6 @@ test "the cutaway and the heat map show ice in the middle of a dinner that's boi
   expect is_ice_blue(cutaway_color(tab, 0.0, 2.0)) and is_hot_gold(cutaway_color(tab, -8.0, 2.0))
   expect cutaway_color(tab, 0.0, 9.0).b < 60
   expect is_ice_blue(oven_color(tab, 0.0, 2.0)) and is_hot_gold(oven_color(tab, -8.0, 2.0))
-}
-
-// The color on the table, whose picture is 37 high, and has the plate's center 4 below its own.
-fn table_color(tab: BrowserTab, x: F64, y: F64) -> TestColor {
-  box = tab.bounding_box(css("#oven"))
-  scale = box.height / 37.0
-  tab.color_at(css("#oven"), box.width / 2.0 + x * scale, box.height / 2.0 + (y + 4.0) * scale)
 }
 
 test "a dinner that's served too soon is cut open on the cloth, and can be put back" {
@@ -308,4 +236,34 @@ test "the dinner waits while the GPU is away, and is drawn again when it's back"
   look(tab)
   plate = oven_color(tab, 0.0, 16.0)
   expect tab.texts(role(:timer))[0].starts_with("0:4") and plate.b > plate.r + 30
+}
+
+test "the food turns clockwise with the plate" {
+  set_time_limit(8m)
+  tab = open_kitchen()
+  tab.click("Sausage and mash")
+  wait(200ms)
+  tab.click("Full")
+  wait(3s)
+  tab.click("Rest")
+  wait(1s)
+  look(tab)
+
+  // A quarter turn takes the mash from the bottom left to the top left, which was bare.
+  expect oven_color(tab, -9.0, -7.0).r > 100 and oven_color(tab, 3.0, -13.0).r < 70
+}
+
+test "the heat map rings the coldest bite, and dashes show where the cutaway is taken" {
+  set_time_limit(8m)
+  tab = open_kitchen()
+  tab.click("Heat map")
+  wait(2s)
+  look(tab)
+
+  // All the morsels are as cold as each other, so the ring is on the first. That's the sauce at
+  // (-3.5, -7.8), along the top edge.
+  above_it = List.filled_by(12, k => oven_color(tab, -3.5, -8.5 - F64(k) * 0.1))
+  along_slice = List.filled_by(12, k => oven_color(tab, 12.0 + F64(k) * 0.1, -7.8))
+  expect above_it.any(color => color.r > 200)
+  expect along_slice.any(color => color.r > 80) and along_slice.any(color => color.r < 50)
 }
