@@ -6,7 +6,7 @@ import ./plate { Spot }
 
 // For one tick, each morsel trades heat with those that it touches, and loses some to the air.
 pub fn spread_heat(edit meal: Meal, pile: Pile) {
-  claim meal.absorbed == old meal.absorbed
+  claim meal.absorbed == old meal.absorbed and meal.morsels.size == old meal.morsels.size
 
   for spot in plate.spots {
     stack = pile.stacks[spot]
@@ -33,6 +33,8 @@ const slide_chance: F32 = 0.12
 
 // Thawed morsels slide off steps that are too steep for them. Frozen ones hold any shape.
 pub fn slump(edit pile: Pile, meal: Meal, tick: Int) {
+  claim pile.size == old pile.size
+
   for spot in plate.spots {
     top = meal.morsels[pile.stacks[spot].last() else continue]
     if top.has_ice() or random(tick *% plate.spot_count +% spot) > slide_chance { continue }

@@ -18,6 +18,8 @@ pub fn Dish.next(self) -> Dish { Dish.all[(Int(self) + 1) % Dish.all.size] }
 
 // Takes a dish out of the freezer and puts it on the plate.
 pub fn Dish.plate_up(self) -> (Meal, Pile) {
+  claim result.0.morsels.size == result.1.size
+
   var foods = List<Food>(), stacks = Pile.empty()
   for spot in plate.spots {
     for food in @stack_at(plate.place_of(spot), spot * pile.tallest) {

@@ -60,7 +60,11 @@ pub fn Morsel.thaw(self) -> Int {
   (@heat - heat_to_melting_point).clamp(0, @food.melting_heat()) * 100 / @food.melting_heat()
 }
 
-pub fn Morsel.has_ice(self) -> Bool { @heat < heat_when_thawed(@food) }
+pub fn Morsel.has_ice(self) -> Bool {
+  claim result == (@heat < 7200 + @food.water * 668)
+
+  @heat < heat_when_thawed(@food)
+}
 
 // How strongly it soaks up microwaves. This grows as it thaws, which is why a thawed spot runs away
 // from the ice around it.

@@ -38,6 +38,8 @@ pub type Oven {
 }
   // The food never absorbs more than the oven has sent out.
   claim @meal.absorbed <= @supplied
+  // The morsels on the plate are the same ones whose heat is counted.
+  claim @pile.size == @meal.morsels.size
 
 pub fn Oven.new(dish: Dish) -> Oven {
   (meal, pile) = dish.plate_up()
@@ -86,6 +88,7 @@ fn Oven.tick(edit self) {
 
 fn absorb_all(edit meal: Meal, shares: [Int]) {
   claim meal.absorbed == old meal.absorbed + shares.sum()
+  claim meal.morsels.size == old meal.morsels.size
 
   for id, share in shares { meal.absorb(id, share) }
 }

@@ -51,15 +51,3 @@ pub fn Pile.shift(edit self, from: Spot, layer: Int, to: Spot) {
 }
 
 pub fn Pile.shift_top(edit self, from: Spot, to: Spot) { @shift(from, @height(from) - 1, to) }
-
-pub data Position { spot: Spot, layer: Int }
-
-// Where each morsel is, listed by its id.
-pub fn Pile.positions(self) -> List<Position> {
-  var positions = List.filled(@size, Position { spot: 0, layer: 0 })
-  for spot in plate.spots {
-    for layer, id in @stacks[spot] { positions[id] = Position { spot, layer } }
-  }
-
-  positions
-}

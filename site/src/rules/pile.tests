@@ -12,11 +12,6 @@ test "the morsels above one that's pulled out drop down" {
   var pile = tower(3)
   pile.shift(center, 0, center + 1)
   expect pile.stacks[center] == [1, 2] and pile.stacks[center + 1] == [0]
-  expect pile.positions() == [
-    Position { spot: center + 1, layer: 0 },
-    Position { spot: center, layer: 0 },
-    Position { spot: center, layer: 1 },
-  ]
 }
 
 test "food can't be pushed off the plate, or onto a full stack" {

@@ -22,6 +22,8 @@ const stiffness_of_ice: F32 = 0.45
 pub data Stroke { tool: Tool, at: Vec2, sweep: Vec2 = Vec2.zero(), seed: Int }
 
 pub fn Stroke.apply(self, edit pile: Pile, meal: Meal) {
+  claim pile.size == old pile.size
+
   for spot in plate.spots_near(@at, @tool.reach) {
     top = meal.morsels[pile.stacks[spot].last() else continue]
     if @dice(spot, 0) > @tool.pace * (if top.has_ice() { stiffness_of_ice } else { 1 }) { continue }
