@@ -16,6 +16,10 @@ test "the oven has a teal plate, and glows only where the waves are strong" {
     (oven_color(tab, 0.0, 16.0), oven_color(tab, -18.7, -13.8), oven_color(tab, -24.0, 7.0))
   expect plate.b > plate.r + 30
   expect strong.r > 120 and weak.r < 50
+
+  // The rings of a strong spot show over the plate too.
+  expect every k in 0..30 { oven_color(tab, -1.5 + F64(k) * 0.1, 13.0).r < 70 }
+  expect any k in 0..30 { oven_color(tab, -7.0 + F64(k) * 0.1, -13.2).r > 100 }
 }
 
 test "a browser with no GPU is told what it lacks" {
@@ -51,8 +55,10 @@ test "digging opens the door, shows the spoon, and leaves a hole down to the pla
   expect handle.r > handle.b + 50
 
   tab.pointer_up()
-  point_in_oven(tab, 22.0, 20.0)
+  point_in_oven(tab, 5.0, -20.0)
   look(tab)
+  moved_handle = oven_color(tab, 13.7, -9.0)
+  expect moved_handle.r > moved_handle.b + 50
   hole = oven_color(tab, 0.0, 0.0)
   expect tab.is_visible("Heating") and hole.b > hole.r + 20 and hole.r < 70
 }
@@ -88,6 +94,7 @@ test "the cutaway and the heat map show ice in the middle of a dinner that's boi
   look(tab)
   expect is_ice_blue(cutaway_color(tab, 0.0, 2.0)) and is_hot_gold(cutaway_color(tab, -8.0, 2.0))
   expect cutaway_color(tab, 0.0, 9.0).b < 60
+  expect is_ice_blue(cutaway_color(tab, 2.5, 0.5)) and cutaway_color(tab, 2.5, 6.0).g < 140
   expect is_ice_blue(oven_color(tab, 0.0, 2.0)) and is_hot_gold(oven_color(tab, -8.0, 2.0))
 }
 
@@ -190,9 +197,10 @@ test "peas are drawn one by one" {
   wait(1s)
   look(tab)
 
-  // What shows between the peas is a much darker green than they are.
+  // What shows between the peas is much darker than they are.
   across = List.filled_by(30, k => oven_color(tab, 4.0 + F64(k) * 0.2, 8.5))
   expect across.count(color => color.g > 140 and color.g > color.r + 30) > 8
+  expect List.filled_by(29, k => (across[k + 1].g - across[k].g).abs()).count(jump => jump > 20) > 6
 }
 
 test "the keys work the oven, and the guide lists them" {
@@ -249,8 +257,10 @@ test "the food turns clockwise with the plate" {
   wait(1s)
   look(tab)
 
-  // A quarter turn takes the mash from the bottom left to the top left, which was bare.
+  // A quarter turn takes the mash from the bottom left to the top left, and the bare part of the
+  // plate from the top left to the top right.
   expect oven_color(tab, -9.0, -7.0).r > 100 and oven_color(tab, 3.0, -13.0).r < 70
+  expect oven_color(tab, 7.0, -11.0).r < 70 and oven_color(tab, -7.0, 11.0).g > 110
 }
 
 test "the heat map rings the coldest bite, and dashes show where the cutaway is taken" {
