@@ -1,4 +1,4 @@
-import test_tabs { css, open_tab, role, wait }
+import test_tabs { BrowserTab, css, open_tab, role, wait }
 import ./helpers {
   colors_around, cutaway_color, frost_around, is_hot_gold, is_ice_blue, look, open_kitchen,
   open_page, oven_color, oven_pixel, point_in_oven, table_color,
@@ -6,61 +6,10 @@ import ./helpers {
 
 with test_tabs
 
-test "the oven has a teal plate, and glows only where the waves are strong" {
-  set_time_limit(8m)
-  tab = open_kitchen()
-  tab.click("Full")
-  wait(1s)
-  look(tab)
-  (plate, strong, weak) =
-    (oven_color(tab, 0.0, 16.0), oven_color(tab, -18.7, -13.8), oven_color(tab, -24.0, 7.0))
-  expect plate.b > plate.r + 30
-  expect strong.r > 120 and weak.r < 50
-
-  // The rings of a strong spot show over the plate too.
-  expect every k in 0..30 { oven_color(tab, -1.5 + F64(k) * 0.1, 13.0).r < 70 }
-  expect any k in 0..30 { oven_color(tab, -7.0 + F64(k) * 0.1, -13.2).r > 100 }
-}
-
 test "a browser with no GPU is told what it lacks" {
   tab = open_tab("/")
   wait(100ms)
   expect tab.is_visible("This page needs WebGPU.")
-}
-
-test "the lasagne starts frosty, and thaws at the edge before the middle" {
-  set_time_limit(8m)
-  tab = open_kitchen()
-  look(tab)
-  expect frost_around(tab, 5.0) > 10 and frost_around(tab, 1.0) > 10
-
-  tab.click("Full")
-  wait(14s)
-  look(tab)
-  expect frost_around(tab, 5.0) == 0 and frost_around(tab, 1.0) > 5
-  edge = oven_color(tab, 0.0, 5.5)
-  expect edge.r > edge.b + 90
-}
-
-test "digging opens the door, shows the spoon, and leaves a hole down to the plate" {
-  set_time_limit(8m)
-  tab = open_kitchen()
-  tab.click("Full")
-  point_in_oven(tab, 0.0, 0.0)
-  tab.pointer_down()
-  wait(2s)
-  expect tab.is_visible("Door open")
-  look(tab)
-  handle = oven_color(tab, 8.7, 11.0)
-  expect handle.r > handle.b + 50
-
-  tab.pointer_up()
-  point_in_oven(tab, 5.0, -20.0)
-  look(tab)
-  moved_handle = oven_color(tab, 13.7, -9.0)
-  expect moved_handle.r > moved_handle.b + 50
-  hole = oven_color(tab, 0.0, 0.0)
-  expect tab.is_visible("Heating") and hole.b > hole.r + 20 and hole.r < 70
 }
 
 test "the display keeps the oven's time, and starts afresh with a new dish" {
@@ -81,46 +30,6 @@ test "the display keeps the oven's time, and starts afresh with a new dish" {
   tab.click("Stew")
   wait(1s)
   expect tab.texts(role(:timer)) == ["0:00"] and tab.attribute("Stew", "aria-pressed") == "true"
-}
-
-// With the turntable off, the lasagne has a strong spot under its left end.
-test "the cutaway and the heat map show ice in the middle of a dinner that's boiling" {
-  set_time_limit(8m)
-  tab = open_kitchen()
-  for button in ["Turntable", "Heat map", "Hurry", "Full"] { tab.click(button) }
-  wait(8s)
-  point_in_oven(tab, 15.0, 0.5)
-  wait(1s)
-  look(tab)
-  expect is_ice_blue(cutaway_color(tab, 0.0, 2.0)) and is_hot_gold(cutaway_color(tab, -8.0, 2.0))
-  expect cutaway_color(tab, 0.0, 9.0).b < 60
-  expect is_ice_blue(cutaway_color(tab, 2.5, 0.5)) and cutaway_color(tab, 2.5, 6.0).g < 140
-  expect is_ice_blue(oven_color(tab, 0.0, 2.0)) and is_hot_gold(oven_color(tab, -8.0, 2.0))
-}
-
-test "a dinner that's served too soon is cut open on the cloth, and can be put back" {
-  set_time_limit(8m)
-  tab = open_kitchen()
-  for button in ["Turntable", "Hurry", "Full"] { tab.click(button) }
-  wait(9s)
-  tab.click("Serve")
-  wait(5s)
-  expect tab.texts(css(".headline h2")) == ["Frozen in the middle"]
-  expect tab.is_visible(role(:img, "0 stars")) and tab.is_disabled("Full")
-
-  // The pointer takes the slice to the center of the plate.
-  box = tab.bounding_box(css("#oven"))
-  tab.point_at(css("#oven"), box.width / 2.0, box.height * (0.5 + 4.0 / 37.0))
-  wait(1s)
-  look(tab)
-  (cheese, cloth) = (table_color(tab, 6.0, -7.0), table_color(tab, 22.0, 9.0))
-  expect is_ice_blue(table_color(tab, 0.0, -3.0)) and is_hot_gold(table_color(tab, -8.0, -3.0))
-  expect is_ice_blue(table_color(tab, 0.0, 2.0))
-  expect cheese.r > cheese.b + 60 and cloth.r > cloth.b + 20
-
-  tab.click("Put it back")
-  wait(1s)
-  expect tab.count(css(".headline")) == 0 and tab.is_visible("Resting")
 }
 
 test "the cook is at work when the page opens, until someone presses the food" {
@@ -163,9 +72,202 @@ test "the ledger adds up, and the chart shows the hottest bite running away from
   expect (tab.attribute(css(".coldest"), "points") else "").ends_with(",90.7")
 }
 
-test "a dinner that's left on full power gets ready, steams, and earns one star, which is kept" {
+test "the keys work the oven, and the guide lists them" {
   set_time_limit(8m)
   tab = open_kitchen()
+  for key in ["3", "e", "m"] { tab.press(key) }
+  wait(200ms)
+  expect tab.texts(css("aside [aria-pressed=true]")) == ["Pulse", "Stir", "Heat map", "Turntable"]
+
+  tab.click("How it works")
+  expect tab.is_visible("Why is it frozen in the middle?") and tab.count(css(".shortcuts dt")) == 12
+  tab.click("Close")
+  expect not tab.is_visible("Why is it frozen in the middle?")
+}
+
+// Software GPUs that draw at the same time slow each other tenfold, and tests run side by side. So
+// all the checks that draw are in this one test. The last one leaves a star in the menu.
+test "each thing that the viewer watches is drawn" {
+  set_time_limit(20m)
+  in_new_kitchen(check_oven)
+  in_new_kitchen(check_frost)
+  in_new_kitchen(check_digging)
+  in_new_kitchen(check_cutaway)
+  in_new_kitchen(check_serving)
+  in_new_kitchen(check_peas)
+  in_new_kitchen(check_phone)
+  in_new_kitchen(check_lost_gpu)
+  in_new_kitchen(check_turning)
+  in_new_kitchen(check_markers)
+  in_new_kitchen(check_overcooking)
+}
+
+fn in_new_kitchen(check: fn(BrowserTab)) {
+  tab = open_kitchen()
+  check(tab)
+  tab.close()
+}
+
+// The oven has a teal plate, and glows only where the waves are strong.
+fn check_oven(tab: BrowserTab) {
+  tab.click("Full")
+  wait(1s)
+  look(tab)
+  (plate, strong, weak) =
+    (oven_color(tab, 0.0, 16.0), oven_color(tab, -18.7, -13.8), oven_color(tab, -24.0, 7.0))
+  expect plate.b > plate.r + 30
+  expect strong.r > 120 and weak.r < 50
+
+  // The rings of a strong spot show over the plate too.
+  expect every k in 0..30 { oven_color(tab, -1.5 + F64(k) * 0.1, 13.0).r < 70 }
+  expect any k in 0..30 { oven_color(tab, -7.0 + F64(k) * 0.1, -13.2).r > 100 }
+}
+
+// The lasagne starts frosty, and thaws at the edge before the middle.
+fn check_frost(tab: BrowserTab) {
+  look(tab)
+  expect frost_around(tab, 5.0) > 10 and frost_around(tab, 1.0) > 10
+
+  tab.click("Full")
+  wait(14s)
+  look(tab)
+  expect frost_around(tab, 5.0) == 0 and frost_around(tab, 1.0) > 5
+  edge = oven_color(tab, 0.0, 5.5)
+  expect edge.r > edge.b + 90
+}
+
+// Digging opens the door, shows the spoon, and leaves a hole down to the plate.
+fn check_digging(tab: BrowserTab) {
+  tab.click("Full")
+  point_in_oven(tab, 0.0, 0.0)
+  tab.pointer_down()
+  wait(2s)
+  expect tab.is_visible("Door open")
+  look(tab)
+  handle = oven_color(tab, 8.7, 11.0)
+  expect handle.r > handle.b + 50
+
+  tab.pointer_up()
+  point_in_oven(tab, 5.0, -20.0)
+  look(tab)
+  moved_handle = oven_color(tab, 13.7, -9.0)
+  expect moved_handle.r > moved_handle.b + 50
+  hole = oven_color(tab, 0.0, 0.0)
+  expect tab.is_visible("Heating") and hole.b > hole.r + 20 and hole.r < 70
+}
+
+// The cutaway and the heat map show ice in the middle of a dinner that's boiling.
+// With the turntable off, the lasagne has a strong spot under its left end.
+fn check_cutaway(tab: BrowserTab) {
+  for button in ["Turntable", "Heat map", "Hurry", "Full"] { tab.click(button) }
+  wait(8s)
+  point_in_oven(tab, 15.0, 0.5)
+  wait(1s)
+  look(tab)
+  expect is_ice_blue(cutaway_color(tab, 0.0, 2.0)) and is_hot_gold(cutaway_color(tab, -8.0, 2.0))
+  expect cutaway_color(tab, 0.0, 9.0).b < 60
+  expect is_ice_blue(cutaway_color(tab, 2.5, 0.5)) and cutaway_color(tab, 2.5, 6.0).g < 140
+  expect is_ice_blue(oven_color(tab, 0.0, 2.0)) and is_hot_gold(oven_color(tab, -8.0, 2.0))
+}
+
+// A dinner that's served too soon is cut open on the cloth, and can be put back.
+fn check_serving(tab: BrowserTab) {
+  for button in ["Turntable", "Hurry", "Full"] { tab.click(button) }
+  wait(9s)
+  tab.click("Serve")
+  wait(5s)
+  expect tab.texts(css(".headline h2")) == ["Frozen in the middle"]
+  expect tab.is_visible(role(:img, "0 stars")) and tab.is_disabled("Full")
+
+  // The pointer takes the slice to the center of the plate.
+  box = tab.bounding_box(css("#oven"))
+  tab.point_at(css("#oven"), box.width / 2.0, box.height * (0.5 + 4.0 / 37.0))
+  wait(1s)
+  look(tab)
+  (cheese, cloth) = (table_color(tab, 6.0, -7.0), table_color(tab, 22.0, 9.0))
+  expect is_ice_blue(table_color(tab, 0.0, -3.0)) and is_hot_gold(table_color(tab, -8.0, -3.0))
+  expect is_ice_blue(table_color(tab, 0.0, 2.0))
+  expect cheese.r > cheese.b + 60 and cloth.r > cloth.b + 20
+
+  tab.click("Put it back")
+  wait(1s)
+  expect tab.count(css(".headline")) == 0 and tab.is_visible("Resting")
+}
+
+// Peas are drawn one by one.
+fn check_peas(tab: BrowserTab) {
+  for button in ["Sausage and mash", "Turntable", "Hurry", "Full"] { tab.click(button) }
+  wait(14s)
+  tab.click("Rest")
+  wait(1s)
+  look(tab)
+
+  // What shows between the peas is much darker than they are.
+  across = List.filled_by(30, k => oven_color(tab, 4.0 + F64(k) * 0.2, 8.5))
+  expect across.count(color => color.g > 140 and color.g > color.r + 30) > 8
+  expect List.filled_by(29, k => (across[k + 1].g - across[k].g).abs()).count(jump => jump > 20) > 6
+}
+
+// The page fits a phone, where a finger digs and then leaves no tool behind.
+fn check_phone(tab: BrowserTab) {
+  tab.resize(390, 800)
+  expect not tab.overflows_horizontally(css("html"))
+
+  box = tab.bounding_box(css("#oven"))
+  tab.finger_down(css("#oven"), box.width / 2.0, box.height / 2.0)
+  wait(2s)
+  tab.finger_up()
+  look(tab)
+  hole = oven_color(tab, 0.0, 0.5)
+  expect hole.b > hole.r + 20 and hole.r < 70
+}
+
+// The dinner waits while the GPU is away, and is drawn again when it's back.
+fn check_lost_gpu(tab: BrowserTab) {
+  tab.click("Full")
+  wait(5s)
+  tab.lose_gpu(missing_for: 5s)
+  wait(4s)
+  expect tab.texts(role(:timer)) == ["0:30"]
+
+  wait(4s)
+  look(tab)
+  plate = oven_color(tab, 0.0, 16.0)
+  expect tab.texts(role(:timer))[0].starts_with("0:4") and plate.b > plate.r + 30
+}
+
+// The food turns clockwise with the plate.
+fn check_turning(tab: BrowserTab) {
+  tab.click("Sausage and mash")
+  wait(200ms)
+  tab.click("Full")
+  wait(3s)
+  tab.click("Rest")
+  wait(1s)
+  look(tab)
+
+  // A quarter turn takes the mash from the bottom left to the top left, and the bare part of the
+  // plate from the top left to the top right.
+  expect oven_color(tab, -9.0, -7.0).r > 100 and oven_color(tab, 3.0, -13.0).r < 70
+  expect oven_color(tab, 7.0, -11.0).r < 70 and oven_color(tab, -7.0, 11.0).g > 110
+}
+
+// The heat map rings the coldest bite, and dashes show where the cutaway is taken.
+fn check_markers(tab: BrowserTab) {
+  tab.click("Heat map")
+  wait(2s)
+  look(tab)
+
+  // All the morsels are as cold as each other, so the ring is on the first. That's the sauce at
+  // (-3.5, -7.8), along the top edge.
+  above_it = List.filled_by(12, k => oven_color(tab, -3.5, -8.5 - F64(k) * 0.1))
+  along_slice = List.filled_by(12, k => oven_color(tab, 12.0 + F64(k) * 0.1, -7.8))
+  expect above_it.any(color => color.r > 200)
+  expect along_slice.any(color => color.r > 80) and along_slice.any(color => color.r < 50)
+}
+
+// A dinner that's left on full power gets ready, steams, and earns one star, which is kept.
+fn check_overcooking(tab: BrowserTab) {
   for button in ["Hurry", "Full"] { tab.click(button) }
   wait(30s)
   expect tab.is_visible("Heating")
@@ -186,94 +288,4 @@ test "a dinner that's left on full power gets ready, steams, and earns one star,
   expect tab.attribute("Curry and rice", "aria-pressed") == "true"
   tab.reload()
   expect tab.texts(css(".menu button"))[..2] == ["Lasagne ★☆☆", "Curry and rice"]
-}
-
-test "peas are drawn one by one" {
-  set_time_limit(8m)
-  tab = open_kitchen()
-  for button in ["Sausage and mash", "Turntable", "Hurry", "Full"] { tab.click(button) }
-  wait(14s)
-  tab.click("Rest")
-  wait(1s)
-  look(tab)
-
-  // What shows between the peas is much darker than they are.
-  across = List.filled_by(30, k => oven_color(tab, 4.0 + F64(k) * 0.2, 8.5))
-  expect across.count(color => color.g > 140 and color.g > color.r + 30) > 8
-  expect List.filled_by(29, k => (across[k + 1].g - across[k].g).abs()).count(jump => jump > 20) > 6
-}
-
-test "the keys work the oven, and the guide lists them" {
-  set_time_limit(8m)
-  tab = open_kitchen()
-  for key in ["3", "e", "m"] { tab.press(key) }
-  wait(200ms)
-  expect tab.texts(css("aside [aria-pressed=true]")) == ["Pulse", "Stir", "Heat map", "Turntable"]
-
-  tab.click("How it works")
-  expect tab.is_visible("Why is it frozen in the middle?") and tab.count(css(".shortcuts dt")) == 12
-  tab.click("Close")
-  expect not tab.is_visible("Why is it frozen in the middle?")
-}
-
-test "the page fits a phone, where a finger digs and then leaves no tool behind" {
-  set_time_limit(8m)
-  tab = open_kitchen()
-  tab.resize(390, 800)
-  expect not tab.overflows_horizontally(css("html"))
-
-  box = tab.bounding_box(css("#oven"))
-  tab.finger_down(css("#oven"), box.width / 2.0, box.height / 2.0)
-  wait(2s)
-  tab.finger_up()
-  look(tab)
-  hole = oven_color(tab, 0.0, 0.5)
-  expect hole.b > hole.r + 20 and hole.r < 70
-}
-
-test "the dinner waits while the GPU is away, and is drawn again when it's back" {
-  set_time_limit(8m)
-  tab = open_kitchen()
-  tab.click("Full")
-  wait(5s)
-  tab.lose_gpu(missing_for: 5s)
-  wait(4s)
-  expect tab.texts(role(:timer)) == ["0:30"]
-
-  wait(4s)
-  look(tab)
-  plate = oven_color(tab, 0.0, 16.0)
-  expect tab.texts(role(:timer))[0].starts_with("0:4") and plate.b > plate.r + 30
-}
-
-test "the food turns clockwise with the plate" {
-  set_time_limit(8m)
-  tab = open_kitchen()
-  tab.click("Sausage and mash")
-  wait(200ms)
-  tab.click("Full")
-  wait(3s)
-  tab.click("Rest")
-  wait(1s)
-  look(tab)
-
-  // A quarter turn takes the mash from the bottom left to the top left, and the bare part of the
-  // plate from the top left to the top right.
-  expect oven_color(tab, -9.0, -7.0).r > 100 and oven_color(tab, 3.0, -13.0).r < 70
-  expect oven_color(tab, 7.0, -11.0).r < 70 and oven_color(tab, -7.0, 11.0).g > 110
-}
-
-test "the heat map rings the coldest bite, and dashes show where the cutaway is taken" {
-  set_time_limit(8m)
-  tab = open_kitchen()
-  tab.click("Heat map")
-  wait(2s)
-  look(tab)
-
-  // All the morsels are as cold as each other, so the ring is on the first. That's the sauce at
-  // (-3.5, -7.8), along the top edge.
-  above_it = List.filled_by(12, k => oven_color(tab, -3.5, -8.5 - F64(k) * 0.1))
-  along_slice = List.filled_by(12, k => oven_color(tab, 12.0 + F64(k) * 0.1, -7.8))
-  expect above_it.any(color => color.r > 200)
-  expect along_slice.any(color => color.r > 80) and along_slice.any(color => color.r < 50)
 }
