@@ -196,15 +196,17 @@ fn check_serving(tab: BrowserTab) {
 
 // Peas are drawn one by one.
 fn check_peas(tab: BrowserTab) {
-  for button in ["Sausage and mash", "Turntable", "Hurry", "Full"] { tab.click(button) }
-  wait(14s)
+  for button in ["Sausage and mash", "Hurry", "Full"] { tab.click(button) }
+
+  // Four whole turns thaw the peas, and bring them back to where they were.
+  wait(16s)
   tab.click("Rest")
   wait(1s)
   look(tab)
 
   // What shows between the peas is much darker than they are.
   across = List.filled_by(30, k => oven_color(tab, 4.0 + F64(k) * 0.2, 8.5))
-  expect across.count(color => color.g > 140 and color.g > color.r + 30) > 8
+  expect across.count(color => color.g > 130 and color.g > color.b + 50) > 8
   expect List.filled_by(29, k => (across[k + 1].g - across[k].g).abs()).count(jump => jump > 20) > 6
 }
 
