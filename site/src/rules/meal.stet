@@ -97,9 +97,25 @@ pub fn Meal.coldest(self) -> MorselId {
   found
 }
 
-pub fn Meal.lowest_temperature(self) -> Temperature { @morsels[@coldest()].temperature() }
+pub spec fn Meal.has_lowest(self, temperature: Int) -> Bool {
+  (every it in @morsels { it.temperature() >= temperature })
+    and (any it in @morsels { it.temperature() == temperature })
+}
+
+pub spec fn Meal.has_highest(self, temperature: Int) -> Bool {
+  (every it in @morsels { it.temperature() <= temperature })
+    and (any it in @morsels { it.temperature() == temperature })
+}
+
+pub fn Meal.lowest_temperature(self) -> Temperature {
+  claim @has_lowest(result)
+
+  @morsels[@coldest()].temperature()
+}
 
 pub fn Meal.highest_temperature(self) -> Temperature {
+  claim @has_highest(result)
+
   @morsels.map(it => it.temperature()).max() else panic("a meal is never empty")
 }
 

@@ -21,3 +21,21 @@ test "a ready dinner is marked down for being dry, and then for being late" {
   expect judge(peas(8, [166_800]), 101, 100).outcome == :dried_out
   expect judge(peas(8, [166_799]), 101, 100).outcome == :slow
 }
+
+test "a dinner earns a star for being ready, another for being moist, and a third for being on time" {
+  for (meal, seconds, stars) in [
+    (peas(19, [60_639]), 100, 0),
+    (peas(19, [109_639]), 100, 0),
+    (peas(8, [166_800]), 100, 1),
+    (peas(8, [166_800]), 101, 1),
+    (peas(9, [166_800]), 101, 2),
+    (peas(9, [166_800]), 100, 3),
+  ] {
+    expect stars_for(judge(meal, seconds, 100).outcome) == stars
+  }
+}
+
+test "a dinner that's barely over the limit isn't rounded down to it" {
+  served = judge(peas(899, List.filled(100, 166_800)), 100, 100)
+  expect served.outcome == :dried_out and served.dried_percent == 11
+}
