@@ -26,6 +26,10 @@ pub type Kitchen {
   pub readonly verdict: Verdict? = none,
   strokes: Int = 0,
 }
+  // The verdict is true of the meal that's on the table, by the oven's clock and this dish's par.
+  claim if @verdict is some(served) {
+    served.is_true_of(@oven.meal, @oven.steps / 10, @dish.par_seconds) and @oven.power == :rest
+  }
 
 pub fn Kitchen.new(dish: Dish) -> Kitchen {
   var oven = Oven(dish)
@@ -34,6 +38,30 @@ pub fn Kitchen.new(dish: Dish) -> Kitchen {
 }
 
 pub fn Kitchen.obey(edit self, order: Order) {
+  // A new dinner starts from the freezer, and no other order touches the food or the clock.
+  claim if order is :choose(dish) {
+    @dish == dish
+      and @oven.steps == 0
+      and @oven.power == :rest
+      and (every it in @oven.meal.morsels { it.temperature() == -180 })
+  } else {
+    @dish == old @dish
+      and @oven.steps == old @oven.steps
+      and identical(@oven.meal, old @oven.meal)
+      and identical(@oven.pile, old @oven.pile)
+  }
+
+  // Dinner is on the table from when it's served until it's put back or another is chosen.
+  claim (@verdict is not none) == match order {
+    :serve => true
+    :put_back | :choose(_) => false
+    else => old @verdict is not none
+  }
+
+  claim if order is :set_power(power) and @verdict is none { @oven.power == power }
+  claim if order is :set_turntable(is_on) { @oven.has_turntable == is_on }
+  claim @tool == (if order is :pick(tool) { tool } else { old @tool })
+
   match order {
     :choose(dish) => self = Kitchen { ..Kitchen(dish), tool: @tool }
     :set_power(power) => if @verdict is none { @oven.power = power }

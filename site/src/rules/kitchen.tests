@@ -1,3 +1,6 @@
+import ./cook { Cook }
+import ./verdict { Outcome }
+
 fn run(edit kitchen: Kitchen, steps: Int, hand: Hand? = none) {
   for _ in 0..steps { kitchen.step(hand) }
 }
@@ -56,4 +59,19 @@ test "a served dinner stays as it was judged until it's put back" {
   kitchen.obey(:put_back)
   run(edit kitchen, 10)
   expect kitchen.verdict is none and kitchen.oven.seconds() == 6
+}
+
+test "a dinner is judged by the oven's clock, against its own dish's par" {
+  set_time_limit(2m)
+  var kitchen = Kitchen(:stew), helper = Cook(:careful)
+  while not kitchen.oven.meal.is_ready() { helper.step(edit kitchen) }
+
+  // The stew's par is eight minutes, and it's kept warm until then.
+  for (seconds, outcome) in [(480, Outcome.perfect), (481, :slow)] {
+    kitchen.obey(:put_back)
+    kitchen.obey(:set_power(:pulse))
+    while kitchen.oven.seconds() < seconds { kitchen.step(none) }
+    kitchen.obey(:serve)
+    expect kitchen.verdict?.outcome == outcome and kitchen.verdict?.seconds == seconds
+  }
 }

@@ -42,6 +42,8 @@ pub type Oven {
   claim @pile.size == @meal.morsels.size
 
 pub fn Oven.new(dish: Dish) -> Oven {
+  claim result.steps == 0 and result.supplied == 0 and result.meal.absorbed == 0
+
   (meal, pile) = dish.plate_up()
   Oven { meal, pile }
 }
