@@ -77,6 +77,24 @@ pub fn Kitchen.obey(edit self, order: Order) {
 
 // Moves everything on by one of the oven's steps. `hand` is none if there's none near the oven.
 pub fn Kitchen.step(edit self, hand: Hand?) {
+  // Nothing happens to a dinner while it's on the table.
+  claim @verdict == old @verdict and @dish == old @dish
+  claim if @verdict is not none { identical(@oven, old @oven) }
+
+  // The clock starts with the power, and then nothing in the oven stops it, not even the door.
+  claim if @verdict is none and (old @oven.steps > 0 or @oven.is_running()) {
+    @oven.steps == old @oven.steps + 1
+  } else {
+    @oven.steps == old @oven.steps
+  }
+
+  // No hand is ever in the oven while the waves are on, and only a press opens the door.
+  claim if Oven.work called {
+    @oven.is_door_open and @oven.meal.absorbed == old @oven.meal.absorbed
+  }
+
+  claim if @verdict is none and @oven.is_door_open { hand?.is_pressed == true }
+
   last = replace(edit @hand, hand)
   if @verdict is not none { return }
 

@@ -75,3 +75,22 @@ test "a dinner is judged by the oven's clock, against its own dish's par" {
     expect kitchen.verdict?.outcome == outcome and kitchen.verdict?.seconds == seconds
   }
 }
+
+test "the door stops the waves, but not the clock, the creeping or the cooling" {
+  var held = Kitchen(:lasagne)
+  held.obey(:set_power(:full))
+  run(edit held, 2000)
+  var rested = copy held
+  before = copy held.oven.meal
+
+  // This is near enough to open the door, and too far for the spoon to reach any food.
+  run(edit held, 300, hand: press(0, 18.5))
+  expect held.oven.is_door_open and held.oven.seconds() == 230
+  expect held.oven.meal.absorbed == before.absorbed
+  expect held.oven.meal.lost_to_air > before.lost_to_air
+  expect held.oven.meal.morsels.count(it => it.has_ice()) < before.morsels.count(it => it.has_ice())
+
+  rested.obey(:set_power(:rest))
+  run(edit rested, 300)
+  expect held.oven.meal == rested.oven.meal and held.oven.pile == rested.oven.pile
+}

@@ -40,6 +40,7 @@ pub type Oven {
   claim @meal.absorbed <= @supplied
   // The morsels on the plate are the same ones whose heat is counted.
   claim @pile.size == @meal.morsels.size
+  claim @steps >= 0
 
 pub fn Oven.new(dish: Dish) -> Oven {
   claim result.steps == 0 and result.supplied == 0 and result.meal.absorbed == 0
@@ -50,7 +51,11 @@ pub fn Oven.new(dish: Dish) -> Oven {
 
 pub fn Oven.seconds(self) -> Int { @steps / steps_per_second }
 
-pub fn Oven.is_running(self) -> Bool { @power != :rest and not @is_door_open }
+pub fn Oven.is_running(self) -> Bool {
+  claim result == (@power.percent > 0 and not @is_door_open)
+
+  @power != :rest and not @is_door_open
+}
 
 pub fn Oven.is_heating(self) -> Bool {
   @is_running() and @steps % steps_per_pulse * 100 < @power.percent * steps_per_pulse
@@ -71,6 +76,21 @@ pub fn Oven.work(edit self, stroke: Stroke) {
 pub fn Oven.step(edit self) {
   // Nothing is absorbed during a rest, or while the door is open.
   claim if old @is_door_open or old @power == :rest { @meal.absorbed == old @meal.absorbed }
+
+  // Every half second it sends out 400 joules, which is 800 watts, if the power is on for that part
+  // of the 20-second pulse.
+  spec is_tick = old @steps % 5 == 0
+  spec is_on = not old @is_door_open and old @steps % 200 < 2 * old @power.percent
+  claim @supplied == old @supplied + (if is_tick and is_on { 400_000 } else { 0 })
+
+  // Whatever the door and the power are doing, the clock runs, heat creeps and thawed food slumps.
+  claim @steps == old @steps + 1
+  claim creep.spread_heat.calls.size == (if is_tick { 1 } else { 0 })
+  claim creep.slump.calls.size == (if is_tick { 1 } else { 0 })
+
+  // It never works its own controls.
+  claim @power == old @power and @is_door_open == old @is_door_open
+  claim @has_turntable == old @has_turntable
 
   if @is_running() and @has_turntable { @steps_turned += 1 }
   if @steps % steps_per_tick == 0 { @tick() }
