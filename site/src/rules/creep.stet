@@ -35,6 +35,9 @@ const slide_chance: F32 = 0.12
 pub fn slump(edit pile: Pile, meal: Meal, tick: Int) {
   claim pile.size == old pile.size
 
+  // A frozen dinner keeps the shape that it was given.
+  claim if every it in meal.morsels { it.has_ice() } { identical(pile, old pile) }
+
   for spot in plate.spots {
     top = meal.morsels[pile.stacks[spot].last() else continue]
     if top.has_ice() or random(tick *% plate.spot_count +% spot) > slide_chance { continue }

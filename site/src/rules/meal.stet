@@ -21,6 +21,12 @@ pub type Meal {
   // The losses can't balance the books by going negative, or by counting steam that never rose.
   claim @lost_to_air >= 0 and @lost_to_steam == @morsels.sum(it => it.steamed)
   claim @morsels.size > 0
+  // Heat that has been absorbed or lost stays on the books.
+  claim every method {
+    @absorbed >= old @absorbed
+      and @lost_to_air >= old @lost_to_air
+      and @lost_to_steam >= old @lost_to_steam
+  }
 
 pub fn Meal.frozen(foods: [Food]) -> Meal {
   require foods.size > 0
@@ -39,6 +45,9 @@ pub fn Meal.absorb(edit self, id: MorselId, amount: Int) {
   require id < @morsels.size and amount >= 0
   claim @absorbed == old @absorbed + amount and @morsels.size == old @morsels.size
   claim every other in 0..@morsels.size { other == id or @morsels[other] == (old @morsels)[other] }
+
+  // The morsel keeps all of the heat, unless that takes it to the boil.
+  claim @morsels[id].heat == old @morsels[id].heat + amount or @morsels[id].temperature() == 1000
 
   overflow = @morsels[id].warm(amount)
   @absorbed += amount
@@ -63,6 +72,23 @@ pub fn Meal.conduct(edit self, first: MorselId, second: MorselId) {
     @morsels[first].heat <= first_was.heat and @morsels[second].heat >= second_was.heat
   }
 
+  // It does run across any gap of 0.3 °C or more, and never so fast that the two change places.
+  claim if first_was.temperature() >= second_was.temperature() + 3 {
+    @morsels[second].heat > second_was.heat
+      and @morsels[first].temperature() >= @morsels[second].temperature()
+  }
+
+  claim if second_was.temperature() >= first_was.temperature() + 3 {
+    @morsels[first].heat > first_was.heat
+      and @morsels[second].temperature() >= @morsels[first].temperature()
+  }
+
+  // What one gains the other loses, and no other morsel is touched.
+  claim @morsels[first].heat + @morsels[second].heat == first_was.heat + second_was.heat
+  claim every other in 0..@morsels.size {
+    other == first or other == second or @morsels[other] == (old @morsels)[other]
+  }
+
   gap = @morsels[first].temperature() - @morsels[second].temperature()
   if gap == 0 { return }
   (hotter, colder) = if gap > 0 { (first, second) } else { (second, first) }
@@ -79,6 +105,13 @@ pub fn Meal.air(edit self, id: MorselId, open_faces: Int) {
   claim @absorbed == old @absorbed and @morsels.size == old @morsels.size
   claim @lost_to_air >= old @lost_to_air
   claim @morsels[id].temperature() >= min(old @morsels[id].temperature(), room_temperature)
+
+  // What the air gains comes from this morsel alone, and open food above 22.5 °C does lose some.
+  claim @morsels[id].heat == old @morsels[id].heat - (@lost_to_air - old @lost_to_air)
+  claim every other in 0..@morsels.size { other == id or @morsels[other] == (old @morsels)[other] }
+  claim if open_faces > 0 and old @morsels[id].temperature() >= 225 {
+    @lost_to_air > old @lost_to_air
+  }
 
   loss = max(@morsels[id].temperature() - room_temperature, 0) * open_faces / 25
   @morsels[id].cool(loss)

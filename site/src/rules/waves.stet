@@ -70,6 +70,11 @@ pub fn share_out(energy: Size, appetites: [Size]) -> List<Int> {
   // The food never absorbs more than the oven gave.
   claim result.sum() <= energy
 
+  // Each share is in proportion to its appetite, to within a millijoule.
+  claim every at, share in result {
+    share == energy * appetites[at] / (appetites.sum() + wall_appetite)
+  }
+
   total = appetites.sum() + wall_appetite
   var shares = List<Int>()
   for at, appetite in appetites {
