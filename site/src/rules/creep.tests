@@ -1,5 +1,6 @@
 import shading { vec2 }
 import ./food { Food }
+import ./heaps { Heap, Position, morsel_at }
 
 const center: Spot = plate.spot_at(vec2(0, 0)) else 0
 
@@ -37,4 +38,63 @@ test "a tower of peas stands while it's frozen, and falls once it has thawed" {
   for id in 0..6 { meal.absorb(id, 70_000) }
   for tick in 0..200 { slump(edit pile, meal, tick) }
   expect pile.height(center) == 1
+}
+
+fn are_touching(one: Position, other: Position) -> Bool {
+  (apart, above) = ((one.place - other.place).length(), (one.layer - other.layer).abs())
+  (apart < 0.1 and above == 1) or (0.9 < apart < 1.1 and above == 0)
+}
+
+// The hot morsel cools a little with each trade, so it gives up to 15% less than it would at first.
+fn is_nearly(amount: Int, at_first: Int) -> Bool { at_first * 85 / 100 <= amount <= at_first }
+
+// The others are all melting, so they stay at 0 °C and pass nothing on.
+test "a hot morsel in any heap warms just those that it touches, and the air" (
+  shape: Heap,
+  pick: u8,
+) {
+  (shaped, pile) = shape.plate_up()
+  foods = shaped.morsels.map(it => it.food)
+  var meal = Meal.frozen(foods)
+  for id in 0..foods.size { meal.absorb(id, 8000) }
+  hot = Int(pick) % foods.size
+  while meal.morsels[hot].temperature() < 800 { meal.absorb(hot, 40) }
+  spread_heat(edit meal, pile)
+
+  all = heaps.positions(pile)
+  for id, morsel in meal.morsels {
+    if id == hot { continue }
+    flow = 40 * min(foods[id].conductance, foods[hot].conductance)
+    expect is_nearly(morsel.heat - 8000, if are_touching(all[id], all[hot]) { flow } else { 0 })
+  }
+
+  // At 80 °C, an open side loses 24 mJ in a tick, and an open top loses twice that.
+  Position { place, layer } = all[hot]
+  open_sides = heaps.sides.count(side => morsel_at(all, place + side, layer) is none)
+  open_top = if morsel_at(all, place, layer + 1) is none { 2 } else { 0 }
+  expect is_nearly(meal.lost_to_air, (open_sides + open_top) * 24)
+}
+
+fn is_settled(pile: Pile, meal: Meal) -> Bool {
+  plate.spots.all(spot => {
+    top = meal.morsels[pile.stacks[spot].last() else return true]
+    around = heaps.sides.filter_map(side => plate.spot_at(plate.place_of(spot) + side))
+    top.has_ice() or around.all(it => pile.height(spot) - pile.height(it) <= top.food.steepness)
+  })
+}
+
+test "any heap slumps until no thawed food is too steep, and its ice stays put" (shape: Heap) {
+  var (meal, pile) = shape.plate_up()
+  before = heaps.positions(pile)
+  for tick in 0..3000 {
+    if is_settled(pile, meal) { break }
+    slump(edit pile, meal, tick)
+  }
+
+  expect is_settled(pile, meal)
+  after = heaps.positions(pile)
+  expect every id, morsel in meal.morsels { not morsel.has_ice() or after[id] == before[id] }
+
+  for tick in 0..30 { slump(edit pile, meal, tick) }
+  expect heaps.positions(pile) == after
 }

@@ -1,6 +1,7 @@
 import shading { vec2 }
 import ./dishes { Dish }
 import ./food { Food }
+import ./heaps { Heap, Position, morsel_at }
 
 fn spot_at(x: F32, y: F32) -> Int { plate.spot_at(vec2(x, y)) else panic("it's off the plate") }
 
@@ -49,4 +50,33 @@ test "turning carries a morsel through strong and weak spots" {
 
 test "power is shared in proportion to appetite, with the walls" {
   expect share_out(1000, [60_000_000, 0, 20_000_000]) == [600, 0, 200]
+}
+
+// Follows one beam back from a morsel to the first gap, and then fades it on its way in again.
+fn beam_reaching(meal: Meal, all: [Position], id: Int, across: Vec2, up: Int, beam: Int) -> Int {
+  shield = morsel_at(all, all[id].place + across, all[id].layer + up) else return beam
+  entering = beam_reaching(meal, all, shield, across, up, beam)
+  entering * (900 - 3 * meal.morsels[shield].thirst()) / 1000
+}
+
+test "any heap is shielded and fed as it would be if each beam were traced alone" (heap: Heap) {
+  (meal, pile) = heap.plate_up()
+  (all, reaching) = (heaps.positions(pile), exposures(meal, pile))
+  hunger = appetites(meal, pile, vec2(1, 0))
+  for id, morsel in meal.morsels {
+    traced = beam_reaching(meal, all, id, Vec2.zero(), 1, 2000)
+      + heaps.sides.sum(side => beam_reaching(meal, all, id, side, 0, 1000))
+    expect reaching[id] == traced
+
+    // The strength is rounded down to a hundredth.
+    strength = F32(hunger[id]) / F32(traced * morsel.thirst() * 5)
+    expect -0.001 < strength_at(all[id].place) - strength < 0.011
+  }
+}
+
+test "the pattern has strong and weak spots, reaches all of the plate, and is weak in the center" {
+  strengths = plate.spots.map(spot => strength_at(plate.place_of(spot)))
+  expect strengths.all(it => 0.2 <= it <= 2)
+  expect strengths.count(it => it > 1.2) > 50 and strengths.count(it => it < 0.4) > 50
+  expect strength_at(vec2(0, 0)) < 0.4
 }
