@@ -52,3 +52,10 @@ pub fn positions(stacks: Pile) -> List<Position> {
 pub fn morsel_at(all: [Position], place: Vec2, layer: Int) -> Int? {
   all.find_where(it => it.layer == layer and (it.place - place).length() < 0.1)
 }
+
+// The middle of all the food.
+pub fn center_of(stacks: Pile) -> Vec2 {
+  var total = Vec2.zero()
+  for position in positions(stacks) { total += position.place }
+  total / F32(stacks.size)
+}

@@ -1,4 +1,5 @@
 import ./cook { Cook }
+import ./heaps
 import ./verdict { Outcome }
 
 fn run(edit kitchen: Kitchen, steps: Int, hand: Hand? = none) {
@@ -93,4 +94,29 @@ test "the door stops the waves, but not the clock, the creeping or the cooling" 
   rested.obey(:set_power(:rest))
   run(edit rested, 300)
   expect held.oven.meal == rested.oven.meal and held.oven.pile == rested.oven.pile
+}
+
+// The middle of all the food, as a place in the oven.
+fn center_of_food(kitchen: Kitchen) -> Vec2 {
+  heaps.center_of(kitchen.oven.pile).rotate(kitchen.oven.turn())
+}
+
+// The hand goes in a straight line through the middle of the stew, so only its direction can move
+// the food one way or the other.
+test "spreading pushes the food the way that the hand moves, however far the plate has turned" {
+  for steps in [0, 90, 180, 500] {
+    for way in [vec2(1, 0), vec2(0, -1)] {
+      var kitchen = Kitchen(:stew)
+      kitchen.obey(:pick(:spread))
+      kitchen.obey(:set_power(:full))
+      run(edit kitchen, steps)
+      before = center_of_food(kitchen)
+      for k in -100..=100 {
+        kitchen.step(Hand { at: way * F32(k) * 0.12, is_pressed: true })
+      }
+
+      moved = center_of_food(kitchen) - before
+      expect moved.length() > 0.5 and moved.normalize_or_zero().dot(way) > 0.9
+    }
+  }
 }

@@ -1,5 +1,7 @@
 import shading { vec2 }
 import ./dishes { Dish }
+import ./food { Food }
+import ./heaps { Heap, center_of }
 
 fn height_at(pile: Pile, x: F32, y: F32) -> Int {
   pile.height(plate.spot_at(vec2(x, y)) else panic("it's off the plate"))
@@ -49,4 +51,87 @@ test "no strokes, on the plate or off it, lose any food" (strokes: List<(Tool, i
 
   ids = plate.spots.flat_map(spot => pile.stacks[spot]).sorted()
   expect ids.size == meal.morsels.size and every id in 0..ids.size { ids[id] == id }
+}
+
+// A flat block of pasta, four high and four across from its center. 60,000 mJ thaws a morsel.
+fn block(heat: Int) -> (Meal, Pile) {
+  var pile = Pile.empty()
+  for spot in plate.spots_near(vec2(0, 0), 4.1) {
+    for _ in 0..4 { pile.add(spot) }
+  }
+
+  var meal = Meal.frozen(List.filled(pile.size, Food.pasta))
+  for id in 0..pile.size { meal.absorb(id, heat) }
+  (meal, pile)
+}
+
+test "spreading pushes the food the way that the tool is moving, however fast it moves" {
+  for way in heaps.sides {
+    for speed in [F32(0.1), 3] {
+      var (meal, pile) = block(60_000)
+      for seed in 0..20 {
+        Stroke { tool: :spread, at: vec2(0, 0), sweep: way * speed, seed }.apply(edit pile, meal)
+      }
+
+      moved = center_of(pile)
+      expect moved.length() > 1 and moved.normalize_or_zero().dot(way) > 0.9
+    }
+  }
+}
+
+test "heaping draws the food toward the tool" {
+  for way in heaps.sides {
+    var (meal, pile) = block(60_000)
+    for seed in 0..120 {
+      Stroke { tool: :heap, at: way * 5, seed }.apply(edit pile, meal)
+    }
+
+    moved = center_of(pile)
+    expect moved.length() > 1 and moved.normalize_or_zero().dot(way) > 0.9
+  }
+}
+
+// How many morsels change places in 200 strokes, each of which is on a new block.
+fn morsels_moved(tool: Tool, heat: Int) -> Int {
+  (meal, whole) = block(heat)
+  var moved = 0
+  for seed in 0..200 {
+    var pile = copy whole
+    Stroke { tool, at: vec2(0, 0), seed }.apply(edit pile, meal)
+    moved += plate.spots.sum(spot => pile.stacks[spot].count(id => not whole.stacks[spot].has(id)))
+  }
+
+  moved
+}
+
+// Pasta has thawed at 48,616 mJ, so the second block has all but a trace of its ice melted.
+test "every tool moves ice about half as fast as thawed food" {
+  for tool in Tool.all {
+    (frozen, melting, thawed) =
+      (morsels_moved(tool, 0), morsels_moved(tool, 48_615), morsels_moved(tool, 48_616))
+    expect frozen == melting and thawed * 40 < frozen * 100 < thawed * 60
+  }
+}
+
+// Stirring needs food to trade with, which it seldom finds from the edge, so it takes many strokes.
+test "each tool moves the nearest food only once that's within its reach" {
+  (meal, whole) = block(60_000)
+  for tool in Tool.all {
+    for (beyond, is_moved) in [(F32(0.1), false), (F32(-0.1), true)] {
+      var pile = copy whole
+      at = vec2(4 + tool.reach + beyond, 0)
+      for seed in 0..1000 { Stroke { tool, at, seed }.apply(edit pile, meal) }
+      expect (pile != whole) == is_moved
+    }
+  }
+}
+
+test "stirring any heap keeps its shape" (shape: Heap, seed: u16) {
+  (meal, whole) = shape.plate_up()
+  var pile = copy whole
+  for k in 0..60 {
+    Stroke { tool: :stir, at: center_of(whole), seed: Int(seed) + k }.apply(edit pile, meal)
+  }
+
+  expect plate.spots.all(spot => pile.height(spot) == whole.height(spot))
 }
