@@ -8,15 +8,21 @@ pub data Books { absorbed: Int, in_food: Int, air: Int, steam: Int }
 // Rounding each figure by itself could leave them one out, so it's the running totals that are
 // rounded.
 pub fn Books.of(meal: Meal) -> Books {
-  claim result.absorbed == result.in_food + result.air + result.steam
-  claim is_near(result.absorbed, meal.absorbed) and is_near(result.air, meal.lost_to_air)
-  claim is_near(result.in_food, meal.morsels.sum(it => it.heat))
-  claim is_near(result.steam, meal.lost_to_steam)
+  claim result.are_true_of(meal)
 
   steam = meal.lost_to_steam.floor_div(millijoules_per_kilojoule)
   lost = (meal.lost_to_steam + meal.lost_to_air).floor_div(millijoules_per_kilojoule)
   absorbed = meal.absorbed.floor_div(millijoules_per_kilojoule)
   Books { absorbed, in_food: absorbed - lost, air: lost - steam, steam }
+}
+
+// The figures add up, and each is within a kilojoule of the truth.
+pub spec fn Books.are_true_of(self, meal: Meal) -> Bool {
+  @absorbed == @in_food + @air + @steam
+    and is_near(@absorbed, meal.absorbed)
+    and is_near(@in_food, meal.morsels.sum(it => it.heat))
+    and is_near(@air, meal.lost_to_air)
+    and is_near(@steam, meal.lost_to_steam)
 }
 
 spec fn is_near(kilojoules: Int, millijoules: Int) -> Bool {

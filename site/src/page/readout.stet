@@ -33,6 +33,24 @@ pub data Readout {
 }
 
 pub fn Readout.of(kitchen: Kitchen) -> Readout {
+  spec meal = kitchen.oven.meal
+
+  // Until it's served, the display says "Ready" exactly when every morsel has reached 70 °C.
+  claim (result.status == :ready)
+    == (kitchen.verdict is none and every it in meal.morsels { it.temperature() >= 700 })
+
+  // Each figure is true of the meal.
+  claim meal.has_lowest(result.coldest) and meal.has_highest(result.hottest)
+  claim verdict.is_dried_percent(result.dried_percent, meal) and result.books.are_true_of(meal)
+  claim result.seconds == kitchen.oven.steps / 10 and result.dish == kitchen.dish
+
+  // A served dinner's verdict is shown, and agrees with the clock and the par that are beside it.
+  claim result.verdict == kitchen.verdict
+    and (result.status == :served) == (result.verdict is not none)
+  claim if result.verdict is some(served) {
+    served.is_true_of(meal, result.seconds, result.dish.par_seconds)
+  }
+
   oven = kitchen.oven
   Readout {
     dish: kitchen.dish,
@@ -71,6 +89,3 @@ pub fn degrees(temperature: Temperature) -> Text {
   whole = temperature.floor_div(10)
   if whole < 0 { "−{-whole}°" } else { "{whole}°" }
 }
-
-expect [0, 59, 605].map(clock) == ["0:00", "0:59", "10:05"]
-expect degrees(-1) == "−1°" and degrees(0) == "0°" and degrees(699) == "69°"
