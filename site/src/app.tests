@@ -1,4 +1,4 @@
-import test_tabs { BrowserTab, css, open_tab, role, wait }
+import test_tabs { BrowserTab, becomes_true, css, open_tab, role, wait }
 import ./helpers {
   colors_around, cutaway_color, frost_around, is_hot_gold, is_ice_blue, look, open_kitchen,
   open_page, oven_color, oven_pixel, point_in_oven, table_color,
@@ -84,6 +84,42 @@ test "the keys work the oven, and the guide lists them" {
   tab.click("Close")
   expect not tab.is_visible("Why is it frozen in the middle?")
 }
+
+// One stew is served again and again, since cooking it is the slow part.
+test "a dish keeps the stars of the best dinner that the player has served" {
+  set_time_limit(20m)
+  tab = open_kitchen()
+  tab.click("Stew")
+  wait(200ms)
+  for button in ["Auto cook", "Hurry"] { tab.click(button) }
+  expect becomes_true(60s, () => tab.is_visible("Piping hot all through"))
+  expect tab.texts(css(".stars")) == ["★★★"]
+
+  // The cook's stars aren't the player's, even if the player then presses the key for Serve.
+  tab.press("s")
+  wait(200ms)
+  expect tab.texts(css(".menu .stars")).is_empty()
+
+  serve_again(tab, "Pulse", 4s)
+  expect tab.texts(css(".headline h2")) == ["Lovely, but late"]
+  expect tab.texts(css(".headline p"))[0]
+    .starts_with("It took {tab.texts(role(:timer))[0]}, and par is 8:00.")
+  expect tab.texts(css(".headline .stars")) == ["★★☆"] and stew_in_menu(tab) == "Stew ★★☆"
+
+  serve_again(tab, "Full", 12s)
+  expect tab.texts(css(".headline .stars")) == ["★☆☆"] and stew_in_menu(tab) == "Stew ★★☆"
+}
+
+fn serve_again(tab: BrowserTab, power: Str, after: Duration) {
+  tab.click("Put it back")
+  wait(200ms)
+  tab.click(power)
+  wait(after)
+  tab.click("Serve")
+  wait(200ms)
+}
+
+fn stew_in_menu(tab: BrowserTab) -> Text { tab.texts(css(".menu button"))[2] }
 
 // Software GPUs that draw at the same time slow each other tenfold, and tests run side by side. So
 // all the checks that draw are in this one test. The last one leaves a star in the menu.

@@ -7,7 +7,6 @@ import ../picture/scene { Scene }
 import ../picture/views
 import ../rules/cook { Cook }
 import ../rules/kitchen { Hand, Kitchen, Order }
-import ../rules/verdict
 import ./bell
 import ./history { History, Sample }
 import ./readout { Readout }
@@ -106,7 +105,11 @@ task play {
     last_frame = now
     if @has_gpu != true { continue }
 
-    for order in replace(edit @orders, []) { obey(edit kitchen, order) }
+    // The cook's orders don't come this way, so only a dinner that the player serves earns stars.
+    for order in replace(edit @orders, []) {
+      stars = kitchen.obey_player(order)
+      scores.record(kitchen.dish, stars)
+    }
 
     // Hurrying waits while a tool is in use, so that the tool is still easy to control.
     unspent += seconds * (if @is_hurrying and not kitchen.oven.is_door_open { 3.0 } else { 1.0 })
@@ -118,14 +121,6 @@ task play {
     show(Readout.of(kitchen))
     picture.follow(kitchen, @shows_heat, F32(seconds))
     draw(picture)
-  }
-}
-
-// The cook's orders don't come this way, so only a dinner that the player serves earns stars.
-fn obey(edit kitchen: Kitchen, order: Order) {
-  kitchen.obey(order)
-  if order == :serve and kitchen.verdict is some(served) {
-    scores.record(kitchen.dish, verdict.stars_for(served.outcome))
   }
 }
 

@@ -75,6 +75,20 @@ pub fn Kitchen.obey(edit self, order: Order) {
   }
 }
 
+// Returns the stars that the order wins. A dinner that's already on the table wins none, since it
+// may be the cook's.
+pub fn Kitchen.obey_player(edit self, order: Order) -> Int {
+  claim if order == :serve and old @verdict is none {
+    result == verdict.stars_earned(@oven.meal, @oven.steps / 10, @dish.par_seconds)
+  } else {
+    result == 0
+  }
+
+  was_in_oven = @verdict is none
+  @obey(order)
+  if was_in_oven and @verdict is some(served) { verdict.stars_for(served.outcome) } else { 0 }
+}
+
 // Moves everything on by one of the oven's steps. `hand` is none if there's none near the oven.
 pub fn Kitchen.step(edit self, hand: Hand?) {
   // Nothing happens to a dinner while it's on the table.
