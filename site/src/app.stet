@@ -9,6 +9,10 @@ import ./page/keys
 import ./page/menu { Menu }
 import ./page/panel { Display, PowerKeys, Switches, ToolKeys }
 import ./page/review { Headline, ServingKeys }
+import ./page/scores
+
+// No other handler or task writes to the saved scores.
+claim never uses Storage.set except [scores.record]
 
 view Page() {
   <main class="dark" on.keydown={keys.hear(event)}>

@@ -108,6 +108,13 @@ test "a dish keeps the stars of the best dinner that the player has served" {
 
   serve_again(tab, "Full", 12s)
   expect tab.texts(css(".headline .stars")) == ["★☆☆"] and stew_in_menu(tab) == "Stew ★★☆"
+
+  // Another tab has just earned more, and this one hasn't heard yet.
+  tab.store(:local, "scores", `{"stars":{"curry":2}}`)
+  tab.store(:local, "scores", `{"stars":{"curry":2,"stew":3}}`, is_heard: false)
+  serve_again(tab, "Full", 200ms)
+  tab.reload()
+  expect tab.texts(css(".menu button"))[..3] == ["Lasagne", "Curry and rice ★★☆", "Stew ★★★"]
 }
 
 fn serve_again(tab: BrowserTab, power: Str, after: Duration) {

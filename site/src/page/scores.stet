@@ -1,16 +1,13 @@
-// The most stars that the player has earned for each dish, which the browser keeps.
-import json { Json }
+// The player's scores, which the browser keeps.
 import storage
 import ../rules/dishes { Dish }
+import ../rules/scoreboard { Scores }
 
-// The keys are the dishes' names.
-data Scores { stars: Map<Text, Int> = Map() }
-Scores is Json
+live saved = storage.slot("scores", Scores())
 
-live saved = storage.slot("scores", Scores {})
+pub fn best_for(dish: Dish) -> Int { @saved.value.best_for(dish) }
 
-pub fn best_for(dish: Dish) -> Int { @saved.value.stars.get(dish.name) else 0 }
-
+// The stars are compared with the newest scores, since another tab may have just saved better ones.
 pub fn record(dish: Dish, stars: Int) {
-  if stars > best_for(dish) { @saved.change(it => it.stars[dish.name] = stars) }
+  if stars > 0 { @saved.change(it => it.record(dish, stars)) }
 }
