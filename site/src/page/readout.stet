@@ -44,6 +44,10 @@ pub fn Readout.of(kitchen: Kitchen) -> Readout {
   claim verdict.is_dried_percent(result.dried_percent, meal) and result.books.are_true_of(meal)
   claim result.seconds == kitchen.oven.steps / 10 and result.dish == kitchen.dish
 
+  // The keys show how the controls are set.
+  claim result.tool == kitchen.tool and result.power == kitchen.oven.power
+  claim result.has_turntable == kitchen.oven.has_turntable
+
   // A served dinner's verdict is shown, and agrees with the clock and the par that are beside it.
   claim result.verdict == kitchen.verdict
     and (result.status == :served) == (result.verdict is not none)

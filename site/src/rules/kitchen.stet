@@ -42,7 +42,6 @@ pub fn Kitchen.obey(edit self, order: Order) {
   claim if order is :choose(dish) {
     @dish == dish
       and @oven.steps == 0
-      and @oven.power == :rest
       and (every it in @oven.meal.morsels { it.temperature() == -180 })
   } else {
     @dish == old @dish
@@ -58,8 +57,19 @@ pub fn Kitchen.obey(edit self, order: Order) {
     else => old @verdict is not none
   }
 
-  claim if order is :set_power(power) and @verdict is none { @oven.power == power }
-  claim if order is :set_turntable(is_on) { @oven.has_turntable == is_on }
+  // Each control does what it's told, and no other changes.
+  claim @oven.power == match order {
+    :set_power(power) if @verdict is none => power
+    :serve | :choose(_) => :rest
+    else => old @oven.power
+  }
+
+  claim @oven.has_turntable == match order {
+    :set_turntable(is_on) => is_on
+    :choose(_) => true
+    else => old @oven.has_turntable
+  }
+
   claim @tool == (if order is :pick(tool) { tool } else { old @tool })
 
   match order {
@@ -108,6 +118,9 @@ pub fn Kitchen.step(edit self, hand: Hand?) {
   }
 
   claim if @verdict is none and @oven.is_door_open { hand?.is_pressed == true }
+
+  // The hand is followed even on the table, where it moves the slice.
+  claim identical(@hand, hand)
 
   last = replace(edit @hand, hand)
   if @verdict is not none { return }

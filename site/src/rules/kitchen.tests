@@ -120,3 +120,38 @@ test "spreading pushes the food the way that the hand moves, however far the pla
     }
   }
 }
+
+test "a press opens the door from as far as its tool can reach the plate" {
+  for tool in Tool.all {
+    for (beyond, is_open) in [(F32(-0.1), true), (F32(0.1), false)] {
+      var kitchen = Kitchen(:stew)
+      kitchen.obey(:pick(tool))
+      run(edit kitchen, 1, hand: press(0, 16.2 + tool.reach + beyond))
+      expect kitchen.oven.is_door_open == is_open
+    }
+  }
+}
+
+// A pointer that's dragged off the picture can be anywhere.
+type Move = order(Order) | press(x: i8, y: i8) | press_anywhere(x: F32, y: F32) | wait
+type Moves = List<Move> where it.size <= 24
+
+test "whatever the player does, the kitchen goes on and keeps all its food" (
+  dish: Dish,
+  moves: Moves,
+) {
+  set_time_limit(2m)
+  var kitchen = Kitchen(dish)
+  kitchen.obey(:set_power(:full))
+  for move in moves {
+    match move {
+      :order(order) => kitchen.obey(order)
+      :press(x, y) => run(edit kitchen, 5, hand: press(F32(x) / 5, F32(y) / 5))
+      :press_anywhere(x, y) => run(edit kitchen, 5, hand: press(x, y))
+      :wait => run(edit kitchen, 10)
+    }
+  }
+
+  expect kitchen.oven.meal.morsels.map(it => it.food)
+    == kitchen.dish.plate_up().0.morsels.map(it => it.food)
+}

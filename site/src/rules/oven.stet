@@ -88,6 +88,10 @@ pub fn Oven.step(edit self) {
   claim creep.spread_heat.calls.size == (if is_tick { 1 } else { 0 })
   claim creep.slump.calls.size == (if is_tick { 1 } else { 0 })
 
+  // The plate turns between pulses too, and stops for a rest, the door or its own switch.
+  spec turns = old @has_turntable and old @power != :rest and not old @is_door_open
+  claim @steps_turned == old @steps_turned + (if turns { 1 } else { 0 })
+
   // It never works its own controls.
   claim @power == old @power and @is_door_open == old @is_door_open
   claim @has_turntable == old @has_turntable
