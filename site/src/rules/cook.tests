@@ -49,3 +49,14 @@ test "the cook tries a failed dish again with care, and then goes on to the next
     expect kitchen.verdict is none and kitchen.dish == dish and cook.style == style
   }
 }
+
+test "par is no more than a fifth over the time that the careful cook takes" {
+  set_time_limit(2m)
+  for dish in Dish.all {
+    expect dish.par_seconds * 5 <= verdict_on(dish, :careful).seconds * 6
+  }
+}
+
+test "a cook who takes over a dinner that has begun goes straight on heating it" {
+  expect Cook(:careful).job == :digging and Cook(:careful, has_begun: true).job == :heating
+}

@@ -98,3 +98,16 @@ test "any heap slumps until no thawed food is too steep, and its ice stays put" 
   for tick in 0..30 { slump(edit pile, meal, tick) }
   expect heaps.positions(pile) == after
 }
+
+test "thawed food takes a few seconds to slide, and favors no side" {
+  var landed = List.filled(6, 0)
+  for start in 0..300 {
+    var (meal, pile) = heap([center; 2])
+    for id in 0..2 { meal.absorb(id, 70_000) }
+    for tick in start * 5..start * 5 + 4 { slump(edit pile, meal, tick) }
+    for side, offset in plate.side_offsets { landed[side] += pile.height(center + offset) }
+  }
+
+  // At 12% a tick, two in five have fallen after four ticks.
+  expect 100 < landed.sum() < 140 and landed.all(it => 10 <= it <= 30)
+}

@@ -13,3 +13,7 @@ test "the lasagne is stacked in layers" {
   foods = stacks.stacks[center].map(id => dinner.morsels[id].food)
   expect foods[..4] == [:pasta, :ragu, :pasta, :ragu]
 }
+
+test "the next dish is the one after it in the menu, and the last leads to the first" {
+  expect Dish.all.map(it => it.next()) == [:curry, :stew, :macaroni, :sausages, :lasagne]
+}

@@ -31,3 +31,15 @@ test "more heat never makes a morsel colder" (food: Food, first: u16, more: u16)
   heat = Int(first) * 2
   expect warmed(food, heat).temperature() <= warmed(food, heat + more).temperature()
 }
+
+// A morsel weighs 200 mg. Water takes 334 J/g to melt, 2,260 J/g to boil away, and about 4 J/g for
+// each degree. The rest of a food takes 1.5 J/g for each degree.
+test "each food melts, warms and dries as the water in it would" {
+  for food in Food.all {
+    water = food.water * 2
+    thawed = 7200 + water * 334
+    expect warmed(food, thawed - 1).has_ice() and not warmed(food, thawed).has_ice()
+    expect warmed(food, thawed + water * 200 + (200 - water) * 75).temperature() == 500
+    expect warmed(food, 1_000_000).steamed == water * 2260
+  }
+}

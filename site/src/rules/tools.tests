@@ -135,3 +135,16 @@ test "stirring any heap keeps its shape" (shape: Heap, seed: u16) {
 
   expect plate.spots.all(spot => pile.height(spot) == whole.height(spot))
 }
+
+test "spreading any heap only moves its food downhill" (shape: Heap, seed: u16) {
+  var (meal, pile) = shape.plate_up()
+  at = center_of(pile)
+  for k in 0..30 {
+    before = copy pile
+    Stroke { tool: :spread, at, seed: Int(seed) + k }.apply(edit pile, meal)
+    expect pile == before or unevenness(pile) < unevenness(before)
+  }
+}
+
+// This falls just when a morsel goes to somewhere lower than it was.
+fn unevenness(pile: Pile) -> Int { plate.spots.sum(spot => pile.height(spot).pow(2)) }
