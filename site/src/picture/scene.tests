@@ -1,0 +1,67 @@
+import ../rules/heaps
+import ../rules/kitchen { Hand }
+import ./thermal
+
+// A dinner that's been dug into and turned, and has both ice and boiling food in it.
+fn half_cooked() -> Kitchen {
+  var kitchen = Kitchen(:curry)
+  kitchen.obey(:set_power(:full))
+  for _ in 0..60 { kitchen.step(Hand { at: vec2(5, 0), is_pressed: true }) }
+  for _ in 0..2000 { kitchen.step(none) }
+  kitchen
+}
+
+// The scene begins with another dish, and has five seconds to catch up.
+fn scene_of(kitchen: Kitchen) -> Scene {
+  var scene = Scene(Kitchen(:stew))
+  scene.follow(Kitchen(kitchen.dish), false, 0.1)
+  for _ in 0..50 { scene.follow(kitchen, false, 0.1) }
+  scene
+}
+
+test "each morsel is drawn where it is, with its own heat and its stack's coldest" {
+  kitchen = half_cooked()
+  (scene, morsels) = (scene_of(kitchen), kitchen.oven.meal.morsels)
+  expect morsels.any(it => it.has_ice()) and morsels.any(it => it.steamed > 0)
+  expect scene.crumbs.map(it => it.food) == morsels.map(it => it.food)
+
+  for spot in plate.spots {
+    stack = kitchen.oven.pile.stacks[spot]
+    least = stack.map(id => thermal.warmth_of(morsels[id])).min() else continue
+    for layer, id in stack {
+      (crumb, morsel) = (scene.crumbs[id], morsels[id])
+      errors = [
+        (crumb.at - plate.place_of(spot)).length(),
+        crumb.level - F32(layer) - 0.5,
+        crumb.celsius - F32(morsel.temperature()) / 10,
+        crumb.ice * 100 - F32(100 - morsel.thaw()),
+        crumb.warmth - thermal.warmth_of(morsel),
+        crumb.least_warmth - least,
+      ]
+
+      expect errors.all(it => it.abs() < 0.01)
+      expect (crumb.on_top > 0.5) == (stack.last() == id)
+        and (crumb.burn > 0) == (morsel.steamed > 0)
+    }
+  }
+}
+
+test "the slice goes through the coldest bite on the turned plate, unless a hand is over the plate" {
+  var kitchen = half_cooked()
+  oven = copy kitchen.oven
+  least = oven.meal.morsels.map(thermal.warmth_of).min() else panic("a meal is never empty")
+  marked = scene_of(kitchen).coldest_place()
+  id = heaps.morsel_at(
+    heaps.positions(oven.pile),
+    marked.xy().rotate(oven.turn() * vec2(1, -1)),
+    marked.z.to_int_clamped(),
+  ) else panic("the marker is on no morsel")
+
+  expect thermal.warmth_of(oven.meal.morsels[id]) == least
+
+  kitchen.obey(:serve)
+  for (at, slice_y) in [(vec2(0, 17), marked.y), (vec2(3, 9), F32(9))] {
+    kitchen.step(Hand { at, is_pressed: false })
+    expect (scene_of(kitchen).slice_y - slice_y).abs() < 0.01
+  }
+}
