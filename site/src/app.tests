@@ -66,6 +66,7 @@ test "the ledger adds up, and the chart shows the hottest bite running away from
   // In 270 seconds the oven sends out 216 kJ.
   expect 180 < absorbed <= 216 and absorbed == in_food + air + steam
   expect in_food > steam > air > 0
+  expect tab.texts(css(".display dd"))[..2] == ["0°", "100°"]
 
   // The chart has 100° at a height of 6, and 0° at 90.7.
   expect (tab.attribute(css(".hottest"), "points") else "").contains(",6.")
@@ -83,6 +84,48 @@ test "the keys work the oven, and the guide lists them" {
   expect tab.is_visible("Why is it frozen in the middle?") and tab.count(css(".shortcuts dt")) == 12
   tab.click("Close")
   expect not tab.is_visible("Why is it frozen in the middle?")
+}
+
+test "each key does the same as its button" {
+  set_time_limit(8m)
+  tab = open_kitchen()
+  for (keys, pressed) in [
+    ("2 q", "Defrost, Spread, Turntable"),
+    ("4 r h", "Full, Heap, Turntable, Hurry"),
+    ("1 w h", "Rest, Dig, Turntable"),
+    ("a", "Full, Dig, Turntable, Auto cook"),
+    ("e", "Full, Stir, Turntable"),
+  ] {
+    for key in keys.split(' ') { tab.press(key) }
+    wait(100ms)
+    expect tab.texts(css("aside [aria-pressed=true]")).join(", ") == pressed
+  }
+
+  tab.press("s")
+  wait(200ms)
+  expect tab.texts(css(".headline h2")) == ["Frozen in the middle"]
+}
+
+test "the clock runs on while the door is open, and no heat goes in" {
+  set_time_limit(8m)
+  tab = open_kitchen()
+  for button in ["Full", "Hurry"] { tab.click(button) }
+  wait(1s)
+  point_in_oven(tab, 0.0, 0.0)
+  tab.pointer_down()
+  wait(200ms)
+  (absorbed, seconds) = (tab.texts(css(".ledger b")), seconds_on_clock(tab))
+  expect absorbed != ["0 kJ"]
+
+  // Hurrying waits while a tool is in use.
+  wait(2s)
+  expect tab.is_visible("Door open") and tab.texts(css(".ledger b")) == absorbed
+  expect seconds_on_clock(tab) == seconds + 12
+}
+
+fn seconds_on_clock(tab: BrowserTab) -> Int {
+  parts = tab.texts(role(:timer))[0].split(':').list().filter_map(it => it.to_int())
+  parts[0] * 60 + parts[1]
 }
 
 // One stew is served again and again, since cooking it is the slow part.
@@ -131,7 +174,7 @@ fn stew_in_menu(tab: BrowserTab) -> Text { tab.texts(css(".menu button"))[2] }
 // Software GPUs that draw at the same time slow each other tenfold, and tests run side by side. So
 // all the checks that draw are in this one test. The last one leaves a star in the menu.
 test "each thing that the viewer watches is drawn" {
-  set_time_limit(20m)
+  set_time_limit(80m)
   in_new_kitchen(check_oven)
   in_new_kitchen(check_frost)
   in_new_kitchen(check_digging)
