@@ -28,30 +28,52 @@ Heat is kept in whole millijoules, so the first rule is exact.
 
 **These are proved:**
 
-- Heat absorbed always equals heat in the food plus heat lost to air and steam. Neither loss is ever
-  negative, and no morsel gives off more steam than it had water. The four figures that are worked
-  out for the page's ledger add up too, and each is within a kilojoule of the truth.
-- Ice takes its full melting heat before warming further, and stays at 0 °C while it does.
-- Dinner is ready, and earns a star, exactly when every morsel has reached 70 °C. It's judged frozen
-  exactly when some morsel has ice in it.
-- The food never absorbs more than the oven counts as sent out, and absorbs nothing during a rest or
-  while the door is open.
-- Every morsel is always in exactly one place on the plate, and moving food changes no heat.
-- When two morsels trade heat, it never runs from the colder to the hotter.
-- A thawed morsel's thirst for power is at least five times that of one below freezing, and each
-  morsel weakens a beam that passes through it.
+- **The ledger.** Heat absorbed always equals heat in the food plus heat lost to air and steam.
+  Neither loss is ever negative or falls, and no morsel gives off more steam than it had water.
+- **Ice** takes its full melting heat before warming further, and stays at 0 °C while it does.
+- **The stars.** Dinner is ready, and earns a star, exactly when every morsel has reached 70 °C. It
+  earns a second exactly when no more than 10% of them have also dried out, and a third exactly when
+  it's also within par. It's judged frozen exactly when some morsel has ice in it.
+- **The verdict** is always true of the meal that's on the table, by the oven's clock and that
+  dish's par. Nothing happens to a dinner while it's there.
+- **The display's figures.** Until dinner is served, its status is Ready exactly when every morsel
+  has reached 70 °C. The time, the coldest and hottest bites and the share that has dried out are
+  the true ones. The ledger's four figures add up, and each is within a kilojoule of the truth.
+- **The scores.** Of the player's orders, only taking a dinner out of the oven wins stars, and it
+  wins those that the dinner has earned. Recording them leaves that dish with the better of its old
+  and new stars, and the other dishes as they were. Nothing else on the page writes the scores.
+- **The power.** The oven sends out 800 watts for its setting's part of every 20 seconds, and none
+  while the door is open. The food never absorbs more than that, and absorbs nothing during a rest
+  or while the door is open. A tool is only ever used with the door open.
+- **The clock** starts with the power. After that it only stops while dinner is on the table, and
+  not for the door or a rest. The food gets its turn to creep, cool and slump every half second.
+- **The food.** Every morsel is always in exactly one place on the plate, and moving food changes no
+  heat. A dinner that's frozen all through never slumps.
+- **Creep.** When two morsels trade heat, one gains what the other loses, and it never runs from the
+  colder to the hotter. It does cross any gap of 0.3 °C or more, and never overshoots that gap.
+- **The waves.** A thawed morsel's thirst for power is at least five times that of one below
+  freezing, each morsel weakens a beam that passes through it, and the power is divided in
+  proportion to the morsels' appetites.
 
-**These are only tested:**
+**The proofs stop here, and these are only tested:**
 
-- That the power is shared by thirst, shielding and the pattern, and that full power is 800 watts.
-- That heat does creep, and to the right neighbors, and what each tool does.
+- Which morsels trade heat, how fast, and which ones slump. That each appetite is made of thirst,
+  shielding and the pattern. These are compared with plain models, on generated heaps.
+- That each morsel gets its own share, for the place that the plate has turned it to.
+- The heat that warms each thawed food by a degree, and each setting's part of the pulse.
+- Where a press opens the door, what each tool does, which way it pushes, and that ice is stiffer.
 - That each dish is frozen in the middle when it's rushed, dries out on full power alone, and can
-  earn three stars.
-- What's drawn, and what the page says. The tests read pixels of the plate, waves, frost, crust,
-  peas, steam, spoon, cutaway, heat map and served dinner.
+  earn three stars, and that its par is within a fifth of the careful cook's time.
+- The page's own part: that its keys give the right orders, that it prints the proved figures in the
+  right places, and that it saves the stars that were won, even if another tab has just saved more.
+  Two tabs that save within a few milliseconds can still lose one dinner's stars.
+- What's drawn. The tests read pixels of the plate, waves, frost, crust, peas, steam, spoon, cutaway,
+  heat map and served dinner. Others check on the CPU that the picture follows each morsel, what the
+  heat map's colors mean, and where there are bubbles and sparkles.
 
-No test checks the bell's sound, or the look of the bubbles, the sparkles or the other three tools.
-The pictures were checked on Chromium's software GPU, and not on a real one.
+It isn't proved that the game never panics. Some indexes and sums are checked as it runs, and a test
+plays it at random. No test checks the bell, or the look of the other three tools. The pictures were
+checked on Chromium's software GPU, and not on a real one.
 
 ## What was decided
 
@@ -65,6 +87,8 @@ The brief leaves these open.
 - The melting and boiling heats are water's real ones. Conduction is a few times faster than in real
   food, so that a rest is worth taking, and shielding is a simple model of seven straight beams.
 - Thawed food slumps if it's piled too steeply, and ice is stiffer to move.
+- A dinner that the cook serves wins the player no stars. One that the player takes over, or puts
+  back and serves again, is the player's.
 
 ## The code
 
