@@ -32,7 +32,7 @@ Heat is kept in whole millijoules, so the first rule is exact.
   Neither loss is ever negative or falls, and no morsel gives off more steam than it had water.
 - **Ice** takes its full melting heat before warming further, and stays at 0 °C while it does.
 - **The stars.** Dinner is ready, and earns a star, exactly when every morsel has reached 70 °C. It
-  earns a second exactly when no more than 10% of them have also dried out, and a third exactly when
+  earns a second exactly when, as well, no more than 10% have dried out, and a third exactly when
   it's also within par. It's judged frozen exactly when some morsel has ice in it.
 - **The verdict** is always true of the meal that's on the table, by the oven's clock and that
   dish's par. Nothing happens to a dinner while it's there.
