@@ -121,6 +121,21 @@ test "spreading pushes the food the way that the hand moves, however far the pla
   }
 }
 
+test "a stew that has been heaped as high as it goes can still be stirred" {
+  var kitchen = Kitchen(:stew)
+  kitchen.obey(:pick(:heap))
+  for k in 0..600 {
+    kitchen.step(Hand { at: shading.direction(F32(k) * 0.03) * 3.5, is_pressed: true })
+  }
+
+  (heaped, middle) = (copy kitchen.oven.pile, plate.spots_near(vec2(0, 0), 2))
+  expect middle.all(spot => heaped.height(spot) == 10)
+
+  kitchen.obey(:pick(:stir))
+  run(edit kitchen, 120, hand: press(0, 0))
+  expect middle.count(spot => kitchen.oven.pile.stacks[spot] == heaped.stacks[spot]) == 0
+}
+
 test "a press opens the door from as far as its tool can reach the plate" {
   for tool in Tool.all {
     for (beyond, is_open) in [(F32(-0.1), true), (F32(0.1), false)] {
