@@ -136,6 +136,27 @@ test "stirring any heap keeps its shape" (shape: Heap, seed: u16) {
   expect plate.spots.all(spot => pile.height(spot) == whole.height(spot))
 }
 
+// The fork is over the inner part of a cake, whose outer part is as wide as it can carry food.
+test "stirring moves every morsel under the fork, however high the food is there and around it" {
+  (inner, outer) = (each(1..=10), each(1..=10))
+  var pile = Pile.empty()
+  for spot in plate.spots_near(vec2(0, 0), 8) {
+    height = if plate.place_of(spot).length() < 3 { inner } else { outer }
+    for _ in 0..height { pile.add(spot) }
+  }
+
+  (meal, whole) = (Meal.frozen(List.filled(pile.size, Food.pasta)), copy pile)
+  var unmoved = plate.spots_near(vec2(0, 0), 4).flat_map(it => whole.stacks[it].map(id => (it, id)))
+  for seed in 0..300 {
+    if unmoved.is_empty() { break }
+    Stroke { tool: :stir, at: vec2(0, 0), seed }.apply(edit pile, meal)
+    unmoved.retain(((spot, id)) => pile.stacks[spot].has(id))
+  }
+
+  expect unmoved.size == 0
+  expect plate.spots.all(spot => pile.height(spot) == whole.height(spot))
+}
+
 test "spreading any heap only moves its food downhill" (shape: Heap, seed: u16) {
   var (meal, pile) = shape.plate_up()
   at = center_of(pile)
