@@ -34,20 +34,38 @@ pub fn Pile.add(edit self, spot: Spot) {
   @size += 1
 }
 
-// Pulls a morsel out of one stack and puts it on top of another. Nothing happens if there's no such
-// morsel, or no room for it.
-pub fn Pile.shift(edit self, from: Spot, layer: Int, to: Spot) {
-  spec can_move = from != to and 0 <= layer < old @height(from) and old @has_room(to)
+// Moves the top morsel of one stack onto another. Nothing happens if there's no such morsel, or no
+// room for it.
+pub fn Pile.shift_top(edit self, from: Spot, to: Spot) {
+  spec can_move = from != to and old @height(from) > 0 and old @has_room(to)
   claim @size == old @size
   claim if can_move {
-    @stacks[to] == old @stacks[to] + [(old @stacks)[from][layer]]
+    @stacks[to] == old @stacks[to] + [(old @stacks)[from][old @height(from) - 1]]
   } else {
     identical(self, old self)
   }
 
-  if from == to or not (0 <= layer < @height(from)) or not @has_room(to) { return }
-  id = @stacks[from].remove(layer)
+  if from == to or not @has_room(to) { return }
+  id = @stacks[from].pop() else return
   @stacks[to].push(id)
 }
 
-pub fn Pile.shift_top(edit self, from: Spot, to: Spot) { @shift(from, @height(from) - 1, to) }
+// Two stacks each give their bottom morsel to the top of the other. Neither gets any taller, so
+// this needs no room. Nothing happens unless both have food.
+pub fn Pile.trade(edit self, first: Spot, second: Spot) {
+  spec first_was = (old @stacks)[first]
+  spec second_was = (old @stacks)[second]
+  claim @size == old @size
+  claim if first != second and first_was.size > 0 and second_was.size > 0 {
+    @stacks[first] == first_was[1..] + [second_was[0]]
+      and @stacks[second] == second_was[1..] + [first_was[0]]
+  } else {
+    identical(self, old self)
+  }
+
+  if first == second or @height(first) == 0 or @height(second) == 0 { return }
+  from_first = @stacks[first].remove(0)
+  from_second = @stacks[second].remove(0)
+  @stacks[first].push(from_second)
+  @stacks[second].push(from_first)
+}

@@ -10,8 +10,9 @@ fn tower(height: Int) -> Pile {
 
 test "the morsels above one that's pulled out drop down" {
   var pile = tower(3)
-  pile.shift(center, 0, center + 1)
-  expect pile.stacks[center] == [1, 2] and pile.stacks[center + 1] == [0]
+  pile.add(center + 1)
+  pile.trade(center, center + 1)
+  expect pile.stacks[center] == [1, 2, 3] and pile.stacks[center + 1] == [0]
 }
 
 test "food can't be pushed off the plate, or onto a full stack" {

@@ -65,16 +65,11 @@ fn Stroke.dig(self, edit pile: Pile, from: Spot) {
   }
 }
 
-// Two stacks each give their bottom morsel to the top of the other, so the food is turned over as
-// it's carried around, and the heap keeps its shape.
+// The food is turned over as it's carried around, and the heap keeps its shape.
 fn Stroke.stir(self, edit pile: Pile, from: Spot) {
   around = (plate.place_of(from) - @at).rotate(direction(0.9))
   to = plate.spot_at(@at + around + @scatter(from, 3)) else return
-  if pile.height(to) == 0 { return }
-  (giver, taker) = if pile.has_room(to) { (from, to) } else { (to, from) }
-  if not pile.has_room(taker) { return }
-  pile.shift(giver, 0, taker)
-  pile.shift(taker, 0, giver)
+  pile.trade(from, to)
 }
 
 // Food is drawn toward the tool, and so follows it across the plate.
