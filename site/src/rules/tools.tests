@@ -157,6 +157,26 @@ test "stirring moves every morsel under the fork, however high the food is there
   expect plate.spots.all(spot => pile.height(spot) == whole.height(spot))
 }
 
+// Each trade takes one morsel forward and the other back, by about 50° around the fork.
+test "stirring carries food around the fork, as much one way as the other" {
+  (meal, whole) = block(60_000)
+  before = heaps.positions(whole)
+  var turns = List<F32>()
+  for seed in 0..200 {
+    var pile = copy whole
+    Stroke { tool: :stir, at: vec2(0, 0), seed }.apply(edit pile, meal)
+    for id, after in heaps.positions(pile) {
+      (from, to) = (before[id].place, after.place)
+      if from == to or from.length() < 3 or to.length() < 3 { continue }
+      turn = to.rotate(from * vec2(1, -1))
+      turns.push(turn.y.atan2(turn.x))
+    }
+  }
+
+  count = F32(turns.size)
+  expect 0.75 < turns.sum(it => it.abs()) / count < 1.05 and turns.sum().abs() / count < 0.05
+}
+
 test "spreading any heap only moves its food downhill" (shape: Heap, seed: u16) {
   var (meal, pile) = shape.plate_up()
   at = center_of(pile)
