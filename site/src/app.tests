@@ -128,6 +128,18 @@ fn seconds_on_clock(tab: BrowserTab) -> Int {
   parts[0] * 60 + parts[1]
 }
 
+test "a second finger that comes and goes doesn't take the tool from the first" {
+  set_time_limit(8m)
+  tab = open_kitchen()
+  tab.click("Full")
+  (left, top) = oven_pixel(tab, 0.0, 0.0)
+  tab.finger_down(css("#oven"), left, top)
+  tab.finger_down(css("#oven"), 20.0, 20.0, finger: 2)
+  tab.finger_up(finger: 2)
+  wait(200ms)
+  expect tab.texts(css(".state")) == ["Door open"]
+}
+
 // One stew is served again and again, since cooking it is the slow part.
 test "a dish keeps the stars of the best dinner that the player has served" {
   set_time_limit(20m)
