@@ -1,3 +1,4 @@
+import random
 import test_tabs { BrowserTab, becomes_true, css, open_tab, role, wait }
 import ./helpers {
   colors_around, cutaway_color, frost_around, is_hot_gold, is_ice_blue, look, open_kitchen,
@@ -138,6 +139,31 @@ test "a second finger that comes and goes doesn't take the tool from the first" 
   tab.finger_up(finger: 2)
   wait(200ms)
   expect tab.texts(css(".state")) == ["Door open"]
+}
+
+// Two fingers land on the food, and the third on the oven's floor.
+test "however fingers land, slide and lift, the door is open just while one is on the food" {
+  set_time_limit(8m)
+  tab = open_kitchen()
+  places = [oven_pixel(tab, -4.0, 0.0), oven_pixel(tab, 5.0, 2.0), oven_pixel(tab, 28.0, -15.0)]
+  var rng = random.new(1), is_down = [false; 3]
+  for _ in 0..60 {
+    k = rng.below(3)
+    (left, top) = places[k]
+    if not is_down[k] {
+      tab.finger_down(css("#oven"), left, top, finger: k + 1)
+      is_down[k] = true
+    } else if rng.below(3) == 0 {
+      tab.finger_move(css("#oven"), left + rng.float() * 20.0, top, finger: k + 1)
+    } else {
+      tab.finger_up(finger: k + 1)
+      is_down[k] = false
+    }
+
+    wait(100ms)
+    expect tab.texts(css(".state"))
+      == [if is_down[0] or is_down[1] { "Door open" } else { "Choose a power" }]
+  }
 }
 
 // One stew is served again and again, since cooking it is the slow part.
