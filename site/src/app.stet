@@ -45,8 +45,8 @@ view OvenWindow() {
       on.pointerdown={game.press(event)}
       on.pointermove={game.move(event)}
       on.pointerup={game.release(event)}
-      on.pointercancel={game.leave()}
-      on.pointerleave={game.leave()}
+      on.pointercancel={game.leave(event)}
+      on.pointerleave={game.leave(event)}
     ></canvas>
     if game.shown.verdict is some(served) { <Headline served={served}/> }
     if game.has_gpu == true { <Caption/> }

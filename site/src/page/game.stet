@@ -6,8 +6,9 @@ import shading { Vec2, vec2 }
 import ../picture/scene { Scene }
 import ../picture/views
 import ../rules/cook { Cook }
-import ../rules/kitchen { Hand, Kitchen, Order }
+import ../rules/kitchen { Kitchen, Order }
 import ./bell
+import ./hands { Hands }
 import ./history { History, Sample }
 import ./readout { Readout }
 import ./scores
@@ -27,7 +28,7 @@ pub var cook: Cook? = Cook(:hasty)
 var oven_canvas: HTMLCanvasElement? = none
 var cutaway_canvas: HTMLCanvasElement? = none
 var orders: List<Order> = []
-var pointer: Hand? = none
+var hands = Hands()
 
 pub fn draw_oven_on(canvas: HTMLCanvasElement) { @oven_canvas = canvas }
 
@@ -48,19 +49,17 @@ pub fn toggle_heat() { @shows_heat = not @shows_heat }
 
 pub fn press(event: PointerEvent) {
   @cook = none
-  @pointer = Hand { at: place_of(event), is_pressed: event.button == 0 }
+  if event.button == 0 { @hands.press(event.id, place_of(event)) }
 }
 
-pub fn move(event: PointerEvent) {
-  @pointer = Hand { at: place_of(event), is_pressed: @pointer?.is_pressed == true }
-}
+pub fn move(event: PointerEvent) { @hands.move(event.id, place_of(event)) }
 
 // A mouse is still there after it lets go, but a finger isn't.
 pub fn release(event: PointerEvent) {
-  @pointer = if event.touch { none } else { Hand { at: place_of(event), is_pressed: false } }
+  @hands.release(event.id, hover: if event.touch { none } else { place_of(event) })
 }
 
-pub fn leave() { @pointer = none }
+pub fn leave(event: PointerEvent) { @hands.release(event.id, hover: none) }
 
 fn place_of(event: PointerEvent) -> Vec2 {
   pixels = vec2(F32(max(event.width, 1.0)), F32(max(event.height, 1.0)))
@@ -114,7 +113,12 @@ task play {
     // Hurrying waits while a tool is in use, so that the tool is still easy to control.
     unspent += seconds * (if @is_hurrying and not kitchen.oven.is_door_open { 3.0 } else { 1.0 })
     while unspent >= step_seconds {
-      if edit @cook is some(cook) { cook.step(edit kitchen) } else { kitchen.step(@pointer) }
+      if edit @cook is some(cook) {
+        cook.step(edit kitchen)
+      } else {
+        kitchen.step(@hands.on_tool())
+      }
+
       unspent -= step_seconds
     }
 
