@@ -166,6 +166,24 @@ test "however fingers land, slide and lift, the door is open just while one is o
   }
 }
 
+test "someone with only a keyboard can dig" {
+  set_time_limit(8m)
+  tab = open_kitchen()
+  tab_to(tab, css("#oven"))
+  tab.key_down("space")
+  wait(200ms)
+  expect tab.texts(css(".state")) == ["Door open"]
+}
+
+fn tab_to(tab: BrowserTab, target: Str) {
+  for _ in 0..30 {
+    if tab.is_focused(target) { break }
+    tab.press("tab")
+  }
+
+  expect tab.is_focused(target)
+}
+
 // One stew is served again and again, since cooking it is the slow part.
 test "a dish keeps the stars of the best dinner that the player has served" {
   set_time_limit(20m)
