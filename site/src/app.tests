@@ -175,6 +175,45 @@ test "someone with only a keyboard can dig" {
   expect tab.texts(css(".state")) == ["Door open"]
 }
 
+test "the keyboard reaches every control, and takes each tool to the plate's edge and off it" {
+  set_time_limit(8m)
+  tab = open_kitchen()
+  var reached = Set<Text>()
+  for _ in 0..30 {
+    tab.press("tab")
+    if tab.count(css("main :focus")) == 1 { reached.add(tab.name_of(css("main :focus"))) }
+  }
+
+  expect reached.size == tab.count(css("button, #oven"))
+
+  tab_to(tab, css("#oven"))
+  for (tool, out, back) in [
+    ("q", "left", "right"),
+    ("w", "up", "down"),
+    ("e", "right", "left"),
+    ("r", "down", "up"),
+  ] {
+    tab.press(tool)
+    tab.key_down("space")
+    expect state_after(tab, out, times: 16) == "Door open"
+    expect state_after(tab, out, times: 7) == "Choose a power"
+    expect state_after(tab, back, times: 23) == "Door open"
+    tab.key_up("space")
+    wait(100ms)
+    expect tab.texts(css(".state")) == ["Choose a power"]
+  }
+
+  // A key that's let go somewhere else is never heard.
+  tab.key_down("space")
+  expect state_after(tab, "tab", times: 1) == "Choose a power"
+}
+
+fn state_after(tab: BrowserTab, key: Str, times: Int) -> Text {
+  for _ in 0..times { tab.press(key) }
+  wait(100ms)
+  tab.texts(css(".state"))[0]
+}
+
 fn tab_to(tab: BrowserTab, target: Str) {
   for _ in 0..30 {
     if tab.is_focused(target) { break }
