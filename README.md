@@ -8,9 +8,9 @@ and frozen inside.
 The page opens with a cook at work, who gets each dish wrong in haste and then right with care.
 Press the food or any of the oven's keys to take over.
 
-- Choose one of five dishes, and **spread, dig, stir or heap** it with the pointer. That opens the
-  door, which stops the waves but not the clock. The clock starts with the power, and runs six times
-  as fast as a real one.
+- Choose one of five dishes, and **spread, dig, stir or heap** it with the pointer, or Tab to the
+  oven and use the arrow keys and Space. That opens the door, which stops the waves but not the
+  clock. The clock starts with the power, and runs six times as fast as a real one.
 - Use **full power, pulse it, or rest,** and stop the turntable to burn the pattern into the food.
 - Watch the live **cutaway,** which follows the pointer or the coldest bite, or turn on the heat map.
 - **Serve** it, and it's cut open on the table. It earns a star if it's ready, a second if no more

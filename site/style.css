@@ -52,9 +52,10 @@ button[aria-pressed="true"] { border-color: var(--heat); background: #43301f; co
 /* The oven's window. */
 .window { grid-area: window; position: relative; overflow: hidden; border-radius: 1rem; background: black; }
 .window canvas { position: absolute; inset: 0; width: 100%; height: 100%; touch-action: none; cursor: crosshair; }
+.window canvas:focus-visible { border-radius: 1rem; outline: 2px solid var(--heat); outline-offset: -2px; }
 .notice { position: absolute; inset: 0; display: grid; place-content: center; }
 
-.caption {
+.caption, .steering {
   position: absolute;
   bottom: 0.7rem;
   left: 0.7rem;
@@ -67,6 +68,8 @@ button[aria-pressed="true"] { border-color: var(--heat); background: #43301f; co
   pointer-events: none;
 }
 .caption small { display: block; margin-top: 0.25rem; color: var(--heat); font-size: 0.78rem; }
+.steering { display: none; right: 0.7rem; left: auto; max-width: 9rem; }
+canvas:focus-visible + .steering { display: block; }
 
 /* The cutaway, with a key to its colors. */
 .cutaway { grid-area: cutaway; position: relative; overflow: hidden; border-radius: 1rem; }
@@ -181,6 +184,7 @@ aside {
   .window canvas { height: calc(100% - 2.7rem); }
   .caption { inset: auto 0 0; box-sizing: border-box; height: 2.7rem; max-width: none; padding: 0.3rem 0.7rem; border-radius: 0; background: var(--casing); font-size: 0.78rem; }
   .caption small { display: inline; margin-left: 0.4em; }
+  .steering { bottom: 3.1rem; }
   .key { gap: 0; font-size: 0.6rem; }
   .key span::before { width: 0.7rem; }
   .display { display: grid; grid-template-columns: 7.5rem 1fr; padding: 0.4rem 0.7rem; }

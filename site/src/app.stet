@@ -39,15 +39,21 @@ view OvenWindow() {
   <div class="window">
     <canvas
       id="oven"
-      role="img"
+      role="application"
+      tabindex="0"
       aria-label="A plate of food in a microwave oven. Press on the food to use a tool."
+      aria-describedby="steering"
       on.mount={game.draw_oven_on(element)}
       on.pointerdown={game.press(event)}
       on.pointermove={game.move(event)}
       on.pointerup={game.release(event)}
       on.pointercancel={game.leave(event)}
       on.pointerleave={game.leave(event)}
+      on.keydown={keys.hear_in_oven(event)}
+      on.keyup={if event.key == " " { game.release_by_key() }}
+      on.blur={game.leave_by_key()}
     ></canvas>
+    <p id="steering" class="steering">"The arrow keys move the tool. Hold Space to use it."</p>
     if game.shown.verdict is some(served) { <Headline served={served}/> }
     if game.has_gpu == true { <Caption/> }
     if game.has_gpu == false { <p class="notice">"This page needs WebGPU."</p> }

@@ -273,6 +273,7 @@ test "each thing that the viewer watches is drawn" {
   in_new_kitchen(check_oven)
   in_new_kitchen(check_frost)
   in_new_kitchen(check_digging)
+  in_new_kitchen(check_keyboard)
   in_new_kitchen(check_cutaway)
   in_new_kitchen(check_serving)
   in_new_kitchen(check_peas)
@@ -335,6 +336,27 @@ fn check_digging(tab: BrowserTab) {
   expect moved_handle.r > moved_handle.b + 50
   hole = oven_color(tab, 0.0, 0.0)
   expect tab.is_visible("Heating") and hole.b > hole.r + 20 and hole.r < 70
+}
+
+// The arrows take the spoon up and to the left, and the cutaway shows the hole that it digs there.
+fn check_keyboard(tab: BrowserTab) {
+  tab_to(tab, css("#oven"))
+  for _ in 0..4 {
+    tab.press("left")
+    tab.press("up")
+  }
+
+  tab.key_down("space")
+  wait(2s)
+  tab.key_up("space")
+  for _ in 0..17 { tab.press("right") }
+  wait(1s)
+  look(tab)
+
+  // The dashes of the slice run through the very middle of the hole.
+  hole = oven_color(tab, -4.0, -3.5)
+  expect hole.b > hole.r + 20 and hole.r < 70 and oven_color(tab, -4.0, 4.0).r > 100
+  expect cutaway_color(tab, -4.0, 2.0).b < 60 and is_ice_blue(cutaway_color(tab, 4.0, 2.0))
 }
 
 // The cutaway and the heat map show ice in the middle of a dinner that's boiling.

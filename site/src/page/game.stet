@@ -49,17 +49,31 @@ pub fn toggle_heat() { @shows_heat = not @shows_heat }
 
 pub fn press(event: PointerEvent) {
   @cook = none
-  if event.button == 0 { @hands.press(event.id, place_of(event)) }
+  if event.button == 0 { @hands.press(:pointer(event.id), place_of(event)) }
 }
 
-pub fn move(event: PointerEvent) { @hands.move(event.id, place_of(event)) }
+pub fn move(event: PointerEvent) { @hands.move(:pointer(event.id), place_of(event)) }
 
 // A mouse is still there after it lets go, but a finger isn't.
 pub fn release(event: PointerEvent) {
-  @hands.release(event.id, hover: if event.touch { none } else { place_of(event) })
+  @hands.release(:pointer(event.id), hover: if event.touch { none } else { place_of(event) })
 }
 
-pub fn leave(event: PointerEvent) { @hands.release(event.id, hover: none) }
+pub fn leave(event: PointerEvent) { @hands.release(:pointer(event.id), hover: none) }
+
+pub fn steer(step: Vec2) {
+  @cook = none
+  @hands.move(:keyboard, @hands.keyboard_place(step: step))
+}
+
+pub fn press_by_key() {
+  @cook = none
+  @hands.press(:keyboard, @hands.keyboard_place())
+}
+
+pub fn release_by_key() { @hands.release(:keyboard, hover: @hands.keyboard_place()) }
+
+pub fn leave_by_key() { @hands.release(:keyboard, hover: none) }
 
 fn place_of(event: PointerEvent) -> Vec2 {
   pixels = vec2(F32(max(event.width, 1.0)), F32(max(event.height, 1.0)))

@@ -1,32 +1,47 @@
-// There's one tool, and any number of fingers may be pressing. This decides where the tool is.
+// There's one tool, which a mouse, any number of fingers and the keyboard share. This decides where
+// it is.
 import shading { Vec2 }
 import ../rules/kitchen { Hand }
 import ../rules/plate
 
-// `id` is the browser's number for the pointer.
-data Press { id: Int, at: Vec2 }
+// The keyboard can take the tool this far from the center, which is clear of the plate but in view.
+const keyboard_reach: F32 = 23
+
+// The browser gives each pointer a number.
+pub type Source = pointer(Int) | keyboard
+
+data Press { source: Source, at: Vec2 }
 
 // `presses` are in the order that they began. `hover` is where a pointer waits without pressing.
 pub type Hands { presses: List<Press> = [], hover: Vec2? = none }
 
 pub fn Hands.new() -> Hands { Hands {} }
 
-pub fn Hands.press(edit self, id: Int, at: Vec2) {
-  @release(id, hover: none)
-  @presses.push(Press { id, at })
+pub fn Hands.press(edit self, source: Source, at: Vec2) {
+  @release(source, hover: none)
+  @presses.push(Press { source, at })
 }
 
-pub fn Hands.move(edit self, id: Int, at: Vec2) {
-  if @presses.find_where(it => it.id == id) is some(k) { @presses[k].at = at } else { @hover = at }
+pub fn Hands.move(edit self, source: Source, at: Vec2) {
+  if @presses.find_where(it => it.source == source) is some(k) {
+    @presses[k].at = at
+  } else {
+    @hover = at
+  }
 }
 
 // `hover` is where the pointer stays, or none if it has gone.
-pub fn Hands.release(edit self, id: Int, hover: Vec2?) {
-  // A pointer lets go of its own press, and of no other.
-  claim identical(@presses, (old @presses).filter(it => it.id != id))
+pub fn Hands.release(edit self, source: Source, hover: Vec2?) {
+  // Each lets go of its own press, and of no other.
+  claim identical(@presses, (old @presses).filter(it => it.source != source))
 
-  @presses.retain(it => it.id != id)
+  @presses.retain(it => it.source != source)
   @hover = hover
+}
+
+// The keyboard carries on from wherever the tool is, or else starts at the center.
+pub fn Hands.keyboard_place(self, step: Vec2 = Vec2.zero()) -> Vec2 {
+  ((@on_tool()?.at else Vec2.zero()) + step).map(it => it.clamp(-keyboard_reach, keyboard_reach))
 }
 
 // The earliest press on the plate has the tool, so a thumb that rests beside it doesn't matter.

@@ -25,6 +25,9 @@ pub view Help() {
         "and a third if you're also within par. Using a tool opens the door, which stops the waves "
         "but not the clock."
       </p>
+      <p>
+        "Without a mouse, Tab to the oven. The arrow keys move the tool, and Space holds it down."
+      </p>
       <shortcuts.Sheet commands={keys.commands}/>
       <button on.click={@is_open = false}>"Close"</button>
     </dialog.Dialog>

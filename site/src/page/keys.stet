@@ -1,4 +1,5 @@
-// The keyboard's shortcuts.
+// The keyboard's shortcuts, and the keys that work the tool.
+import shading { vec2 }
 import widgets/shortcuts { Command }
 import ../rules/kitchen { Order }
 import ./game
@@ -30,4 +31,19 @@ pub fn hear(event: KeyEvent) {
     :toggle_hurry => game.toggle_hurry()
     :toggle_cook => game.toggle_cook()
   }
+}
+
+// The arrows and Space have other uses elsewhere, so only the picture of the oven hears them.
+pub fn hear_in_oven(event: KeyEvent) {
+  if event.ctrl or event.alt or event.meta { return }
+  match event.key {
+    "ArrowLeft" => game.steer(vec2(-1, 0))
+    "ArrowRight" => game.steer(vec2(1, 0))
+    "ArrowUp" => game.steer(vec2(0, -1))
+    "ArrowDown" => game.steer(vec2(0, 1))
+    " " => game.press_by_key()
+    else => return
+  }
+
+  event.prevent_default()
 }
