@@ -223,6 +223,26 @@ fn tab_to(tab: BrowserTab, target: Str) {
   expect tab.is_focused(target)
 }
 
+test "a double click on Serve doesn't throw the dinner away" {
+  set_time_limit(8m)
+  tab = open_kitchen()
+  tab.click("Full")
+  wait(1s)
+  box = tab.bounding_box("Serve")
+  tab.point_at("Serve", box.width * 0.75, box.height / 2.0)
+  click_twice(tab)
+  expect tab.attribute("Lasagne", "aria-pressed") == "true" and seconds_on_clock(tab) >= 6
+}
+
+// The page is redrawn between a person's clicks, which it isn't in `double_click`.
+fn click_twice(tab: BrowserTab) {
+  for _ in 0..2 {
+    tab.pointer_down()
+    tab.pointer_up()
+    wait(100ms)
+  }
+}
+
 // One stew is served again and again, since cooking it is the slow part.
 test "a dish keeps the stars of the best dinner that the player has served" {
   set_time_limit(20m)
