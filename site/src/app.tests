@@ -234,6 +234,30 @@ test "a double click on Serve doesn't throw the dinner away" {
   expect tab.attribute("Lasagne", "aria-pressed") == "true" and seconds_on_clock(tab) >= 6
 }
 
+test "no click leaves another button under the pointer, with dinner in the oven or on the table" {
+  set_time_limit(8m)
+  tab = open_kitchen()
+  buttons = css(".menu button, aside button")
+  for is_served in [false, true] {
+    for k in 0..20 {
+      if tab.count(css(".headline")) != (if is_served { 1 } else { 0 }) {
+        tab.click(if is_served { "Serve" } else { "Put it back" })
+        wait(100ms)
+      }
+
+      name = copy tab.texts(buttons).get(k) else break
+      if tab.is_disabled(name) { continue }
+      clicked = tab.bounding_box(name)
+      tab.click(name)
+      wait(100ms)
+      names = tab.texts(buttons)
+      for at, box in tab.bounding_boxes(buttons) {
+        if box.overlaps(clicked) { expect names[at] == name }
+      }
+    }
+  }
+}
+
 // The page is redrawn between a person's clicks, which it isn't in `double_click`.
 fn click_twice(tab: BrowserTab) {
   for _ in 0..2 {
