@@ -137,9 +137,9 @@ aside {
 .switch[aria-pressed="true"]::before { background: var(--glow); box-shadow: 0 0 0.5rem var(--glow); }
 
 .serving { display: flex; gap: 0.35rem; }
-.serving button { flex: 1; height: 2.6rem; font-size: 1rem; }
-.serve { border-color: #ffa34770; }
-.serve.is-ready { background: var(--heat); color: #241303; }
+.serving button { flex: 1; height: 2.6rem; padding: 0 0.2rem; font-size: 0.8rem; white-space: nowrap; }
+.serving .serve { flex: 1.2; border-color: #ffa34770; font-size: 1rem; }
+.serving .is-ready { background: var(--heat); color: #241303; }
 
 .chart { margin-top: auto; }
 .chart svg { display: block; width: 100%; }

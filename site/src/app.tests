@@ -184,7 +184,7 @@ test "the keyboard reaches every control, and takes each tool to the plate's edg
     if tab.count(css("main :focus")) == 1 { reached.add(tab.name_of(css("main :focus"))) }
   }
 
-  expect reached.size == tab.count(css("button, #oven"))
+  expect reached.size == tab.count(css("button:enabled, #oven"))
 
   tab_to(tab, css("#oven"))
   for (tool, out, back) in [
@@ -232,6 +232,12 @@ test "a double click on Serve doesn't throw the dinner away" {
   tab.point_at("Serve", box.width * 0.75, box.height / 2.0)
   click_twice(tab)
   expect tab.attribute("Lasagne", "aria-pressed") == "true" and seconds_on_clock(tab) >= 6
+  expect tab.texts(css(".state")) == ["Served"]
+
+  // Serve had the focus and is now disabled, but the keyboard still works.
+  tab.press("m")
+  expect tab.attribute("Heat map", "aria-pressed") == "true"
+  tab_to(tab, "Put it back")
 }
 
 test "no click leaves another button under the pointer, with dinner in the oven or on the table" {
@@ -239,13 +245,12 @@ test "no click leaves another button under the pointer, with dinner in the oven 
   tab = open_kitchen()
   buttons = css(".menu button, aside button")
   for is_served in [false, true] {
-    for k in 0..20 {
+    for name in tab.texts(buttons) {
       if tab.count(css(".headline")) != (if is_served { 1 } else { 0 }) {
         tab.click(if is_served { "Serve" } else { "Put it back" })
         wait(100ms)
       }
 
-      name = copy tab.texts(buttons).get(k) else break
       if tab.is_disabled(name) { continue }
       clicked = tab.bounding_box(name)
       tab.click(name)

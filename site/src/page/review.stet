@@ -41,22 +41,27 @@ pub view Headline(served: Verdict) {
   </div>
 }
 
+// Each key keeps its place, so that the second half of a double click can't land on another.
 pub view ServingKeys() {
+  live is_served = game.shown.verdict is not none
+
   <div class="serving">
-    if game.shown.verdict is none {
-      <button
-        class="serve"
-        class.is-ready={game.shown.status == :ready}
-        on.click={game.order(:serve)}
-      >
-        <Icon name={icons.utensils}/>
-        "Serve"
-      </button>
-    } else {
-      <button on.click={game.order(:put_back)}>"Put it back"</button>
-      <button class="serve is-ready" on.click={game.order(:choose(game.shown.dish.next()))}>
-        "Next dish"
-      </button>
-    }
+    <button disabled={not @is_served} on.click={game.order(:put_back)}>"Put it back"</button>
+    <button
+      class="serve"
+      class.is-ready={game.shown.status == :ready}
+      disabled={@is_served}
+      on.click={game.order(:serve)}
+    >
+      <Icon name={icons.utensils}/>
+      "Serve"
+    </button>
+    <button
+      class.is-ready={@is_served}
+      disabled={not @is_served}
+      on.click={game.order(:choose(game.shown.dish.next()))}
+    >
+      "Next dish"
+    </button>
   </div>
 }
