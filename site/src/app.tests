@@ -272,6 +272,20 @@ fn click_twice(tab: BrowserTab) {
   }
 }
 
+test "a cook who's called to a new dish while the GPU is away still arranges it" {
+  set_time_limit(8m)
+  tab = open_page()
+  wait(200ms)
+  tab.lose_gpu(missing_for: 1s)
+  for button in ["Stew", "Auto cook"] {
+    tab.click(button)
+    wait(200ms)
+  }
+
+  wait(3s)
+  expect tab.has_text(css(".caption"), "The careful cook digs a hole")
+}
+
 // One stew is served again and again, since cooking it is the slow part.
 test "a dish keeps the stars of the best dinner that the player has served" {
   set_time_limit(20m)
