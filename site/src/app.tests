@@ -286,6 +286,33 @@ test "a cook who's called to a new dish while the GPU is away still arranges it"
   expect tab.has_text(css(".caption"), "The careful cook digs a hole")
 }
 
+test "any buttons set the controls just the same while the GPU is away" {
+  set_time_limit(8m)
+  tab = open_kitchen()
+  usual = settings_after_random_clicks(tab)
+  expect Set.of(usual).size > 10
+
+  tab.reload()
+  tab.click("Lasagne")
+  wait(500ms)
+  tab.lose_gpu(missing_for: 10m)
+  for k, settings in settings_after_random_clicks(tab) { expect settings == usual[k] }
+}
+
+// The cook is left out, since it only plays while there's a picture.
+fn settings_after_random_clicks(tab: BrowserTab) -> List<Text> {
+  names = tab.texts(css(".menu button, aside button")).filter(it => it != "Auto cook")
+  var rng = random.new(1), seen = List<Text>()
+  for _ in 0..25 {
+    name = names[rng.below(names.size)]
+    if not tab.is_disabled(name) { tab.click(name) }
+    wait(100ms)
+    seen.push(tab.texts(css("[aria-pressed=true], button:disabled")).join(", "))
+  }
+
+  seen
+}
+
 // One stew is served again and again, since cooking it is the slow part.
 test "a dish keeps the stars of the best dinner that the player has served" {
   set_time_limit(20m)
