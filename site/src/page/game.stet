@@ -105,7 +105,7 @@ fn opening_kitchen() -> Kitchen {
   kitchen
 }
 
-// Nothing is kept on the GPU between frames, so losing it only pauses the game.
+// Nothing is kept on the GPU between frames, so losing it only stops the clock. The keys still work.
 task play {
   var kitchen = opening_kitchen()
   var picture = Scene(kitchen)
@@ -116,13 +116,15 @@ task play {
     // A hidden tab gets no frames, so the gap is limited.
     seconds = min((now - last_frame) / 1000.0, 0.1)
     last_frame = now
-    if @has_gpu != true { continue }
 
     // The cook's orders don't come this way, so only a dinner that the player serves earns stars.
     for order in replace(edit @orders, []) {
       stars = kitchen.obey_player(order)
       scores.record(kitchen.dish, stars)
+      show(Readout.of(kitchen))
     }
+
+    if @has_gpu != true { continue }
 
     // Hurrying waits while a tool is in use, so that the tool is still easy to control.
     unspent += seconds * (if @is_hurrying and not kitchen.oven.is_door_open { 3.0 } else { 1.0 })
