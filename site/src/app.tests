@@ -107,6 +107,14 @@ test "each key does the same as its button" {
   expect tab.texts(css(".headline h2")) == ["Frozen in the middle"]
 }
 
+test "holding M down leaves the heat map on" {
+  tab = open_tab("/")
+  tab.key_down("m")
+  tab.key_repeat("m")
+  tab.key_up("m")
+  expect tab.attribute("Heat map", "aria-pressed") == "true"
+}
+
 test "the clock runs on while the door is open, and no heat goes in" {
   set_time_limit(8m)
   tab = open_kitchen()
