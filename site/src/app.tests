@@ -115,6 +115,21 @@ test "holding M down leaves the heat map on" {
   expect tab.attribute("Heat map", "aria-pressed") == "true"
 }
 
+test "a shortcut that's held down does no more than one that's tapped" {
+  tab = open_tab("/")
+  tab.set_frame_rate(10)
+  for byte in "abcdefghijklmnopqrstuvwxyz0123456789".bytes {
+    key = "{Char(byte)}"
+    tab.key_down(key)
+    wait(200ms)
+    tapped = tab.screen()
+    tab.key_repeat(key)
+    wait(200ms)
+    expect tab.screen() == tapped
+    tab.key_up(key)
+  }
+}
+
 test "the clock runs on while the door is open, and no heat goes in" {
   set_time_limit(8m)
   tab = open_kitchen()
