@@ -25,6 +25,7 @@ var listener = shortcuts.Listener()
 
 pub fn hear(event: KeyEvent) {
   chosen = @listener.press(event, @commands) else return
+  if event.repeat { return }
   match chosen {
     :order(order) => game.order(order)
     :toggle_heat => game.toggle_heat()
