@@ -368,6 +368,22 @@ test "a dish keeps the stars of the best dinner that the player has served" {
   expect tab.texts(css(".menu button"))[..3] == ["Lasagne", "Curry and rice ★★☆", "Stew ★★★"]
 }
 
+// A browser has no lock on its storage, so the other tab's save can land on top of this one's.
+test "stars outlast a save by another tab that hadn't seen them" {
+  set_time_limit(20m)
+  tab = open_kitchen()
+  for button in ["Stew", "Hurry", "Full"] { tab.click(button) }
+  expect becomes_true(60s, () => tab.texts(css(".state")) == ["Ready"])
+  tab.click("Serve")
+  wait(200ms)
+  expect stew_in_menu(tab) == "Stew ★☆☆"
+
+  tab.store(:local, "scores", `{"stars":{"curry":2}}`)
+  tab.reload()
+  wait(200ms)
+  expect tab.texts(css(".menu button"))[..3] == ["Lasagne", "Curry and rice ★★☆", "Stew ★☆☆"]
+}
+
 fn serve_again(tab: BrowserTab, power: Str, after: Duration) {
   tab.click("Put it back")
   wait(200ms)
