@@ -11,8 +11,9 @@ import ./page/panel { Display, PowerKeys, Switches, ToolKeys }
 import ./page/review { Headline, ServingKeys }
 import ./page/scores
 
-// No other handler or task writes to the saved scores.
-claim never uses Storage.set except [scores.record]
+// Stars are only saved as the player's orders are obeyed. package.stet keeps every other module
+// away from the browser's storage.
+claim never uses scores.record except [game.obey]
 
 view Page() {
   <main class="dark" on.keydown={keys.hear(event)}>

@@ -384,6 +384,22 @@ test "stars outlast a save by another tab that hadn't seen them" {
   expect tab.texts(css(".menu button"))[..3] == ["Lasagne", "Curry and rice ★★☆", "Stew ★☆☆"]
 }
 
+test "two tabs that serve in the same frame both keep their stars" {
+  set_time_limit(20m)
+  tabs = [open_kitchen(), open_kitchen()]
+  tabs[1].click("Stew")
+  for tab in tabs {
+    for button in ["Hurry", "Full"] { tab.click(button) }
+  }
+
+  expect becomes_true(60s, () => tabs.all(it => it.texts(css(".state")) == ["Ready"]))
+  for tab in tabs { tab.click("Serve") }
+  wait(500ms)
+  for tab in tabs {
+    expect tab.texts(css(".menu button"))[..3] == ["Lasagne ★☆☆", "Curry and rice", "Stew ★☆☆"]
+  }
+}
+
 fn serve_again(tab: BrowserTab, power: Str, after: Duration) {
   tab.click("Put it back")
   wait(200ms)

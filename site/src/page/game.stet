@@ -105,7 +105,8 @@ fn opening_kitchen() -> Kitchen {
   kitchen
 }
 
-// Nothing is kept on the GPU between frames, so losing it only stops the clock. The keys still work.
+// Nothing is kept on the GPU between frames, so losing it only stops the clock. The keys still
+// work.
 task play {
   var kitchen = opening_kitchen()
   var picture = Scene(kitchen)
@@ -117,10 +118,8 @@ task play {
     seconds = min((now - last_frame) / 1000.0, 0.1)
     last_frame = now
 
-    // The cook's orders don't come this way, so only a dinner that the player serves earns stars.
     for order in replace(edit @orders, []) {
-      stars = kitchen.obey_player(order)
-      scores.record(kitchen.dish, stars)
+      obey(edit kitchen, order)
       show(Readout.of(kitchen))
     }
 
@@ -142,6 +141,17 @@ task play {
     picture.follow(kitchen, @shows_heat, F32(seconds))
     draw(picture)
   }
+}
+
+// The cook's orders don't come this way, so only a dinner that the player serves earns stars.
+fn obey(edit kitchen: Kitchen, order: Order) {
+  // The stars that the order wins are saved for its own dish, and no others are.
+  claim Kitchen.obey_player.calls.size == 1 and scores.record.calls.size == 1
+  claim before scores.record(_, stars) { last Kitchen.obey_player(_, order) returned stars }
+  claim scores.record(kitchen.dish, _) called
+
+  stars = kitchen.obey_player(order)
+  scores.record(kitchen.dish, stars)
 }
 
 fn show(readout: Readout) {

@@ -1,13 +1,19 @@
 // The player's scores, which the browser keeps.
 import storage
 import ../rules/dishes { Dish }
-import ../rules/scoreboard { Scores }
+import ../rules/scoreboard { Scores, Win }
 
-live saved = storage.slot("scores", Scores())
+// A browser has no lock on its storage, so each win has its own record, which no other can replace.
+live wins = storage.records<Win>("wins")
 
-pub fn best_for(dish: Dish) -> Int { @saved.value.best_for(dish) }
+// Earlier versions of the page kept all the stars here. They still count, but none are added.
+live earlier = storage.slot("scores", Scores())
 
-// The stars are compared with the newest scores, since another tab may have just saved better ones.
+live best = @earlier.value.with_wins(@wins.all.values())
+
+pub fn best_for(dish: Dish) -> Int { @best.best_for(dish) }
+
 pub fn record(dish: Dish, stars: Int) {
-  if stars > 0 { @saved.change(it => it.record(dish, stars)) }
+  win = Win { dish, stars }
+  if stars > 0 { @wins.set(win.key(), win) }
 }
