@@ -1,6 +1,7 @@
 // The page's layout. Its parts are in page/, the drawing is in picture/, and the rules are in
 // rules/.
 import browser
+import ./page/bell { Bell, Speaker }
 import ./page/caption { Caption }
 import ./page/game
 import ./page/gauges { Chart, Cutaway, Ledger }
@@ -10,6 +11,8 @@ import ./page/menu { Menu }
 import ./page/panel { Display, PowerKeys, Switches, ToolKeys }
 import ./page/review { Headline, ServingKeys }
 import ./page/scores
+
+with Bell = Speaker {}
 
 // Stars are only saved as the player's orders are obeyed. package.stet keeps every other module
 // away from the browser's storage.

@@ -400,6 +400,22 @@ test "two tabs that serve in the same frame both keep their stars" {
   }
 }
 
+type SilentBell {}
+
+SilentBell is Bell {
+  fn ring(self) {}
+}
+
+test "the bell rings once, when the player's dinner is ready" with Bell = SilentBell {} {
+  set_time_limit(20m)
+  tab = open_kitchen()
+  for button in ["Stew", "Hurry", "Full"] { tab.click(button) }
+  expect becomes_true(60s, () => Bell.ring.calls.size > 0 or tab.texts(css(".state")) == ["Ready"])
+  expect Bell.ring.calls.size == 1 and tab.texts(css(".state")) == ["Ready"]
+  wait(2s)
+  expect Bell.ring.calls.size == 1
+}
+
 fn serve_again(tab: BrowserTab, power: Str, after: Duration) {
   tab.click("Put it back")
   wait(200ms)

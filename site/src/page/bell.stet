@@ -1,10 +1,21 @@
 // The oven's bell.
 import browser
 
+// It's a port so that a test can count the rings.
+pub port Bell {
+  ring()
+}
+
+pub data Speaker {}
+
+pub Speaker is Bell {
+  fn ring(self) { sound() }
+}
+
 // A browser allows sound only after a click or a key press, so this is made for the first ring.
 var audio: AudioContext? = none
 
-pub fn ring() {
+fn sound() {
   if @audio is none and window.supports("AudioContext") { @audio = AudioContext() }
   context = @audio else return
 

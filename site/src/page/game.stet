@@ -7,7 +7,7 @@ import ../picture/scene { Scene }
 import ../picture/views
 import ../rules/cook { Cook }
 import ../rules/kitchen { Kitchen, Order }
-import ./bell
+import ./bell { Bell }
 import ./hands { Hands }
 import ./history { History, Sample }
 import ./readout { Readout }
@@ -155,7 +155,7 @@ fn obey(edit kitchen: Kitchen, order: Order) {
 }
 
 fn show(readout: Readout) {
-  if readout.status == :ready and @shown.status != :ready and @cook is none { bell.ring() }
+  if readout.status == :ready and @shown.status != :ready and @cook is none { Bell.ring() }
   @shown = readout
   @history.record(Sample {
     seconds: readout.seconds,
