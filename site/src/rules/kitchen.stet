@@ -94,6 +94,8 @@ pub fn Kitchen.obey_player(edit self, order: Order) -> Int {
     result == 0
   }
 
+  claim Kitchen.obey.calls.size == 1 and Kitchen.obey(_, order) called
+
   was_in_oven = @verdict is none
   @obey(order)
   if was_in_oven and @verdict is some(served) { verdict.stars_for(served.outcome) } else { 0 }
@@ -119,6 +121,10 @@ pub fn Kitchen.step(edit self, hand: Hand?) {
 
   claim if @verdict is none and @oven.is_door_open { hand?.is_pressed == true }
 
+  // Only an order changes a control.
+  claim @tool == old @tool and @oven.power == old @oven.power
+  claim @oven.has_turntable == old @oven.has_turntable
+
   // The hand is followed even on the table, where it moves the slice.
   claim identical(@hand, hand)
 
@@ -137,6 +143,8 @@ pub fn Kitchen.step(edit self, hand: Hand?) {
 }
 
 fn Kitchen.use_tool(edit self, at: Vec2, from: Vec2) {
+  proved require @oven.is_door_open
+
   back = @oven.turn() * vec2(1, -1)
   stroke = Stroke {
     tool: @tool,

@@ -49,6 +49,9 @@ pub fn Meal.absorb(edit self, id: MorselId, amount: Int) {
   // The morsel keeps all of the heat, unless that takes it to the boil.
   claim @morsels[id].heat == old @morsels[id].heat + amount or @morsels[id].temperature() == 1000
 
+  // The rest boils its water away, and goes to the air only when there's none left.
+  claim @lost_to_air == old @lost_to_air or @morsels[id].steamed == @morsels[id].food.water * 4520
+
   overflow = @morsels[id].warm(amount)
   @absorbed += amount
   @lost_to_steam += overflow.steam

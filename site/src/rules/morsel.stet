@@ -86,6 +86,7 @@ pub fn Morsel.warm(edit self, amount: Int) -> Overflow {
   claim @food == old @food and @heat >= old @heat and @steamed == old @steamed + result.steam
   claim result.steam >= 0 and result.air >= 0
   claim if result.steam + result.air > 0 { @temperature() == boiling_point }
+  claim if result.air > 0 { @steamed == @food.water * 4520 }
 
   kept = min(amount, heat_when_boiling(@food) - @heat)
   steam = min(amount - kept, @food.drying_heat() - @steamed)

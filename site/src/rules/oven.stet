@@ -67,6 +67,8 @@ pub fn Oven.turn(self) -> Vec2 {
 }
 
 pub fn Oven.work(edit self, stroke: Stroke) {
+  proved require @is_door_open
+
   // Moving food about neither makes heat nor loses any.
   claim identical(@meal, old @meal)
 
@@ -82,6 +84,9 @@ pub fn Oven.step(edit self) {
   spec is_tick = old @steps % 5 == 0
   spec is_on = not old @is_door_open and old @steps % 200 < 2 * old @power.percent
   claim @supplied == old @supplied + (if is_tick and is_on { 400_000 } else { 0 })
+
+  // What the walls took earlier isn't owed to the food, so it absorbs nothing between pulses.
+  claim @meal.absorbed - old @meal.absorbed <= @supplied - old @supplied
 
   // Whatever the door and the power are doing, the clock runs, heat creeps and thawed food slumps.
   claim @steps == old @steps + 1
