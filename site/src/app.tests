@@ -336,6 +336,19 @@ fn settings_after_random_clicks(tab: BrowserTab) -> List<Text> {
   seen
 }
 
+test "the page goes on through random clicks, keys and reloads" {
+  set_time_limit(20m)
+  tab = open_kitchen()
+  tab.run_random_steps(80)
+
+  // A panic in the game's loop would leave the keys dead.
+  tab.press("escape")
+  tab.click("Stew")
+  tab.press("3")
+  wait(200ms)
+  expect tab.texts(css(".state")) == ["Heating"] and tab.attribute("Stew", "aria-pressed") == "true"
+}
+
 // One stew is served again and again, since cooking it is the slow part.
 test "a dish keeps the stars of the best dinner that the player has served" {
   set_time_limit(20m)
