@@ -6,7 +6,7 @@ up the power and run away from the ice, so it's easy to serve something that's b
 and frozen inside.
 
 The page opens with a cook at work, who gets each dish wrong in haste and then right with care.
-Press the food or any of the oven's keys to take over.
+Press the food, or any key but Heat map and Hurry, to take over.
 
 - Choose one of five dishes, and **spread, dig, stir or heap** it with the pointer, or Tab to the
   oven and use the arrow keys and Space. That opens the door, which stops the waves but not the
@@ -22,6 +22,19 @@ To run it:
     stet prove    # proves the claims
     stet test     # runs the tests, some of them in Chromium
 
+## Questions for the owner
+
+The brief doesn't settle these.
+
+1. **Should the cook's work ever win the player stars?** Today, Put it back and then Serve turns the
+   cook's dinner into three stars for the player, for good. So does taking over at the last moment.
+   The alternative is that a dinner wins nothing once the cook has touched it, which would include
+   the one that the page opens with.
+2. **Should a dinner that's under way be kept?** Today, a reload or a press on any dish throws it away
+   without asking. The alternative is to ask first, or to save it.
+3. **Should the oven wait while "How it works" is open?** Today it cooks on, so ten seconds of reading
+   cost a minute of par, and can dry a dinner out.
+
 ## The rules
 
 Heat is kept in whole millijoules, so the first rule is exact.
@@ -29,7 +42,8 @@ Heat is kept in whole millijoules, so the first rule is exact.
 **These are proved:**
 
 - **The ledger.** Heat absorbed always equals heat in the food plus heat lost to air and steam.
-  Neither loss is ever negative or falls, and no morsel gives off more steam than it had water.
+  Neither loss is ever negative or falls, and no morsel gives off more steam than it had water. Heat
+  that a boiling morsel absorbs goes to steam for as long as it has water.
 - **Ice** takes its full melting heat before warming further, and stays at 0 °C while it does.
 - **The stars.** Dinner is ready, and earns a star, exactly when every morsel has reached 70 °C. It
   earns a second exactly when, as well, no more than 10% have dried out, and a third exactly when
@@ -40,15 +54,19 @@ Heat is kept in whole millijoules, so the first rule is exact.
   has reached 70 °C. The time, the coldest and hottest bites and the share that has dried out are
   the true ones. The ledger's four figures add up, and each is within a kilojoule of the truth.
 - **The scores.** Of the player's orders, only taking a dinner out of the oven wins stars, and it
-  wins those that the dinner has earned. Recording them leaves that dish with the better of its old
-  and new stars, and the other dishes as they were. Nothing else on the page writes the scores.
+  wins those that the dinner has earned. Just those are passed on to be saved, for that dish, and
+  only the module that saves them can reach the browser's storage. Different wins have different
+  keys, and a dish's score is the best of its wins and of what an earlier version had saved.
 - **The power.** The oven sends out 800 watts for its setting's part of every 20 seconds, and none
-  while the door is open. The food never absorbs more than that, and absorbs nothing during a rest
-  or while the door is open. A tool is only ever used with the door open.
-- **The clock** starts with the power. After that it only stops while dinner is on the table, and
-  not for the door or a rest. The food gets its turn to creep, cool and slump every half second.
+  while the door is open. At no moment does the food absorb more than that, so it absorbs nothing
+  during a rest, between pulses or while the door is open. A tool is only used with the door open.
+- **The clock** starts with the power. After that the kitchen only stops it while dinner is on the
+  table, and not for the door or a rest. The food gets its turn to creep, cool and slump every half
+  second. (The page pauses the whole kitchen while its tab is hidden or its GPU is away.)
 - **The food.** Every morsel is always in exactly one place on the plate, and moving food changes no
-  heat. A dinner that's frozen all through never slumps.
+  heat. A dinner that's frozen all through never slumps. Any two stacks can trade food, however full.
+- **The tool** is held down exactly while some finger, button or key has a press on the picture, and
+  lifting one never ends another's press.
 - **Creep.** When two morsels trade heat, one gains what the other loses, and it never runs from the
   colder to the hotter. It does cross any gap of 0.3 °C or more, and never overshoots that gap.
 - **The waves.** A thawed morsel's thirst for power is at least five times that of one below
@@ -59,20 +77,22 @@ Heat is kept in whole millijoules, so the first rule is exact.
 
 - Which morsels trade heat, how fast, and which ones slump. That each appetite is made of thirst,
   shielding and the pattern. These are compared with plain models, on generated heaps.
-- That each morsel gets its own share, for the place that the plate has turned it to.
+- That the food absorbs any power at all, and that each morsel gets its own share, for the place that
+  the plate has turned it to.
 - The heat that warms each thawed food by a degree, and each setting's part of the pulse.
 - Where a press opens the door, what each tool does, which way it pushes, and that ice is stiffer.
+  Which of several fingers has the tool, and where the arrow keys take it.
 - That each dish is frozen in the middle when it's rushed, dries out on full power alone, and can
   earn three stars, and that its par is within a fifth of the careful cook's time.
 - The page's own part: that its keys give the right orders, that it prints the proved figures in the
-  right places, and that it saves the stars that were won, even if another tab has just saved more.
-  Two tabs that save within a few milliseconds can still lose one dinner's stars.
+  right places, that the bell rings when dinner is ready, and that each win is saved under its key
+  and read back, even if two tabs serve at once.
 - What's drawn. The tests read pixels of the plate, waves, frost, crust, peas, steam, spoon, cutaway,
   heat map and served dinner. Others check on the CPU that the picture follows each morsel, what the
-  heat map's colors mean, and where there are bubbles and sparkles.
+  heat map's colors mean, each tool's shape, and where there are bubbles and sparkles.
 
-It isn't proved that the game never panics. Some indexes and sums are checked as it runs, and a test
-plays it at random. No test checks the bell, or the look of the other three tools. The pictures were
+It isn't proved that the game never panics. Some indexes and sums are checked as it runs, and tests
+play both the kitchen and the page at random. No test listens to the bell's sound. The pictures were
 checked on Chromium's software GPU, and not on a real one.
 
 ## What was decided
@@ -89,6 +109,7 @@ The brief leaves these open.
 - Thawed food slumps if it's piled too steeply, and ice is stiffer to move.
 - A dinner that the cook serves wins the player no stars. One that the player takes over, or puts
   back and serves again, is the player's.
+- If several fingers press, the earliest that's on the plate has the tool.
 
 ## The code
 

@@ -373,7 +373,7 @@ test "a dish keeps the stars of the best dinner that the player has served" {
   serve_again(tab, "Full", 12s)
   expect tab.texts(css(".headline .stars")) == ["★☆☆"] and stew_in_menu(tab) == "Stew ★★☆"
 
-  // Another tab has just earned more, and this one hasn't heard yet.
+  // A tab with an earlier version of the page has just earned more, and this one hasn't heard yet.
   tab.store(:local, "scores", `{"stars":{"curry":2}}`)
   tab.store(:local, "scores", `{"stars":{"curry":2,"stew":3}}`, is_heard: false)
   serve_again(tab, "Full", 200ms)
@@ -381,7 +381,7 @@ test "a dish keeps the stars of the best dinner that the player has served" {
   expect tab.texts(css(".menu button"))[..3] == ["Lasagne", "Curry and rice ★★☆", "Stew ★★★"]
 }
 
-// A browser has no lock on its storage, so the other tab's save can land on top of this one's.
+// The other tab has an earlier version of the page, which saves all the stars that it knows of.
 test "stars outlast a save by another tab that hadn't seen them" {
   set_time_limit(20m)
   tab = open_kitchen()
