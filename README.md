@@ -30,10 +30,10 @@ The brief doesn't settle these.
    cook's dinner into three stars for the player, for good. So does taking over at the last moment.
    The alternative is that a dinner wins nothing once the cook has touched it, which would include
    the one that the page opens with.
-2. **Should a dinner that's under way be kept?** Today, a reload or a press on any dish throws it away
-   without asking. The alternative is to ask first, or to save it.
-3. **Should the oven wait while "How it works" is open?** Today it cooks on, so ten seconds of reading
-   cost a minute of par, and can dry a dinner out.
+2. **Should a dinner that's under way be kept?** Today, a reload or a press on any dish throws it
+   away without asking. The alternative is to ask first, or to save it.
+3. **Should the oven wait while "How it works" is open?** Today it cooks on, so ten seconds of
+   reading cost a minute of par, and can dry a dinner out.
 
 ## The rules
 
@@ -77,8 +77,8 @@ Heat is kept in whole millijoules, so the first rule is exact.
 
 - Which morsels trade heat, how fast, and which ones slump. That each appetite is made of thirst,
   shielding and the pattern. These are compared with plain models, on generated heaps.
-- That the food absorbs any power at all, and that each morsel gets its own share, for the place that
-  the plate has turned it to.
+- That the food absorbs any power at all, and that each morsel gets its own share, for the place
+  that the plate has turned it to.
 - The heat that warms each thawed food by a degree, and each setting's part of the pulse.
 - Where a press opens the door, what each tool does, which way it pushes, and that ice is stiffer.
   Which of several fingers has the tool, and where the arrow keys take it.

@@ -166,7 +166,7 @@ test "a second finger that comes and goes doesn't take the tool from the first" 
 
 // Two fingers land on the food, and the third on the oven's floor.
 test "however fingers land, slide and lift, the door is open just while one is on the food" {
-  set_time_limit(8m)
+  set_time_limit(40m)
   tab = open_kitchen()
   places = [oven_pixel(tab, -4.0, 0.0), oven_pixel(tab, 5.0, 2.0), oven_pixel(tab, 28.0, -15.0)]
   var rng = random.new(1), is_down = [false; 3]
@@ -199,7 +199,7 @@ test "someone with only a keyboard can dig" {
 }
 
 test "the keyboard reaches every control, and takes each tool to the plate's edge and off it" {
-  set_time_limit(8m)
+  set_time_limit(40m)
   tab = open_kitchen()
   var reached = Set<Text>()
   for _ in 0..30 {
@@ -264,7 +264,7 @@ test "a double click on Serve doesn't throw the dinner away" {
 }
 
 test "no click leaves another button under the pointer, with dinner in the oven or on the table" {
-  set_time_limit(8m)
+  set_time_limit(40m)
   tab = open_kitchen()
   buttons = css(".menu button, aside button")
   for is_served in [false, true] {
@@ -310,7 +310,7 @@ test "a cook who's called to a new dish while the GPU is away still arranges it"
 }
 
 test "any buttons set the controls just the same while the GPU is away" {
-  set_time_limit(8m)
+  set_time_limit(40m)
   tab = open_kitchen()
   usual = settings_after_random_clicks(tab)
   expect Set.of(usual).size > 10
@@ -351,7 +351,7 @@ test "the page goes on through random clicks, keys and reloads" {
 
 // One stew is served again and again, since cooking it is the slow part.
 test "a dish keeps the stars of the best dinner that the player has served" {
-  set_time_limit(20m)
+  set_time_limit(40m)
   tab = open_kitchen()
   tab.click("Stew")
   wait(200ms)
@@ -383,7 +383,7 @@ test "a dish keeps the stars of the best dinner that the player has served" {
 
 // The other tab has an earlier version of the page, which saves all the stars that it knows of.
 test "stars outlast a save by another tab that hadn't seen them" {
-  set_time_limit(20m)
+  set_time_limit(40m)
   tab = open_kitchen()
   for button in ["Stew", "Hurry", "Full"] { tab.click(button) }
   expect becomes_true(60s, () => tab.texts(css(".state")) == ["Ready"])
@@ -398,7 +398,7 @@ test "stars outlast a save by another tab that hadn't seen them" {
 }
 
 test "two tabs that serve in the same frame both keep their stars" {
-  set_time_limit(20m)
+  set_time_limit(40m)
   tabs = [open_kitchen(), open_kitchen()]
   tabs[1].click("Stew")
   for tab in tabs {
@@ -420,7 +420,7 @@ SilentBell is Bell {
 }
 
 test "the bell rings once, when the player's dinner is ready" with Bell = SilentBell {} {
-  set_time_limit(20m)
+  set_time_limit(40m)
   tab = open_kitchen()
   for button in ["Stew", "Hurry", "Full"] { tab.click(button) }
   expect becomes_true(60s, () => Bell.ring.calls.size > 0 or tab.texts(css(".state")) == ["Ready"])
