@@ -22,22 +22,15 @@ To run it:
     stet prove    # proves the claims
     stet test     # runs the tests, some of them in Chromium
 
-## Questions for the owner
-
-The brief doesn't settle these.
-
-1. **Should the cook's work ever win the player stars?** Today, Put it back and then Serve turns the
-   cook's dinner into three stars for the player, for good. So does taking over at the last moment.
-   The alternative is that a dinner wins nothing once the cook has touched it, which would include
-   the one that the page opens with.
-2. **Should a dinner that's under way be kept?** Today, a reload or a press on any dish throws it
-   away without asking. The alternative is to ask first, or to save it.
-3. **Should the oven wait while "How it works" is open?** Today it cooks on, so ten seconds of
-   reading cost a minute of par, and can dry a dinner out.
-
 ## The rules
 
-Heat is kept in whole millijoules, so the first rule is exact.
+Besides the brief's rules, these two must always hold:
+
+- No stars are ever saved for a dinner that the cook has worked on, and a dinner that's all the
+  player's saves exactly those it earns.
+- Reading the guide never changes how a dinner turns out.
+
+Heat is kept in whole millijoules, so the ledger is exact.
 
 **These are proved:**
 
@@ -107,8 +100,24 @@ The brief leaves these open.
 - The melting and boiling heats are water's real ones. Conduction is a few times faster than in real
   food, so that a rest is worth taking, and shielding is a simple model of seven straight beams.
 - Thawed food slumps if it's piled too steeply, and ice is stiffer to move.
-- A dinner that the cook serves wins the player no stars. One that the player takes over, or puts
-  back and serves again, is the player's.
+- A dinner is the cook's once the cook has been at work on it in the oven, however briefly. So are
+  the lasagne that the page opens with, and any dish that the cook moves on to. It stays the cook's
+  if the player takes over, or puts it back and serves it again. It's judged as any other, but its
+  stars aren't saved, and the caption says so while the cook is off. Stars that were saved earlier
+  stay.
+- A dinner that the player starts, by a dish's button or by Next dish, is the player's. Switching
+  the cook on while it's on the table doesn't change that.
+- A reload, or a press on a dish, throws the dinner away without asking, since a dinner is short and
+  trying again should be quick.
+- The kitchen waits while "How it works" is open, and then goes on without catching up. Opening it
+  doesn't take over from the cook. The shortcuts do nothing meanwhile, so the settings can't change.
+- From above, in the heat map and on the served plate, a stack has the color for Dried when all its
+  morsels are at 70 °C or more and at least half have dried out. Any other has its coldest morsel's
+  color, since the cold matters more.
+- The ring goes to the coldest bite, and so does the cut unless the pointer is over the plate. Of
+  two that are melting, the one with more of its ice left is the colder. A tie goes to the tallest
+  stack, and then to the one nearest the plate's center.
+- Tests are enough for panics, and for whether creep, slump, tools and waves do anything.
 - If several fingers press, the earliest that's on the plate has the tool.
 
 ## The code
