@@ -353,18 +353,9 @@ test "the page goes on through random clicks, keys and reloads" {
 test "a dish keeps the stars of the best dinner that the player has served" {
   set_time_limit(40m)
   tab = open_kitchen()
-  tab.click("Stew")
-  wait(200ms)
-  for button in ["Auto cook", "Hurry"] { tab.click(button) }
-  expect becomes_true(60s, () => tab.is_visible("Piping hot all through"))
-  expect tab.texts(css(".stars")) == ["★★★"]
-
-  // The cook's stars aren't the player's, even if the player then presses the key for Serve.
-  tab.press("s")
-  wait(200ms)
-  expect tab.texts(css(".menu .stars")).is_empty()
-
-  serve_again(tab, "Pulse", 4s)
+  for button in ["Stew", "Hurry", "Defrost"] { tab.click(button) }
+  serve_when_ready(tab)
+  expect (seconds_on_clock(tab) - (23 * 60 + 10)).abs() <= 10
   expect tab.texts(css(".headline h2")) == ["Lovely, but late"]
   expect tab.texts(css(".headline p"))[0]
     .starts_with("It took {tab.texts(role(:timer))[0]}, and par is 8:00.")
@@ -373,12 +364,109 @@ test "a dish keeps the stars of the best dinner that the player has served" {
   serve_again(tab, "Full", 12s)
   expect tab.texts(css(".headline .stars")) == ["★☆☆"] and stew_in_menu(tab) == "Stew ★★☆"
 
+  // The cook's better dinner adds nothing, and takes nothing away.
+  let_cook_serve_stew(tab)
+  put_back_and_serve(tab)
+  expect tab.texts(css(".headline .stars")) == ["★★★"] and stew_in_menu(tab) == "Stew ★★☆"
+
+  choose(tab, "Stew")
+  tab.click("Full")
+  serve_when_ready(tab)
+
   // A tab with an earlier version of the page has just earned more, and this one hasn't heard yet.
   tab.store(:local, "scores", `{"stars":{"curry":2}}`)
   tab.store(:local, "scores", `{"stars":{"curry":2,"stew":3}}`, is_heard: false)
   serve_again(tab, "Full", 200ms)
+  expect tab.texts(css(".headline .stars")) == ["★☆☆"]
   tab.reload()
   expect tab.texts(css(".menu button"))[..3] == ["Lasagne", "Curry and rice ★★☆", "Stew ★★★"]
+}
+
+test "the cook's dinner is judged, but wins nothing however it's served" {
+  set_time_limit(40m)
+  tab = open_kitchen()
+  tab.click("Hurry")
+  let_cook_serve_stew(tab)
+  expect tab.texts(css(".stars")) == ["★★★"]
+
+  tab.press("s")
+  wait(200ms)
+  expect tab.texts(css(".menu .stars")).is_empty()
+
+  put_back_and_serve(tab)
+  expect tab.texts(css(".headline h2")) == ["Piping hot all through"]
+  expect tab.texts(css(".stars")) == ["★★★"]
+  tab.reload()
+  wait(200ms)
+  expect stew_in_menu(tab) == "Stew"
+}
+
+test "the lasagne that the page opens with wins nothing, and the player's own does" {
+  set_time_limit(40m)
+  tab = open_page()
+  for button in ["Full", "Hurry"] { tab.click(button) }
+  serve_when_ready(tab)
+  expect tab.texts(css(".headline h2")) == ["Hot, but leathery"]
+  expect tab.texts(css(".stars")) == ["★☆☆"] and tab.texts(css(".menu button"))[0] == "Lasagne"
+
+  choose(tab, "Lasagne")
+  tab.click("Full")
+  serve_when_ready(tab)
+  expect (seconds_on_clock(tab) - (10 * 60 + 2)).abs() <= 10
+  expect tab.texts(css(".menu button"))[0] == "Lasagne ★☆☆"
+}
+
+test "a cook who only sees the player's dinner on the table doesn't cost it its stars" {
+  set_time_limit(40m)
+  tab = open_page()
+  choose(tab, "Stew")
+  tab.click("Full")
+  wait(10s)
+  for button in ["Serve", "Auto cook"] { tab.click(button) }
+  wait(2s)
+  tab.click("Put it back")
+  wait(200ms)
+  for button in ["Full", "Hurry"] { tab.click(button) }
+  serve_when_ready(tab)
+  expect (seconds_on_clock(tab) - (11 * 60 + 51)).abs() <= 10 and stew_in_menu(tab) == "Stew ★☆☆"
+}
+
+test "two seconds of the cook's help in the oven cost a dinner its stars" {
+  set_time_limit(40m)
+  tab = open_page()
+  choose(tab, "Stew")
+  tab.click("Full")
+  wait(10s)
+  tab.click("Auto cook")
+  wait(2s)
+  for button in ["Auto cook", "Full", "Hurry"] { tab.click(button) }
+  serve_when_ready(tab)
+  expect tab.texts(css(".stars")) == ["★☆☆"] and stew_in_menu(tab) == "Stew"
+}
+
+// A dish's button has its stars in its label.
+fn choose(tab: BrowserTab, dish: Str) {
+  tab.click(css(".menu button", showing: dish))
+  wait(200ms)
+}
+
+fn let_cook_serve_stew(tab: BrowserTab) {
+  choose(tab, "Stew")
+  tab.click("Auto cook")
+  expect becomes_true(60s, () => tab.is_visible("Piping hot all through"))
+}
+
+fn serve_when_ready(tab: BrowserTab) {
+  expect becomes_true(90s, () => tab.texts(css(".state")) == ["Ready"])
+  tab.click("Serve")
+  wait(200ms)
+}
+
+fn put_back_and_serve(tab: BrowserTab) {
+  for button in ["Put it back", "Serve"] {
+    tab.click(button)
+    wait(100ms)
+  }
 }
 
 // The other tab has an earlier version of the page, which saves all the stars that it knows of.

@@ -95,7 +95,10 @@ task find_gpu {
 
 // The page opens partway through a dinner, when the first thawed spots are running away.
 fn opening_kitchen() -> Kitchen {
+  claim result.belongs_to_cook
+
   var kitchen = Kitchen(:lasagne)
+  kitchen.give_to_cook()
   kitchen.obey(:set_power(:full))
   for _ in 0..20 {
     show(Readout.of(kitchen))
@@ -143,12 +146,15 @@ task play {
   }
 }
 
-// The cook's orders don't come this way, so only a dinner that the player serves earns stars.
+// Only the player's orders come this way, and not the cook's.
 fn obey(edit kitchen: Kitchen, order: Order) {
   // The stars that the order wins are saved for its own dish, and no others are.
   claim Kitchen.obey_player.calls.size == 1 and scores.record.calls.size == 1
   claim before scores.record(_, stars) { last Kitchen.obey_player(_, order) returned stars }
   claim scores.record(kitchen.dish, _) called
+
+  // No stars are ever saved for the cook's dinner.
+  claim if old kitchen.belongs_to_cook { scores.record(_, 0) called }
 
   stars = kitchen.obey_player(order)
   scores.record(kitchen.dish, stars)

@@ -32,7 +32,21 @@ pub fn Cook.new(style: Style, has_begun: Bool = false) -> Cook {
 }
 
 pub fn Cook.step(edit self, edit kitchen: Kitchen) {
-  if kitchen.verdict is not none and @job != :admiring { @begin(:admiring) }
+  // A dinner becomes the cook's exactly when the cook finds it in the oven, or puts it there.
+  claim kitchen.belongs_to_cook
+    == (old kitchen.belongs_to_cook or old kitchen.verdict is none or kitchen.verdict is none)
+
+  // The cook has no part in a dinner that's still the player's.
+  claim if not kitchen.belongs_to_cook {
+    identical(kitchen.oven, old kitchen.oven) and kitchen.verdict == old kitchen.verdict
+  }
+
+  if kitchen.verdict is none {
+    kitchen.give_to_cook()
+  } else if @job != :admiring {
+    @begin(:admiring)
+  }
+
   match @job {
     :digging => @dig(edit kitchen)
     :spreading => @spread(edit kitchen)
@@ -123,5 +137,6 @@ fn Cook.admire(edit self, edit kitchen: Kitchen) {
   kitchen.step(none)
   if @steps < 540 { return }
   kitchen.obey(:choose(if @style == :hasty { kitchen.dish } else { kitchen.dish.next() }))
+  kitchen.give_to_cook()
   self = Cook(if @style == :hasty { :careful } else { :hasty })
 }

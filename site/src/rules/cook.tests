@@ -60,3 +60,42 @@ test "par is no more than a fifth over the time that the careful cook takes" {
 test "a cook who takes over a dinner that has begun goes straight on heating it" {
   expect Cook(:careful).job == :digging and Cook(:careful, has_begun: true).job == :heating
 }
+
+test "a dinner that the cook has served wins nothing when it's put back and served again" {
+  set_time_limit(2m)
+  var cook = Cook(:careful), kitchen = Kitchen(:stew)
+  _ = cook_until_served(edit cook, edit kitchen)
+  expect kitchen.obey_player(:put_back) == 0 and kitchen.obey_player(:serve) == 0
+  expect kitchen.verdict?.outcome == :perfect
+}
+
+// The player does just what the cook would, so only whose dinner it is can make the difference.
+test "a perfect dinner wins three stars, unless the cook took even one step of it" {
+  set_time_limit(2m)
+  for (is_helped, stars) in [(false, 3), (true, 0)] {
+    var cook = Cook(:careful), cooks = Kitchen(:stew)
+    var helper = Cook(:careful), kitchen = Kitchen(:stew)
+    if is_helped { helper.step(edit kitchen) }
+    while not cooks.oven.meal.is_ready() {
+      cook.step(edit cooks)
+      _ = kitchen.obey_player(:pick(cooks.tool))
+      _ = kitchen.obey_player(:set_power(cooks.oven.power))
+      kitchen.step(cooks.hand)
+    }
+
+    expect kitchen.obey_player(:serve) == stars and kitchen.verdict?.outcome == :perfect
+  }
+}
+
+test "a dinner on the table stays the player's, and the one that the cook moves on to doesn't" {
+  var cook = Cook(:careful), kitchen = Kitchen(:stew)
+  _ = kitchen.obey_player(:serve)
+  while kitchen.dish == :stew {
+    expect not kitchen.belongs_to_cook
+    cook.step(edit kitchen)
+  }
+
+  expect kitchen.belongs_to_cook
+  _ = kitchen.obey_player(:choose(kitchen.dish))
+  expect not kitchen.belongs_to_cook
+}

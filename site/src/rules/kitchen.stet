@@ -17,13 +17,15 @@ pub type Order =
 // `at` is a place in the oven, and doesn't turn with the plate.
 pub data Hand { at: Vec2, is_pressed: Bool }
 
-// The dinner is on the table while it has a `verdict`, and in the oven otherwise.
+// The dinner is on the table while it has a `verdict`, and in the oven otherwise. It's the player's
+// until it's given to the cook.
 pub type Kitchen {
   pub readonly dish: Dish,
   pub readonly oven: Oven,
   pub readonly tool: Tool = :dig,
   pub readonly hand: Hand? = none,
   pub readonly verdict: Verdict? = none,
+  pub readonly belongs_to_cook: Bool = false,
   strokes: Int = 0,
 }
   // The verdict is true of the meal that's on the table, by the oven's clock and this dish's par.
@@ -72,6 +74,9 @@ pub fn Kitchen.obey(edit self, order: Order) {
 
   claim @tool == (if order is :pick(tool) { tool } else { old @tool })
 
+  // No order gives a dinner to the cook or takes it back, and a new one is the player's.
+  claim @belongs_to_cook == (old @belongs_to_cook and order is not :choose(_))
+
   match order {
     :choose(dish) => self = Kitchen { ..Kitchen(dish), tool: @tool }
     :set_power(power) => if @verdict is none { @oven.power = power }
@@ -85,20 +90,27 @@ pub fn Kitchen.obey(edit self, order: Order) {
   }
 }
 
-// Returns the stars that the order wins. A dinner that's already on the table wins none, since it
-// may be the cook's.
+pub fn Kitchen.give_to_cook(edit self) {
+  claim identical(self, Kitchen { ..old self, belongs_to_cook: true })
+
+  @belongs_to_cook = true
+}
+
+// Returns the stars that the order wins. Only the player's own dinner wins any, as it leaves the
+// oven.
 pub fn Kitchen.obey_player(edit self, order: Order) -> Int {
-  claim if order == :serve and old @verdict is none {
+  claim if order == :serve and old @verdict is none and not old @belongs_to_cook {
     result == verdict.stars_earned(@oven.meal, @oven.steps / 10, @dish.par_seconds)
   } else {
     result == 0
   }
 
   claim Kitchen.obey.calls.size == 1 and Kitchen.obey(_, order) called
+  claim @belongs_to_cook == (old @belongs_to_cook and order is not :choose(_))
 
-  was_in_oven = @verdict is none
+  can_win = @verdict is none and not @belongs_to_cook
   @obey(order)
-  if was_in_oven and @verdict is some(served) { verdict.stars_for(served.outcome) } else { 0 }
+  if can_win and @verdict is some(served) { verdict.stars_for(served.outcome) } else { 0 }
 }
 
 // Moves everything on by one of the oven's steps. `hand` is none if there's none near the oven.
@@ -124,6 +136,9 @@ pub fn Kitchen.step(edit self, hand: Hand?) {
   // Only an order changes a control.
   claim @tool == old @tool and @oven.power == old @oven.power
   claim @oven.has_turntable == old @oven.has_turntable
+
+  // Neither time nor the player's hand changes whose dinner it is.
+  claim @belongs_to_cook == old @belongs_to_cook
 
   // The hand is followed even on the table, where it moves the slice.
   claim identical(@hand, hand)
