@@ -180,11 +180,12 @@ aside {
 }
 
 @media (max-width: 760px) {
-  main { grid-template: "top" auto "window" min(104vw, 70dvh) "cutaway" 6.2rem "panel" auto / minmax(0, 1fr); height: auto; }
-  .window canvas { height: calc(100% - 2.7rem); }
-  .caption { inset: auto 0 0; box-sizing: border-box; height: 2.7rem; max-width: none; padding: 0.3rem 0.7rem; border-radius: 0; background: var(--casing); font-size: 0.78rem; }
-  .caption small { display: inline; margin-left: 0.4em; }
-  .steering { bottom: 3.1rem; }
+  main { grid-template: "top" auto "window" calc(min(104vw, 70dvh) + 2.1rem) "cutaway" 6.2rem "panel" auto / minmax(0, 1fr); height: auto; }
+  /* The caption always has room for four lines, so nothing moves under a finger when it changes. */
+  .window canvas { height: calc(100% - 4.8rem); }
+  .caption { inset: auto 0 0; box-sizing: border-box; min-height: 4.8rem; align-content: center; max-width: none; padding: 0.3rem 0.7rem; border-radius: 0; background: var(--casing); font-size: 0.78rem; }
+  .caption small { margin: 0; }
+  .steering { bottom: 5.2rem; }
   .key { gap: 0; font-size: 0.6rem; }
   .key span::before { width: 0.7rem; }
   .display { display: grid; grid-template-columns: 7.5rem 1fr; padding: 0.4rem 0.7rem; }

@@ -387,7 +387,7 @@ test "the cook's dinner is judged, but wins nothing however it's served" {
   tab = open_kitchen()
   tab.click("Hurry")
   let_cook_serve_stew(tab)
-  expect tab.texts(css(".stars")) == ["★★★"]
+  expect tab.texts(css(".stars")) == ["★★★"] and not says_cook_helped(tab)
 
   tab.press("s")
   wait(200ms)
@@ -395,7 +395,7 @@ test "the cook's dinner is judged, but wins nothing however it's served" {
 
   put_back_and_serve(tab)
   expect tab.texts(css(".headline h2")) == ["Piping hot all through"]
-  expect tab.texts(css(".stars")) == ["★★★"]
+  expect tab.texts(css(".stars")) == ["★★★"] and says_cook_helped(tab)
   tab.reload()
   wait(200ms)
   expect stew_in_menu(tab) == "Stew"
@@ -404,12 +404,16 @@ test "the cook's dinner is judged, but wins nothing however it's served" {
 test "the lasagne that the page opens with wins nothing, and the player's own does" {
   set_time_limit(40m)
   tab = open_page()
-  for button in ["Full", "Hurry"] { tab.click(button) }
+  wait(100ms)
+  tab.click("Full")
+  expect says_cook_helped(tab)
+  tab.click("Hurry")
   serve_when_ready(tab)
-  expect tab.texts(css(".headline h2")) == ["Hot, but leathery"]
+  expect tab.texts(css(".headline h2")) == ["Hot, but leathery"] and says_cook_helped(tab)
   expect tab.texts(css(".stars")) == ["★☆☆"] and tab.texts(css(".menu button"))[0] == "Lasagne"
 
   choose(tab, "Lasagne")
+  expect not says_cook_helped(tab)
   tab.click("Full")
   serve_when_ready(tab)
   expect (seconds_on_clock(tab) - (10 * 60 + 2)).abs() <= 10
@@ -419,15 +423,22 @@ test "the lasagne that the page opens with wins nothing, and the player's own do
 test "a cook who only sees the player's dinner on the table doesn't cost it its stars" {
   set_time_limit(40m)
   tab = open_page()
-  choose(tab, "Stew")
-  tab.click("Full")
-  wait(10s)
-  for button in ["Serve", "Auto cook"] { tab.click(button) }
-  wait(2s)
-  tab.click("Put it back")
   wait(200ms)
-  for button in ["Full", "Hurry"] { tab.click(button) }
-  serve_when_ready(tab)
+  always(
+    () => not says_cook_helped(tab),
+    () => {
+      choose(tab, "Stew")
+      tab.click("Full")
+      wait(10s)
+      for button in ["Serve", "Auto cook"] { tab.click(button) }
+      wait(2s)
+      tab.click("Put it back")
+      wait(200ms)
+      for button in ["Full", "Hurry"] { tab.click(button) }
+      serve_when_ready(tab)
+    },
+  )
+
   expect (seconds_on_clock(tab) - (11 * 60 + 51)).abs() <= 10 and stew_in_menu(tab) == "Stew ★☆☆"
 }
 
@@ -442,6 +453,46 @@ test "two seconds of the cook's help in the oven cost a dinner its stars" {
   for button in ["Auto cook", "Full", "Hurry"] { tab.click(button) }
   serve_when_ready(tab)
   expect tab.texts(css(".stars")) == ["★☆☆"] and stew_in_menu(tab) == "Stew"
+  expect says_cook_helped(tab)
+
+  tab.click("Next dish")
+  wait(200ms)
+  expect not says_cook_helped(tab)
+}
+
+test "on a phone, the note that the cook helped fits under the picture, and moves nothing" {
+  set_time_limit(20m)
+  tab = open_page()
+  for width in [320, 390] {
+    tab.resize(width, 800)
+    choose(tab, "Stew")
+    tab.click("Auto cook")
+    wait(200ms)
+    (picture, before) = (tab.bounding_box(css("#oven")), room_below_picture(tab))
+
+    // The hint is longest while the clock waits, which it does until the cook has dug its hole.
+    for button in ["Auto cook", "Full", "Serve"] {
+      tab.click(button)
+      wait(200ms)
+      (caption, note) = (tab.bounding_box(css(".caption")), tab.bounding_box(css(".caption small")))
+      now = tab.bounding_box(css("#oven"))
+      expect says_cook_helped(tab) and not tab.overflows_horizontally(css("html, .caption"))
+      expect caption.y > now.y + now.height - 1.0
+      expect note.y + note.height <= caption.y + caption.height
+      expect now.height == picture.height and room_below_picture(tab) == before
+    }
+  }
+}
+
+fn room_below_picture(tab: BrowserTab) -> F64 {
+  (tab.bounding_box(css("aside")).y - tab.bounding_box(css("#oven")).y).round()
+}
+
+fn says_cook_helped(tab: BrowserTab) -> Bool {
+  tab.has_text(
+    css(".caption"),
+    "The cook helped, so this dinner's stars won't be kept. Choose a dish to start your own.",
+  )
 }
 
 // A dish's button has its stars in its label.

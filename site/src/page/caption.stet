@@ -27,6 +27,11 @@ pub view Caption() {
       <small>"Press the food to take over."</small>
     } else {
       {hint_for(game.shown.status)}
+      if game.is_cooks_dinner {
+        <small>
+          "The cook helped, so this dinner's stars won't be kept. Choose a dish to start your own."
+        </small>
+      }
     }
   </p>
 }

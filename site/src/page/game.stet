@@ -30,6 +30,9 @@ var cutaway_canvas: HTMLCanvasElement? = none
 var orders: List<Order> = []
 var hands = Hands()
 
+// Choosing a dish sends the cook away at once, though its dinner is shown until the next frame.
+pub live is_cooks_dinner = @shown.belongs_to_cook and not @orders.any(it => it is :choose(_))
+
 pub fn draw_oven_on(canvas: HTMLCanvasElement) { @oven_canvas = canvas }
 
 pub fn draw_cutaway_on(canvas: HTMLCanvasElement) { @cutaway_canvas = canvas }

@@ -30,6 +30,7 @@ pub data Readout {
   dried_percent: Int,
   books: Books,
   verdict: Verdict?,
+  belongs_to_cook: Bool,
 }
 
 pub fn Readout.of(kitchen: Kitchen) -> Readout {
@@ -43,6 +44,7 @@ pub fn Readout.of(kitchen: Kitchen) -> Readout {
   claim meal.has_lowest(result.coldest) and meal.has_highest(result.hottest)
   claim verdict.is_dried_percent(result.dried_percent, meal) and result.books.are_true_of(meal)
   claim result.seconds == kitchen.oven.steps / 10 and result.dish == kitchen.dish
+  claim result.belongs_to_cook == kitchen.belongs_to_cook
 
   // The keys show how the controls are set.
   claim result.tool == kitchen.tool and result.power == kitchen.oven.power
@@ -68,6 +70,7 @@ pub fn Readout.of(kitchen: Kitchen) -> Readout {
     dried_percent: verdict.dried_percent(oven.meal),
     books: Books.of(oven.meal),
     verdict: kitchen.verdict,
+    belongs_to_cook: kitchen.belongs_to_cook,
   }
 }
 
