@@ -87,6 +87,112 @@ test "the keys work the oven, and the guide lists them" {
   expect not tab.is_visible("Why is it frozen in the middle?")
 }
 
+test "the oven waits while the guide is open, however it's closed, and doesn't catch up" {
+  set_time_limit(20m)
+  tab = open_kitchen()
+  tab.click("Full")
+  wait(2s)
+  for gain in [6, 18] {
+    for way in Exit.all {
+      tab.click("How it works")
+      (panel, seconds) = (whole_panel(tab), seconds_on_clock(tab))
+      wait(10s)
+      expect whole_panel(tab) == panel
+
+      close_guide(tab, way)
+      wait(1s)
+      expect seconds_on_clock(tab) == seconds + gain
+      expect tab.attribute("Full", "aria-pressed") == "true"
+    }
+
+    tab.click("Hurry")
+  }
+}
+
+test "the cook serves the very same dinner, however often the guide is read" {
+  set_time_limit(20m)
+  tab = open_page()
+  tab.click("Hurry")
+  expect becomes_true(20s, () => tab.texts(css(".state")) == ["Served"])
+  usual = whole_panel(tab)
+
+  tab.reload()
+  tab.click("Hurry")
+  for way in Exit.all {
+    wait(1s)
+    tab.click("How it works")
+    panel = whole_panel(tab)
+    wait(10s)
+    expect whole_panel(tab) == panel
+    close_guide(tab, way)
+    expect tab.attribute("Auto cook", "aria-pressed") == "true"
+  }
+
+  expect becomes_true(20s, () => tab.texts(css(".state")) == ["Served"])
+  expect whole_panel(tab) == usual and tab.texts(css(".headline h2")) == ["Frozen in the middle"]
+}
+
+test "no key changes the dinner or its settings while the guide is open" {
+  set_time_limit(8m)
+  tab = open_page()
+  wait(200ms)
+  tab.click("How it works")
+  panel = whole_panel(tab)
+  for key in "1 2 3 4 q w e r s m h a left up".split(' ') {
+    tab.press(key)
+    wait(100ms)
+    expect whole_panel(tab) == panel
+  }
+
+  close_guide(tab, :escape)
+  wait(200ms)
+  expect tab.texts(css("aside [aria-pressed=true]")) == ["Full", "Dig", "Turntable", "Auto cook"]
+}
+
+test "a press outlasts the guide, unless it's lifted while the guide is open" {
+  set_time_limit(8m)
+  tab = open_kitchen()
+  (left, top) = oven_pixel(tab, 0.0, 0.0)
+  for is_finger in [true, false] {
+    tab.point_at(css("#oven"), left, top)
+    if is_finger { tab.finger_down(css("#oven"), left, top) } else { tab.pointer_down() }
+    for is_lifted in [false, true] {
+      wait(100ms)
+      tab.press_in("How it works", "enter")
+      wait(200ms)
+      if is_lifted {
+        if is_finger { tab.finger_up() } else { tab.pointer_up() }
+      }
+
+      close_guide(tab, :escape)
+      wait(100ms)
+      expect tab.texts(css(".state")) == [if is_lifted { "Choose a power" } else { "Door open" }]
+    }
+  }
+}
+
+type Exit = button | escape | click_outside
+
+fn close_guide(tab: BrowserTab, way: Exit) {
+  match way {
+    :button => tab.click("Close")
+    :escape => tab.press("escape")
+    :click_outside => {
+      // This is over the picture of the oven, to the left of the guide.
+      tab.point_at(css(".help"), -60.0, 200.0)
+      tab.pointer_down()
+      tab.pointer_up()
+    }
+  }
+
+  expect tab.count(css(".help")) == 0
+}
+
+// The clock, the temperatures, the ledger and the settings.
+fn whole_panel(tab: BrowserTab) -> List<Text> {
+  tab.texts(css(".display, .ledger, [aria-pressed=true]"))
+}
+
 test "each key does the same as its button" {
   set_time_limit(8m)
   tab = open_kitchen()
@@ -587,6 +693,7 @@ test "each thing that the viewer watches is drawn" {
   in_new_kitchen(check_frost)
   in_new_kitchen(check_digging)
   in_new_kitchen(check_keyboard)
+  in_new_kitchen(check_guide)
   in_new_kitchen(check_cutaway)
   in_new_kitchen(check_serving)
   in_new_kitchen(check_peas)
@@ -670,6 +777,25 @@ fn check_keyboard(tab: BrowserTab) {
   hole = oven_color(tab, -4.0, -3.5)
   expect hole.b > hole.r + 20 and hole.r < 70 and oven_color(tab, -4.0, 4.0).r > 100
   expect cutaway_color(tab, -4.0, 2.0).b < 60 and is_ice_blue(cutaway_color(tab, 4.0, 2.0))
+}
+
+// While the guide is open the plate stands still, and a finger that's held down digs no hole.
+fn check_guide(tab: BrowserTab) {
+  tab.click("Full")
+  wait(1s)
+  (left, top) = oven_pixel(tab, 0.0, 0.0)
+  tab.finger_down(css("#oven"), left, top)
+  tab.press_in("How it works", "enter")
+  look(tab)
+  before = colors_around(tab, 8.0)
+  wait(3s)
+  look(tab)
+  expect colors_around(tab, 8.0) == before and is_ice_blue(cutaway_color(tab, 0.0, 5.0))
+
+  close_guide(tab, :escape)
+  wait(3s)
+  look(tab)
+  expect cutaway_color(tab, 0.0, 5.0).b < 60
 }
 
 // The cutaway and the heat map show ice in the middle of a dinner that's boiling.

@@ -21,6 +21,7 @@ pub var shown = Readout.of(Kitchen(:lasagne))
 pub var history = History()
 pub var is_hurrying = false
 pub var shows_heat = false
+pub var is_guide_open = false
 
 // The cook plays until someone takes over.
 pub var cook: Cook? = Cook(:hasty)
@@ -49,6 +50,10 @@ pub fn toggle_cook() {
 pub fn toggle_hurry() { @is_hurrying = not @is_hurrying }
 
 pub fn toggle_heat() { @shows_heat = not @shows_heat }
+
+pub fn open_guide() { @is_guide_open = true }
+
+pub fn close_guide() { @is_guide_open = false }
 
 pub fn press(event: PointerEvent) {
   @cook = none
@@ -120,8 +125,8 @@ task play {
   loop {
     now = await Window.next_frame()
 
-    // A hidden tab gets no frames, so the gap is limited.
-    seconds = min((now - last_frame) / 1000.0, 0.1)
+    // No time passes while the guide is open. A hidden tab gets no frames, so the gap is limited.
+    seconds = if @is_guide_open { 0.0 } else { min((now - last_frame) / 1000.0, 0.1) }
     last_frame = now
 
     for order in replace(edit @orders, []) {

@@ -2,16 +2,15 @@
 import icons { Icon }
 import widgets/dialog
 import widgets/shortcuts
+import ./game
 import ./keys
 
 pub view Help() {
-  var is_open = false
-
-  <button class="icon" aria-label="How it works" on.click={@is_open = true}>
+  <button class="icon" aria-label="How it works" on.click={game.open_guide()}>
     <Icon name={icons.circle_question_mark}/>
   </button>
-  if @is_open {
-    <dialog.Dialog class="help" aria-label="How it works" on.close={@is_open = false}>
+  if game.is_guide_open {
+    <dialog.Dialog class="help" aria-label="How it works" on.close={game.close_guide()}>
       <h2>"Why is it frozen in the middle?"</h2>
       <ul>
         <li>"The waves stand still, in strong and weak spots. The plate turns through them."</li>
@@ -29,7 +28,7 @@ pub view Help() {
         "Without a mouse, Tab to the oven. The arrow keys move the tool, and Space holds it down."
       </p>
       <shortcuts.Sheet commands={keys.commands}/>
-      <button on.click={@is_open = false}>"Close"</button>
+      <button on.click={game.close_guide()}>"Close"</button>
     </dialog.Dialog>
   }
 }

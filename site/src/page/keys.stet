@@ -24,6 +24,8 @@ pub live commands: List<Command<Action>> = [
 var listener = shortcuts.Listener()
 
 pub fn hear(event: KeyEvent) {
+  // The guide covers the buttons, but keys that are pressed in it still come here.
+  if game.is_guide_open { return }
   chosen = @listener.press(event, @commands) else return
   if event.repeat { return }
   match chosen {
