@@ -1,8 +1,8 @@
 import random
 import test_tabs { BrowserTab, becomes_true, css, open_tab, role, wait }
 import ./helpers {
-  colors_around, cutaway_color, frost_around, is_hot_gold, is_ice_blue, look, open_kitchen,
-  open_page, oven_color, oven_pixel, point_in_oven, table_color,
+  colors_around, cutaway_color, frost_around, is_dried_brown, is_hot_gold, is_ice_blue, look,
+  open_kitchen, open_page, oven_color, oven_pixel, point_in_oven, table_color,
 }
 
 with test_tabs
@@ -696,6 +696,8 @@ test "each thing that the viewer watches is drawn" {
   in_new_kitchen(check_guide)
   in_new_kitchen(check_cutaway)
   in_new_kitchen(check_serving)
+  in_new_kitchen(check_dried_sausages)
+  in_new_kitchen(check_ready_stew)
   in_new_kitchen(check_peas)
   in_new_kitchen(check_phone)
   in_new_kitchen(check_lost_gpu)
@@ -834,6 +836,41 @@ fn check_serving(tab: BrowserTab) {
   tab.click("Put it back")
   wait(1s)
   expect tab.count(css(".headline")) == 0 and tab.is_visible("Resting")
+}
+
+// After five minutes on full power the sausages are leather, in the heat map and on the table. The
+// plate has turned them upright, on the right, with the mash and the peas to their left.
+fn check_dried_sausages(tab: BrowserTab) {
+  for button in ["Sausage and mash", "Heat map", "Hurry", "Full"] { tab.click(button) }
+  wait(16700ms)
+  expect seconds_on_clock(tab) == 300
+  tab.click("Rest")
+  wait(300ms)
+  look(tab)
+  for x in [5.8, 12.0] {
+    expect [-4.0, 0.0, 4.0].all(y => is_dried_brown(oven_color(tab, x, y)))
+  }
+
+  expect every x in -7..=-1 { not is_dried_brown(oven_color(tab, F64(x), 10.0)) }
+  expect is_hot_gold(oven_color(tab, -4.0, 13.5)) and is_ice_blue(oven_color(tab, -5.5, -3.0))
+
+  // The pointer takes the slice through the sausages.
+  tab.click("Serve")
+  box = tab.bounding_box(css("#oven"))
+  tab.point_at(css("#oven"), box.width / 2.0, box.height * (0.5 + 3.0 / 37.0))
+  wait(4s)
+  look(tab)
+  expect [5.8, 12.0].all(x => is_dried_brown(table_color(tab, x, 2.0)))
+  expect is_hot_gold(table_color(tab, -4.0, 13.5 * 0.62))
+}
+
+// A stew that has hardly dried at all is in the colors for Ready.
+fn check_ready_stew(tab: BrowserTab) {
+  for button in ["Stew", "Heat map", "Hurry", "Defrost"] { tab.click(button) }
+  wait(78s)
+  expect tab.texts(css(".state")) == ["Ready"] and tab.texts(css(".display dd"))[2] == "1%"
+  look(tab)
+  for radius in [2.0, 6.0, 9.0] { expect colors_around(tab, radius).count(is_hot_gold) >= 18 }
 }
 
 // Peas are drawn one by one.

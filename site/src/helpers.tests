@@ -70,6 +70,11 @@ pub fn is_ice_blue(color: TestColor) -> Bool {
 
 pub fn is_hot_gold(color: TestColor) -> Bool { color.r > 200 and color.g > 120 and color.b < 170 }
 
+// The key's color for Dried is (122, 69, 36), and the maps shade it a little.
+pub fn is_dried_brown(color: TestColor) -> Bool {
+  100 < color.r < 135 and 55 < color.g < 76 and 25 < color.b < 45
+}
+
 // The color on the table, whose picture is 37 high, and has the plate's center 4 below its own.
 pub fn table_color(tab: BrowserTab, x: F64, y: F64) -> TestColor {
   box = tab.bounding_box(css("#oven"))

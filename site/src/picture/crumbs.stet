@@ -5,10 +5,12 @@ import ../rules/food { Food }
 import ../rules/morsel { Morsel }
 import ../rules/oven { Oven }
 import ../rules/plate
+import ../rules/survey
 import ./thermal
 
 // `at` is its place on the plate, and `level` is its height in morsels. `on_top`, `ice` and `burn`
 // run from 0 to 1. `warmth` is on thermal.stet's scale, and `least_warmth` is its stack's lowest.
+// `stack_dried` goes from 0 to 1 when its stack is to be shown as dried.
 pub data Crumb {
   id: u32,
   food: Food,
@@ -22,6 +24,7 @@ pub data Crumb {
   burn: F32 = 0,
   warmth: F32 = 0,
   least_warmth: F32 = 0,
+  stack_dried: F32 = 0,
 }
 
 // The color and gloss of each food in bulk. Loose foods are dark here, since this is what shows
@@ -56,12 +59,14 @@ pub fn crumbs_of(oven: Oven) -> List<Crumb> {
 pub fn follow(edit crumbs: List<Crumb>, oven: Oven, ease: F32) {
   for spot in plate.spots {
     (stack, place) = (oven.pile.stacks[spot], plate.place_of(spot))
+    is_dried = survey.is_dried_stack(oven.meal, stack)
     var least: F32 = 100
     for layer, id in stack {
       edit crumb = crumbs[id]
       crumb.at = crumb.at.mix(place, ease)
       crumb.level = mix(crumb.level, F32(layer) + 0.5, ease)
       crumb.on_top = mix(crumb.on_top, if layer == stack.size - 1 { 1 } else { 0 }, ease)
+      crumb.stack_dried = mix(crumb.stack_dried, if is_dried { 1 } else { 0 }, ease)
       crumb.take_heat_of(oven.meal.morsels[id], ease)
       least = min(least, crumb.warmth)
     }

@@ -46,6 +46,28 @@ test "each morsel is drawn where it is, with its own heat and its stack's coldes
   }
 }
 
+test "a crumb is marked as dried just when its stack is hot all through and half dried out" {
+  var kitchen = Kitchen(:sausages)
+  kitchen.obey(:set_power(:full))
+  for _ in 0..3000 { kitchen.step(none) }
+  scene = scene_of(kitchen)
+  for stack in kitchen.oven.pile.stacks {
+    morsels = stack.map(id => kitchen.oven.meal.morsels[id])
+    dried = morsels.count(it => it.steamed * 10 >= it.food.drying_heat())
+    is_dried = morsels.all(it => it.temperature() >= 700) and dried >= morsels.size - dried
+    expect stack.all(id => (scene.crumbs[id].stack_dried > 0.5) == is_dried)
+  }
+
+  expect scene.crumbs.all(it => it.food != :sausage or it.stack_dried > 0.99)
+  peas = scene.crumbs.filter(it => it.food == :peas)
+  expect peas.count(it => it.stack_dried > 0.01) * 20 < peas.size
+
+  // The same dish, fresh from the freezer, uses the same crumbs.
+  var fresh = copy scene
+  for _ in 0..10 { fresh.follow(Kitchen(:sausages), false, 0.1) }
+  expect fresh.crumbs.all(it => it.stack_dried < 0.01)
+}
+
 test "the slice goes through the coldest bite on the turned plate, unless a hand is over the plate" {
   var kitchen = half_cooked()
   oven = copy kitchen.oven

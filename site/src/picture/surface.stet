@@ -2,7 +2,7 @@
 // add up to smooth maps of the food's height, color and heat.
 import gpu
 import graphics { Frame, Texture }
-import shading { Camera2d, Quad, Rgb, Rgba, Vec2, exp, rgba, transparent, vec2 }
+import shading { Camera2d, Quad, Rgb, Rgba, Vec2, exp, rgb, rgba, transparent, vec2 }
 import ./crumbs { Crumb }
 
 // The maps cover this part of the oven.
@@ -22,7 +22,8 @@ pub data Surface { shape: Texture, paint: Texture, heat: Texture }
 
 pub fn Surface.of(edit frame: Frame, crumbs: gpu.Buffer<Crumb>, turn: Vec2) -> Surface {
   shape = add_up(edit frame, crumbs, turn, (it, offset) => {
-    rgba(1, it.least_warmth * it.on_top, it.on_top, 0) * soft_blot(offset)
+    soft = rgb(1, it.least_warmth * it.on_top, it.on_top) * soft_blot(offset)
+    soft.with_alpha(it.stack_dried * it.on_top * sharp_blot(offset))
   })
 
   paint = add_up(edit frame, crumbs, turn, (it, offset) => {
@@ -63,6 +64,11 @@ pub fn Surface.height_at(self, at: Vec2) -> F32 { @shape.sample(map_uv(at)).r }
 pub fn Surface.coldest_at(self, at: Vec2) -> F32 {
   sums = @shape.sample(map_uv(at))
   sums.g / max(sums.b, 0.0001)
+}
+
+// How much of the food around a place is in dried stacks, from 0 to 1. The nearest counts most.
+pub fn Surface.dried_at(self, at: Vec2) -> F32 {
+  @shape.sample(map_uv(at)).a / max(@paint.sample(map_uv(at)).a, 0.0001)
 }
 
 pub fn Surface.slope_at(self, at: Vec2) -> Vec2 {

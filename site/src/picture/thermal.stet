@@ -34,8 +34,8 @@ pub inline fn map_color(pixel: Fragment, warmth: F32) -> Rgb {
   color_of(warmth) * (1 - contour * 0.3)
 }
 
-// The food from above, colored by the coldest morsel in each stack. `relief` is how strongly its
-// slopes are shaded.
+// The food from above. Each stack has the color of its coldest morsel, or else the key's color for
+// dried food. `relief` is how strongly its slopes are shaded.
 pub inline fn overhead(
   pixel: Fragment,
   at: Vec2,
@@ -46,7 +46,8 @@ pub inline fn overhead(
   slope = food.slope_at(at)
   light = 0.92 - slope.dot(paint.toward_light.xy()) / (3 + slope.length()) * relief
   coverage = paint.inside(dinner.thinnest - food.height_at(at), stage.blur * slope.length() + 0.01)
-  (map_color(pixel, food.coldest_at(at)) * light).with_alpha(coverage)
+  dried = smoothstep(0.3, 0.7, food.dried_at(at))
+  (map_color(pixel, food.coldest_at(at)).mix(srgb(0x7a4524), dried) * light).with_alpha(coverage)
 }
 
 // A ring that points out the coldest morsel.

@@ -50,7 +50,7 @@ pub spec fn Verdict.is_true_of(self, meal: Meal, seconds: Int, par_seconds: Int)
 }
 
 // A morsel is dried out once a tenth of its water has boiled away.
-fn is_dried(morsel: Morsel) -> Bool { morsel.steamed * 10 >= morsel.food.drying_heat() }
+pub fn is_dried(morsel: Morsel) -> Bool { morsel.steamed * 10 >= morsel.food.drying_heat() }
 
 // This is rounded up, so that a meal that's over the limit never seems to be within it.
 pub fn dried_percent(meal: Meal) -> Int {

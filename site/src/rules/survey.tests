@@ -1,0 +1,31 @@
+import ./food { Food }
+
+// A pea reaches 70 °C with 109,640 millijoules. It boils with 130,640, and has dried out after
+// 36,160 more.
+const cold = 109_639
+const hot = 109_640
+const nearly_dried = 166_799
+const dried = 166_800
+
+fn peas(heats: [Int]) -> Meal {
+  var dinner = Meal.frozen(heats.map(_ => Food.peas))
+  for id, heat in heats { dinner.absorb(id, heat) }
+  dinner
+}
+
+test "a stack is dried when it's hot all through, and at least half of it has dried out" {
+  dinner = peas([cold, hot, hot, nearly_dried, dried, dried])
+  expect is_dried_stack(dinner, [4]) and not is_dried_stack(dinner, [3])
+  expect is_dried_stack(dinner, [1, 4]) and not is_dried_stack(dinner, [1, 2, 4])
+  expect is_dried_stack(dinner, [4, 5, 1]) and not is_dried_stack(dinner, [4, 5, 0])
+}
+
+test "a dried morsel that has gone cold is shown as cold" {
+  var dinner = peas([dried])
+  while dinner.morsels[0].temperature() >= 700 {
+    expect is_dried_stack(dinner, [0])
+    dinner.air(0, 8)
+  }
+
+  expect not is_dried_stack(dinner, [0])
+}
