@@ -939,12 +939,33 @@ fn check_markers(tab: BrowserTab) {
   wait(2s)
   look(tab)
 
-  // All the morsels are as cold as each other, so the ring is on the first. That's the sauce at
-  // (-3.5, -7.8), along the top edge.
-  above_it = List.filled_by(12, k => oven_color(tab, -3.5, -8.5 - F64(k) * 0.1))
-  along_slice = List.filled_by(12, k => oven_color(tab, 12.0 + F64(k) * 0.1, -7.8))
-  expect above_it.any(color => color.r > 200)
-  expect along_slice.any(color => color.r > 80) and along_slice.any(color => color.r < 50)
+  // All the morsels are as cold as each other, so the ring is on the tall stack at the center.
+  expect is_ringed(tab, 0.0, 0.0) and is_sliced_at(tab, 0.0)
+
+  choose(tab, "Stew")
+  wait(2s)
+  look(tab)
+  expect is_ringed(tab, 0.0, 0.0) and is_sliced_at(tab, 0.0)
+  expect is_ice_blue(cutaway_color(tab, 0.0, 8.4)) and cutaway_color(tab, 0.0, 9.3).b < 60
+
+  // The mash is nine high within 2.15 of (-6, 4.5), and no stack there is nearer the center.
+  choose(tab, "Sausage and mash")
+  wait(2s)
+  look(tab)
+  expect is_ringed(tab, -5.5, 2.6) and is_sliced_at(tab, 2.6) and not is_ringed(tab, 0.0, 0.0)
+  expect is_ice_blue(cutaway_color(tab, -6.0, 8.0))
+}
+
+// The ring is white, and frozen food is blue.
+fn is_ringed(tab: BrowserTab, x: F64, y: F64) -> Bool {
+  [-1.0, 1.0].all(side => any k in 0..12 {
+    oven_color(tab, x, y + side * (0.5 + F64(k) * 0.1)).r > 200
+  })
+}
+
+fn is_sliced_at(tab: BrowserTab, y: F64) -> Bool {
+  along_slice = List.filled_by(12, k => oven_color(tab, 14.0 + F64(k) * 0.1, y))
+  along_slice.any(color => color.r > 80) and along_slice.any(color => color.r < 50)
 }
 
 // A dinner that's left on full power gets ready, steams, and earns one star, which is kept.

@@ -3,7 +3,9 @@ import math { tau }
 import shading { Vec2, Vec3, exp, mix, vec2 }
 import ../rules/dishes { Dish }
 import ../rules/kitchen { Kitchen }
+import ../rules/meal { MorselId }
 import ../rules/plate
+import ../rules/survey
 import ./crumbs { Crumb }
 import ./stage { Stage }
 import ./utensil { Utensil }
@@ -13,6 +15,7 @@ import ./utensil { Utensil }
 pub data Scene {
   dish: Dish,
   crumbs: List<Crumb>,
+  coldest: MorselId,
   time: F64 = 0.0,
   turn: Vec2 = vec2(1, 0),
   lamp: F32 = 0,
@@ -25,7 +28,9 @@ pub data Scene {
 }
 
 pub fn Scene.new(kitchen: Kitchen) -> Scene {
-  Scene { dish: kitchen.dish, crumbs: crumbs.crumbs_of(kitchen.oven) }
+  oven = kitchen.oven
+  coldest = survey.coldest_bite(oven.meal, oven.pile).id
+  Scene { dish: kitchen.dish, crumbs: crumbs.crumbs_of(oven), coldest }
 }
 
 pub fn Scene.follow(edit self, kitchen: Kitchen, shows_heat: Bool, seconds: F32) {
@@ -36,6 +41,9 @@ pub fn Scene.follow(edit self, kitchen: Kitchen, shows_heat: Bool, seconds: F32)
   @time += seconds
   @turn = oven.turn()
   crumbs.follow(edit @crumbs, oven, ease)
+
+  // This goes by the morsels, since crumbs that are still catching up with them don't tie.
+  @coldest = survey.coldest_bite(oven.meal, oven.pile).id
   @lamp = fade(@lamp, oven.is_running(), ease)
   @waves = fade(@waves, oven.is_heating(), ease)
   @ripple = shading.modulo(@ripple + @waves * seconds * 4, tau)
@@ -70,7 +78,7 @@ fn Scene.place_to_slice(self, kitchen: Kitchen) -> Vec2 {
 
 // The place in the oven of the coldest crumb, and its height.
 pub fn Scene.coldest_place(self) -> Vec3 {
-  coldest = @crumbs.min_by(crumb => crumb.warmth) else panic("a meal is never empty")
+  coldest = @crumbs[@coldest]
   Vec3.of(coldest.at.rotate(@turn), coldest.level)
 }
 

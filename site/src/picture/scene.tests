@@ -87,3 +87,23 @@ test "the slice goes through the coldest bite on the turned plate, unless a hand
     expect (scene_of(kitchen).slice_y - slice_y).abs() < 0.01
   }
 }
+
+test "a fresh dish is cut where it's thickest, even if the last dinner was the same dish" {
+  for dish in Dish.all {
+    var kitchen = Kitchen(dish)
+    kitchen.obey(:set_power(:full))
+    for _ in 0..600 { kitchen.step(none) }
+    var scene = scene_of(kitchen)
+    kitchen.obey(:choose(dish))
+    for _ in 0..15 { scene.follow(kitchen, false, 0.1) }
+
+    (marked, pile) = (scene.coldest_place().xy(), kitchen.oven.pile)
+    spot = plate.spot_at(marked) else panic("it's off the plate")
+    expect pile.stacks.all(it => it.size <= pile.height(spot))
+    expect (scene.slice_y - marked.y).abs() < 0.01
+    if dish == :stew { expect marked.length() < 0.01 and pile.height(spot) == 9 }
+    if dish == :sausages {
+      expect scene.crumbs[scene.coldest].food == :mash and pile.height(spot) == 9
+    }
+  }
+}

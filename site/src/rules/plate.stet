@@ -19,11 +19,12 @@ pub const side_offsets: [Int; 6] = [-1, -row_length, 1 - row_length, 1, row_leng
 // The spots that can hold food, in rising order.
 pub const spots: List<Spot> = List.filled_by(spot_count, number => Spot(number)).filter(holds_food)
 
-pub fn holds_food(spot: Spot) -> Bool {
-  (column, row) = (spot % row_length - reach, spot / row_length - reach)
+pub fn holds_food(spot: Spot) -> Bool { distance_squared(spot) <= 262 }
 
-  // This is the square of the distance from the center.
-  column * column + column * row + row * row <= 262
+// The square of a spot's distance from the center.
+pub fn distance_squared(spot: Spot) -> Int {
+  (column, row) = (spot % row_length - reach, spot / row_length - reach)
+  column * column + column * row + row * row
 }
 
 pub fn place_of(spot: Spot) -> Vec2 {

@@ -1,5 +1,7 @@
 // What the maps point out about the food on the plate.
 import ./meal { Meal, MorselId }
+import ./pile { Pile }
+import ./plate { Spot }
 import ./verdict
 
 // Whether a stack is shown as dried from above.
@@ -11,4 +13,42 @@ pub fn is_dried_stack(dinner: Meal, stack: [MorselId]) -> Bool {
 
   stack.all(id => dinner.morsels[id].temperature() >= meal.hot_enough)
     and stack.count(id => verdict.is_dried(dinner.morsels[id])) * 2 >= stack.size
+}
+
+// A morsel, and the spot that its stack is on.
+pub data Bite { id: MorselId, spot: Spot }
+
+// The bite to ring and to cut through. A tie goes to where the cut shows the most.
+pub fn coldest_bite(dinner: Meal, pile: Pile) -> Bite {
+  claim pile.stacks[result.spot].has(result.id)
+  claim every spot in 0..plate.spot_count {
+    every id in pile.stacks[spot] { is_as_good(result, Bite { id, spot }, dinner, pile) }
+  }
+
+  var best: Bite? = none
+  for spot in 0..plate.spot_count {
+    for id in pile.stacks[spot] {
+      bite = Bite { id, spot }
+      if best is some(other) and other.rank(dinner, pile) <= bite.rank(dinner, pile) { continue }
+      best = bite
+    }
+  }
+
+  best else panic("a meal is never empty")
+}
+
+// Melting morsels are all at 0 °C, so the one that has thawed least counts as the coldest.
+fn Bite.rank(self, dinner: Meal, pile: Pile) -> (Int, Int, Int, Int) {
+  morsel = dinner.morsels[@id]
+  (morsel.temperature(), morsel.thaw(), -pile.height(@spot), plate.distance_squared(@spot))
+}
+
+// The colder is better, then the one in the taller stack, and then the one nearer the center.
+spec fn is_as_good(one: Bite, other: Bite, dinner: Meal, pile: Pile) -> Bool {
+  (mine, theirs) = (dinner.morsels[one.id], dinner.morsels[other.id])
+  if mine.temperature() != theirs.temperature() { return mine.temperature() < theirs.temperature() }
+  if mine.thaw() != theirs.thaw() { return mine.thaw() < theirs.thaw() }
+  (height, other_height) = (pile.stacks[one.spot].size, pile.stacks[other.spot].size)
+  if height != other_height { return height > other_height }
+  plate.distance_squared(one.spot) <= plate.distance_squared(other.spot)
 }

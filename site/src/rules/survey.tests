@@ -1,4 +1,5 @@
 import ./food { Food }
+import ./heaps { Heap }
 
 // A pea reaches 70 °C with 109,640 millijoules. It boils with 130,640, and has dried out after
 // 36,160 more.
@@ -28,4 +29,20 @@ test "a dried morsel that has gone cold is shown as cold" {
   }
 
   expect not is_dried_stack(dinner, [0])
+}
+
+test "the coldest bite is the one that's left by narrowing all of them down" (heap: Heap) {
+  (dinner, stacks) = heap.plate_up()
+  all = heaps.positions(stacks)
+  var left = List.filled_by(all.size, id => id)
+  keep_least(edit left, id => dinner.morsels[id].temperature())
+  keep_least(edit left, id => dinner.morsels[id].thaw())
+  keep_least(edit left, id => -all.count(it => it.place == all[id].place))
+  keep_least(edit left, id => (all[id].place.length_squared() + 0.5).to_int_clamped())
+  expect left.has(coldest_bite(dinner, stacks).id)
+}
+
+fn keep_least(edit ids: List<Int>, figure_of: fn(Int) -> Int) {
+  least = ids.map(figure_of).min()
+  ids.retain(id => figure_of(id) == least)
 }
