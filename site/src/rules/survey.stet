@@ -27,9 +27,17 @@ pub fn coldest_bite(dinner: Meal, pile: Pile) -> Bite {
 
   var best: Bite? = none
   for spot in 0..plate.spot_count {
-    for id in pile.stacks[spot] {
+    invariant if best is some(found) { pile.stacks[found.spot].has(found.id) }
+    invariant every done in 0..spot { beats_all(best, pile.stacks[done], done, dinner, pile) }
+
+    for layer, id in pile.stacks[spot] {
+      invariant if best is some(found) { pile.stacks[found.spot].has(found.id) }
+      invariant every done in 0..spot { beats_all(best, pile.stacks[done], done, dinner, pile) }
+      invariant beats_all(best, pile.stacks[spot][..layer], spot, dinner, pile)
+
       bite = Bite { id, spot }
-      if best is some(other) and other.rank(dinner, pile) <= bite.rank(dinner, pile) { continue }
+      rank = bite.rank(dinner, pile)
+      if best is some(other) and other.rank(dinner, pile) <= rank { continue }
       best = bite
     }
   }
@@ -45,10 +53,17 @@ fn Bite.rank(self, dinner: Meal, pile: Pile) -> (Int, Int, Int, Int) {
 
 // The colder is better, then the one in the taller stack, and then the one nearer the center.
 spec fn is_as_good(one: Bite, other: Bite, dinner: Meal, pile: Pile) -> Bool {
+  if max(one.id, other.id) >= dinner.morsels.size { return false }
   (mine, theirs) = (dinner.morsels[one.id], dinner.morsels[other.id])
   if mine.temperature() != theirs.temperature() { return mine.temperature() < theirs.temperature() }
   if mine.thaw() != theirs.thaw() { return mine.thaw() < theirs.thaw() }
   (height, other_height) = (pile.stacks[one.spot].size, pile.stacks[other.spot].size)
   if height != other_height { return height > other_height }
   plate.distance_squared(one.spot) <= plate.distance_squared(other.spot)
+}
+
+spec fn beats_all(best: Bite?, ids: [MorselId], spot: Spot, dinner: Meal, pile: Pile) -> Bool {
+  every id in ids {
+    best is some(found) and is_as_good(found, Bite { id, spot }, dinner, pile)
+  }
 }
