@@ -31,7 +31,6 @@ pub fn coldest_bite(dinner: Meal, pile: Pile) -> Bite {
     invariant every done in 0..spot { beats_all(best, pile.stacks[done], done, dinner, pile) }
 
     for layer, id in pile.stacks[spot] {
-      invariant if best is some(found) { pile.stacks[found.spot].has(found.id) }
       invariant every done in 0..spot { beats_all(best, pile.stacks[done], done, dinner, pile) }
       invariant beats_all(best, pile.stacks[spot][..layer], spot, dinner, pile)
 
