@@ -14,7 +14,8 @@ Press the food, or any key but Heat map and Hurry, to take over.
 - Use **full power, pulse it, or rest,** and stop the turntable to burn the pattern into the food.
 - Watch the live **cutaway,** which follows the pointer or the coldest bite, or turn on the heat map.
 - **Serve** it, and it's cut open on the table. It earns a star if it's ready, a second if no more
-  than 10% has dried out, and a third if it's also within par. The browser keeps your stars.
+  than 10% has dried out, and a third if it's also within par. The browser keeps the stars
+  of each dinner that's all your own work.
 
 To run it:
 
@@ -46,16 +47,21 @@ Heat is kept in whole millijoules, so the ledger is exact.
 - **The display's figures.** Until dinner is served, its status is Ready exactly when every morsel
   has reached 70 °C. The time, the coldest and hottest bites and the share that has dried out are
   the true ones. The ledger's four figures add up, and each is within a kilojoule of the truth.
-- **The scores.** Of the player's orders, only taking a dinner out of the oven wins stars, and it
-  wins those that the dinner has earned. Just those are passed on to be saved, for that dish, and
-  only the module that saves them can reach the browser's storage. Different wins have different
-  keys, and a dish's score is the best of its wins and of what an earlier version had saved.
+- **Whose dinner it is.** The page's first dinner is the cook's, and so is any that the cook finds
+  in the oven or puts there. The cook changes no other. Neither time nor any order makes it the
+  player's again, and a dish that the player chooses is the player's.
+- **The scores.** Of the player's orders, only taking their own dinner out of the oven wins stars,
+  and it wins those that the dinner has earned. Just those are passed on to be saved, for that dish,
+  so none are for the cook's dinner. Only the module that saves them can reach the browser's
+  storage. Different wins have different keys, and a dish's score is the best of its wins and of
+  what an earlier version had saved.
 - **The power.** The oven sends out 800 watts for its setting's part of every 20 seconds, and none
   while the door is open. At no moment does the food absorb more than that, so it absorbs nothing
   during a rest, between pulses or while the door is open. A tool is only used with the door open.
 - **The clock** starts with the power. After that the kitchen only stops it while dinner is on the
   table, and not for the door or a rest. The food gets its turn to creep, cool and slump every half
-  second. (The page pauses the whole kitchen while its tab is hidden or its GPU is away.)
+  second. (The page pauses the whole kitchen while its tab is hidden, its GPU is away or the guide
+  is open.)
 - **The food.** Every morsel is always in exactly one place on the plate, and moving food changes no
   heat. A dinner that's frozen all through never slumps. Any two stacks can trade food, however full.
 - **The tool** is held down exactly while some finger, button or key has a press on the picture, and
@@ -65,6 +71,10 @@ Heat is kept in whole millijoules, so the ledger is exact.
 - **The waves.** A thawed morsel's thirst for power is at least five times that of one below
   freezing, each morsel weakens a beam that passes through it, and the power is divided in
   proportion to the morsels' appetites.
+- **What the maps point out.** A stack counts as dried exactly when all its morsels are at 70 °C or
+  more and at least half have dried out. The bite that's picked for the ring is a coldest one, in
+  the tallest stack that has any, and then the nearest to the center. Drawing them is only tested,
+  and so is measuring that distance.
 
 **The proofs stop here, and these are only tested:**
 
@@ -80,9 +90,14 @@ Heat is kept in whole millijoules, so the ledger is exact.
 - The page's own part: that its keys give the right orders, that it prints the proved figures in the
   right places, that the bell rings when dinner is ready, and that each win is saved under its key
   and read back, even if two tabs serve at once.
+- That the cook only works while Auto cook is on, and that the caption says when the cook has helped,
+  and fits on a phone.
+- That the guide stops the clock, the plate, the cook, a held tool and the shortcuts, and that the
+  cook serves the very same dinner however often it's read.
 - What's drawn. The tests read pixels of the plate, waves, frost, crust, peas, steam, spoon, cutaway,
-  heat map and served dinner. Others check on the CPU that the picture follows each morsel, what the
-  heat map's colors mean, each tool's shape, and where there are bubbles and sparkles.
+  heat map, dried food, ring and served dinner. Others check on the CPU that the picture follows each
+  morsel, what the heat map's colors mean, each tool's shape, and where there are bubbles and
+  sparkles.
 
 It isn't proved that the game never panics. Some indexes and sums are checked as it runs, and tests
 play both the kitchen and the page at random. No test listens to the bell's sound. The pictures were
