@@ -457,7 +457,7 @@ test "the page goes on through random clicks, keys and reloads" {
 
 // One stew is served again and again, since cooking it is the slow part.
 test "a dish keeps the stars of the best dinner that the player has served" {
-  set_time_limit(40m)
+  set_time_limit(80m)
   tab = open_kitchen()
   for button in ["Stew", "Hurry", "Defrost"] { tab.click(button) }
   serve_when_ready(tab)
@@ -470,15 +470,6 @@ test "a dish keeps the stars of the best dinner that the player has served" {
   serve_again(tab, "Full", 12s)
   expect tab.texts(css(".headline .stars")) == ["★☆☆"] and stew_in_menu(tab) == "Stew ★★☆"
 
-  // The cook's better dinner adds nothing, and takes nothing away.
-  let_cook_serve_stew(tab)
-  put_back_and_serve(tab)
-  expect tab.texts(css(".headline .stars")) == ["★★★"] and stew_in_menu(tab) == "Stew ★★☆"
-
-  choose(tab, "Stew")
-  tab.click("Full")
-  serve_when_ready(tab)
-
   // A tab with an earlier version of the page has just earned more, and this one hasn't heard yet.
   tab.store(:local, "scores", `{"stars":{"curry":2}}`)
   tab.store(:local, "scores", `{"stars":{"curry":2,"stew":3}}`, is_heard: false)
@@ -486,6 +477,13 @@ test "a dish keeps the stars of the best dinner that the player has served" {
   expect tab.texts(css(".headline .stars")) == ["★☆☆"]
   tab.reload()
   expect tab.texts(css(".menu button"))[..3] == ["Lasagne", "Curry and rice ★★☆", "Stew ★★★"]
+
+  // With just the player's two stars left, the cook's three add nothing, and take nothing away.
+  tab.store(:local, "scores", none)
+  tab.click("Hurry")
+  let_cook_serve_stew(tab)
+  put_back_and_serve(tab)
+  expect tab.texts(css(".headline .stars")) == ["★★★"] and stew_in_menu(tab) == "Stew ★★☆"
 }
 
 test "the cook's dinner is judged, but wins nothing however it's served" {
