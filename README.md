@@ -25,13 +25,34 @@ To run it:
 
 ## The rules
 
-Besides the brief's rules, these two must always hold:
+Besides the brief's rules, these must always hold:
 
 - No stars are ever saved for a dinner that the cook has worked on, and a dinner that's all the
   player's saves exactly those it earns.
 - Reading the guide never changes how a dinner turns out.
+- The water that the morsels lack is always exactly the steam under the lid plus the steam that has
+  escaped. A morsel only ever gets back its own held water.
+- The lid holds at most 40 kJ after each half second, and nothing while it's off or lifted.
+- The lid has no effect on a dinner that's never covered.
 
 Heat is kept in whole millijoules, so the ledger is exact.
+
+**The lid** starts off for each new dinner, and can't be switched while dinner is on the table. The
+cook never switches it. It doesn't alter the waves, the creep or the air's cooling. A morsel that
+boils under it dries out as usual, but its steam is held, and counts as "in food". Every half
+second, just after the waves and even during a rest:
+
+1. A two-hundredth of each morsel's held steam condenses, rounded up, and that morsel gets the water
+   back.
+2. That steam's heat warms the food's surface. A morsel can take 5 mJ for each degree that it's
+   below 100 °C, times its open faces, but no more than brings it to the boil. If there's too little
+   for all, each gets the same fraction, rounded down. The rest is lost to air.
+3. Anything held over 40 kJ escapes by the vent, from every morsel's steam in proportion.
+
+Switching it off, opening the door or serving lets all its steam escape for good. Tools and serving
+leave the switch on, and the lid goes back empty. A gauge shows what it holds while the switch is
+on. If dinner is Ready but more than 10% dried out, and the gauge shows 1 kJ or more, the caption
+advises a rest.
 
 **These are proved:**
 
