@@ -99,3 +99,29 @@ test "a dinner on the table stays the player's, and the one that the cook moves 
   _ = kitchen.obey_player(:choose(kitchen.dish))
   expect not kitchen.belongs_to_cook
 }
+
+// These figures were recorded before the game had a lid. The last sums up every morsel's place,
+// heat and water.
+test "a dinner that's never covered turns out just as it did before there was a lid" {
+  set_time_limit(2m)
+  for (dish, style, figures) in [
+    (Dish.lasagne, Style.hasty, [196, 4_469_693, 2_243_568, 400_977_525]),
+    (:lasagne, :careful, [461, 43_134_147, 3_748_143, 311_739_564]),
+    (:curry, :careful, [443, 32_598_626, 5_630_015, 628_046_961]),
+    (:stew, :careful, [424, 23_822_006, 6_942_937, 68_333_008]),
+    (:macaroni, :careful, [540, 53_843_484, 4_684_867, 517_110_894]),
+    (:sausages, :careful, [727, 82_871_160, 9_488_308, 824_120_923]),
+  ] {
+    var cook = Cook(style), kitchen = Kitchen(dish), digest = 0
+    seconds = cook_until_served(edit cook, edit kitchen).seconds
+    meal = kitchen.oven.meal
+    for stack in kitchen.oven.pile.stacks {
+      for id in stack {
+        digest =
+          (digest * 31 + meal.morsels[id].heat * 7 + meal.morsels[id].steamed) % 1_000_000_007
+      }
+    }
+
+    expect [seconds, meal.lost_to_air, meal.lost_to_steam, digest] == figures
+  }
+}
