@@ -20,7 +20,7 @@ pub fn Books.of(meal: Meal) -> Books {
 pub spec fn Books.are_true_of(self, meal: Meal) -> Bool {
   @absorbed == @in_food + @air + @steam
     and is_near(@absorbed, meal.absorbed)
-    and is_near(@in_food, meal.morsels.sum(it => it.heat))
+    and is_near(@in_food, meal.morsels.sum(it => it.heat + it.held))
     and is_near(@air, meal.lost_to_air)
     and is_near(@steam, meal.lost_to_steam)
 }

@@ -9,17 +9,25 @@ pub const hot_enough = 700
 // A morsel's position in the meal's list, which never changes.
 pub type MorselId = Size
 
-// The totals are in millijoules.
+// The totals are in millijoules. `under_lid` is the steam that's held while the meal is covered,
+// which counts as heat in the food.
 pub type Meal {
   pub readonly morsels: List<Morsel>,
   pub readonly absorbed: Int = 0,
   pub readonly lost_to_air: Int = 0,
   pub readonly lost_to_steam: Int = 0,
+  pub readonly is_covered: Bool = false,
+  pub readonly under_lid: Int = 0,
 }
   // Heat absorbed always equals heat in the food plus heat lost to air and steam.
-  claim @absorbed == @morsels.sum(it => it.heat) + @lost_to_air + @lost_to_steam
-  // The losses can't balance the books by going negative, or by counting steam that never rose.
-  claim @lost_to_air >= 0 and @lost_to_steam == @morsels.sum(it => it.steamed)
+  claim @absorbed == @morsels.sum(it => it.heat) + @under_lid + @lost_to_air + @lost_to_steam
+  // The losses can't balance the books by going negative.
+  claim @lost_to_air >= 0 and @lost_to_steam >= 0
+  // The water that the morsels lack is exactly the steam that's held plus the steam that has
+  // escaped.
+  claim @morsels.sum(it => it.steamed) == @under_lid + @lost_to_steam
+  // The lid holds just the morsels' own steam, and none while it's off.
+  claim @under_lid == @morsels.sum(it => it.held) and (@is_covered or @under_lid == 0)
   claim @morsels.size > 0
   // Heat that has been absorbed or lost stays on the books.
   claim every method {
@@ -38,7 +46,7 @@ pub fn Meal.frozen(foods: [Food]) -> Meal {
 pub fn Meal.heat_in_food(self) -> Int {
   claim @absorbed == result + @lost_to_air + @lost_to_steam
 
-  @morsels.sum(it => it.heat)
+  @morsels.sum(it => it.heat) + @under_lid
 }
 
 pub fn Meal.absorb(edit self, id: MorselId, amount: Int) {
@@ -52,10 +60,39 @@ pub fn Meal.absorb(edit self, id: MorselId, amount: Int) {
   // The rest boils its water away, and goes to the air only when there's none left.
   claim @lost_to_air == old @lost_to_air or @morsels[id].steamed == @morsels[id].food.water * 4520
 
-  overflow = @morsels[id].warm(amount)
+  // Under the lid, none of that steam escapes.
+  claim @is_covered == old @is_covered and (not @is_covered or @lost_to_steam == old @lost_to_steam)
+
+  overflow = @morsels[id].warm(amount, is_covered: @is_covered)
   @absorbed += amount
-  @lost_to_steam += overflow.steam
+  if @is_covered { @under_lid += overflow.steam } else { @lost_to_steam += overflow.steam }
   @lost_to_air += overflow.air
+}
+
+// Puts the lid on, or lifts it, which lets all its steam escape.
+pub fn Meal.set_covered(edit self, is_covered: Bool) {
+  claim @is_covered == is_covered and @is_same_food_as(old self)
+  claim @under_lid == (if is_covered { old @under_lid } else { 0 })
+
+  if @is_covered and not is_covered {
+    for edit morsel in @morsels { morsel.keep_held(0) }
+    @lost_to_steam += @under_lid
+    @under_lid = 0
+  }
+
+  @is_covered = is_covered
+}
+
+// Each morsel is as hot and as dry in both, so they differ only in where their steam is.
+pub spec fn Meal.is_same_food_as(self, other: Meal) -> Bool {
+  @absorbed == other.absorbed
+    and @lost_to_air == other.lost_to_air
+    and @morsels.size == other.morsels.size
+    and every id, morsel in @morsels {
+      morsel.food == other.morsels[id].food
+        and morsel.heat == other.morsels[id].heat
+        and morsel.steamed == other.morsels[id].steamed
+    }
 }
 
 // Lets heat creep between two morsels that touch, for one tick, which is half a second.

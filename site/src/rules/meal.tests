@@ -37,3 +37,22 @@ test "heat beyond boiling is counted as steam" {
   meal = peas_at([110])
   expect (meal.absorbed, meal.heat_in_food(), meal.lost_to_steam) == (137_640, 130_640, 7000)
 }
+
+// Peas that have been heated under the lid. Each degree over 100 is 700 mJ of held steam.
+fn covered_peas_at(degrees: [Int]) -> Meal {
+  var meal = Meal.frozen(degrees.map(_ => Food.peas))
+  meal.set_covered(true)
+  for id, degree in degrees { meal.absorb(id, 60_640 + degree * 700) }
+  meal
+}
+
+test "steam under the lid counts as in the food, until the lid is lifted" {
+  var meal = covered_peas_at([110, 50])
+  expect (meal.heat_in_food(), meal.under_lid, meal.lost_to_steam) == (233_280, 7000, 0)
+  expect meal.morsels.map(it => it.steamed) == [7000, 0]
+
+  meal.set_covered(true)
+  expect meal == covered_peas_at([110, 50])
+  meal.set_covered(false)
+  expect meal == peas_at([110, 50])
+}

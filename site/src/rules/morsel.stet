@@ -18,11 +18,17 @@ const heat_to_melting_point = (melting_point - freezer) * ice_capacity
 const ice_thirst = 12
 
 // `heat` is the millijoules that it holds beyond what it had in the freezer, and `steamed` is the
-// millijoules that have left it as steam.
-pub type Morsel { pub readonly food: Food, pub readonly heat: Int, pub readonly steamed: Int }
+// millijoules of steam that it lacks the water of. `held` is the part of that which is still under
+// the lid.
+pub type Morsel {
+  pub readonly food: Food,
+  pub readonly heat: Int,
+  pub readonly steamed: Int,
+  pub readonly held: Int = 0,
+}
   claim 0 <= @heat <= heat_when_boiling(@food)
   // It can't give off more steam than it had water.
-  claim 0 <= @steamed <= @food.drying_heat()
+  claim 0 <= @held <= @steamed <= @food.drying_heat()
 
 pub fn Morsel.frozen(food: Food) -> Morsel { Morsel { food, heat: 0, steamed: 0 } }
 
@@ -80,10 +86,11 @@ pub fn Morsel.thirst(self) -> Int {
 pub data Overflow { steam: Int, air: Int }
 
 // Heat beyond the boiling point leaves as steam, or passes to the air once the morsel is dry.
-pub fn Morsel.warm(edit self, amount: Int) -> Overflow {
+pub fn Morsel.warm(edit self, amount: Int, is_covered: Bool = false) -> Overflow {
   require amount >= 0
   claim old @heat + amount == @heat + result.steam + result.air
   claim @food == old @food and @heat >= old @heat and @steamed == old @steamed + result.steam
+  claim @held == old @held + (if is_covered { result.steam } else { 0 })
   claim result.steam >= 0 and result.air >= 0
   claim if result.steam + result.air > 0 { @temperature() == boiling_point }
   claim if result.air > 0 { @steamed == @food.water * 4520 }
@@ -92,12 +99,21 @@ pub fn Morsel.warm(edit self, amount: Int) -> Overflow {
   steam = min(amount - kept, @food.drying_heat() - @steamed)
   @heat += kept
   @steamed += steam
+  if is_covered { @held += steam }
   Overflow { steam, air: amount - kept - steam }
 }
 
 pub fn Morsel.cool(edit self, amount: Int) {
   require 0 <= amount <= @heat
-  claim @heat == old @heat - amount and @food == old @food and @steamed == old @steamed
+  claim identical(self, Morsel { ..old self, heat: old @heat - amount })
 
   @heat -= amount
+}
+
+// Lets all but this much of its held steam escape. That water is gone for good.
+pub fn Morsel.keep_held(edit self, amount: Int) {
+  require 0 <= amount <= @held
+  claim identical(self, Morsel { ..old self, held: amount })
+
+  @held = amount
 }
