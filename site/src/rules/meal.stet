@@ -1,6 +1,7 @@
 // The meal's heat, and the ledger of where it has gone. This module doesn't know where anything is
 // on the plate, so no digging or stirring can upset its books.
 import ./food { Food }
+import ./lid
 import ./morsel { Morsel, Temperature }
 
 pub const room_temperature = 200
@@ -93,6 +94,29 @@ pub spec fn Meal.is_same_food_as(self, other: Meal) -> Bool {
         and morsel.heat == other.morsels[id].heat
         and morsel.steamed == other.morsels[id].steamed
     }
+}
+
+// For one tick, some of the held steam drips back, and its heat warms the food's surface.
+// `open_faces` is listed by id.
+pub fn Meal.condense(edit self, open_faces: [Int]) {
+  require open_faces.size == @morsels.size and (every faces in open_faces { 0 <= faces <= 8 })
+
+  var released = 0
+  for edit morsel in @morsels { released += morsel.condense() }
+  rooms = List.filled_by(@morsels.size, id => @morsels[id].room_for_steam(open_faces[id]))
+  shares = lid.ration(rooms, released)
+  for id, share in shares { _ = @morsels[id].warm(share) }
+  @under_lid -= released
+  @lost_to_air += released - shares.sum()
+}
+
+// The steam that the lid has no room for escapes.
+pub fn Meal.vent(edit self) {
+  if @under_lid <= lid.capacity { return }
+  kept = lid.ration(@morsels.map(it => Size(it.held)), lid.capacity)
+  for id, amount in kept { @morsels[id].keep_held(amount) }
+  @lost_to_steam += @under_lid - kept.sum()
+  @under_lid = kept.sum()
 }
 
 // Lets heat creep between two morsels that touch, for one tick, which is half a second.

@@ -56,3 +56,57 @@ test "steam under the lid counts as in the food, until the lid is lifted" {
   meal.set_covered(false)
   expect meal == peas_at([110, 50])
 }
+
+// The heat that each morsel has gained.
+fn gains(before: Meal, after: Meal) -> List<Int> {
+  List.filled_by(after.morsels.size, id => after.morsels[id].heat - before.morsels[id].heat)
+}
+
+// 140,700 and 700 mJ are held, of which 704 and 4 condense. At 50 °C, a face takes 250 mJ.
+test "steam drips back into its own morsel, and the heat that no open face takes goes to the air" {
+  before = covered_peas_at([301, 101, 50, 50])
+  var meal = copy before
+  meal.condense([8, 8, 2, 0])
+  expect meal.morsels.map(it => (it.steamed, it.held))
+    == [(139_996, 139_996), (696, 696), (0, 0), (0, 0)]
+  expect gains(before, meal) == [0, 0, 500, 0]
+  expect (meal.under_lid, meal.lost_to_air, meal.lost_to_steam) == (140_692, 208, 0)
+}
+
+// Ice at −18 °C could take 590 mJ a face, so 1,180 and 750 are wanted, and there are 700.
+test "when there's too little steam for all, each morsel gets the same fraction, ice included" {
+  var before = Meal.frozen([Food.peas; 3])
+  before.set_covered(true)
+  before.absorb(0, 130_640 + 140_000)
+  before.absorb(2, 60_640 + 50 * 700)
+  var meal = copy before
+  meal.condense([8, 2, 3])
+  expect gains(before, meal) == [0, 427, 272] and meal.lost_to_air == 1
+}
+
+test "steam brings a morsel to the boil, and no further" {
+  var meal = covered_peas_at([300, 99])
+  meal.absorb(1, 699)
+  meal.condense([8, 8])
+  expect meal.morsels[1] == peas_at([100]).morsels[0] and meal.lost_to_air == 699
+}
+
+test "the last millijoule of steam drips back too" {
+  var meal = covered_peas_at([300])
+  for _ in 0..2000 { meal.condense([8]) }
+  expect meal.morsels == peas_at([100]).morsels and meal.lost_to_air == 140_000
+}
+
+// A hundred morsels hold 280,000 mJ each, and two hundred hold 140,000, which is 56 kJ in all.
+test "the vent lets out what's over 40 kJ, from every morsel's steam in proportion" {
+  var meal = covered_peas_at(List.filled(100, 500) + List.filled(200, 300) + [50])
+  meal.vent()
+  expect meal.morsels.map(it => it.held)
+    == List.filled(100, 200_000) + List.filled(200, 100_000) + [0]
+  expect (meal.under_lid, meal.lost_to_steam) == (40_000_000, 16_000_000)
+  expect meal.morsels[0].steamed == 280_000
+
+  full = copy meal
+  meal.vent()
+  expect meal == full
+}

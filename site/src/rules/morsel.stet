@@ -110,6 +110,32 @@ pub fn Morsel.cool(edit self, amount: Int) {
   @heat -= amount
 }
 
+// A two-hundredth of its held steam turns back into its water. Returns that steam's heat.
+pub fn Morsel.condense(edit self) -> Int {
+  claim (result - 1) * 200 < old @held <= result * 200
+  claim identical(self, Morsel {
+    ..old self,
+    steamed: old @steamed - result,
+    held: old @held - result,
+  })
+
+  amount = @held.ceil_div(200)
+  @held -= amount
+  @steamed -= amount
+  amount
+}
+
+// The most heat that it can take in one tick from the steam that condenses.
+pub fn Morsel.room_for_steam(self, open_faces: Int) -> Size {
+  require 0 <= open_faces <= 8
+
+  // That's 5 mJ a face for each degree below 100 °C, and never enough to boil any water away.
+  spec to_boil = 7200 + @food.water * 668 + 1000 * @food.capacity() - @heat
+  claim result == min(5 * (1000 - @temperature()) * open_faces / 10, to_boil)
+
+  min((boiling_point - @temperature()) * open_faces / 2, heat_when_boiling(@food) - @heat)
+}
+
 // Lets all but this much of its held steam escape. That water is gone for good.
 pub fn Morsel.keep_held(edit self, amount: Int) {
   require 0 <= amount <= @held
