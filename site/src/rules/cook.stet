@@ -41,6 +41,9 @@ pub fn Cook.step(edit self, edit kitchen: Kitchen) {
     identical(kitchen.oven, old kitchen.oven) and kitchen.verdict == old kitchen.verdict
   }
 
+  // The cook never presses Lid.
+  claim Kitchen.obey(_, :flip_lid) never called
+
   if kitchen.verdict is none {
     kitchen.give_to_cook()
   } else if @job != :admiring {

@@ -11,21 +11,38 @@ pub fn spread_heat(edit meal: Meal, pile: Pile) {
   for spot in plate.spots {
     stack = pile.stacks[spot]
     for layer, id in stack {
-      var open_faces = 0
-      if layer + 1 < stack.size { meal.conduct(id, stack[layer + 1]) } else { open_faces += 2 }
-      for offset in plate.side_offsets {
-        beside = pile.stacks[spot + offset]
-        if layer >= beside.size {
-          open_faces += 1
-        } else if offset > 0 {
-          // Only one of each pair does the trade, so that it's done once.
-          meal.conduct(id, beside[layer])
-        }
+      if layer + 1 < stack.size { meal.conduct(id, stack[layer + 1]) }
+
+      // Only one of each pair does the trade, so that it's done once.
+      for side in 3..6 {
+        beside = pile.stacks[spot + plate.side_offsets[side]]
+        if layer < beside.size { meal.conduct(id, beside[layer]) }
       }
 
-      if open_faces > 0 { meal.air(id, open_faces) }
+      faces = open_faces(pile, spot, layer)
+      if faces > 0 { meal.air(id, faces) }
     }
   }
+}
+
+// A morsel has six sides, and its top counts as two.
+fn open_faces(pile: Pile, spot: Spot, layer: Int) -> Int {
+  var faces = if layer + 1 < pile.height(spot) { 0 } else { 2 }
+  for offset in plate.side_offsets {
+    if layer >= pile.height(spot + offset) { faces += 1 }
+  }
+
+  faces
+}
+
+// Each morsel's open faces, listed by its id.
+pub fn surface_of(pile: Pile) -> List<Int> {
+  var faces = List.filled(pile.size, 0)
+  for spot in plate.spots {
+    for layer, id in pile.stacks[spot] { faces[id] = open_faces(pile, spot, layer) }
+  }
+
+  faces
 }
 
 // The chance in each tick that a morsel slides, if it's loose.

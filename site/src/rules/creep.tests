@@ -111,3 +111,12 @@ test "thawed food takes a few seconds to slide, and favors no side" {
   // At 12% a tick, two in five have fallen after four ticks.
   expect 100 < landed.sum() < 140 and landed.all(it => 10 <= it <= 30)
 }
+
+test "a morsel's open faces are its bare sides, and two more if nothing is on it" (shape: Heap) {
+  (_, pile) = shape.plate_up()
+  all = heaps.positions(pile)
+  expect surface_of(pile) == all.map(it => {
+    heaps.sides.count(side => morsel_at(all, it.place + side, it.layer) is none)
+      + (if morsel_at(all, it.place, it.layer + 1) is none { 2 } else { 0 })
+  })
+}

@@ -10,6 +10,7 @@ pub type Order =
   | choose(Dish)
   | set_power(Power)
   | set_turntable(Bool)
+  | flip_lid
   | pick(Tool)
   | serve
   | put_back
@@ -18,11 +19,12 @@ pub type Order =
 pub data Hand { at: Vec2, is_pressed: Bool }
 
 // The dinner is on the table while it has a `verdict`, and in the oven otherwise. It's the player's
-// until it's given to the cook.
+// until it's given to the cook. `has_lid` is the switch, which stays on while the lid is lifted.
 pub type Kitchen {
   pub readonly dish: Dish,
   pub readonly oven: Oven,
   pub readonly tool: Tool = :dig,
+  pub readonly has_lid: Bool = false,
   pub readonly hand: Hand? = none,
   pub readonly verdict: Verdict? = none,
   pub readonly belongs_to_cook: Bool = false,
@@ -32,6 +34,10 @@ pub type Kitchen {
   claim if @verdict is some(served) {
     served.is_true_of(@oven.meal, @oven.steps / 10, @dish.par_seconds) and @oven.power == :rest
   }
+  // The lid is over the dinner exactly while its switch is on and dinner is shut in the oven.
+  claim @oven.meal.is_covered == (@has_lid and @verdict is none and not @oven.is_door_open)
+  // It holds nothing while it's off or lifted.
+  claim if not @has_lid or @verdict is not none or @oven.is_door_open { @oven.meal.under_lid == 0 }
 
 pub fn Kitchen.new(dish: Dish) -> Kitchen {
   var oven = Oven(dish)
@@ -48,8 +54,13 @@ pub fn Kitchen.obey(edit self, order: Order) {
   } else {
     @dish == old @dish
       and @oven.steps == old @oven.steps
-      and identical(@oven.meal, old @oven.meal)
+      and @oven.meal.is_same_food_as(old @oven.meal)
       and identical(@oven.pile, old @oven.pile)
+  }
+
+  // Only an order that moves the lid does anything to the steam.
+  claim if order is not :choose(_) and @oven.meal.is_covered == old @oven.meal.is_covered {
+    identical(@oven.meal, old @oven.meal)
   }
 
   // Dinner is on the table from when it's served until it's put back or another is chosen.
@@ -72,6 +83,12 @@ pub fn Kitchen.obey(edit self, order: Order) {
     else => old @oven.has_turntable
   }
 
+  claim @has_lid == match order {
+    :flip_lid if @verdict is none => not old @has_lid
+    :choose(_) => false
+    else => old @has_lid
+  }
+
   claim @tool == (if order is :pick(tool) { tool } else { old @tool })
 
   // No order gives a dinner to the cook or takes it back, and a new one is the player's.
@@ -81,6 +98,7 @@ pub fn Kitchen.obey(edit self, order: Order) {
     :choose(dish) => self = Kitchen { ..Kitchen(dish), tool: @tool }
     :set_power(power) => if @verdict is none { @oven.power = power }
     :set_turntable(is_on) => @oven.has_turntable = is_on
+    :flip_lid => if @verdict is none { @has_lid = not @has_lid }
     :pick(tool) => @tool = tool
     :serve => {
       @oven.power = :rest
@@ -88,6 +106,8 @@ pub fn Kitchen.obey(edit self, order: Order) {
     }
     :put_back => @verdict = none
   }
+
+  @oven.set_covered(@has_lid and @verdict is none and not @oven.is_door_open)
 }
 
 pub fn Kitchen.give_to_cook(edit self) {
@@ -135,7 +155,7 @@ pub fn Kitchen.step(edit self, hand: Hand?) {
 
   // Only an order changes a control.
   claim @tool == old @tool and @oven.power == old @oven.power
-  claim @oven.has_turntable == old @oven.has_turntable
+  claim @oven.has_turntable == old @oven.has_turntable and @has_lid == old @has_lid
 
   // Neither time nor the player's hand changes whose dinner it is.
   claim @belongs_to_cook == old @belongs_to_cook
@@ -146,12 +166,12 @@ pub fn Kitchen.step(edit self, hand: Hand?) {
   last = replace(edit @hand, hand)
   if @verdict is not none { return }
 
-  // Reaching for the food opens the door, which stops the waves but not the clock.
-  @oven.is_door_open = false
-  if hand is some(now) and now.is_pressed and now.at.length() < plate.radius + @tool.reach {
-    @oven.is_door_open = true
-    @use_tool(now.at, from: last?.at else now.at)
-  }
+  // Reaching for the food opens the door, which lifts the lid and stops the waves but not the
+  // clock.
+  @oven.is_door_open =
+    hand is some(now) and now.is_pressed and now.at.length() < plate.radius + @tool.reach
+  @oven.set_covered(@has_lid and not @oven.is_door_open)
+  if @oven.is_door_open and hand is some(now) { @use_tool(now.at, from: last?.at else now.at) }
 
   // The clock waits until the oven first runs, so arranging the frozen food costs no time.
   if @oven.steps > 0 or @oven.is_running() { @oven.step() }

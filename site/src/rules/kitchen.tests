@@ -170,3 +170,23 @@ test "whatever the player does, the kitchen goes on and keeps all its food" (
   expect kitchen.oven.meal.morsels.map(it => it.food)
     == kitchen.dish.plate_up().0.morsels.map(it => it.food)
 }
+
+test "the lid can't be switched on the table, and each new dinner starts without it" {
+  for has_lid in [false, true] {
+    var kitchen = Kitchen(:stew)
+    if has_lid { kitchen.obey(:flip_lid) }
+    for order in [Order.serve, :flip_lid, :put_back] { kitchen.obey(order) }
+    expect kitchen.has_lid == has_lid and kitchen.oven.meal.is_covered == has_lid
+    kitchen.obey(:choose(:stew))
+    expect kitchen == Kitchen(:stew)
+  }
+}
+
+test "a lid that's switched on while the door is open waits for it to shut" {
+  var kitchen = Kitchen(:stew)
+  run(edit kitchen, 1, hand: press(0, 0))
+  kitchen.obey(:flip_lid)
+  expect not kitchen.oven.meal.is_covered
+  run(edit kitchen, 1)
+  expect kitchen.oven.meal.is_covered
+}

@@ -41,6 +41,8 @@ pub type Oven {
   // The morsels on the plate are the same ones whose heat is counted.
   claim @pile.size == @meal.morsels.size
   claim @steps >= 0
+  // The lid never holds more than 40 kJ from one step to the next.
+  claim @meal.under_lid <= 40_000_000
 
 pub fn Oven.new(dish: Dish) -> Oven {
   claim result.steps == 0 and result.supplied == 0 and result.meal.absorbed == 0
@@ -66,8 +68,10 @@ pub fn Oven.turn(self) -> Vec2 {
   direction(F32(@steps_turned % steps_per_turn) / F32(steps_per_turn) * tau)
 }
 
+pub fn Oven.set_covered(edit self, is_covered: Bool) { @meal.set_covered(is_covered) }
+
 pub fn Oven.work(edit self, stroke: Stroke) {
-  proved require @is_door_open
+  proved require @is_door_open and not @meal.is_covered
 
   // Moving food about neither makes heat nor loses any.
   claim identical(@meal, old @meal)
@@ -99,7 +103,7 @@ pub fn Oven.step(edit self) {
 
   // It never works its own controls.
   claim @power == old @power and @is_door_open == old @is_door_open
-  claim @has_turntable == old @has_turntable
+  claim @has_turntable == old @has_turntable and @meal.is_covered == old @meal.is_covered
 
   if @is_running() and @has_turntable { @steps_turned += 1 }
   if @steps % steps_per_tick == 0 { @tick() }
@@ -111,6 +115,11 @@ fn Oven.tick(edit self) {
     shares = waves.share_out(millijoules_per_tick, waves.appetites(@meal, @pile, @turn()))
     absorb_all(edit @meal, shares)
     @supplied += millijoules_per_tick
+  }
+
+  if @meal.under_lid > 0 {
+    @meal.condense(creep.surface_of(@pile))
+    @meal.vent()
   }
 
   creep.spread_heat(edit @meal, @pile)
