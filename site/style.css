@@ -136,6 +136,11 @@ aside {
 .switch[aria-pressed="true"] { border-color: #ffffff14; background: var(--key); color: var(--ink); }
 .switch[aria-pressed="true"]::before { background: var(--glow); box-shadow: 0 0 0.5rem var(--glow); }
 
+/* The gauge is beside the lid's switch and no taller, so nothing moves when it appears. */
+.lid { grid-column: 1 / -1; display: grid; grid-template-columns: 5rem minmax(0, 1fr); align-items: center; gap: 0.6rem; }
+.lid-gauge { display: grid; gap: 0.15rem; height: 0; align-content: center; font-size: 0.78rem; line-height: 1.2; font-variant-numeric: tabular-nums; white-space: nowrap; }
+.lid-gauge .shares { height: 0.45rem; margin: 0; }
+
 .serving { display: flex; gap: 0.35rem; }
 .serving button { flex: 1; height: 2.6rem; padding: 0 0.2rem; font-size: 0.8rem; white-space: nowrap; }
 .serving .serve { flex: 1.2; border-color: #ffa34770; font-size: 1rem; }

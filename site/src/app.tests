@@ -82,7 +82,8 @@ test "the keys work the oven, and the guide lists them" {
   expect tab.texts(css("aside [aria-pressed=true]")) == ["Pulse", "Stir", "Heat map", "Turntable"]
 
   tab.click("How it works")
-  expect tab.is_visible("Why is it frozen in the middle?") and tab.count(css(".shortcuts dt")) == 12
+  expect tab.is_visible("Why is it frozen in the middle?") and tab.count(css(".shortcuts dt")) == 13
+  expect tab.has_text(css(".shortcuts"), "Lid") and tab.has_text(css(".help"), "The lid holds")
   tab.click("Close")
   expect not tab.is_visible("Why is it frozen in the middle?")
 }
@@ -138,7 +139,7 @@ test "no key changes the dinner or its settings while the guide is open" {
   wait(200ms)
   tab.click("How it works")
   panel = whole_panel(tab)
-  for key in "1 2 3 4 q w e r s m h a left up".split(' ') {
+  for key in "1 2 3 4 q w e r l s m h a left up".split(' ') {
     tab.press(key)
     wait(100ms)
     expect whole_panel(tab) == panel
@@ -453,6 +454,75 @@ test "the page goes on through random clicks, keys and reloads" {
   tab.press("3")
   wait(200ms)
   expect tab.texts(css(".state")) == ["Heating"] and tab.attribute("Stew", "aria-pressed") == "true"
+}
+
+test "L takes over from the cook and puts the lid on, but not in the guide or on the table" {
+  set_time_limit(20m)
+  tab = open_page()
+  wait(200ms)
+  expect not is_on(tab, "Lid") and lid_gauge(tab).is_empty()
+  tab.press("l")
+  wait(200ms)
+  expect is_on(tab, "Lid") and not is_on(tab, "Auto cook") and says_cook_helped(tab)
+  expect lid_gauge(tab) == ["Under the lid: 0 of 40 kJ"]
+
+  tab.click("How it works")
+  tab.press("l")
+  close_guide(tab, :button)
+  wait(200ms)
+  expect is_on(tab, "Lid")
+
+  tab.click("Serve")
+  tab.press("l")
+  wait(200ms)
+  expect is_on(tab, "Lid") and tab.is_disabled("Lid")
+
+  tab.click("Next dish")
+  wait(200ms)
+  expect not is_on(tab, "Lid") and lid_gauge(tab).is_empty()
+
+  // Serving early saves waiting for the whole dinner. The cook then admires it for nine seconds.
+  for button in ["Lid", "Auto cook"] { tab.click(button) }
+  wait(2s)
+  expect is_on(tab, "Lid") and is_on(tab, "Auto cook")
+  for button in ["Serve", "Auto cook"] { tab.click(button) }
+  wait(8s)
+  expect is_on(tab, "Lid") and is_on(tab, "Curry and rice")
+  wait(2s)
+  expect not is_on(tab, "Lid") and is_on(tab, "Stew")
+}
+
+test "two presses of L within one frame leave the lid as it was" {
+  tab = open_tab("/")
+  for (presses, has_lid) in [(1, true), (2, true), (3, false)] {
+    for _ in 0..presses { tab.press("l") }
+    wait(200ms)
+    expect is_on(tab, "Lid") == has_lid
+  }
+}
+
+fn is_on(tab: BrowserTab, button: Str) -> Bool { tab.attribute(button, "aria-pressed") == "true" }
+
+fn lid_gauge(tab: BrowserTab) -> List<Text> { tab.texts(css(".lid-gauge p")) }
+
+test "on any screen the lid and its gauge fit across it, and no button moves when that appears" {
+  set_time_limit(20m)
+  tab = open_kitchen()
+  for (width, height) in [(320, 800), (844, 390), (960, 600), (1280, 800)] {
+    tab.resize(width, height)
+
+    // A click scrolls down to the switch.
+    tab.click("Lid")
+    wait(200ms)
+    (buttons, gauge) = (tab.bounding_boxes(css("button")), tab.bounding_box(css(".lid-gauge p")))
+    expect 0.0 < gauge.y < F64(height) and gauge.x + gauge.width < F64(width)
+    expect not tab.overflows_horizontally(css("html, aside, .lid-gauge"))
+    expect not buttons.any(it => it.overlaps(gauge))
+
+    tab.press("l")
+    wait(200ms)
+    expect lid_gauge(tab).is_empty() and tab.bounding_boxes(css("button")) == buttons
+  }
 }
 
 // One stew is served again and again, since cooking it is the slow part.

@@ -1,6 +1,7 @@
 // The gauges, which show what's going on inside the food.
 import browser
 import ../rules/meal
+import ./books { lid_capacity }
 import ./game
 import ./history { Sample }
 
@@ -53,6 +54,17 @@ pub view Chart() {
       <polyline class="coldest" points={@coldest.join(" ")}/>
     </svg>
   </figure>
+}
+
+pub view LidGauge() {
+  live held = game.shown.books.under_lid
+
+  <div class="lid-gauge">
+    <p>"Under the lid: {@held} of {lid_capacity} kJ"</p>
+    <div class="shares" aria-hidden="true">
+      <i class="in-steam" style.width="{@held * 100 / lid_capacity}%"></i>
+    </div>
+  </div>
 }
 
 pub view Ledger() {

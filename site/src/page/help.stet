@@ -25,6 +25,11 @@ pub view Help() {
         "but not the clock."
       </p>
       <p>
+        "The lid holds up to 40 kJ of steam, and the rest escapes by its vent. Held steam drips "
+        "back, which moistens dried food and warms its surface, so cover it and let it stand. "
+        "Switching Lid off, using a tool or serving lets all the steam out for good."
+      </p>
+      <p>
         "Without a mouse, Tab to the oven. The arrow keys move the tool, and Space holds it down."
       </p>
       <shortcuts.Sheet commands={keys.commands}/>

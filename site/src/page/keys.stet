@@ -15,6 +15,7 @@ pub live commands: List<Command<Action>> = [
   Command { id: :order(:pick(:dig)), label: "Dig", keys: "w" },
   Command { id: :order(:pick(:stir)), label: "Stir", keys: "e" },
   Command { id: :order(:pick(:heap)), label: "Heap", keys: "r" },
+  Command { id: :order(:flip_lid), label: "Lid", keys: "l" },
   Command { id: :order(:serve), label: "Serve", keys: "s" },
   Command { id: :toggle_heat, label: "Heat map", keys: "m" },
   Command { id: :toggle_hurry, label: "Hurry", keys: "h" },

@@ -5,6 +5,7 @@ import ../rules/oven { Power }
 import ../rules/tools { Tool }
 import ../rules/verdict
 import ./game
+import ./gauges { LidGauge }
 import ./readout { clock, degrees }
 
 pub view Display() {
@@ -82,9 +83,20 @@ pub view Switches() {
     />
     <Switch label="Hurry" is_on={game.is_hurrying} on.flip={game.toggle_hurry()}/>
     <Switch label="Auto cook" is_on={game.cook is not none} on.flip={game.toggle_cook()}/>
+    <div class="lid">
+      <Switch
+        label="Lid"
+        is_on={game.shown.has_lid}
+        is_disabled={game.shown.verdict is not none}
+        on.flip={game.order(:flip_lid)}
+      />
+      if game.shown.has_lid { <LidGauge/> }
+    </div>
   </div>
 }
 
-view Switch(label: Str, is_on: Bool, on.flip) {
-  <button class="switch" aria-pressed={is_on} on.click={on.flip()}>{label}</button>
+view Switch(label: Str, is_on: Bool, is_disabled: Bool = false, on.flip) {
+  <button class="switch" aria-pressed={is_on} disabled={is_disabled} on.click={on.flip()}>
+    {label}
+  </button>
 }

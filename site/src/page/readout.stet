@@ -23,6 +23,7 @@ pub data Readout {
   tool: Tool,
   power: Power,
   has_turntable: Bool,
+  has_lid: Bool,
   status: Status,
   seconds: Int,
   coldest: Temperature,
@@ -48,7 +49,7 @@ pub fn Readout.of(kitchen: Kitchen) -> Readout {
 
   // The keys show how the controls are set.
   claim result.tool == kitchen.tool and result.power == kitchen.oven.power
-  claim result.has_turntable == kitchen.oven.has_turntable
+  claim result.has_turntable == kitchen.oven.has_turntable and result.has_lid == kitchen.has_lid
 
   // A served dinner's verdict is shown, and agrees with the clock and the par that are beside it.
   claim result.verdict == kitchen.verdict
@@ -63,6 +64,7 @@ pub fn Readout.of(kitchen: Kitchen) -> Readout {
     tool: kitchen.tool,
     power: oven.power,
     has_turntable: oven.has_turntable,
+    has_lid: kitchen.has_lid,
     status: status_of(kitchen),
     seconds: oven.seconds(),
     coldest: oven.meal.lowest_temperature(),

@@ -34,3 +34,17 @@ test "the display says what the oven is doing" {
   kitchen.obey(:serve)
   expect label_after(edit kitchen, 1) == "Served"
 }
+
+test "the lid's gauge is to the nearest kilojoule, and its steam is in the food" {
+  var kitchen = Kitchen(:lasagne)
+  kitchen.obey(:flip_lid)
+  kitchen.obey(:set_power(:full))
+  for _ in 0..3600 { kitchen.step(none) }
+  expect Readout.of(kitchen).books
+    == Books { absorbed: 280, in_food: 240, air: 40, steam: 0, under_lid: 31 }
+
+  // The two losses now come to just over 71 kJ, and it's that total that's rounded.
+  kitchen.obey(:flip_lid)
+  expect Readout.of(kitchen).books
+    == Books { absorbed: 280, in_food: 209, air: 41, steam: 30, under_lid: 0 }
+}
