@@ -742,6 +742,29 @@ test "the bell rings once, when the player's dinner is ready" with Bell = Silent
   expect Bell.ring.calls.size == 1
 }
 
+const dry_hint = "Hot enough, but dry. Rest it under the lid, and the steam will drip back."
+
+test "a dry dinner rings the bell, is advised to rest under the lid, and wins a star by it"
+    with Bell = SilentBell {} {
+  set_time_limit(40m)
+  tab = open_kitchen()
+  point_in_oven(tab, 0.0, 0.0)
+  tab.pointer_down()
+  wait(5s)
+  tab.pointer_up()
+  for button in ["Lid", "Hurry", "Full"] { tab.click(button) }
+  expect becomes_true(30s, () => tab.texts(css(".state")) == ["Ready"])
+  expect (seconds_on_clock(tab) - (7 * 60 + 22)).abs() <= 5
+  expect Bell.ring.calls.size == 1 and tab.texts(css(".caption")) == [dry_hint]
+
+  tab.click("Rest")
+  expect becomes_true(10s, () => seconds_on_clock(tab) >= 9 * 60)
+  expect tab.texts(css(".caption")) == ["Every bite has reached 70°. Serve it now!"]
+  tab.click("Serve")
+  wait(200ms)
+  expect Bell.ring.calls.size == 1 and tab.texts(css(".menu button"))[0] == "Lasagne ★★☆"
+}
+
 fn serve_again(tab: BrowserTab, power: Str, after: Duration) {
   tab.click("Put it back")
   wait(200ms)

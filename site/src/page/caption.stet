@@ -13,11 +13,12 @@ table story_of(style: Style, job: Job) -> Str {
   :careful | :admiring  => "The careful cook has served."
 }
 
-table hint_for(status: Status) -> Str {
-  :waiting => "Arrange the food, and then choose a power. The clock waits until you do."
-  :ready   => "Every bite has reached 70°. Serve it now!"
-  :served  => "Move over the plate to cut somewhere else."
-  else     => "Get the coldest bite to 70°, with no more than 10% dried out."
+table hint_for(status: Status, needs_rest: Bool) -> Str {
+  :waiting | _     => "Arrange the food, and then choose a power. The clock waits until you do."
+  :ready   | true  => "Hot enough, but dry. Rest it under the lid, and the steam will drip back."
+  :ready   | false => "Every bite has reached 70°. Serve it now!"
+  :served  | _     => "Move over the plate to cut somewhere else."
+  _        | _     => "Get the coldest bite to 70°, with no more than 10% dried out."
 }
 
 pub view Caption() {
@@ -26,7 +27,7 @@ pub view Caption() {
       {story_of(cook.style, cook.job)}
       <small>"Press the food to take over."</small>
     } else {
-      {hint_for(game.shown.status)}
+      {hint_for(game.shown.status, game.shown.needs_rest())}
       if game.is_cooks_dinner {
         <small>
           "The cook helped, so this dinner's stars won't be kept. Choose a dish to start your own."

@@ -47,6 +47,14 @@ pub fn Readout.of(kitchen: Kitchen) -> Readout {
   claim result.seconds == kitchen.oven.steps / 10 and result.dish == kitchen.dish
   claim result.belongs_to_cook == kitchen.belongs_to_cook
 
+  // A rest is advised exactly when dinner is ready but too dry, and the lid's gauge shows some
+  // steam.
+  claim result.needs_rest()
+    == (result.status == :ready
+      and verdict.dried_morsels(meal) * 10 > meal.morsels.size
+      and kitchen.has_lid
+      and meal.under_lid >= 500_000)
+
   // The keys show how the controls are set.
   claim result.tool == kitchen.tool and result.power == kitchen.oven.power
   claim result.has_turntable == kitchen.oven.has_turntable and result.has_lid == kitchen.has_lid
@@ -74,6 +82,10 @@ pub fn Readout.of(kitchen: Kitchen) -> Readout {
     verdict: kitchen.verdict,
     belongs_to_cook: kitchen.belongs_to_cook,
   }
+}
+
+pub fn Readout.needs_rest(self) -> Bool {
+  @status == :ready and @dried_percent > verdict.most_dried_percent and @books.under_lid >= 1
 }
 
 fn status_of(kitchen: Kitchen) -> Status {

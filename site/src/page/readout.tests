@@ -48,3 +48,16 @@ test "the lid's gauge is to the nearest kilojoule, and its steam is in the food"
   expect Readout.of(kitchen).books
     == Books { absorbed: 280, in_food: 209, air: 41, steam: 30, under_lid: 0 }
 }
+
+test "a rest is advised only for a ready dinner that's over 10% dried, with steam on the gauge" {
+  fresh = Readout.of(Kitchen(:stew))
+  for (status, dried_percent, under_lid, is_advised) in [
+    (Status.ready, 11, 1, true),
+    (Status.ready, 10, 40, false),
+    (Status.ready, 60, 0, false),
+    (Status.resting, 60, 40, false),
+  ] {
+    books = Books { ..fresh.books, under_lid }
+    expect Readout { ..fresh, status, dried_percent, books }.needs_rest() == is_advised
+  }
+}

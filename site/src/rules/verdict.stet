@@ -30,7 +30,7 @@ pub spec fn stars_earned(meal: Meal, seconds: Int, par_seconds: Int) -> Int {
   if seconds > par_seconds { 2 } else { 3 }
 }
 
-spec fn dried_morsels(meal: Meal) -> Int {
+pub spec fn dried_morsels(meal: Meal) -> Int {
   meal.morsels.count(it => it.steamed >= it.food.water * 452)
 }
 
