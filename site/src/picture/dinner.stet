@@ -51,7 +51,7 @@ fn bumps_at(on_plate: Vec2) -> Vec2 {
 }
 
 // Numbers the squares of a grid, so that each can have its own random numbers.
-fn square_number(at: Vec2) -> Int {
+pub fn square_number(at: Vec2) -> Int {
   (floor(at.x) + floor(at.y) * 997).to_int_clamped(-999_999, 999_999)
 }
 

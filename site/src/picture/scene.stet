@@ -3,6 +3,7 @@ import math { tau }
 import shading { Vec2, Vec3, exp, mix, vec2 }
 import ../rules/dishes { Dish }
 import ../rules/kitchen { Kitchen }
+import ../rules/lid
 import ../rules/meal { MorselId }
 import ../rules/plate
 import ../rules/survey
@@ -11,7 +12,7 @@ import ./stage { Stage }
 import ./utensil { Utensil }
 
 // `lamp`, `waves` and `heat_map` fade between 0 and 1. `tip` does too, and is none until dinner is
-// served.
+// served. `mist` is how full the lid is, and is none while no lid shows.
 pub data Scene {
   dish: Dish,
   crumbs: List<Crumb>,
@@ -25,6 +26,7 @@ pub data Scene {
   slice_y: F32 = 0,
   tip: F32? = none,
   utensil: Utensil? = none,
+  mist: F32? = none,
 }
 
 pub fn Scene.new(kitchen: Kitchen) -> Scene {
@@ -50,6 +52,7 @@ pub fn Scene.follow(edit self, kitchen: Kitchen, shows_heat: Bool, seconds: F32)
   @heat_map = fade(@heat_map, shows_heat, ease)
   pressed = fade(@utensil?.pressed else 0, oven.is_door_open, ease)
   @utensil = kitchen.hand.map(hand => Utensil { tool: kitchen.tool, at: hand.at, pressed })
+  @mist = if oven.meal.is_covered { F32(oven.meal.under_lid) / F32(lid.capacity) } else { none }
   @follow_serving(kitchen, seconds)
 }
 

@@ -107,3 +107,32 @@ test "a fresh dish is cut where it's thickest, even if the last dinner was the s
     }
   }
 }
+
+fn covered_lasagne(seconds: Int) -> Kitchen {
+  var kitchen = Kitchen(:lasagne)
+  kitchen.obey(:flip_lid)
+  kitchen.obey(:set_power(:full))
+  for _ in 0..seconds * 10 { kitchen.step(none) }
+  kitchen
+}
+
+// The same dinner, after each way of lifting its lid.
+fn lifted(kitchen: Kitchen) -> List<Kitchen> {
+  var switched = copy kitchen, opened = copy kitchen, served = copy kitchen
+  switched.obey(:flip_lid)
+  opened.step(Hand { at: vec2(0, 0), is_pressed: true })
+  served.obey(:serve)
+  [switched, opened, served]
+}
+
+test "the lid is as misty as it's full, and is gone in the very frame that it's lifted" {
+  expect scene_of(covered_lasagne(120)).mist == F32(0)
+  kitchen = covered_lasagne(360)
+  covered = scene_of(kitchen)
+  expect 0.72 < (covered.mist else 0) < 0.82
+  for uncovered in lifted(kitchen) {
+    var scene = copy covered
+    scene.follow(uncovered, false, 0.01)
+    expect scene.mist is none
+  }
+}

@@ -6,6 +6,7 @@ import shading { Camera2d, Quad, Vec2, black, transparent, vec2 }
 import ./cavity
 import ./cutaway { Slice }
 import ./dinner
+import ./dome
 import ./paint
 import ./pieces
 import ./scene { Scene }
@@ -44,6 +45,7 @@ fn draw_oven(scene: Scene, take frame: Frame) {
     pass.camera = camera
     pass.fill(pixel => cavity.color_at(pixel.position_2d(), camera.size / 2, stage))
     draw_food(edit pass, scene, food, stage)
+    draw_lid(edit pass, scene, stage)
     draw_steam(edit pass, steam.wisps(scene.crumbs, stage), stage)
     if scene.heat_map > 0.01 { draw_heat_map(edit pass, food, stage, scene.heat_map) }
     pass.fill_with_alpha(:add, pixel => cavity.veil_at(pixel.position_2d(), stage))
@@ -101,6 +103,12 @@ fn draw_food(edit pass: RenderPass, scene: Scene, food: Surface, stage: Stage) {
     crumb => pieces.quad_of(crumb, stage),
     (pixel, crumb) => pieces.color_at(pixel.position_2d(), crumb, food, stage),
   )
+}
+
+fn draw_lid(edit pass: RenderPass, scene: Scene, stage: Stage) {
+  // The heat map doesn't quite hide what's under it, so the mist clears as it comes on.
+  mist = (scene.mist else return) * (1 - scene.heat_map)
+  pass.fill_with_alpha(:premultiplied, pixel => dome.color_at(pixel.position_2d(), mist, stage))
 }
 
 // The rest of the oven is dimmed, so that the colors stand out.
