@@ -5,14 +5,19 @@ import ../rules/dishes { Dish }
 import ../rules/kitchen { Kitchen }
 import ../rules/lid
 import ../rules/meal { MorselId }
+import ../rules/oven { Oven }
 import ../rules/plate
 import ../rules/survey
 import ./crumbs { Crumb }
 import ./stage { Stage }
+import ./steam { Puff, Wisp }
 import ./utensil { Utensil }
 
-// `lamp`, `waves` and `heat_map` fade between 0 and 1. `tip` does too, and is none until dinner is
-// served. `mist` is how full the lid is, and is none while no lid shows.
+const puff_seconds: F32 = 1.8
+
+// `lamp`, `waves`, `heat_map` and `venting` fade between 0 and 1. `tip` does too, and is none until
+// dinner is served. `mist` is how full the lid is, and is none while no lid shows. `let_out` is the
+// oven's figure as it was in the last frame.
 pub data Scene {
   dish: Dish,
   crumbs: List<Crumb>,
@@ -27,6 +32,9 @@ pub data Scene {
   tip: F32? = none,
   utensil: Utensil? = none,
   mist: F32? = none,
+  venting: F32 = 0,
+  puff: Puff? = none,
+  let_out: Int = 0,
 }
 
 pub fn Scene.new(kitchen: Kitchen) -> Scene {
@@ -52,8 +60,26 @@ pub fn Scene.follow(edit self, kitchen: Kitchen, shows_heat: Bool, seconds: F32)
   @heat_map = fade(@heat_map, shows_heat, ease)
   pressed = fade(@utensil?.pressed else 0, oven.is_door_open, ease)
   @utensil = kitchen.hand.map(hand => Utensil { tool: kitchen.tool, at: hand.at, pressed })
-  @mist = if oven.meal.is_covered { F32(oven.meal.under_lid) / F32(lid.capacity) } else { none }
+  @follow_lid(oven, seconds, ease)
   @follow_serving(kitchen, seconds)
+}
+
+// The lid may have been lifted and put back since the last frame, so the puff goes by the steam.
+fn Scene.follow_lid(edit self, oven: Oven, seconds: F32, ease: F32) {
+  @mist = if oven.meal.is_covered { F32(oven.meal.under_lid) / F32(lid.capacity) } else { none }
+  @venting = if oven.meal.is_covered { fade(@venting, oven.is_venting, ease) } else { 0 }
+  if edit @puff is some(puff) { puff.age += seconds / puff_seconds }
+
+  // The figure only falls for a new dinner.
+  let_out = oven.let_out - replace(edit @let_out, oven.let_out)
+  if let_out < 0 or (@puff?.age else 0) >= 1 { @puff = none }
+  if let_out > 0 { @puff = Puff { size: F32(let_out) / F32(lid.capacity) } }
+}
+
+// The steam that's rising, where these are the crumbs that are in view.
+pub fn Scene.wisps(self, in_view: [Crumb], stage: Stage) -> List<Wisp> {
+  steady = if @mist is none { steam.wisps(in_view, stage) } else { steam.plume(@venting, stage) }
+  if @puff is some(puff) { steady + puff.wisps() } else { steady }
 }
 
 fn fade(level: F32, is_on: Bool, ease: F32) -> F32 {

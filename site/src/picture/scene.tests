@@ -136,3 +136,52 @@ test "the lid is as misty as it's full, and is gone in the very frame that it's 
     expect scene.mist is none
   }
 }
+
+fn wisps_of(scene: Scene) -> List<Wisp> { scene.wisps(scene.crumbs, scene.stage(0.1)) }
+
+test "steam rises from a covered dinner only by the vent, and only while some is escaping" {
+  expect wisps_of(scene_of(covered_lasagne(360))).is_empty()
+
+  var kitchen = covered_lasagne(450)
+  var scene = scene_of(kitchen)
+  vent = vec2(0, 12.5).rotate(kitchen.oven.turn())
+  expect wisps_of(scene).size > 10
+  expect wisps_of(scene).all(it => (it.at - vent).length() <= it.age * 10.2 + 0.01)
+
+  kitchen.obey(:set_power(:rest))
+  for _ in 0..5 { kitchen.step(none) }
+  for _ in 0..5 { scene.follow(kitchen, false, 0.1) }
+  expect wisps_of(scene).is_empty()
+}
+
+test "a lid with steam in it puffs once however it's lifted, even if it's put straight back" {
+  kitchen = covered_lasagne(360)
+  covered = scene_of(kitchen)
+  var flicked = copy kitchen
+  for _ in 0..2 { flicked.obey(:flip_lid) }
+  for after in lifted(kitchen) + [flicked] {
+    var scene = copy covered
+    scene.follow(after, false, 0.1)
+    expect 0.72 < (scene.puff?.size else 0) < 0.82
+
+    var next_dinner = copy scene
+    next_dinner.follow(Kitchen(:lasagne), false, 0.1)
+    expect next_dinner.puff is none
+
+    // What's left is the steam from hot food that's in the open.
+    puffing = wisps_of(scene).size
+    for _ in 0..20 { scene.follow(after, false, 0.1) }
+    expect scene.puff is none and wisps_of(scene).size < puffing
+    expect wisps_of(scene).is_empty() == after.oven.meal.is_covered
+  }
+}
+
+test "there's no puff from an empty lid, or from a dinner that's thrown away" {
+  empty = covered_lasagne(120)
+  for (before, after) in lifted(empty).map(it => (empty, it))
+      + [(covered_lasagne(360), Kitchen(:stew))] {
+    var scene = scene_of(before)
+    scene.follow(after, false, 0.1)
+    expect scene.puff is none
+  }
+}

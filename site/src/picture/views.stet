@@ -46,7 +46,7 @@ fn draw_oven(scene: Scene, take frame: Frame) {
     pass.fill(pixel => cavity.color_at(pixel.position_2d(), camera.size / 2, stage))
     draw_food(edit pass, scene, food, stage)
     draw_lid(edit pass, scene, stage)
-    draw_steam(edit pass, steam.wisps(scene.crumbs, stage), stage)
+    draw_steam(edit pass, scene.wisps(scene.crumbs, stage), stage)
     if scene.heat_map > 0.01 { draw_heat_map(edit pass, food, stage, scene.heat_map) }
     pass.fill_with_alpha(:add, pixel => cavity.veil_at(pixel.position_2d(), stage))
     pass.fill_with_alpha(:alpha, pixel => cutaway.guide_at(pixel.position_2d(), slice_y, stage))
@@ -68,7 +68,7 @@ fn draw_table(scene: Scene, take frame: Frame, tilt: Tilt) {
   })
 
   serving = Serving { tilt, food, slice, top_view }
-  wisps = steam.wisps(scene.crumbs.filter(it => it.at.rotate(scene.turn).y < slice.y), stage)
+  wisps = scene.wisps(scene.crumbs.filter(it => it.at.rotate(scene.turn).y < slice.y), stage)
   frame.render_to_screen(black, (edit pass) => {
     pass.camera = camera
     pass.fill(pixel => dining.setting_at(pixel.position_2d(), tilt, stage))

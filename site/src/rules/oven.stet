@@ -3,6 +3,7 @@ import math { tau }
 import shading { Vec2, direction }
 import ./creep
 import ./dishes { Dish }
+import ./lid
 import ./meal { Meal }
 import ./pile { Pile }
 import ./tools { Stroke }
@@ -25,7 +26,8 @@ pub table Power | label: Str | percent: Int {
   full          | "Full"     | 100
 }
 
-// `supplied` is the millijoules that the oven has sent out.
+// `supplied` is the millijoules that the oven has sent out, and `let_out` is those of steam that
+// lifting the lid has let go. `is_venting` says whether any left by the vent in the last tick.
 pub type Oven {
   pub readonly meal: Meal,
   pub readonly pile: Pile,
@@ -34,6 +36,8 @@ pub type Oven {
   pub has_turntable: Bool = true,
   pub readonly steps: Int = 0,
   pub readonly supplied: Int = 0,
+  pub readonly let_out: Int = 0,
+  pub readonly is_venting: Bool = false,
   steps_turned: Int = 0,
 }
   // The food never absorbs more than the oven has sent out.
@@ -68,7 +72,14 @@ pub fn Oven.turn(self) -> Vec2 {
   direction(F32(@steps_turned % steps_per_turn) / F32(steps_per_turn) * tau)
 }
 
-pub fn Oven.set_covered(edit self, is_covered: Bool) { @meal.set_covered(is_covered) }
+pub fn Oven.set_covered(edit self, is_covered: Bool) {
+  if not is_covered {
+    @let_out += @meal.under_lid
+    @is_venting = false
+  }
+
+  @meal.set_covered(is_covered)
+}
 
 pub fn Oven.work(edit self, stroke: Stroke) {
   proved require @is_door_open and not @meal.is_covered
@@ -119,6 +130,7 @@ fn Oven.tick(edit self) {
 
   if @meal.under_lid > 0 {
     @meal.condense(creep.surface_of(@pile))
+    @is_venting = @meal.under_lid > lid.capacity
     @meal.vent()
   }
 
