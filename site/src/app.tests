@@ -794,6 +794,7 @@ test "each thing that the viewer watches is drawn" {
   in_new_kitchen(check_lost_gpu)
   in_new_kitchen(check_turning)
   in_new_kitchen(check_markers)
+  in_new_kitchen(check_lid)
   in_new_kitchen(check_overcooking)
 }
 
@@ -1058,6 +1059,57 @@ fn is_sliced_at(tab: BrowserTab, y: F64) -> Bool {
   along_slice = List.filled_by(12, k => oven_color(tab, 14.0 + F64(k) * 0.1, y))
   along_slice.any(color => color.r > 80) and along_slice.any(color => color.r < 50)
 }
+
+// The lid starts clear, mists up and vents. The heat map has no mist, and a tool lifts the lid.
+fn check_lid(tab: BrowserTab) {
+  for button in ["Lid", "Hurry", "Full"] { tab.click(button) }
+  look_at(tab, 120)
+  expect has_rim(tab) and pale_places(tab) <= 4
+
+  look_at(tab, 360)
+  expect lid_gauge(tab) == ["Under the lid: 31 of 40 kJ"]
+  expect tab.texts(css(".ledger b, .ledger span"))
+    == ["280 kJ", "240 in food", "40 to air", "0 to steam"]
+  expect pale_places(tab) == 20 and colors_around(tab, 4.5).all(it => it.r > it.b + 40)
+  expect oven_color(tab, -0.8, 9.8).r < 140
+
+  // A quarter turn has taken the vent from the bottom to the left, and its steam drifts upward.
+  look_at(tab, 450)
+  expect oven_color(tab, -13.3, -2.7).r > 170 and oven_color(tab, 11.7, -2.7).r < 150
+
+  tab.click("Heat map")
+  wait(1s)
+  look(tab)
+  expect colors_around(tab, 14.5).count(it => it.r < 35) >= 10
+
+  for button in ["Heat map", "Rest"] { tab.click(button) }
+  point_in_oven(tab, 0.0, 0.0)
+  tab.pointer_down()
+  wait(400ms)
+  look(tab)
+
+  // The puff pales the plate, and then is gone.
+  expect not has_rim(tab) and pale_places(tab) >= 8
+  wait(2s)
+  look(tab)
+  expect not has_rim(tab) and pale_places(tab) <= 4
+
+  tab.pointer_up()
+  look(tab)
+  expect has_rim(tab) and lid_gauge(tab) == ["Under the lid: 0 of 40 kJ"]
+}
+
+// With Hurry on, the oven's clock gains 18 seconds in each real one.
+fn look_at(tab: BrowserTab, seconds: Int) {
+  while seconds_on_clock(tab) < seconds - 4 { wait(100ms) }
+  look(tab)
+}
+
+// The plate's own edge is teal, and the lid's rim is pale.
+fn has_rim(tab: BrowserTab) -> Bool { colors_around(tab, 20.8).count(it => it.r > 95) > 15 }
+
+// Mist and steam pale the bare plate. So do the waves' rings, in a few places.
+fn pale_places(tab: BrowserTab) -> Int { colors_around(tab, 14.5).count(it => it.r > 80) }
 
 // A dinner that's left on full power gets ready, steams, and earns one star, which is kept.
 fn check_overcooking(tab: BrowserTab) {
