@@ -201,6 +201,15 @@ aside {
   .display dd { font-size: 1.1rem; }
 }
 
+/* On a phone that's held sideways, the caption has its own column, which is wider when it's shorter. */
+@media (min-width: 761px) and (max-height: 520px) {
+  .window { container-type: size; --caption-width: clamp(10rem, 100cqw - 150cqh, 17rem); }
+  .window canvas { left: var(--caption-width); width: calc(100% - var(--caption-width)); }
+  .caption { inset: 0 auto 0 0; box-sizing: border-box; width: var(--caption-width); max-width: none; align-content: center; padding: 0.3rem 0.7rem; border-radius: 0; background: var(--casing); font-size: 0.78rem; }
+  .headline { inset: 0.2rem 0.3rem auto calc(var(--caption-width) + 0.3rem); }
+  .headline p { font-size: 0.72rem; line-height: 1.2; }
+}
+
 @media (prefers-reduced-motion: reduce) {
   .state, .headline { animation: none; }
 }

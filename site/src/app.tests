@@ -658,6 +658,38 @@ test "on a phone, the note that the cook helped fits under the picture, and move
   }
 }
 
+test "on a phone held either way, the longest captions fit and cover none of the picture" {
+  set_time_limit(40m)
+  tab = open_page()
+  wait(200ms)
+  for button in ["Lid", "Hurry"] { tab.click(button) }
+  expect becomes_true(40s, () => tab.has_text(css(".caption"), dry_hint))
+  check_caption_is_clear(tab)
+
+  // The clock waits until the cook has dug its hole.
+  choose(tab, "Stew")
+  for _ in 0..2 {
+    tab.click("Auto cook")
+    wait(200ms)
+  }
+
+  expect tab.has_text(css(".caption"), "Arrange the food")
+  check_caption_is_clear(tab)
+}
+
+fn check_caption_is_clear(tab: BrowserTab) {
+  expect says_cook_helped(tab)
+  for (width, height) in [(320, 800), (844, 390), (667, 375), (932, 430), (780, 300)] {
+    tab.resize(width, height)
+    (caption, note) = (tab.bounding_box(css(".caption")), tab.bounding_box(css(".caption small")))
+    picture = tab.bounding_box(css("#oven"))
+    expect caption.y > picture.y + picture.height - 1.0
+      or caption.x + caption.width < picture.x + 1.0
+    expect note.y + note.height <= caption.y + caption.height and picture.width > 170.0
+    expect not tab.overflows_horizontally(css("html, .caption"))
+  }
+}
+
 fn room_below_picture(tab: BrowserTab) -> F64 {
   (tab.bounding_box(css("aside")).y - tab.bounding_box(css("#oven")).y).round()
 }
