@@ -44,9 +44,9 @@ button[aria-pressed="true"] { border-color: var(--heat); background: #43301f; co
 .menu { display: flex; gap: 0.35rem; max-width: 100%; overflow-x: auto; }
 .menu button { flex: none; font-size: 0.85rem; }
 
-.help { width: min(36rem, 92vw); max-width: none; font-size: 0.92rem; }
+.help { width: min(46rem, 92vw); max-width: none; font-size: 0.92rem; }
 .help p { margin: 0.8rem 0; }
-.help .shortcuts { display: block; columns: 8rem 3; column-gap: 1.5rem; margin-bottom: 1rem; }
+.help .shortcuts { display: block; columns: 8rem 4; column-gap: 1.5rem; margin-bottom: 1rem; }
 .help .shortcuts > * { break-inside: avoid; }
 
 /* The oven's window. */

@@ -84,6 +84,9 @@ test "the keys work the oven, and the guide lists them" {
   tab.click("How it works")
   expect tab.is_visible("Why is it frozen in the middle?") and tab.count(css(".shortcuts dt")) == 13
   expect tab.has_text(css(".shortcuts"), "Lid") and tab.has_text(css(".help"), "The lid holds")
+
+  // Close has the focus, so a guide that didn't fit would open with its heading out of sight.
+  expect tab.bounding_box(css(".help h2")).y > tab.bounding_box(css(".help")).y + 16.0
   tab.click("Close")
   expect not tab.is_visible("Why is it frozen in the middle?")
 }
