@@ -5,6 +5,7 @@ import ./oven { Oven, Power }
 import ./plate
 import ./tools { Stroke, Tool }
 import ./verdict { Verdict }
+import ./meal
 
 pub type Order =
   | choose(Dish)
@@ -152,6 +153,11 @@ pub fn Kitchen.step(edit self, hand: Hand?) {
   }
 
   claim if @verdict is none and @oven.is_door_open { hand?.is_pressed == true }
+
+  // With the switch off, no steam is ever held or drips back.
+  claim if not @has_lid {
+    meal.Meal.condense never called and @oven.meal.under_lid == 0
+  }
 
   // Only an order changes a control.
   claim @tool == old @tool and @oven.power == old @oven.power

@@ -12,7 +12,15 @@ pub fn ration(amounts: [Size], limit: Size) -> List<Int> {
   claim result.sum() <= limit and (every at, share in result { 0 <= share <= amounts[at] })
 
   total = amounts.sum()
-  amounts.map(amount => if total <= limit { amount } else { amount * limit / total })
+  if total <= limit { return amounts.map(amount => Int(amount)) }
+  var shares = List<Int>()
+  for at, amount in amounts {
+    invariant shares.sum() * total <= limit * amounts[..at].sum()
+
+    shares.push(amount * limit / total)
+  }
+
+  shares
 }
 
 pub spec fn share_of(amount: Int, total: Int, limit: Int) -> Int {

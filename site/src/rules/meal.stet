@@ -36,6 +36,12 @@ pub type Meal {
       and @lost_to_air >= old @lost_to_air
       and @lost_to_steam >= old @lost_to_steam
   }
+  // A morsel only ever gets back its own held water, and never any that has escaped.
+  claim every method {
+    @morsels.size == old @morsels.size and every id, was in old @morsels {
+      @morsels[id].steamed - @morsels[id].held >= was.steamed - was.held
+    }
+  }
 
 pub fn Meal.frozen(foods: [Food]) -> Meal {
   require foods.size > 0
@@ -100,10 +106,29 @@ pub spec fn Meal.is_same_food_as(self, other: Meal) -> Bool {
 // `open_faces` is listed by id.
 pub fn Meal.condense(edit self, open_faces: [Int]) {
   require open_faces.size == @morsels.size and (every faces in open_faces { 0 <= faces <= 8 })
+  claim @absorbed == old @absorbed and @lost_to_steam == old @lost_to_steam
+  claim @is_covered == old @is_covered and @under_lid <= old @under_lid
+
+  // Each morsel gets back a two-hundredth of its own steam, rounded up.
+  claim every id, was in old @morsels {
+    @morsels[id].held == was.held - (was.held + 199) / 200
+      and was.steamed - @morsels[id].steamed == was.held - @morsels[id].held
+  }
+
+  // Each takes all the heat that it has room for, or else the same fraction as the others.
+  spec wanted =
+    range_list(0, open_faces.size).map(id => (old @morsels)[id].room_for_steam(open_faces[id]))
+  claim every id, was in old @morsels {
+    @morsels[id].heat
+      == was.heat + lid.share_of(wanted[id], wanted.sum(), old @under_lid - @under_lid)
+  }
 
   var released = 0
   for edit morsel in @morsels { released += morsel.condense() }
   rooms = List.filled_by(@morsels.size, id => @morsels[id].room_for_steam(open_faces[id]))
+  prove released == old @under_lid - @morsels.sum(it => it.held)
+  prove every id in 0..rooms.size { rooms[id] == wanted[id] }
+  prove rooms.sum() == wanted.sum()
   shares = lid.ration(rooms, released)
   for id, share in shares { _ = @morsels[id].warm(share) }
   @under_lid -= released
@@ -112,6 +137,14 @@ pub fn Meal.condense(edit self, open_faces: [Int]) {
 
 // The steam that the lid has no room for escapes.
 pub fn Meal.vent(edit self) {
+  claim @under_lid <= 40_000_000 and @is_covered == old @is_covered and @is_same_food_as(old self)
+  claim if old @under_lid <= 40_000_000 { identical(self, old self) }
+
+  // Each morsel keeps the same fraction of its steam.
+  claim every id, was in old @morsels {
+    @morsels[id].held == lid.share_of(was.held, old @under_lid, 40_000_000)
+  }
+
   if @under_lid <= lid.capacity { return }
   kept = lid.ration(@morsels.map(it => Size(it.held)), lid.capacity)
   for id, amount in kept { @morsels[id].keep_held(amount) }

@@ -108,6 +108,15 @@ pub fn Oven.step(edit self) {
   claim creep.spread_heat.calls.size == (if is_tick { 1 } else { 0 })
   claim creep.slump.calls.size == (if is_tick { 1 } else { 0 })
 
+  // Held steam drips back and vents every half second, even in a rest, between the waves and the
+  // creep.
+  claim Meal.condense.calls.size <= (if is_tick and @meal.is_covered { 1 } else { 0 })
+  claim if is_tick and old @meal.under_lid > 0 { Meal.condense called }
+  claim Meal.vent.calls.size == Meal.condense.calls.size
+  claim before absorb_all { Meal.condense never called }
+  claim before Meal.condense { Meal.vent never called }
+  claim before Meal.vent { creep.spread_heat never called }
+
   // The plate turns between pulses too, and stops for a rest, the door or its own switch.
   spec turns = old @has_turntable and old @power != :rest and not old @is_door_open
   claim @steps_turned == old @steps_turned + (if turns { 1 } else { 0 })
@@ -140,7 +149,7 @@ fn Oven.tick(edit self) {
 
 fn absorb_all(edit meal: Meal, shares: [Int]) {
   claim meal.absorbed == old meal.absorbed + shares.sum()
-  claim meal.morsels.size == old meal.morsels.size
+  claim meal.morsels.size == old meal.morsels.size and meal.under_lid >= old meal.under_lid
 
   for id, share in shares { meal.absorb(id, share) }
 }
