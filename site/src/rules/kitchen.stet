@@ -1,11 +1,11 @@
 // One dinner, from the freezer to the table.
 import shading { Vec2, vec2 }
 import ./dishes { Dish }
+import ./meal { Meal }
 import ./oven { Oven, Power }
 import ./plate
 import ./tools { Stroke, Tool }
 import ./verdict { Verdict }
-import ./meal
 
 pub type Order =
   | choose(Dish)
@@ -155,9 +155,7 @@ pub fn Kitchen.step(edit self, hand: Hand?) {
   claim if @verdict is none and @oven.is_door_open { hand?.is_pressed == true }
 
   // With the switch off, no steam is ever held or drips back.
-  claim if not @has_lid {
-    meal.Meal.condense never called and @oven.meal.under_lid == 0
-  }
+  claim if not @has_lid { Meal.condense never called and @oven.meal.under_lid == 0 }
 
   // Only an order changes a control.
   claim @tool == old @tool and @oven.power == old @oven.power

@@ -1,4 +1,5 @@
 // Whole dinners under the lid. Their figures may be off by 2 kJ, 2 points or 5 seconds.
+import random
 import shading { vec2 }
 import ./cook { Cook }
 import ./dishes { Dish }
@@ -159,5 +160,32 @@ test "the cook finishes any dish with the lid left on, and it's off for the next
     }
 
     expect not kitchen.has_lid
+  }
+}
+
+// The kitchen's own random test is too short for anything to boil.
+test "an hour of random play around the lid accounts for every drop of water" {
+  set_time_limit(5m)
+  var rng = random.new(1)
+  for dish in Dish.all {
+    var kitchen = on_full(dish), most_held = 0
+    while kitchen.oven.seconds() < 3600 {
+      match rng.below(12) {
+        0 => kitchen.obey(:flip_lid)
+        1 => kitchen.step(Hand { at: vec2(F32(rng.below(20) - 10), 0), is_pressed: true })
+        2 => for order in [Order.serve, :flip_lid, :put_back] { kitchen.obey(order) }
+        3 => kitchen.obey(:set_power(:rest))
+        4 | 5 => if not kitchen.has_lid { kitchen.obey(:flip_lid) }
+        else => kitchen.obey(:set_power(:full))
+      }
+
+      for _ in 0..rng.below(900) { kitchen.step(none) }
+      meal = kitchen.oven.meal
+      expect meal.morsels.sum(it => it.steamed) == meal.under_lid + meal.lost_to_steam
+      expect meal.under_lid <= (if kitchen.has_lid { 40_000_000 } else { 0 })
+      most_held = max(most_held, meal.under_lid)
+    }
+
+    expect is_near(most_held, 40)
   }
 }
