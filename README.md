@@ -12,6 +12,7 @@ Press the food, or any key but Heat map and Hurry, to take over.
   oven and use the arrow keys and Space. That opens the door, which stops the waves but not the
   clock. The clock starts with the power, and runs six times as fast as a real one.
 - Use **full power, pulse it, or rest,** and stop the turntable to burn the pattern into the food.
+- Put the **lid** on to keep the steam in, and then let it stand, so that the water drips back.
 - Watch the live **cutaway,** which follows the pointer or the coldest bite, or turn on the heat map.
 - **Serve** it, and it's cut open on the table. It earns a star if it's ready, a second if no more
   than 10% has dried out, and a third if it's also within par. The browser keeps the stars
@@ -56,9 +57,19 @@ advises a rest.
 
 **These are proved:**
 
-- **The ledger.** Heat absorbed always equals heat in the food plus heat lost to air and steam.
-  Neither loss is ever negative or falls, and no morsel gives off more steam than it had water. Heat
-  that a boiling morsel absorbs goes to steam for as long as it has water.
+- **The ledger.** Heat absorbed always equals heat in the food, with any steam under the lid, plus
+  heat lost to air and steam. Neither loss is ever negative or falls, and no morsel lacks more water
+  than it had. Heat that a boiling morsel absorbs turns to steam for as long as it has water.
+- **The lid's water.** What the morsels lack is always exactly the steam under the lid plus the steam
+  that has escaped, and no morsel gets back any but its own held water. The lid holds at most 40 kJ
+  after each half second, and nothing while it's off or lifted. Lifting it leaves each morsel as hot
+  and as dry as it was.
+- **The lid's three steps** are taken in order every half second that it holds steam, after the waves
+  and before the creep. Each gives every morsel exactly what the rules above say. Counting a
+  morsel's open faces is only tested.
+- **The lid's switch.** Dinner is covered exactly while the switch is on, the door is shut and it
+  isn't served. A new dinner starts with it off. Otherwise only a press changes it, and not on the
+  table. The cook never presses it.
 - **Ice** takes its full melting heat before warming further, and stays at 0 °C while it does.
 - **The stars.** Dinner is ready, and earns a star, exactly when every morsel has reached 70 °C. It
   earns a second exactly when, as well, no more than 10% have dried out, and a third exactly when
@@ -68,6 +79,7 @@ advises a rest.
 - **The display's figures.** Until dinner is served, its status is Ready exactly when every morsel
   has reached 70 °C. The time, the coldest and hottest bites and the share that has dried out are
   the true ones. The ledger's four figures add up, and each is within a kilojoule of the truth.
+  The lid's is the nearest kilojoule. A rest is picked as the advice exactly when the rule says.
 - **Whose dinner it is.** The page's first dinner is the cook's, and so is any that the cook finds
   in the oven or puts there. The cook changes no other. Neither time nor any order makes it the
   player's again, and a dish that the player chooses is the player's.
@@ -103,6 +115,8 @@ advises a rest.
   shielding and the pattern. These are compared with plain models, on generated heaps.
 - That the food absorbs any power at all, and that each morsel gets its own share, for the place
   that the plate has turned it to.
+- That a dinner that's never covered turns out as it did before there was a lid, to the millijoule,
+  for six recorded dinners. That arranging, covering and standing can earn three stars.
 - The heat that warms each thawed food by a degree, and each setting's part of the pulse.
 - Where a press opens the door, what each tool does, which way it pushes, and that ice is stiffer.
   Which of several fingers has the tool, and where the arrow keys take it.
@@ -112,13 +126,14 @@ advises a rest.
   right places, that the bell rings when dinner is ready, and that each win is saved under its key
   and read back, even if two tabs serve at once.
 - That the cook only works while Auto cook is on, and that the caption says when the cook has helped,
-  and fits on a phone.
+  gives the advice to rest, and is clear of the plate on a phone that's held either way. That no
+  button moves when the lid's gauge appears.
 - That the guide stops the clock, the plate, the cook, a held tool and the shortcuts, and that the
   cook serves the very same dinner however often it's read.
 - What's drawn. The tests read pixels of the plate, waves, frost, crust, peas, steam, spoon, cutaway,
-  heat map, dried food, ring and served dinner. Others check on the CPU that the picture follows each
-  morsel, what the heat map's colors mean, each tool's shape, and where there are bubbles and
-  sparkles.
+  heat map, dried food, ring, lid, mist and served dinner. Others check on the CPU that the picture
+  follows each morsel, what the heat map's colors mean, each tool's shape, where there are bubbles,
+  sparkles and drops, and when the lid vents and puffs.
 
 It isn't proved that the game never panics. Some indexes and sums are checked as it runs, and tests
 play both the kitchen and the page at random. No test listens to the bell's sound. The pictures were
@@ -153,6 +168,14 @@ The brief leaves these open.
 - The ring goes to the coldest bite, and so does the cut unless the pointer is over the plate. Of
   two that are melting, the one with more of its ice left is the colder. A tie goes to the tallest
   stack, and then to the one nearest the plate's center.
+- The steam's heat goes by tenths of a degree. What each morsel keeps at the vent is rounded down, so
+  a venting lid holds a joule or two less than 40 kJ.
+- The lid's gauge is beside its switch. On the table it stays, at 0, if the switch is on. L takes
+  over from the cook there too, as the power keys do, though it changes nothing else.
+- A puff is thicker the fuller the lid was. A dinner that's thrown away gives none.
+- The ledger rounds its running totals, so that the four figures add up. So "to air" can show one
+  more or less as steam escapes, though the loss itself never falls.
+- In a window that's over 760 pixels wide and at most 520 high, the caption is beside the picture.
 - Tests are enough for panics, and for whether creep, slump, tools and waves do anything.
 - If several fingers press, the earliest that's on the plate has the tool.
 
@@ -161,7 +184,8 @@ The brief leaves these open.
 It's all in site/src.
 
 - **rules/** has no drawing or page in it. Start with morsel.stet and meal.stet, which hold the heat.
-  pile.stet says where the morsels are, and oven.stet brings the two together.
+  pile.stet says where the morsels are, and oven.stet brings the two together. lid.tests cooks whole
+  dinners under the lid.
 - **picture/** has the shaders. Start with views.stet. There are no images or meshes.
 - **page/** has the loop, in game.stet, and the controls.
 
