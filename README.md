@@ -17,6 +17,7 @@ Press the food, or any key but Heat map and Hurry, to take over.
 - **Serve** it, and it's cut open on the table. It earns a star if it's ready, a second if no more
   than 10% has dried out, and a third if it's also within par. The browser keeps the stars
   of each dinner that's all your own work.
+- Press **Same again,** or G, to try another timing with the food laid out as before.
 
 To run it:
 
@@ -35,6 +36,9 @@ Besides the brief's rules, these must always hold:
   escaped. A morsel only ever gets back its own held water.
 - The lid holds at most 40 kJ after each half second, and nothing while it's off or lifted.
 - The lid has no effect on a dinner that's never covered.
+- After Same again, every morsel lies exactly where it lay when the clock started, at −18 °C and
+  with all its water. Cooked the same way with no more strokes, it turns out exactly as it did the
+  first time.
 
 Heat is kept in whole millijoules, so the ledger is exact.
 
@@ -52,8 +56,13 @@ second, just after the waves and even during a rest:
 
 Switching it off, opening the door or serving lets all its steam escape for good. Tools and serving
 leave the switch on, and the lid goes back empty. A gauge shows what it holds while the switch is
-on. If dinner is Ready but more than 10% dried out, and the gauge shows 1 kJ or more, the caption
-advises a rest.
+on. The caption advises a rest if dinner is Ready but more than 10% dried out, the gauge shows 1 kJ
+or more, and no more than 10% would be dried out with all the held water back.
+
+**Same again** throws dinner away, from the oven or the table, and gives the same dish from the
+freezer, laid out as it was when the clock started. Later strokes aren't kept, but any that are made
+before the clock starts again are. The rest is as for any fresh dish. The button and G switch Auto
+cook off. Until the clock has started the button is disabled, and G does nothing else.
 
 **These are proved:**
 
@@ -158,8 +167,11 @@ The brief leaves these open.
   stay.
 - A dinner that the player starts, by a dish's button or by Next dish, is the player's. Switching
   the cook on while it's on the table doesn't change that.
-- A reload, or a press on a dish, throws the dinner away without asking, since a dinner is short and
-  trying again should be quick.
+- Same again keeps the cook's work only if the cook used a tool before the clock started. That
+  dinner is the cook's, however often it's repeated or arranged further. Any other is the player's,
+  even if the cook had worked on the one that was thrown away.
+- A reload, Same again or a press on a dish throws the dinner away without asking, since a dinner is
+  short and trying again should be quick. A tool that's still held down goes on in the new dinner.
 - The kitchen waits while "How it works" is open, and then goes on without catching up. Opening it
   doesn't take over from the cook. The shortcuts do nothing meanwhile, so the settings can't change.
 - From above, in the heat map and on the served plate, a stack has the color for Dried when all its
