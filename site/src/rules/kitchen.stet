@@ -9,6 +9,7 @@ import ./verdict { Verdict }
 
 pub type Order =
   | choose(Dish)
+  | same_again
   | set_power(Power)
   | set_turntable(Bool)
   | flip_lid
@@ -21,6 +22,8 @@ pub data Hand { at: Vec2, is_pressed: Bool }
 
 // The dinner is on the table while it has a `verdict`, and in the oven otherwise. It's the player's
 // until it's given to the cook. `has_lid` is the switch, which stays on while the lid is lifted.
+// `at_start` is the oven as it was when the clock started, but with its controls as for a fresh
+// dish.
 pub type Kitchen {
   pub readonly dish: Dish,
   pub readonly oven: Oven,
@@ -29,6 +32,7 @@ pub type Kitchen {
   pub readonly hand: Hand? = none,
   pub readonly verdict: Verdict? = none,
   pub readonly belongs_to_cook: Bool = false,
+  at_start: Oven? = none,
   strokes: Int = 0,
 }
   // The verdict is true of the meal that's on the table, by the oven's clock and this dish's par.
@@ -39,6 +43,11 @@ pub type Kitchen {
   claim @oven.meal.is_covered == (@has_lid and @verdict is none and not @oven.is_door_open)
   // It holds nothing while it's off or lifted.
   claim if not @has_lid or @verdict is not none or @oven.is_door_open { @oven.meal.under_lid == 0 }
+  // Until the clock starts, food can only be moved, so that's all that Same again brings back.
+  claim (@at_start is none) == (@oven.steps == 0) and (@at_start else @oven).is_fresh()
+  claim if @at_start is some(start) {
+    start.power == :rest and start.has_turntable and not start.meal.is_covered
+  }
 
 pub fn Kitchen.new(dish: Dish) -> Kitchen {
   var oven = Oven(dish)
@@ -47,11 +56,12 @@ pub fn Kitchen.new(dish: Dish) -> Kitchen {
 }
 
 pub fn Kitchen.obey(edit self, order: Order) {
+  spec is_repeat = order == :same_again and old @oven.steps > 0
+  spec is_new = order is :choose(_) or is_repeat
+
   // A new dinner starts from the freezer, and no other order touches the food or the clock.
-  claim if order is :choose(dish) {
-    @dish == dish
-      and @oven.steps == 0
-      and (every it in @oven.meal.morsels { it.temperature() == -180 })
+  claim if is_new {
+    @dish == (if order is :choose(dish) { dish } else { old @dish }) and @oven.is_fresh()
   } else {
     @dish == old @dish
       and @oven.steps == old @oven.steps
@@ -59,35 +69,42 @@ pub fn Kitchen.obey(edit self, order: Order) {
       and identical(@oven.pile, old @oven.pile)
   }
 
+  // Same again puts the very same morsels back where they lay, and only choosing a dish forgets
+  // that. Until the clock has started it does nothing.
+  claim if order == :same_again and old @at_start is some(start) {
+    identical(@oven.pile, start.pile) and @oven.meal.is_same_food_as(start.meal)
+  }
+
+  claim if not is_new { identical(@at_start, old @at_start) }
+  claim if order == :same_again and not is_repeat { identical(self, old self) }
+
   // Only an order that moves the lid does anything to the steam.
-  claim if order is not :choose(_) and @oven.meal.is_covered == old @oven.meal.is_covered {
+  claim if not is_new and @oven.meal.is_covered == old @oven.meal.is_covered {
     identical(@oven.meal, old @oven.meal)
   }
 
-  // Dinner is on the table from when it's served until it's put back or another is chosen.
+  // Dinner is on the table from when it's served until it's put back or another is begun.
   claim (@verdict is not none) == match order {
     :serve => true
-    :put_back | :choose(_) => false
-    else => old @verdict is not none
+    :put_back => false
+    else => old @verdict is not none and not is_new
   }
 
   // Each control does what it's told, and no other changes.
   claim @oven.power == match order {
     :set_power(power) if @verdict is none => power
-    :serve | :choose(_) => :rest
-    else => old @oven.power
+    :serve => :rest
+    else => if is_new { :rest } else { old @oven.power }
   }
 
   claim @oven.has_turntable == match order {
     :set_turntable(is_on) => is_on
-    :choose(_) => true
-    else => old @oven.has_turntable
+    else => old @oven.has_turntable or is_new
   }
 
   claim @has_lid == match order {
     :flip_lid if @verdict is none => not old @has_lid
-    :choose(_) => false
-    else => old @has_lid
+    else => old @has_lid and not is_new
   }
 
   claim @tool == (if order is :pick(tool) { tool } else { old @tool })
@@ -97,6 +114,9 @@ pub fn Kitchen.obey(edit self, order: Order) {
 
   match order {
     :choose(dish) => self = Kitchen { ..Kitchen(dish), tool: @tool }
+    :same_again => if @at_start.take() is some(oven) {
+      self = Kitchen { dish: @dish, oven, tool: @tool, belongs_to_cook: @belongs_to_cook }
+    }
     :set_power(power) => if @verdict is none { @oven.power = power }
     :set_turntable(is_on) => @oven.has_turntable = is_on
     :flip_lid => if @verdict is none { @has_lid = not @has_lid }
@@ -147,6 +167,12 @@ pub fn Kitchen.step(edit self, hand: Hand?) {
     @oven.steps == old @oven.steps
   }
 
+  // What's kept for Same again is the food as it lay when the clock started, and no later stroke.
+  claim if old @oven.steps > 0 { identical(@at_start, old @at_start) }
+  claim if old @oven.steps == 0 and @at_start is some(start) {
+    identical(start.pile, old @oven.pile) and start.meal.is_same_food_as(old @oven.meal)
+  }
+
   // No hand is ever in the oven while the waves are on, and only a press opens the door.
   claim if Oven.work called {
     @oven.is_door_open and @oven.meal.absorbed == old @oven.meal.absorbed
@@ -178,7 +204,19 @@ pub fn Kitchen.step(edit self, hand: Hand?) {
   if @oven.is_door_open and hand is some(now) { @use_tool(now.at, from: last?.at else now.at) }
 
   // The clock waits until the oven first runs, so arranging the frozen food costs no time.
-  if @oven.steps > 0 or @oven.is_running() { @oven.step() }
+  if @oven.steps == 0 {
+    if not @oven.is_running() { return }
+    @at_start = with_controls_reset(@oven)
+  }
+
+  @oven.step()
+}
+
+fn with_controls_reset(take oven: Oven) -> Oven {
+  oven.power = :rest
+  oven.has_turntable = true
+  oven.set_covered(false)
+  oven
 }
 
 fn Kitchen.use_tool(edit self, at: Vec2, from: Vec2) {

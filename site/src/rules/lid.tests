@@ -5,7 +5,7 @@ import ./cook { Cook }
 import ./dishes { Dish }
 import ./kitchen { Hand, Kitchen, Order }
 import ./survey
-import ./verdict
+import ./timing { is_about, is_dried_by, rest_from, run_until, run_until_ready }
 
 fn on_full(dish: Dish, has_lid: Bool = true, digging_steps: Int = 0) -> Kitchen {
   var kitchen = Kitchen(dish)
@@ -13,23 +13,6 @@ fn on_full(dish: Dish, has_lid: Bool = true, digging_steps: Int = 0) -> Kitchen 
   if has_lid { kitchen.obey(:flip_lid) }
   kitchen.obey(:set_power(:full))
   kitchen
-}
-
-fn run_until(edit kitchen: Kitchen, minutes: Int, seconds: Int) {
-  while kitchen.oven.seconds() < minutes * 60 + seconds { kitchen.step(none) }
-}
-
-// Gives up after 20 minutes.
-fn run_until_ready(edit kitchen: Kitchen) {
-  while not kitchen.oven.meal.is_ready() and kitchen.oven.seconds() < 1200 { kitchen.step(none) }
-}
-
-fn is_about(kitchen: Kitchen, minutes: Int, seconds: Int) -> Bool {
-  (kitchen.oven.seconds() - minutes * 60 - seconds).abs() <= 5
-}
-
-fn is_dried_by(kitchen: Kitchen, percent: Int) -> Bool {
-  (verdict.dried_percent(kitchen.oven.meal) - percent).abs() <= 2
 }
 
 fn is_near(millijoules: Int, kilojoules: Int) -> Bool {
@@ -118,12 +101,6 @@ test "a lasagne with a hole in it earns three stars by standing under the lid" {
   expect is_about(covered, 7, 47) and is_dried_by(covered, 7) and covered.obey_player(:serve) == 3
   rest_from(edit bare, 6, 40)
   expect is_dried_by(bare, 29) and not bare.oven.meal.is_ready()
-}
-
-fn rest_from(edit kitchen: Kitchen, minutes: Int, seconds: Int) {
-  run_until(edit kitchen, minutes, seconds)
-  kitchen.obey(:set_power(:rest))
-  run_until_ready(edit kitchen)
 }
 
 test "a dinner that's ready but dry earns one star at once, and two after a rest past par" {
