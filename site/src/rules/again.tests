@@ -1,5 +1,6 @@
 // Dinners that are cooked again. Their figures may be off by 2 points or 5 seconds.
 import shading { vec2 }
+import ./cook { Cook, Style }
 import ./dishes { Dish }
 import ./kitchen { Hand, Kitchen, Order }
 import ./plate
@@ -143,5 +144,52 @@ test "cooked the same way again, every dish turns out the same to the millijoule
     cook_and_serve(edit kitchen)
     expect kitchen.oven == first.oven and kitchen.verdict == first.verdict
     expect first.oven.let_out > 0
+  }
+}
+
+fn stars_on_full(edit kitchen: Kitchen) -> Int {
+  kitchen.obey(:set_power(:full))
+  run_until_ready(edit kitchen)
+  stars = kitchen.obey_player(:serve)
+  expect kitchen.verdict?.outcome == :dried_out
+  stars
+}
+
+test "the cook's layout wins nothing, however often it's repeated or arranged further" {
+  set_time_limit(2m)
+  var cook = Cook(:careful), kitchen = Kitchen(:stew)
+  while kitchen.oven.steps == 0 { cook.step(edit kitchen) }
+  kitchen.obey(:same_again)
+  hold(edit kitchen, 9, 0)
+  again_after(edit kitchen, 1)
+  expect has_hole(kitchen, 0, 0) and stars_on_full(edit kitchen) == 0
+
+  kitchen.obey(:choose(:stew))
+  again_after(edit kitchen, 1)
+  expect stars_on_full(edit kitchen) == 1
+}
+
+test "the player's layout wins its stars, though the cook heated and stirred the last dinner" {
+  set_time_limit(2m)
+  var cook = Cook(:careful, has_begun: true), kitchen = Kitchen(:stew)
+  hold(edit kitchen, 0, 0)
+  while not kitchen.oven.is_door_open or kitchen.oven.steps == 0 { cook.step(edit kitchen) }
+  expect kitchen.belongs_to_cook
+  kitchen.obey(:same_again)
+  expect has_hole(kitchen, 0, 0) and stars_on_full(edit kitchen) == 1
+}
+
+// The hasty cook only starts the clock, and the careful one first digs at its 47th step.
+test "a repeated dinner is the cook's just if the cook used a tool before the clock started" {
+  for (style, steps, is_cooks) in [
+    (Style.hasty, 100, false),
+    (Style.careful, 46, false),
+    (Style.careful, 47, true),
+  ] {
+    var cook = Cook(style), kitchen = Kitchen(:stew)
+    for _ in 0..steps { cook.step(edit kitchen) }
+    again_after(edit kitchen, 20)
+    expect kitchen.belongs_to_cook == is_cooks
+    expect (kitchen.oven == Kitchen(:stew).oven) == not is_cooks
   }
 }

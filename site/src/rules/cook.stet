@@ -41,6 +41,17 @@ pub fn Cook.step(edit self, edit kitchen: Kitchen) {
     identical(kitchen.oven, old kitchen.oven) and kitchen.verdict == old kitchen.verdict
   }
 
+  // The layout becomes the cook's exactly when the cook uses a tool before the clock starts.
+  claim if not old kitchen.has_cooks_layout {
+    kitchen.has_cooks_layout == (Oven.work called and kitchen.oven.steps == 0)
+  }
+
+  // Same again never passes the cook's work off as the player's. A layout that isn't the cook's is
+  // as the cook found it, or as a dish comes.
+  claim kitchen.has_cooks_layout
+    or identical(kitchen.layout(), old kitchen.layout())
+    or identical(kitchen.layout(), kitchen.dish.plate_up().1)
+
   // The cook never presses Lid.
   claim Kitchen.obey(_, :flip_lid) never called
 
@@ -67,6 +78,7 @@ fn Cook.move_hand(edit self, edit kitchen: Kitchen, toward: Vec2, is_pressed: Bo
   @hand = @hand.mix(toward, 0.09)
   is_away = (@hand - off_stage).length() < 1
   kitchen.step(if is_away { none } else { Hand { at: @hand, is_pressed } })
+  if kitchen.oven.steps == 0 and kitchen.oven.is_door_open { kitchen.credit_layout_to_cook() }
 }
 
 fn Cook.dig(edit self, edit kitchen: Kitchen) {

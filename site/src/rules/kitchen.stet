@@ -3,6 +3,7 @@ import shading { Vec2, vec2 }
 import ./dishes { Dish }
 import ./meal { Meal }
 import ./oven { Oven, Power }
+import ./pile { Pile }
 import ./plate
 import ./tools { Stroke, Tool }
 import ./verdict { Verdict }
@@ -23,7 +24,7 @@ pub data Hand { at: Vec2, is_pressed: Bool }
 // The dinner is on the table while it has a `verdict`, and in the oven otherwise. It's the player's
 // until it's given to the cook. `has_lid` is the switch, which stays on while the lid is lifted.
 // `at_start` is the oven as it was when the clock started, but with its controls as for a fresh
-// dish.
+// dish. `has_cooks_layout` says whether the cook had a hand in how the food was laid out by then.
 pub type Kitchen {
   pub readonly dish: Dish,
   pub readonly oven: Oven,
@@ -32,6 +33,7 @@ pub type Kitchen {
   pub readonly hand: Hand? = none,
   pub readonly verdict: Verdict? = none,
   pub readonly belongs_to_cook: Bool = false,
+  pub readonly has_cooks_layout: Bool = false,
   at_start: Oven? = none,
   strokes: Int = 0,
 }
@@ -48,12 +50,17 @@ pub type Kitchen {
   claim if @at_start is some(start) {
     start.power == :rest and start.has_turntable and not start.meal.is_covered
   }
+  // A dinner that the cook laid out is never the player's.
+  claim if @has_cooks_layout { @belongs_to_cook }
 
 pub fn Kitchen.new(dish: Dish) -> Kitchen {
   var oven = Oven(dish)
   oven.power = :rest
   Kitchen { dish, oven }
 }
+
+// Where the food lay when the clock started, or where it lies if the clock is still waiting.
+pub spec fn Kitchen.layout(self) -> Pile { (@at_start else @oven).pile }
 
 pub fn Kitchen.obey(edit self, order: Order) {
   spec is_repeat = order == :same_again and old @oven.steps > 0
@@ -109,13 +116,15 @@ pub fn Kitchen.obey(edit self, order: Order) {
 
   claim @tool == (if order is :pick(tool) { tool } else { old @tool })
 
-  // No order gives a dinner to the cook or takes it back, and a new one is the player's.
-  claim @belongs_to_cook == (old @belongs_to_cook and order is not :choose(_))
+  // No order gives a dinner to the cook or takes it back. A new one is the player's, unless it
+  // repeats the cook's layout.
+  claim @has_cooks_layout == (old @has_cooks_layout and order is not :choose(_))
+  claim @belongs_to_cook == (if is_new { @has_cooks_layout } else { old @belongs_to_cook })
 
   match order {
     :choose(dish) => self = Kitchen { ..Kitchen(dish), tool: @tool }
     :same_again => if @at_start.take() is some(oven) {
-      self = Kitchen { dish: @dish, oven, tool: @tool, belongs_to_cook: @belongs_to_cook }
+      self = Kitchen { dish: @dish, oven, tool: @tool, belongs_to_cook: @has_cooks_layout, has_cooks_layout: @has_cooks_layout }
     }
     :set_power(power) => if @verdict is none { @oven.power = power }
     :set_turntable(is_on) => @oven.has_turntable = is_on
@@ -137,6 +146,13 @@ pub fn Kitchen.give_to_cook(edit self) {
   @belongs_to_cook = true
 }
 
+pub fn Kitchen.credit_layout_to_cook(edit self) {
+  proved require @belongs_to_cook
+  claim identical(self, Kitchen { ..old self, has_cooks_layout: true })
+
+  @has_cooks_layout = true
+}
+
 // Returns the stars that the order wins. Only the player's own dinner wins any, as it leaves the
 // oven.
 pub fn Kitchen.obey_player(edit self, order: Order) -> Int {
@@ -147,7 +163,9 @@ pub fn Kitchen.obey_player(edit self, order: Order) -> Int {
   }
 
   claim Kitchen.obey.calls.size == 1 and Kitchen.obey(_, order) called
-  claim @belongs_to_cook == (old @belongs_to_cook and order is not :choose(_))
+  spec is_new = order is :choose(_) or (order == :same_again and old @oven.steps > 0)
+  claim @has_cooks_layout == (old @has_cooks_layout and order is not :choose(_))
+  claim @belongs_to_cook == (if is_new { @has_cooks_layout } else { old @belongs_to_cook })
 
   can_win = @verdict is none and not @belongs_to_cook
   @obey(order)
@@ -188,7 +206,7 @@ pub fn Kitchen.step(edit self, hand: Hand?) {
   claim @oven.has_turntable == old @oven.has_turntable and @has_lid == old @has_lid
 
   // Neither time nor the player's hand changes whose dinner it is.
-  claim @belongs_to_cook == old @belongs_to_cook
+  claim @belongs_to_cook == old @belongs_to_cook and @has_cooks_layout == old @has_cooks_layout
 
   // The hand is followed even on the table, where it moves the slice.
   claim identical(@hand, hand)
