@@ -45,7 +45,7 @@ button[aria-pressed="true"] { border-color: var(--heat); background: #43301f; co
 .menu button { flex: none; font-size: 0.85rem; }
 
 .help { width: min(46rem, 92vw); max-width: none; font-size: 0.92rem; }
-.help p { margin: 0.8rem 0; }
+.help p { margin: 0.45rem 0; }
 .help .shortcuts { display: block; columns: 8rem 4; column-gap: 1.5rem; margin-bottom: 1rem; }
 .help .shortcuts > * { break-inside: avoid; }
 
@@ -141,9 +141,10 @@ aside {
 .lid-gauge { display: grid; gap: 0.15rem; height: 0; align-content: center; font-size: 0.78rem; line-height: 1.2; font-variant-numeric: tabular-nums; white-space: nowrap; }
 .lid-gauge .shares { height: 0.45rem; margin: 0; }
 
+/* The keys share one row, so that the ledger stays in view. Their labels may take two lines. */
 .serving { display: flex; gap: 0.35rem; }
-.serving button { flex: 1; height: 2.6rem; padding: 0 0.2rem; font-size: 0.8rem; white-space: nowrap; }
-.serving .serve { flex: 1.2; border-color: #ffa34770; font-size: 1rem; }
+.serving button { flex: 1; height: 2.6rem; padding: 0 0.4rem; font-size: 0.8rem; line-height: 1.1; white-space: normal; }
+.serving .serve { flex: 1.9; border-color: #ffa34770; font-size: 1rem; }
 .serving .is-ready { background: var(--heat); color: #241303; }
 
 .chart { margin-top: auto; }

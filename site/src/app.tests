@@ -82,8 +82,11 @@ test "the keys work the oven, and the guide lists them" {
   expect tab.texts(css("aside [aria-pressed=true]")) == ["Pulse", "Stir", "Heat map", "Turntable"]
 
   tab.click("How it works")
-  expect tab.is_visible("Why is it frozen in the middle?") and tab.count(css(".shortcuts dt")) == 13
+  expect tab.is_visible("Why is it frozen in the middle?") and tab.count(css(".shortcuts dt")) == 14
   expect tab.has_text(css(".shortcuts"), "Lid") and tab.has_text(css(".help"), "The lid holds")
+  expect tab.texts(css(".shortcuts dt"))[10] == "Same again"
+    and tab.texts(css(".shortcuts dd"))[10] == "G"
+  expect tab.has_text(css(".help"), "Same again, or G,")
 
   // Close has the focus, so a guide that didn't fit would open with its heading out of sight.
   expect tab.bounding_box(css(".help h2")).y > tab.bounding_box(css(".help")).y + 16.0
@@ -142,7 +145,7 @@ test "no key changes the dinner or its settings while the guide is open" {
   wait(200ms)
   tab.click("How it works")
   panel = whole_panel(tab)
-  for key in "1 2 3 4 q w e r l s m h a left up".split(' ') {
+  for key in "1 2 3 4 q w e r l s g m h a left up".split(' ') {
     tab.press(key)
     wait(100ms)
     expect whole_panel(tab) == panel
@@ -432,15 +435,18 @@ test "any buttons set the controls just the same while the GPU is away" {
   for k, settings in settings_after_random_clicks(tab) { expect settings == usual[k] }
 }
 
-// The cook is left out, since it only plays while there's a picture.
+// The cook and Same again are left out. One only plays while there's a picture, and the other waits
+// for the clock, which does too.
 fn settings_after_random_clicks(tab: BrowserTab) -> List<Text> {
-  names = tab.texts(css(".menu button, aside button")).filter(it => it != "Auto cook")
+  names = tab.texts(css(".menu button, aside button"))
+    .filter(it => it != "Auto cook" and it != "Same again")
   var rng = random.new(1), seen = List<Text>()
   for _ in 0..25 {
     name = names[rng.below(names.size)]
     if not tab.is_disabled(name) { tab.click(name) }
     wait(100ms)
-    seen.push(tab.texts(css("[aria-pressed=true], button:disabled")).join(", "))
+    settings = tab.texts(css("[aria-pressed=true], button:disabled"))
+    seen.push(settings.filter(it => it != "Same again").join(", "))
   }
 
   seen
@@ -526,6 +532,132 @@ test "on any screen the lid and its gauge fit across it, and no button moves whe
     wait(200ms)
     expect lid_gauge(tab).is_empty() and tab.bounding_boxes(css("button")) == buttons
   }
+}
+
+fn hold_tool(tab: BrowserTab, x: F64, y: F64) {
+  point_in_oven(tab, x, y)
+  tab.pointer_down()
+  wait(5s)
+  tab.pointer_up()
+}
+
+fn check_is_fresh(tab: BrowserTab) {
+  expect seconds_on_clock(tab) == 0 and tab.texts(css(".state")) == ["Choose a power"]
+  expect tab.texts(css(".display dd")) == ["−18°", "−18°", "0%"] and tab.is_disabled("Same again")
+  expect tab.texts(css(".ledger b, .ledger span"))
+    == ["0 kJ", "0 in food", "0 to air", "0 to steam"]
+  expect tab.attribute(css(".hottest"), "points") == "0.0,106.0"
+  expect lid_gauge(tab).is_empty() and tab.count(css(".headline")) == 0
+}
+
+test "Same again gives a served lasagne back with its hole, and a better timing saves three stars" {
+  set_time_limit(40m)
+  tab = open_kitchen()
+  hold_tool(tab, 0.0, 0.0)
+  for button in ["Hurry", "Full"] { tab.click(button) }
+  serve_when_ready(tab)
+  expect (seconds_on_clock(tab) - (7 * 60 + 48)).abs() <= 5
+  expect tab.texts(css(".menu button"))[0] == "Lasagne ★☆☆"
+
+  tab.click("Same again")
+  wait(1s)
+  check_is_fresh(tab)
+  for button in ["Lid", "Full"] { tab.click(button) }
+  while seconds_on_clock(tab) < 6 * 60 + 40 { wait(100ms) }
+  tab.click("Rest")
+  serve_when_ready(tab)
+  expect (seconds_on_clock(tab) - (7 * 60 + 47)).abs() <= 5
+  expect tab.texts(css(".menu button"))[0] == "Lasagne ★★★"
+}
+
+test "Same again resets the oven's controls and not the others, even while the GPU is away" {
+  set_time_limit(20m)
+  tab = open_kitchen()
+  for button in ["Lid", "Hurry", "Full"] { tab.click(button) }
+  wait(20s)
+  expect lid_gauge(tab) == ["Under the lid: 31 of 40 kJ"]
+  for button in ["Turntable", "Heat map", "Stir", "Same again"] { tab.click(button) }
+  wait(1s)
+  check_is_fresh(tab)
+  fresh = whole_panel(tab)
+  expect tab.texts(css("[aria-pressed=true]"))
+    == ["Lasagne", "Rest", "Stir", "Heat map", "Turntable", "Hurry"]
+
+  tab.click("Full")
+  wait(1s)
+  tab.lose_gpu(missing_for: 10m)
+  wait(200ms)
+  tab.press("g")
+  wait(200ms)
+  expect whole_panel(tab) == fresh
+}
+
+test "G only sends the cook away until the clock starts, and then brings back the cook's layout" {
+  set_time_limit(20m)
+  tab = open_page()
+  choose(tab, "Stew")
+  for button in ["Lid", "Auto cook"] { tab.click(button) }
+  wait(2s)
+  expect tab.is_disabled("Same again")
+  tab.press("g")
+  wait(200ms)
+  expect tab.texts(css("aside [aria-pressed=true]")) == ["Rest", "Dig", "Turntable", "Lid"]
+
+  // The clock has started, though it still reads 0:00.
+  tab.click("Full")
+  wait(100ms)
+  expect seconds_on_clock(tab) == 0 and tab.is_enabled("Same again")
+  always(
+    () => says_cook_helped(tab),
+    () => {
+      tab.press("g")
+      wait(200ms)
+    },
+  )
+
+  check_is_fresh(tab)
+}
+
+test "the lasagne that the page opens with is the player's once it's begun again" {
+  set_time_limit(20m)
+  tab = open_page()
+  wait(200ms)
+  always(
+    () => not says_cook_helped(tab),
+    () => {
+      tab.click("Same again")
+      wait(1s)
+    },
+  )
+
+  check_is_fresh(tab)
+  expect not is_on(tab, "Auto cook")
+}
+
+test "on any screen Same again fits across it, and no button moves when the clock starts" {
+  set_time_limit(20m)
+  tab = open_kitchen()
+  for (width, height) in [(320, 800), (844, 390), (960, 600), (1280, 800)] {
+    tab.resize(width, height)
+    tab.press("4")
+    wait(200ms)
+
+    // A click scrolls down to the button.
+    tab.click("Same again")
+    wait(200ms)
+    (buttons, again) = (tab.bounding_boxes(css("button")), tab.bounding_box("Same again"))
+    expect tab.is_disabled("Same again") and 0.0 < again.y < F64(height)
+    expect 0.0 < again.x and again.x + again.width < F64(width)
+    expect not tab.overflows_horizontally(css("html, aside, .serving, .serving button"))
+
+    // The button had the focus and is now disabled, but the keyboard still works.
+    tab.press("4")
+    wait(200ms)
+    expect tab.is_enabled("Same again") and tab.bounding_boxes(css("button")) == buttons
+  }
+
+  (ledger, panel) = (tab.bounding_box(css(".ledger")), tab.bounding_box(css("aside")))
+  expect ledger.y + ledger.height < panel.y + panel.height
 }
 
 // One stew is served again and again, since cooking it is the slow part.
@@ -783,10 +915,7 @@ test "a dry dinner rings the bell, is advised to rest under the lid, and wins a 
     with Bell = SilentBell {} {
   set_time_limit(40m)
   tab = open_kitchen()
-  point_in_oven(tab, 0.0, 0.0)
-  tab.pointer_down()
-  wait(5s)
-  tab.pointer_up()
+  hold_tool(tab, 0.0, 0.0)
   for button in ["Lid", "Hurry", "Full"] { tab.click(button) }
   expect becomes_true(30s, () => tab.texts(css(".state")) == ["Ready"])
   expect (seconds_on_clock(tab) - (7 * 60 + 22)).abs() <= 5

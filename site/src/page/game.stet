@@ -31,8 +31,12 @@ var cutaway_canvas: HTMLCanvasElement? = none
 var orders: List<Order> = []
 var hands = Hands()
 
-// Choosing a dish sends the cook away at once, though its dinner is shown until the next frame.
-pub live is_cooks_dinner = @shown.belongs_to_cook and not @orders.any(it => it is :choose(_))
+// Starting a dinner sends the cook away at once, though its own is shown until the next frame.
+pub live is_cooks_dinner = @shown.belongs_to_cook and not @orders.any(it => match it {
+  :choose(_) => true
+  :same_again => @shown.has_started and not @shown.has_cooks_layout
+  else => false
+})
 
 pub fn draw_oven_on(canvas: HTMLCanvasElement) { @oven_canvas = canvas }
 

@@ -29,6 +29,7 @@ pub view Help() {
         "back, which moistens dried food and warms its surface, so cover it and let it stand. "
         "Switching Lid off, using a tool or serving lets all the steam out for good."
       </p>
+      <p>"Same again, or G, starts the dish over, laid out as it was when the clock started."</p>
       <p>
         "Without a mouse, Tab to the oven. The arrow keys move the tool, and Space holds it down."
       </p>

@@ -17,6 +17,7 @@ pub live commands: List<Command<Action>> = [
   Command { id: :order(:pick(:heap)), label: "Heap", keys: "r" },
   Command { id: :order(:flip_lid), label: "Lid", keys: "l" },
   Command { id: :order(:serve), label: "Serve", keys: "s" },
+  Command { id: :order(:same_again), label: "Same again", keys: "g" },
   Command { id: :toggle_heat, label: "Heat map", keys: "m" },
   Command { id: :toggle_hurry, label: "Hurry", keys: "h" },
   Command { id: :toggle_cook, label: "Auto cook", keys: "a" },

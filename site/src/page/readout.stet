@@ -25,6 +25,7 @@ pub data Readout {
   has_turntable: Bool,
   has_lid: Bool,
   status: Status,
+  has_started: Bool,
   seconds: Int,
   coldest: Temperature,
   hottest: Temperature,
@@ -32,6 +33,7 @@ pub data Readout {
   books: Books,
   verdict: Verdict?,
   belongs_to_cook: Bool,
+  has_cooks_layout: Bool,
 }
 
 pub fn Readout.of(kitchen: Kitchen) -> Readout {
@@ -45,7 +47,9 @@ pub fn Readout.of(kitchen: Kitchen) -> Readout {
   claim meal.has_lowest(result.coldest) and meal.has_highest(result.hottest)
   claim verdict.is_dried_percent(result.dried_percent, meal) and result.books.are_true_of(meal)
   claim result.seconds == kitchen.oven.steps / 10 and result.dish == kitchen.dish
+  claim result.has_started == (kitchen.oven.steps > 0)
   claim result.belongs_to_cook == kitchen.belongs_to_cook
+  claim result.has_cooks_layout == kitchen.has_cooks_layout
 
   // A rest is advised exactly when dinner is ready but too dry, and the lid's gauge shows some
   // steam.
@@ -74,6 +78,7 @@ pub fn Readout.of(kitchen: Kitchen) -> Readout {
     has_turntable: oven.has_turntable,
     has_lid: kitchen.has_lid,
     status: status_of(kitchen),
+    has_started: oven.steps > 0,
     seconds: oven.seconds(),
     coldest: oven.meal.lowest_temperature(),
     hottest: oven.meal.highest_temperature(),
@@ -81,6 +86,7 @@ pub fn Readout.of(kitchen: Kitchen) -> Readout {
     books: Books.of(oven.meal),
     verdict: kitchen.verdict,
     belongs_to_cook: kitchen.belongs_to_cook,
+    has_cooks_layout: kitchen.has_cooks_layout,
   }
 }
 

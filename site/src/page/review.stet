@@ -63,5 +63,8 @@ pub view ServingKeys() {
     >
       "Next dish"
     </button>
+    <button disabled={not game.shown.has_started} on.click={game.order(:same_again)}>
+      "Same again"
+    </button>
   </div>
 }

@@ -124,7 +124,13 @@ pub fn Kitchen.obey(edit self, order: Order) {
   match order {
     :choose(dish) => self = Kitchen { ..Kitchen(dish), tool: @tool }
     :same_again => if @at_start.take() is some(oven) {
-      self = Kitchen { dish: @dish, oven, tool: @tool, belongs_to_cook: @has_cooks_layout, has_cooks_layout: @has_cooks_layout }
+      self = Kitchen {
+        dish: @dish,
+        oven,
+        tool: @tool,
+        belongs_to_cook: @has_cooks_layout,
+        has_cooks_layout: @has_cooks_layout,
+      }
     }
     :set_power(power) => if @verdict is none { @oven.power = power }
     :set_turntable(is_on) => @oven.has_turntable = is_on
