@@ -959,6 +959,8 @@ test "each thing that the viewer watches is drawn" {
   in_new_kitchen(check_turning)
   in_new_kitchen(check_markers)
   in_new_kitchen(check_lid)
+  in_new_kitchen(check_holes_are_kept)
+  in_new_kitchen(check_again_from_table)
   in_new_kitchen(check_overcooking)
 }
 
@@ -1274,6 +1276,67 @@ fn has_rim(tab: BrowserTab) -> Bool { colors_around(tab, 20.8).count(it => it.r 
 
 // Mist and steam pale the bare plate. So do the waves' rings, in a few places.
 fn pale_places(tab: BrowserTab) -> Int { colors_around(tab, 14.5).count(it => it.r > 80) }
+
+// Each Same again keeps one more hole, where it was dug. A dish's button forgets them.
+fn check_holes_are_kept(tab: BrowserTab) {
+  choose(tab, "Stew")
+  for x in [0.0, 6.0] {
+    hold_tool(tab, x, 0.0)
+    again_after_half_a_minute(tab)
+  }
+
+  expect has_hole(tab, 0.0) and has_hole(tab, 6.0) and not has_hole(tab, -6.0)
+
+  choose(tab, "Stew")
+  again_after_half_a_minute(tab)
+  expect not has_hole(tab, 0.0) and not has_hole(tab, 6.0)
+}
+
+fn again_after_half_a_minute(tab: BrowserTab) {
+  tab.click("Full")
+  wait(5s)
+  tab.press("g")
+  look_through_middle(tab)
+}
+
+// The pointer takes the cutaway through the holes. Digging one throws a little food into the other,
+// so this looks two morsels above the plate.
+fn look_through_middle(tab: BrowserTab) {
+  point_in_oven(tab, 15.0, 0.0)
+  wait(1s)
+  look(tab)
+}
+
+fn has_hole(tab: BrowserTab, x: F64) -> Bool { cutaway_color(tab, x, 2.0).b < 60 }
+
+// G does nothing before the clock starts or in the guide, and a double click starts over only once.
+fn check_again_from_table(tab: BrowserTab) {
+  choose(tab, "Stew")
+  hold_tool(tab, 0.0, 0.0)
+  tab.press("g")
+  look_through_middle(tab)
+  check_is_fresh(tab)
+  expect has_hole(tab, 0.0)
+
+  tab.click("Full")
+  wait(10s)
+  tab.click("How it works")
+  panel = whole_panel(tab)
+  tab.press("g")
+  close_guide(tab, :button)
+  expect whole_panel(tab) == panel and seconds_on_clock(tab) == 60
+
+  for button in ["Serve", "Auto cook"] {
+    tab.click(button)
+    wait(100ms)
+  }
+
+  tab.point_at("Same again", 20.0, 10.0)
+  click_twice(tab)
+  look_through_middle(tab)
+  check_is_fresh(tab)
+  expect has_hole(tab, 0.0) and not is_on(tab, "Auto cook") and not says_cook_helped(tab)
+}
 
 // A dinner that's left on full power gets ready, steams, and earns one star, which is kept.
 fn check_overcooking(tab: BrowserTab) {

@@ -178,8 +178,11 @@ test "a lid with steam in it puffs once however it's lifted, even if it's put st
 
 test "there's no puff from an empty lid, or from a dinner that's thrown away" {
   empty = covered_lasagne(120)
+  steaming = covered_lasagne(360)
+  var repeated = copy steaming
+  repeated.obey(:same_again)
   for (before, after) in lifted(empty).map(it => (empty, it))
-      + [(covered_lasagne(360), Kitchen(:stew))] {
+      + [(steaming, Kitchen(:stew)), (steaming, repeated)] {
     var scene = scene_of(before)
     scene.follow(after, false, 0.1)
     expect scene.puff is none
