@@ -796,20 +796,23 @@ test "on a phone, the note that the cook helped fits under the picture, and move
 test "on a phone held either way, the longest captions fit and cover none of the picture" {
   set_time_limit(40m)
   tab = open_page()
-  wait(200ms)
-  for button in ["Lid", "Hurry"] { tab.click(button) }
+  choose_with_cooks_help(tab, "Curry and rice")
+  for button in ["Lid", "Hurry", "Full"] { tab.click(button) }
   expect becomes_true(40s, () => tab.has_text(css(".caption"), dry_hint))
   check_caption_is_clear(tab)
 
-  // The clock waits until the cook has dug its hole.
-  choose(tab, "Stew")
+  choose_with_cooks_help(tab, "Stew")
+  expect tab.has_text(css(".caption"), "Arrange the food")
+  check_caption_is_clear(tab)
+}
+
+// The cook is sent away before it has reached the food, so the clock still waits.
+fn choose_with_cooks_help(tab: BrowserTab, dish: Str) {
+  choose(tab, dish)
   for _ in 0..2 {
     tab.click("Auto cook")
     wait(200ms)
   }
-
-  expect tab.has_text(css(".caption"), "Arrange the food")
-  check_caption_is_clear(tab)
 }
 
 fn check_caption_is_clear(tab: BrowserTab) {

@@ -30,6 +30,7 @@ pub data Readout {
   coldest: Temperature,
   hottest: Temperature,
   dried_percent: Int,
+  is_dried_for_good: Bool,
   books: Books,
   verdict: Verdict?,
   belongs_to_cook: Bool,
@@ -51,13 +52,14 @@ pub fn Readout.of(kitchen: Kitchen) -> Readout {
   claim result.belongs_to_cook == kitchen.belongs_to_cook
   claim result.has_cooks_layout == kitchen.has_cooks_layout
 
-  // A rest is advised exactly when dinner is ready but too dry, and the lid's gauge shows some
-  // steam.
+  // A rest is advised exactly when dinner is ready but too dry, the lid's gauge shows some steam,
+  // and getting all of that back would be enough.
   claim result.needs_rest()
     == (result.status == :ready
       and verdict.dried_morsels(meal) * 10 > meal.morsels.size
       and kitchen.has_lid
-      and meal.under_lid >= 500_000)
+      and meal.under_lid >= 500_000
+      and verdict.morsels_dried_for_good(meal) * 10 <= meal.morsels.size)
 
   // The keys show how the controls are set.
   claim result.tool == kitchen.tool and result.power == kitchen.oven.power
@@ -83,6 +85,7 @@ pub fn Readout.of(kitchen: Kitchen) -> Readout {
     coldest: oven.meal.lowest_temperature(),
     hottest: oven.meal.highest_temperature(),
     dried_percent: verdict.dried_percent(oven.meal),
+    is_dried_for_good: verdict.is_dried_for_good(oven.meal),
     books: Books.of(oven.meal),
     verdict: kitchen.verdict,
     belongs_to_cook: kitchen.belongs_to_cook,
@@ -91,7 +94,10 @@ pub fn Readout.of(kitchen: Kitchen) -> Readout {
 }
 
 pub fn Readout.needs_rest(self) -> Bool {
-  @status == :ready and @dried_percent > verdict.most_dried_percent and @books.under_lid >= 1
+  @status == :ready
+    and @dried_percent > verdict.most_dried_percent
+    and @books.under_lid >= 1
+    and not @is_dried_for_good
 }
 
 fn status_of(kitchen: Kitchen) -> Status {

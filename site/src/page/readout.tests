@@ -1,5 +1,6 @@
 import shading { vec2 }
 import ../rules/kitchen { Hand }
+import ../rules/timing { is_about, is_dried_by, on_full, run_until, run_until_ready }
 
 expect [0, 59, 605].map(clock) == ["0:00", "0:59", "10:05"]
 expect degrees(-1) == "−1°" and degrees(0) == "0°" and degrees(699) == "69°"
@@ -59,5 +60,43 @@ test "a rest is advised only for a ready dinner that's over 10% dried, with stea
   ] {
     books = Books { ..fresh.books, under_lid }
     expect Readout { ..fresh, status, dried_percent, books }.needs_rest() == is_advised
+  }
+}
+
+// The share that would still be dried out with all the held water back.
+fn percent_past_saving(kitchen: Kitchen) -> Int {
+  morsels = kitchen.oven.meal.morsels
+  morsels.count(it => it.steamed - it.held >= it.food.water * 452) * 100 / morsels.size
+}
+
+test "a rest isn't advised for a lasagne that has lost too much steam" {
+  set_time_limit(2m)
+  var kitchen = on_full(:lasagne)
+  run_until_ready(edit kitchen)
+  expect is_about(kitchen, 10, 1) and is_dried_by(kitchen, 57)
+  expect (percent_past_saving(kitchen) - 28).abs() <= 2 and not Readout.of(kitchen).needs_rest()
+}
+
+test "a rest is advised for a curry that it can save, and wins a second star" {
+  set_time_limit(2m)
+  var kitchen = on_full(:curry)
+  run_until_ready(edit kitchen)
+  expect is_about(kitchen, 10, 6) and is_dried_by(kitchen, 42)
+  expect (percent_past_saving(kitchen) - 6).abs() <= 2 and Readout.of(kitchen).needs_rest()
+
+  kitchen.obey(:set_power(:rest))
+  run_until(edit kitchen, 13, 40)
+  expect kitchen.obey_player(:serve) == 2
+}
+
+test "on full power, a rest is advised from when dinner is ready until too much steam has escaped" {
+  set_time_limit(2m)
+  var kitchen = on_full(:lasagne, digging_steps: 300)
+  for (is_advised, minutes, seconds) in [(false, 7, 22), (true, 9, 23), (false, 11, 0)] {
+    while Readout.of(kitchen).needs_rest() == is_advised and kitchen.oven.seconds() < 660 {
+      for _ in 0..5 { kitchen.step(none) }
+    }
+
+    expect is_about(kitchen, minutes, seconds) and Readout.of(kitchen).status == :ready
   }
 }

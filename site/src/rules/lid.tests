@@ -5,15 +5,7 @@ import ./cook { Cook }
 import ./dishes { Dish }
 import ./kitchen { Hand, Kitchen, Order }
 import ./survey
-import ./timing { is_about, is_dried_by, rest_from, run_until, run_until_ready }
-
-fn on_full(dish: Dish, has_lid: Bool = true, digging_steps: Int = 0) -> Kitchen {
-  var kitchen = Kitchen(dish)
-  for _ in 0..digging_steps { kitchen.step(Hand { at: vec2(0, 0), is_pressed: true }) }
-  if has_lid { kitchen.obey(:flip_lid) }
-  kitchen.obey(:set_power(:full))
-  kitchen
-}
+import ./timing { is_about, is_dried_by, on_full, rest_from, run_until, run_until_ready }
 
 fn is_near(millijoules: Int, kilojoules: Int) -> Bool {
   (millijoules - kilojoules * 1_000_000).abs() <= 2_000_000

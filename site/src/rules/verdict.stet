@@ -34,6 +34,11 @@ pub spec fn dried_morsels(meal: Meal) -> Int {
   meal.morsels.count(it => it.steamed >= it.food.water * 452)
 }
 
+// These would still be dried out with all their held water back.
+pub spec fn morsels_dried_for_good(meal: Meal) -> Int {
+  meal.morsels.count(it => it.steamed - it.held >= it.food.water * 452)
+}
+
 // The percentage is the true one, rounded up.
 pub spec fn is_dried_percent(percent: Int, meal: Meal) -> Bool {
   (percent - 1) * meal.morsels.size < dried_morsels(meal) * 100 <= percent * meal.morsels.size
@@ -57,6 +62,14 @@ pub fn dried_percent(meal: Meal) -> Int {
   claim is_dried_percent(result, meal)
 
   (meal.morsels.count(is_dried) * 100).ceil_div(meal.morsels.size)
+}
+
+// Whether more than the limit would still be dried out with all the held water back.
+pub fn is_dried_for_good(meal: Meal) -> Bool {
+  claim result == (morsels_dried_for_good(meal) * 10 > meal.morsels.size)
+
+  dried = meal.morsels.count(it => (it.steamed - it.held) * 10 >= it.food.drying_heat())
+  dried * 100 > most_dried_percent * meal.morsels.size
 }
 
 pub fn judge(meal: Meal, seconds: Int, par_seconds: Int) -> Verdict {

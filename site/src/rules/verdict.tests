@@ -39,3 +39,13 @@ test "a dinner that's barely over the limit isn't rounded down to it" {
   served = judge(peas(899, List.filled(100, 166_800)), 100, 100)
   expect served.outcome == :dried_out and served.dried_percent == 11
 }
+
+// A pea is dried out by 36,160 mJ of steam. Each of these has some more under the lid.
+test "only the steam that has escaped dries a meal for good, and only over a tenth of it" {
+  for (others, heat, is_too_dry) in [(8, 166_800, true), (8, 166_799, false), (9, 166_800, false)] {
+    var meal = peas(others, [heat])
+    meal.set_covered(true)
+    for id in 0..=others { meal.absorb(id, 60_000) }
+    expect dried_percent(meal) == 100 and is_dried_for_good(meal) == is_too_dry
+  }
+}
