@@ -194,12 +194,19 @@ aside {
   .steering { bottom: 5.2rem; }
   .key { gap: 0; font-size: 0.6rem; }
   .key span::before { width: 0.7rem; }
-  .display { display: grid; grid-template-columns: 7.5rem 1fr; padding: 0.4rem 0.7rem; }
-  .display dl { grid-area: 1 / 2 / 3; }
+  .display { display: grid; grid-template-columns: minmax(8.75rem, max-content) 1fr; column-gap: 0.75rem; padding: 0.4rem 0.7rem; white-space: nowrap; }
+  .display dl { grid-area: 1 / 2 / 3; column-gap: 0.5rem; }
   .clock { font-size: 1.4rem; }
   .clock small, .state, .display dt { font-size: 0.6rem; letter-spacing: 0; }
   .clock small { margin-right: auto; padding-left: 0.3rem; }
   .display dd { font-size: 1.1rem; }
+}
+
+/* On a narrow phone the figures don't fit beside the clock, so they go under it. */
+@media (max-width: 380px) {
+  .display { align-items: baseline; }
+  .display dl { grid-area: 2 / 1 / 3 / 3; margin-top: 0.2rem; }
+  .state { text-align: right; }
 }
 
 /* On a phone that's held sideways, the caption has its own column, which is wider when it's shorter. */

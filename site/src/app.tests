@@ -1,5 +1,5 @@
 import random
-import test_tabs { BrowserTab, becomes_true, css, open_tab, role, wait }
+import test_tabs { BoundingBox, BrowserTab, becomes_true, css, open_tab, role, wait }
 import ./helpers {
   colors_around, cutaway_color, frost_around, is_dried_brown, is_hot_gold, is_ice_blue, look,
   open_kitchen, open_page, oven_color, oven_pixel, point_in_oven, table_color,
@@ -825,6 +825,37 @@ fn check_caption_is_clear(tab: BrowserTab) {
       or caption.x + caption.width < picture.x + 1.0
     expect note.y + note.height <= caption.y + caption.height and picture.width > 170.0
     expect not tab.overflows_horizontally(css("html, .caption"))
+  }
+}
+
+// The lasagne is past saving by the time that it's ready, so it gets the usual hint.
+test "on a phone, the display's labels are apart and each on one line, early and late" {
+  set_time_limit(40m)
+  tab = open_kitchen()
+  for button in ["Lid", "Hurry", "Full"] { tab.click(button) }
+  while seconds_on_clock(tab) < 10 * 60 + 26 { wait(100ms) }
+  expect tab.texts(css(".caption")) == ["Every bite has reached 70°. Serve it now!"]
+  expect tab.texts(css(".display dd"))[1] == "100°"
+  check_labels_are_apart(tab)
+
+  // This has the longest par, and starts with the widest temperatures and status.
+  choose(tab, "Sausage and mash")
+  check_labels_are_apart(tab)
+}
+
+fn check_labels_are_apart(tab: BrowserTab) {
+  for width in [320, 360, 380, 381, 390, 760] {
+    tab.resize(width, 800)
+    expect not tab.overflows_horizontally(css("html, .display, .display :is(p, dl, dt, dd)"))
+    boxes = tab.bounding_boxes(css(".clock small, .state, .display dt"))
+    for k, box in boxes {
+      expect box.height < 18.0
+      expect not boxes[..k].any(it => it.overlaps(BoundingBox {
+        ..box,
+        x: box.x - 7.0,
+        width: box.width + 14.0,
+      }))
+    }
   }
 }
 
