@@ -78,7 +78,8 @@ fn Cook.move_hand(edit self, edit kitchen: Kitchen, toward: Vec2, is_pressed: Bo
   @hand = @hand.mix(toward, 0.09)
   is_away = (@hand - off_stage).length() < 1
   kitchen.step(if is_away { none } else { Hand { at: @hand, is_pressed } })
-  if kitchen.oven.steps == 0 and kitchen.oven.is_door_open { kitchen.credit_layout_to_cook() }
+  is_using_tool = kitchen.verdict is none and kitchen.oven.is_door_open
+  if is_using_tool and kitchen.oven.steps == 0 { kitchen.credit_layout_to_cook() }
 }
 
 fn Cook.dig(edit self, edit kitchen: Kitchen) {

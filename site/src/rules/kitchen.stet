@@ -76,8 +76,11 @@ pub fn Kitchen.obey(edit self, order: Order) {
       and identical(@oven.pile, old @oven.pile)
   }
 
-  // Same again puts the very same morsels back where they lay, and only choosing a dish forgets
-  // that. Until the clock has started it does nothing.
+  // A dish that's chosen is laid out as it comes, and no other order changes the layout.
+  claim identical(@layout(), if order is :choose(dish) { dish.plate_up().1 } else { old @layout() })
+
+  // Same again puts the very same morsels back where they lay. Until the clock has started it does
+  // nothing.
   claim if order == :same_again and old @at_start is some(start) {
     identical(@oven.pile, start.pile) and @oven.meal.is_same_food_as(start.meal)
   }
@@ -153,10 +156,9 @@ pub fn Kitchen.give_to_cook(edit self) {
 }
 
 pub fn Kitchen.credit_layout_to_cook(edit self) {
-  proved require @belongs_to_cook
-  claim identical(self, Kitchen { ..old self, has_cooks_layout: true })
+  claim identical(self, Kitchen { ..old self, belongs_to_cook: true, has_cooks_layout: true })
 
-  @has_cooks_layout = true
+  (@belongs_to_cook, @has_cooks_layout) = (true, true)
 }
 
 // Returns the stars that the order wins. Only the player's own dinner wins any, as it leaves the
@@ -197,11 +199,14 @@ pub fn Kitchen.step(edit self, hand: Hand?) {
     identical(start.pile, old @oven.pile) and start.meal.is_same_food_as(old @oven.meal)
   }
 
+  claim identical(@layout(), old @layout()) or (Oven.work called and @oven.steps == 0)
+
   // No hand is ever in the oven while the waves are on, and only a press opens the door.
   claim if Oven.work called {
     @oven.is_door_open and @oven.meal.absorbed == old @oven.meal.absorbed
   }
 
+  claim (Oven.work called) == (@verdict is none and @oven.is_door_open)
   claim if @verdict is none and @oven.is_door_open { hand?.is_pressed == true }
 
   // With the switch off, no steam is ever held or drips back.
