@@ -79,6 +79,11 @@ cook off. Until the clock has started the button is disabled, and G does nothing
 - **The lid's switch.** Dinner is covered exactly while the switch is on, the door is shut and it
   isn't served. A new dinner starts with it off. Otherwise only a press changes it, and not on the
   table. The cook never presses it.
+- **Same again** brings back the same morsels, each exactly where it lay when the clock started, at
+  −18 °C and with all its water. The clock, the plate's turn and the ledger are at zero, as they were
+  then. The power is Rest, Turntable is on, Lid is off and the tool is unchanged. Until the clock has
+  started it leaves the kitchen as it is, and a dish that's chosen is always laid out as it comes.
+  That the same cooking then gives the same dinner is only tested.
 - **Ice** takes its full melting heat before warming further, and stays at 0 °C while it does.
 - **The stars.** Dinner is ready, and earns a star, exactly when every morsel has reached 70 °C. It
   earns a second exactly when, as well, no more than 10% have dried out, and a third exactly when
@@ -91,7 +96,9 @@ cook off. Until the clock has started the button is disabled, and G does nothing
   The lid's is the nearest kilojoule. A rest is picked as the advice exactly when the rule says.
 - **Whose dinner it is.** The page's first dinner is the cook's, and so is any that the cook finds
   in the oven or puts there. The cook changes no other. Neither time nor any order makes it the
-  player's again, and a dish that the player chooses is the player's.
+  player's again, and a dish that the player chooses is the player's. One that Same again gives is
+  the cook's exactly when its layout is, which is from when the cook uses a tool before the clock
+  starts until a dish is chosen. The cook moves no food in any other layout.
 - **The scores.** Of the player's orders, only taking their own dinner out of the oven wins stars,
   and it wins those that the dinner has earned. Just those are passed on to be saved, for that dish,
   so none are for the cook's dinner. Only the module that saves them can reach the browser's
@@ -126,6 +133,9 @@ cook off. Until the clock has started the button is disabled, and G does nothing
   that the plate has turned it to.
 - That a dinner that's never covered turns out as it did before there was a lid, to the millijoule,
   for six recorded dinners. That arranging, covering and standing can earn three stars.
+- That a dinner that's cooked the same way after Same again turns out the same to the millijoule, for
+  each dish. That the button waits for the clock, that it and G send the cook away, and that the
+  chart starts over while Heat map and Hurry stay.
 - The heat that warms each thawed food by a degree, and each setting's part of the pulse.
 - Where a press opens the door, what each tool does, which way it pushes, and that ice is stiffer.
   Which of several fingers has the tool, and where the arrow keys take it.
@@ -136,13 +146,14 @@ cook off. Until the clock has started the button is disabled, and G does nothing
   and read back, even if two tabs serve at once.
 - That the cook only works while Auto cook is on, and that the caption says when the cook has helped,
   gives the advice to rest, and is clear of the plate on a phone that's held either way. That no
-  button moves when the lid's gauge appears.
+  button moves when the lid's gauge appears or the clock starts, and that the display's labels are
+  apart and each on one line on a phone.
 - That the guide stops the clock, the plate, the cook, a held tool and the shortcuts, and that the
   cook serves the very same dinner however often it's read.
 - What's drawn. The tests read pixels of the plate, waves, frost, crust, peas, steam, spoon, cutaway,
-  heat map, dried food, ring, lid, mist and served dinner. Others check on the CPU that the picture
-  follows each morsel, what the heat map's colors mean, each tool's shape, where there are bubbles,
-  sparkles and drops, and when the lid vents and puffs.
+  heat map, dried food, ring, lid, mist, served dinner and the holes that Same again keeps. Others
+  check on the CPU that the picture follows each morsel, what the heat map's colors mean, each tool's
+  shape, where there are bubbles, sparkles and drops, and when the lid vents and puffs.
 
 It isn't proved that the game never panics. Some indexes and sums are checked as it runs, and tests
 play both the kitchen and the page at random. No test listens to the bell's sound. The pictures were
@@ -167,9 +178,9 @@ The brief leaves these open.
   stay.
 - A dinner that the player starts, by a dish's button or by Next dish, is the player's. Switching
   the cook on while it's on the table doesn't change that.
-- Same again keeps the cook's work only if the cook used a tool before the clock started. That
-  dinner is the cook's, however often it's repeated or arranged further. Any other is the player's,
-  even if the cook had worked on the one that was thrown away.
+- If the cook used a tool before the clock started, Same again brings that work back. So that dinner
+  is the cook's, however often it's repeated or arranged further. Any other that it gives is the
+  player's, even if the cook had worked on the one that was thrown away.
 - A reload, Same again or a press on a dish throws the dinner away without asking, since a dinner is
   short and trying again should be quick. A tool that's still held down goes on in the new dinner.
 - The kitchen waits while "How it works" is open, and then goes on without catching up. Opening it
@@ -188,6 +199,8 @@ The brief leaves these open.
 - The ledger rounds its running totals, so that the four figures add up. So "to air" can show one
   more or less as steam escapes, though the loss itself never falls.
 - In a window that's over 760 pixels wide and at most 520 high, the caption is beside the picture.
+- Same again shares Serve's row, so that the panel is no taller. In a window that's at most 380 pixels
+  wide, the display's three figures are under the clock.
 - Tests are enough for panics, and for whether creep, slump, tools and waves do anything.
 - If several fingers press, the earliest that's on the plate has the tool.
 
@@ -197,7 +210,7 @@ It's all in site/src.
 
 - **rules/** has no drawing or page in it. Start with morsel.stet and meal.stet, which hold the heat.
   pile.stet says where the morsels are, and oven.stet brings the two together. lid.tests cooks whole
-  dinners under the lid.
+  dinners under the lid, and again.tests cooks them twice.
 - **picture/** has the shaders. Start with views.stet. There are no images or meshes.
 - **page/** has the loop, in game.stet, and the controls.
 
