@@ -199,6 +199,7 @@ pub fn Kitchen.step(edit self, hand: Hand?) {
     identical(start.pile, old @oven.pile) and start.meal.is_same_food_as(old @oven.meal)
   }
 
+  // Only a stroke before the clock starts changes the layout.
   claim identical(@layout(), old @layout()) or (Oven.work called and @oven.steps == 0)
 
   // No hand is ever in the oven while the waves are on, and only a press opens the door.

@@ -58,12 +58,12 @@ pub fn Oven.new(dish: Dish) -> Oven {
 // The food may have been arranged, but it's at −18 °C with all its water, and the clock, the plate
 // and the ledger haven't moved.
 pub spec fn Oven.is_fresh(self) -> Bool {
-  (every it in @meal.morsels {
-    it.heat == 0 and it.temperature() == -180 and it.steamed == 0
-  })
-    and (@steps == 0 and @steps_turned == 0 and @supplied == 0)
+  (@steps == 0 and @steps_turned == 0 and @supplied == 0)
     and (@meal.absorbed == 0 and @meal.lost_to_air == 0 and @meal.lost_to_steam == 0)
     and (@meal.under_lid == 0 and @let_out == 0 and not @is_venting)
+    and every it in @meal.morsels {
+      it.heat == 0 and it.temperature() == -180 and it.steamed == 0
+    }
 }
 
 pub fn Oven.seconds(self) -> Int { @steps / steps_per_second }
