@@ -64,13 +64,14 @@ freezer, laid out as it was when the clock started. Later strokes aren't kept, b
 before the clock starts again are. The rest is as for any fresh dish. The button and G switch Auto
 cook off. Until the clock has started the button is disabled, and G does nothing else.
 
-**These are proved:**
+**These are proved.** The proofs are about the game's rules and figures. How the page hears a press,
+rounds and prints a figure, draws the food and stores the stars is only tested.
 
 - **The ledger.** Heat absorbed always equals heat in the food, with any steam under the lid, plus
   heat lost to air and steam. Neither loss is ever negative or falls, and no morsel lacks more water
   than it had. Heat that a boiling morsel absorbs turns to steam for as long as it has water.
 - **The lid's water.** What the morsels lack is always exactly the steam under the lid plus the steam
-  that has escaped, and no morsel gets back any but its own held water. The lid holds at most 40 kJ
+  that has escaped, and a morsel only gets back its own held water. The lid holds at most 40 kJ
   after each half second, and nothing while it's off or lifted. Lifting it leaves each morsel as hot
   and as dry as it was.
 - **The lid's three steps** are taken in order every half second that it holds steam, after the waves
@@ -80,10 +81,11 @@ cook off. Until the clock has started the button is disabled, and G does nothing
   isn't served. A new dinner starts with it off. Otherwise only a press changes it, and not on the
   table. The cook never presses it.
 - **Same again** brings back the same morsels, each exactly where it lay when the clock started, at
-  −18 °C and with all its water. The clock, the plate's turn and the ledger are at zero, as they were
-  then. The power is Rest, Turntable is on, Lid is off and the tool is unchanged. Until the clock has
-  started it leaves the kitchen as it is, and a dish that's chosen is always laid out as it comes.
-  That the same cooking then gives the same dinner is only tested.
+  −18 °C and with all its water. That's at the moment of the press: a tool that's still held down
+  moves them at once, and the next Same again keeps that stroke. The clock, the plate's turn and the
+  ledger are at zero. The power is Rest, Turntable is on, Lid is off and the tool is unchanged. Until
+  the clock has started, Same again leaves the dinner as it is. Choosing a dish always gives it as
+  it comes.
 - **Ice** takes its full melting heat before warming further, and stays at 0 °C while it does.
 - **The stars.** Dinner is ready, and earns a star, exactly when every morsel has reached 70 °C. It
   earns a second exactly when, as well, no more than 10% have dried out, and a third exactly when
@@ -93,42 +95,47 @@ cook off. Until the clock has started the button is disabled, and G does nothing
 - **The display's figures.** Until dinner is served, its status is Ready exactly when every morsel
   has reached 70 °C. The time, the coldest and hottest bites and the share that has dried out are
   the true ones. The ledger's four figures add up, and each is within a kilojoule of the truth.
-  The lid's is the nearest kilojoule. A rest is picked as the advice exactly when the rule says.
+  The lid's gauge is right to the nearest kilojoule.
+- **The advice to rest** is chosen exactly when the rule above says. That's no promise that the rest
+  will work, since dinner may fall below 70 °C before enough water has dripped back.
 - **Whose dinner it is.** The page's first dinner is the cook's, and so is any that the cook finds
-  in the oven or puts there. The cook changes no other. Neither time nor any order makes it the
-  player's again, and a dish that the player chooses is the player's. One that Same again gives is
-  the cook's exactly when its layout is, which is from when the cook uses a tool before the clock
-  starts until a dish is chosen. The cook moves no food in any other layout.
-- **The scores.** Of the player's orders, only taking their own dinner out of the oven wins stars,
-  and it wins those that the dinner has earned. Just those are passed on to be saved, for that dish,
-  so none are for the cook's dinner. Only the module that saves them can reach the browser's
-  storage. Different wins have different keys, and a dish's score is the best of its wins and of
-  what an earlier version had saved.
+  in the oven or puts there. It then stays the cook's, and the cook changes no other dinner. A dish
+  that the player chooses is the player's. So is one that Same again gives, unless the cook has used
+  a tool on it while the clock was waiting, at any time since the dish was chosen. So the player's
+  dinner never has a layout that the cook made.
+- **The scores.** The player wins stars only by serving their own dinner, and wins just those that it
+  has earned. Only those are sent to be saved, for that dish, so the cook's dinner saves none.
+  Only the code that saves them can reach the browser's storage. Different wins have different keys
+  there, so one can't replace another. A dish's score is the best of its wins and of what an earlier
+  version had saved.
 - **The power.** The oven sends out 800 watts for its setting's part of every 20 seconds, and none
   while the door is open. At no moment does the food absorb more than that, so it absorbs nothing
   during a rest, between pulses or while the door is open. A tool is only used with the door open.
-- **The clock** starts with the power. After that the kitchen only stops it while dinner is on the
-  table, and not for the door or a rest. The food gets its turn to creep, cool and slump every half
-  second. (The page pauses the whole kitchen while its tab is hidden, its GPU is away or the guide
+- **The clock** starts with the power. After that it runs through rests and with the door open, and
+  stops while dinner is on the table. The food gets its turn to creep, cool and slump every half
+  second. (The page also pauses everything while its tab is hidden, its GPU is away or the guide
   is open.)
 - **The food.** Every morsel is always in exactly one place on the plate, and moving food changes no
-  heat. A dinner that's frozen all through never slumps. Any two stacks can trade food, however full.
-- **The tool** is held down exactly while some finger, button or key has a press on the picture, and
-  lifting one never ends another's press.
+  heat. A dinner that's frozen all through never slumps. Any two stacks can swap a morsel, as Stir
+  needs, however full they are.
+- **The tool** is held down exactly while the page has a record of some press on the picture, and
+  lifting one finger, button or key never ends another's press. Recording each press is only tested.
 - **Creep.** When two morsels trade heat, one gains what the other loses, and it never runs from the
-  colder to the hotter. It does cross any gap of 0.3 °C or more, and never overshoots that gap.
-- **The waves.** A thawed morsel's thirst for power is at least five times that of one below
-  freezing, each morsel weakens a beam that passes through it, and the power is divided in
-  proportion to the morsels' appetites.
+  colder to the hotter. If they're 0.3 °C or more apart some does cross, but never so much that the
+  colder becomes the hotter.
+- **The waves.** A thawed morsel has at least five times the thirst for power of one below freezing,
+  and any morsel weakens a beam that passes through it. Power is shared out in proportion to each
+  morsel's appetite. Working that out from its thirst, its shielding and the pattern is only tested,
+  and so it's only tested that thawed spots run away and that outer food shields inner food.
 - **What the maps point out.** A stack counts as dried exactly when all its morsels are at 70 °C or
-  more and at least half have dried out. The bite that's picked for the ring is a coldest one, in
-  the tallest stack that has any, and then the nearest to the center. Drawing them is only tested,
-  and so is measuring that distance.
+  more and at least half have dried out. The bite that's picked for the ring is a coldest one. A tie
+  goes to the least thawed, then to the tallest stack, and then to the nearest to the center.
+  Measuring the thaw and that distance is only tested.
 
 **The proofs stop here, and these are only tested:**
 
-- Which morsels trade heat, how fast, and which ones slump. That each appetite is made of thirst,
-  shielding and the pattern. These are compared with plain models, on generated heaps.
+- Which morsels trade heat, how fast, and which ones slump, and each morsel's appetite for power.
+  These are compared with plain models, on generated heaps.
 - That the food absorbs any power at all, and that each morsel gets its own share, for the place
   that the plate has turned it to.
 - That a dinner that's never covered turns out as it did before there was a lid, to the millijoule,
