@@ -4,6 +4,7 @@ import ./helpers {
   colors_around, cutaway_color, frost_around, is_dried_brown, is_hot_gold, is_ice_blue, look,
   open_kitchen, open_page, oven_color, oven_pixel, point_in_oven, table_color,
 }
+import ./maps
 
 with test_tabs
 
@@ -975,9 +976,9 @@ fn serve_again(tab: BrowserTab, power: Str, after: Duration) {
 fn stew_in_menu(tab: BrowserTab) -> Text { tab.texts(css(".menu button"))[2] }
 
 // Software GPUs that draw at the same time slow each other tenfold, and tests run side by side. So
-// all the checks that draw are in this one test. The last one leaves a star in the menu.
+// all the checks that draw are in this one test.
 test "each thing that the viewer watches is drawn" {
-  set_time_limit(80m)
+  set_time_limit(100m)
   in_new_kitchen(check_oven)
   in_new_kitchen(check_frost)
   in_new_kitchen(check_digging)
@@ -996,11 +997,17 @@ test "each thing that the viewer watches is drawn" {
   in_new_kitchen(check_holes_are_kept)
   in_new_kitchen(check_again_from_table)
   in_new_kitchen(check_overcooking)
+  in_new_kitchen(maps.check_stirred_lasagne)
+  in_new_kitchen(maps.check_stirred_stew)
+  in_new_kitchen(maps.check_last_degree)
 }
 
 fn in_new_kitchen(check: fn(BrowserTab)) {
   tab = open_kitchen()
   check(tab)
+
+  // A star would change its dish's label in the next kitchen.
+  for key in tab.stored_keys(:local) { tab.store(:local, key, none) }
   tab.close()
 }
 

@@ -1,0 +1,177 @@
+// Checks that read the heat map, the served plate and both cuts back from the drawn picture. Each
+// dinner is cooked on the page and in a kitchen of the test's own, which knows every morsel.
+import shading { Vec2, vec2 }
+import test_tabs { BrowserTab, TestColor, css, role, wait }
+import ./helpers { cutaway_color, oven_color, table_color }
+import ./page/readout { clock, degrees }
+import ./rules/dishes { Dish }
+import ./rules/heaps
+import ./rules/kitchen { Hand, Kitchen, Order }
+import ./rules/morsel { Morsel }
+import ./rules/survey
+
+// The colors in the key. `neither` is any that isn't there.
+type Key = ice | warming | ready | dried | neither
+
+// The maps shade their colors a little, so this goes mostly by the hue.
+fn key_of(color: TestColor) -> Key {
+  TestColor { r, g, b, .. } = color
+  if b > 170 and b > r + 10 and g * 2 > b { return :ice }
+  if max(r, b) > 90 and b >= g and g * 5 < max(r, b) * 2 { return :warming }
+  if r > 170 and r > g > b and g * 2 > r { return :ready }
+  if 90 < r < 145 and r > g > b and g * 2 > r { :dried } else { :neither }
+}
+
+type Twins { tab: BrowserTab, kitchen: Kitchen, is_hurrying: Bool = false }
+
+fn Twins.new(tab: BrowserTab, dish: Dish) -> Twins {
+  for button in [dish.title, "Heat map"] { tab.click(button) }
+  Twins { tab, kitchen: Kitchen(dish) }
+}
+
+fn Twins.order(edit self, key: Str, order: Order) {
+  @tab.press(key)
+  @kitchen.obey(order)
+}
+
+// The page has ten frames a second, and each is six steps unless it's hurrying.
+fn Twins.run(edit self, frames: Int, hand: Hand? = none) {
+  wait(100ms * frames)
+  for _ in 0..frames {
+    steps = if @is_hurrying and not @kitchen.oven.is_door_open { 18 } else { 6 }
+    for _ in 0..steps { @kitchen.step(hand) }
+  }
+}
+
+fn Twins.heat_until(edit self, minutes: Int, seconds: Int) {
+  @order("4", :set_power(:full))
+  for is_hurrying in [true, false] {
+    @tab.press("h")
+    @is_hurrying = is_hurrying
+    @run(((minutes * 60 + seconds) * 10 - @kitchen.oven.steps) / (if is_hurrying { 18 } else { 6 }))
+  }
+}
+
+// The keyboard finds an exact place, and leaves no tool over the plate once it has gone.
+fn Twins.hold(edit self, frames: Int, across: Int = 0, down: Int = 0) {
+  @tab.focus(css("#oven"))
+  for _ in 0..across.abs() {
+    @tab.press(if across < 0 { "left" } else { "right" })
+  }
+
+  for _ in 0..down.abs() {
+    @tab.press(if down < 0 { "up" } else { "down" })
+  }
+
+  @tab.key_down("space")
+  @run(frames, hand: Hand { at: vec2(F32(across), F32(down)), is_pressed: true })
+  @tab.key_up("space")
+  @tab.focus("Hurry")
+}
+
+// The display shows that the two dinners are still the same.
+fn Twins.look(edit self) {
+  @tab.set_gpu_drawing(true)
+  @run(1)
+  @tab.set_gpu_drawing(false)
+  expect @tab.texts(role(:timer)) == [clock(@kitchen.oven.seconds())]
+  expect @tab.texts(css(".display dd"))[0] == degrees(@kitchen.oven.meal.lowest_temperature())
+}
+
+// The cut takes a few seconds to reach the coldest bite.
+fn Twins.serve(edit self) {
+  @order("s", :serve)
+  @run(30)
+  @look()
+}
+
+fn Twins.put_back(edit self) {
+  @tab.click("Put it back")
+  @kitchen.obey(:put_back)
+}
+
+// A morsel, with the place in the oven and the height of its middle.
+data Placed { morsel: Morsel, x: F64, y: F64, height: F64 }
+
+fn Twins.morsels(self) -> List<Placed> {
+  var all = List<Placed>()
+  for id, position in heaps.positions(@kitchen.oven.pile) {
+    at = position.place.rotate(@kitchen.oven.turn())
+    all.push(Placed {
+      morsel: @kitchen.oven.meal.morsels[id],
+      x: F64(at.x),
+      y: F64(at.y),
+      height: F64(position.layer) + 0.5,
+    })
+  }
+
+  all
+}
+
+fn Twins.coldest(self) -> Placed {
+  @morsels()[survey.coldest_bite(@kitchen.oven.meal, @kitchen.oven.pile).id]
+}
+
+// The tipped plate is drawn 0.62 as deep as it's wide, and each layer on it 0.9 high.
+fn Twins.color_on_table(self, x: F64, y: F64, height: F64) -> TestColor {
+  table_color(@tab, x, y * 0.62 - height * 0.9)
+}
+
+// The colors of the coldest bite, in the middle of the table's ring and in the cutaway.
+fn Twins.keys_of_coldest(self) -> List<Key> {
+  bite = @coldest()
+  [@color_on_table(bite.x, bite.y, bite.height), cutaway_color(@tab, bite.x, bite.height)].map(
+    key_of
+  )
+}
+
+fn stirred(tab: BrowserTab, dish: Dish, minutes: Int) -> Twins {
+  var twins = Twins(tab, dish)
+  twins.order("e", :pick(:stir))
+  twins.heat_until(minutes, 0)
+  twins.hold(20)
+  twins
+}
+
+// A lasagne that's stirred and served shows its cold bite, and so does the heat map.
+pub fn check_stirred_lasagne(tab: BrowserTab) {
+  var twins = stirred(tab, :lasagne, 8)
+  twins.serve()
+  expect tab.texts(css(".headline h2")) == ["Not hot enough"]
+  expect 400 <= twins.coldest().morsel.temperature() <= 550
+  expect twins.keys_of_coldest() == [:warming, :warming]
+
+  twins.put_back()
+  twins.order("4", :set_power(:full))
+  twins.run(4)
+  twins.look()
+  bite = twins.coldest()
+  expect bite.morsel.temperature() < 700 and key_of(oven_color(tab, bite.x, bite.y)) == :warming
+}
+
+// A stew that's stirred and served shows the last of its ice.
+pub fn check_stirred_stew(tab: BrowserTab) {
+  var twins = stirred(tab, :stew, 7)
+  twins.serve()
+  expect tab.texts(css(".headline h2")) == ["Frozen in the middle"]
+  expect twins.morsels().count(it => it.morsel.has_ice()) < 10
+  expect twins.keys_of_coldest() == [:ice, :ice]
+}
+
+// A lasagne shows its last cold bite at 69°, and nothing cold as soon as it's ready.
+pub fn check_last_degree(tab: BrowserTab) {
+  var twins = Twins(tab, :lasagne)
+  twins.hold(50)
+  twins.heat_until(7, 45)
+  while twins.kitchen.oven.meal.lowest_temperature() < 690 { twins.run(1) }
+  twins.serve()
+  expect tab.texts(css(".display dd"))[0] == "69°"
+  expect twins.morsels().count(it => it.morsel.temperature() < 700) <= 2
+  expect twins.keys_of_coldest() == [:warming, :warming]
+
+  twins.put_back()
+  twins.order("4", :set_power(:full))
+  while not twins.kitchen.oven.meal.is_ready() { twins.run(1) }
+  twins.serve()
+  expect twins.keys_of_coldest() == [:ready, :ready]
+}
