@@ -1000,6 +1000,7 @@ test "each thing that the viewer watches is drawn" {
   in_new_kitchen(maps.check_stirred_lasagne)
   in_new_kitchen(maps.check_stirred_stew)
   in_new_kitchen(maps.check_last_degree)
+  in_new_kitchen(maps.check_every_color)
 }
 
 fn in_new_kitchen(check: fn(BrowserTab)) {

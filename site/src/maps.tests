@@ -1,5 +1,6 @@
 // Checks that read the heat map, the served plate and both cuts back from the drawn picture. Each
 // dinner is cooked on the page and in a kitchen of the test's own, which knows every morsel.
+import random
 import shading { Vec2, vec2 }
 import test_tabs { BrowserTab, TestColor, css, role, wait }
 import ./helpers { cutaway_color, oven_color, table_color }
@@ -8,7 +9,10 @@ import ./rules/dishes { Dish }
 import ./rules/heaps
 import ./rules/kitchen { Hand, Kitchen, Order }
 import ./rules/morsel { Morsel }
+import ./rules/plate
 import ./rules/survey
+import ./rules/tools { Tool }
+import ./rules/verdict
 
 // The colors in the key. `neither` is any that isn't there.
 type Key = ice | warming | ready | dried | neither
@@ -125,6 +129,86 @@ fn Twins.keys_of_coldest(self) -> List<Key> {
   )
 }
 
+fn cold_key_of(morsel: Morsel) -> Key? {
+  if morsel.has_ice() { return :ice }
+  if morsel.temperature() < 700 { :warming } else { none }
+}
+
+// A stack's place in the oven, and the color that README.md promises for it.
+data Promise { x: F64, y: F64, color: Key }
+
+fn Twins.promises(self) -> List<Promise> {
+  var promises = List<Promise>()
+  for spot in plate.spots {
+    stack = @kitchen.oven.pile.stacks[spot].map(id => @kitchen.oven.meal.morsels[id])
+    if stack.is_empty() { continue }
+    is_dried = stack.count(verdict.is_dried) * 2 >= stack.size
+    color = stack.filter_map(cold_key_of).min_by(it => Int(it))
+      else (if is_dried { Key.dried } else { Key.ready })
+    at = plate.place_of(spot).rotate(@kitchen.oven.turn())
+    promises.push(Promise { x: F64(at.x), y: F64(at.y), color })
+  }
+
+  promises
+}
+
+// The ring is drawn over whatever is about a morsel's width from its middle.
+fn is_under_ring(across: F64, down: F64) -> Bool {
+  0.6 < (across * across + down * down).sqrt() < 1.45
+}
+
+// Dinner has to be resting in the oven. A stack whose color is just changing is left to catch up.
+fn Twins.check_heat_map(edit self) {
+  before = @promises()
+  @run(4)
+  @look()
+  ring = @coldest()
+  settled = @promises().filter(it => before.has(it))
+  expect settled.size * 2 > before.size
+  expect settled.filter(
+    it => not is_under_ring(it.x - ring.x, it.y - ring.y)
+      and key_of(oven_color(@tab, it.x, it.y)) != it.color
+  ) == []
+}
+
+// Checks each stack that's in front of the cut at `y`, and each morsel that it goes through.
+fn Twins.check_table(self, y: F64) {
+  ring = @coldest()
+  is_ringed = (ring.y - y).abs() < 1.0
+  ring_y = ring.y * 0.62 - ring.height * 0.9
+  expect @promises().filter(
+    it => it.y > y + 0.3
+      and not (is_ringed and is_under_ring(it.x - ring.x, it.y * 0.62 - ring_y))
+      and key_of(@color_on_table(it.x, it.y, 0.0)) != it.color
+  ) == []
+
+  // A ready morsel that's only grazed may give way to a cold one.
+  cut = @morsels()
+    .filter(it => (it.y - y).abs() < (if it.morsel.temperature() < 700 { 0.45 } else { 0.2 }))
+  expect cut.filter(it => not it.is_shown_by(cutaway_color(@tab, it.x, it.height))) == []
+  expect cut.filter(
+    it => not (is_ringed and is_under_ring(it.x - ring.x, y * 0.62 - it.height * 0.9 - ring_y))
+      and not it.is_shown_by(@color_on_table(it.x, y, it.height))
+  ) == []
+}
+
+// In a cut, food that's ready may be charred to any brown.
+fn Placed.is_shown_by(self, color: TestColor) -> Bool {
+  if cold_key_of(@morsel) is some(cold) { return key_of(color) == cold }
+  key_of(color) is not :ice | :warming and color.r > color.b
+}
+
+// Dinner has to be on the table. This checks the cut through the coldest bite, and then one that
+// the pointer makes at the back of the plate, which leaves most of the stacks in front of it.
+fn Twins.check_cuts(edit self) {
+  @check_table(@coldest().y)
+  (box, y) = (@tab.bounding_box(css("#oven")), -5.6)
+  @tab.point_at(css("#oven"), box.width / 2.0, box.height * (0.5 + (y * 0.62 + 4.0) / 37.0))
+  @run(10)
+  @look()
+  @check_table(y)
+}
+
 fn stirred(tab: BrowserTab, dish: Dish, minutes: Int) -> Twins {
   var twins = Twins(tab, dish)
   twins.order("e", :pick(:stir))
@@ -140,6 +224,7 @@ pub fn check_stirred_lasagne(tab: BrowserTab) {
   expect tab.texts(css(".headline h2")) == ["Not hot enough"]
   expect 400 <= twins.coldest().morsel.temperature() <= 550
   expect twins.keys_of_coldest() == [:warming, :warming]
+  twins.check_table(twins.coldest().y)
 
   twins.put_back()
   twins.order("4", :set_power(:full))
@@ -156,6 +241,7 @@ pub fn check_stirred_stew(tab: BrowserTab) {
   expect tab.texts(css(".headline h2")) == ["Frozen in the middle"]
   expect twins.morsels().count(it => it.morsel.has_ice()) < 10
   expect twins.keys_of_coldest() == [:ice, :ice]
+  twins.check_table(twins.coldest().y)
 }
 
 // A lasagne shows its last cold bite at 69°, and nothing cold as soon as it's ready.
@@ -174,4 +260,24 @@ pub fn check_last_degree(tab: BrowserTab) {
   while not twins.kitchen.oven.meal.is_ready() { twins.run(1) }
   twins.serve()
   expect twins.keys_of_coldest() == [:ready, :ready]
+  twins.check_cuts()
+}
+
+// Every stack, and every morsel that's cut, has its own color. The tools leave spikes, holes and
+// lone morsels, and mix ice with food that has dried out.
+pub fn check_every_color(tab: BrowserTab) {
+  var twins = Twins(tab, :sausages), rng = random.new(1)
+  twins.heat_until(5, 0)
+  twins.order("1", :set_power(:rest))
+  for (key, tool) in [("q", Tool.spread), ("r", :heap), ("w", :dig), ("e", :stir)] {
+    twins.order(key, :pick(tool))
+    for _ in 0..2 {
+      twins.hold(4, across: rng.below(17) - 8, down: rng.below(17) - 8)
+    }
+  }
+
+  twins.check_heat_map()
+  twins.serve()
+  expect Set.of(twins.promises().map(it => it.color)).size == 4
+  twins.check_cuts()
 }
