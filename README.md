@@ -39,6 +39,8 @@ Besides the brief's rules, these must always hold:
 - After Same again, every morsel lies exactly where it lay when the clock started, at −18 °C and
   with all its water. Cooked the same way with no more strokes, it turns out exactly as it did the
   first time.
+- If dinner isn't ready, the maps show its coldest bite as cold. If it's ready, they show nothing
+  cold.
 
 Heat is kept in whole millijoules, so the ledger is exact.
 
@@ -63,6 +65,12 @@ or more, and no more than 10% would be dried out with all the held water back.
 freezer, laid out as it was when the clock started. Later strokes aren't kept, but any that are made
 before the clock starts again are. The rest is as for any fresh dish. The button and G switch Auto
 cook off. Until the clock has started the button is disabled, and G does nothing else.
+
+**The maps.** From above, in the heat map and on the served plate, the middle of a stack has the
+color for Dried when all its morsels are at 70 °C or more and at least half have dried out. Any other
+has its coldest morsel's color, since the cold matters more. In both cuts, a morsel under 70 °C
+that's cut through has its own color at its middle, even if it's dried. That's Ice while it has any
+ice, and otherwise "0° to 70°". Colors blend between morsels, and take a moment to catch up.
 
 **These are proved.** The proofs are about the game's rules and figures. How the page hears a press,
 rounds and prints a figure, draws the food and stores the stars is only tested.
@@ -127,10 +135,11 @@ rounds and prints a figure, draws the food and stores the stars is only tested.
   and any morsel weakens a beam that passes through it. Power is shared out in proportion to each
   morsel's appetite. Working that out from its thirst, its shielding and the pattern is only tested,
   and so it's only tested that thawed spots run away and that outer food shields inner food.
-- **What the maps point out.** A stack counts as dried exactly when all its morsels are at 70 °C or
-  more and at least half have dried out. The bite that's picked for the ring is a coldest one. A tie
+- **What the maps point out.** A morsel or a stack counts as Ice exactly when it has any ice, and as
+  ready exactly when all of it is at 70 °C or more. A stack counts as dried exactly when, as well, at
+  least half its morsels have dried out. The bite that's picked for the ring is a coldest one. A tie
   goes to the least thawed, then to the tallest stack, and then to the nearest to the center.
-  Measuring the thaw and that distance is only tested.
+  Measuring the thaw and that distance is only tested, and so is drawing each in its color.
 
 **The proofs stop here, and these are only tested:**
 
@@ -161,6 +170,8 @@ rounds and prints a figure, draws the food and stores the stars is only tested.
   heat map, dried food, ring, lid, mist, served dinner and the holes that Same again keeps. Others
   check on the CPU that the picture follows each morsel, what the heat map's colors mean, each tool's
   shape, where there are bubbles, sparkles and drops, and when the lid vents and puffs.
+- That the maps show the cold. Pixels are read at the middles of stacks and of cut morsels, for four
+  dinners, and any cut through a generated heap is worked out on the CPU.
 
 It isn't proved that the game never panics. Some indexes and sums are checked as it runs, and tests
 play both the kitchen and the page at random. No test listens to the bell's sound. The pictures were
@@ -192,9 +203,8 @@ The brief leaves these open.
   short and trying again should be quick. A tool that's still held down goes on in the new dinner.
 - The kitchen waits while "How it works" is open, and then goes on without catching up. Opening it
   doesn't take over from the cook. The shortcuts do nothing meanwhile, so the settings can't change.
-- From above, in the heat map and on the served plate, a stack has the color for Dried when all its
-  morsels are at 70 °C or more and at least half have dried out. Any other has its coldest morsel's
-  color, since the cold matters more.
+- A cut goes through a morsel if it's within half a morsel's width of its middle. The waves, the
+  cut's dashes and steam pass behind the maps' colors. Only the ring and the tool are drawn over them.
 - The ring goes to the coldest bite, and so does the cut unless the pointer is over the plate. Of
   two that are melting, the one with more of its ice left is the colder. A tie goes to the tallest
   stack, and then to the one nearest the plate's center.

@@ -9,8 +9,9 @@ import ../rules/survey
 import ./thermal
 
 // `at` is its place on the plate, and `level` is its height in morsels. `on_top`, `ice` and `burn`
-// run from 0 to 1. `warmth` is on thermal.stet's scale, and `least_warmth` is its stack's lowest.
-// `stack_dried` goes from 0 to 1 when its stack is to be shown as dried.
+// run from 0 to 1. `warmth` and `band` are on thermal.stet's scales, and `least_warmth` and
+// `least_band` are its stack's lowest. `stack_dried` goes from 0 to 1 when its stack is to be shown
+// as dried.
 pub data Crumb {
   id: u32,
   food: Food,
@@ -23,7 +24,9 @@ pub data Crumb {
   ice: F32 = 1,
   burn: F32 = 0,
   warmth: F32 = 0,
+  band: F32 = 0,
   least_warmth: F32 = 0,
+  least_band: F32 = 0,
   stack_dried: F32 = 0,
 }
 
@@ -60,6 +63,7 @@ pub fn follow(edit crumbs: List<Crumb>, oven: Oven, ease: F32) {
   for spot in plate.spots {
     (stack, place) = (oven.pile.stacks[spot], plate.place_of(spot))
     is_dried = survey.is_dried_stack(oven.meal, stack)
+    least_band = F32(Int(survey.band_of_stack(oven.meal, stack)))
     var least: F32 = 100
     for layer, id in stack {
       edit crumb = crumbs[id]
@@ -67,6 +71,7 @@ pub fn follow(edit crumbs: List<Crumb>, oven: Oven, ease: F32) {
       crumb.level = mix(crumb.level, F32(layer) + 0.5, ease)
       crumb.on_top = mix(crumb.on_top, if layer == stack.size - 1 { 1 } else { 0 }, ease)
       crumb.stack_dried = mix(crumb.stack_dried, if is_dried { 1 } else { 0 }, ease)
+      crumb.least_band = mix(crumb.least_band, least_band, ease)
       crumb.take_heat_of(oven.meal.morsels[id], ease)
       least = min(least, crumb.warmth)
     }
@@ -79,5 +84,6 @@ fn Crumb.take_heat_of(edit self, morsel: Morsel, ease: F32) {
   @celsius = mix(@celsius, F32(morsel.temperature()) / 10, ease)
   @ice = mix(@ice, 1 - F32(morsel.thaw()) / 100, ease)
   @warmth = mix(@warmth, thermal.warmth_of(morsel), ease)
+  @band = mix(@band, F32(Int(survey.band_of(morsel))), ease)
   @burn = saturate(F32(morsel.steamed) / F32(morsel.food.drying_heat()) * 2)
 }

@@ -2,49 +2,79 @@
 // is x across the oven, and then the height in morsels.
 import gpu
 import graphics { Fragment, Frame, RenderPass, Texture }
-import shading {
-  Camera2d, Quad, Rgb, Rgba, Vec2, exp, fract, gray, rgb, rgba, smoothstep, srgb, vec2,
-}
+import shading { Camera2d, Quad, Rgb, Rgba, Vec2, fract, gray, rgb, smoothstep, srgb, vec2 }
 import ./crockery
 import ./crumbs { Crumb }
 import ./dinner
 import ./paint { inside, line }
 import ./stage { Stage }
 import ./surface { Surface }
-import ./thermal
+import ./thermal { Heat }
 
 const area = Camera2d { top_left: vec2(-20, -1), size: vec2(40, 12) }
 
-// `y` is where it crosses the oven. `heat` holds weighted sums of warmth and burn, and the weight.
-pub data Slice { y: F32, heat: Texture }
+// `y` is where it crosses the oven. `heat` holds the sums of the morsels' blots, and `tops` is one
+// row, with the heights of the stacks that it goes through.
+pub data Slice { y: F32, heat: Texture, tops: Texture }
 
 pub fn Slice.of(edit frame: Frame, crumbs: [Crumb], turn: Vec2, y: F32) -> Slice {
-  near = crumbs.filter(crumb => (crumb.at.rotate(turn).y - y).abs() < surface.blot_radius)
+  near = gpu.Buffer.of(specks_near(crumbs, turn, y))
   heat = frame.render_to_texture(320, 96, shading.transparent, (edit pass) => {
     pass.camera = area
     pass.draw_quads(
-      gpu.Buffer.of(near),
+      near,
       :sum,
-      crumb => Quad.square(vec2(crumb.at.rotate(turn).x, crumb.level), surface.blot_radius),
-      (pixel, crumb) => {
-        offset = shading.vec3(pixel.position_2d().x, y, pixel.position_2d().y)
-          - shading.Vec3.of(crumb.at.rotate(turn), crumb.level)
-        rgba(crumb.warmth, crumb.burn, 0, 1) * (exp(offset.length_squared() * -2) * 20)
-      },
+      speck => Quad.square(speck.at, surface.blot_radius),
+      (pixel, speck) => speck.blot_at(pixel.position_2d()),
     )
   })
 
-  Slice { y, heat }
+  tops = frame.render_to_texture(320, 1, gray(-1).opaque(), (edit pass) => {
+    pass.camera = area
+    pass.draw_quads(
+      near,
+      :max,
+      speck => Quad.rectangle(speck.at, vec2(3, area.size.y * 2), 0),
+      (pixel, speck) => gray(speck.top_at(pixel.position_2d().x)).opaque(),
+    )
+  })
+
+  Slice { y, heat, tops }
 }
 
-// The color of the cut face, which is charred where the food has dried out.
+// A crumb as the slice sees it. `at` is its place on the slice, which misses it by `miss`.
+data Speck { at: Vec2, miss: F32, heat: Heat }
+
+// A cold morsel that the slice goes through at all counts as cut through its middle, so that it
+// can't be lost among its neighbors.
+fn specks_near(crumbs: [Crumb], turn: Vec2, y: F32) -> List<Speck> {
+  var specks = List<Speck>()
+  for crumb in crumbs {
+    at = crumb.at.rotate(turn)
+    distance = (at.y - y).abs()
+    if distance >= surface.blot_radius { continue }
+    heat = Heat { warmth: crumb.warmth, band: crumb.band, dryness: crumb.burn }
+    miss = if distance <= 0.5 { distance * heat.readiness() } else { distance }
+    specks.push(Speck { at: vec2(at.x, crumb.level), miss, heat })
+  }
+
+  specks
+}
+
+fn Speck.blot_at(self, at: Vec2) -> Rgba { @heat.blot((at - @at).length_squared() + @miss * @miss) }
+
+// The outline of a stack that ends with this morsel. It's flat on top, and then falls steeply.
+fn Speck.top_at(self, x: F32) -> F32 {
+  @at.y + 0.5 - (vec2(x - @at.x, @miss * 2).length_squared() * 1.4).powi(3)
+}
+
+// The color of the cut face, which is charred where food that's ready has dried out.
 pub inline fn Slice.face_at(self, pixel: Fragment, at: Vec2) -> Rgb {
-  sums = @heat.sample((at - area.top_left) / area.size)
-  heat = sums / max(sums.a, 0.0001)
+  heat = Heat.of_blots(@heat.sample((at - area.top_left) / area.size))
   grain = paint.lumps(at * 2.5)
-  char = smoothstep(0.08, 0.45, heat.g * (0.5 + grain))
-  crust = srgb(0x8a4a1e).mix(srgb(0x24120c), smoothstep(0.3, 1.3, heat.g * (0.4 + grain)))
-  color = thermal.map_color(pixel, heat.r) + gray(facets_at(at) * smoothstep(0, -4, heat.r))
+  char = smoothstep(0.08, 0.45, heat.dryness * (0.5 + grain)) * heat.readiness()
+  crust = srgb(0x8a4a1e).mix(srgb(0x24120c), smoothstep(0.3, 1.3, heat.dryness * (0.4 + grain)))
+  color = thermal.map_color(pixel, heat) + gray(facets_at(at) * smoothstep(0, -4, heat.warmth))
   color.mix(crust, char)
 }
 
@@ -60,10 +90,12 @@ fn facets_at(at: Vec2) -> F32 {
 }
 
 // The height of the cut face. Averaging a few samples hides the rounding in the map of heights.
+// That map is smoothed, so it would cut the top off a stack that's taller than its neighbors.
 pub fn Slice.top_at(self, food: Surface, x: F32) -> F32 {
   var sum: F32 = 0
   for k in -2..=2 { sum += food.height_at(vec2(x + F32(k) * 0.11, @y)) }
-  sum / 5 - dinner.thinnest
+  stack = @tops.sample(vec2((x - area.top_left.x) / area.size.x, 0.5)).r
+  max(sum / 5 - dinner.thinnest, stack)
 }
 
 // A layer of morsels is drawn this tall.
@@ -73,9 +105,8 @@ pub const layer_height: F32 = 0.8
 pub fn Slice.draw(self, edit pass: RenderPass, food: Surface, blur: F32) {
   pass.fill(pixel => {
     at = pixel.position_2d() / vec2(1, -layer_height)
-    steepness = food.slope_at(vec2(at.x, @y)).x.abs()
     above = at.y - @top_at(food, at.x)
-    coverage = inside(above, blur * (1 + steepness)) * inside(-at.y, blur)
+    coverage = inside(above, pixel.width_of(_ => above) * 0.6) * inside(-at.y, blur)
     backdrop(at, blur).mix(@face_at(pixel, at), coverage)
   })
 }

@@ -59,23 +59,36 @@ fn cloth_at(place: Vec2, blur: F32) -> Rgb {
   dye * rgb(1, 0.84, 0.68) * (candlelight * (0.8 + threads * 0.2))
 }
 
-// `top_view` is a picture of the food from above, which covers the same area as the surface's maps.
-pub data Serving { tilt: Tilt, food: Surface, slice: Slice, top_view: Texture }
+// `top_view` is a picture of the food from above, and `stacks` is a map of its heat. Both cover the
+// same area as the surface's maps.
+pub data Serving { tilt: Tilt, food: Surface, stacks: Texture, slice: Slice, top_view: Texture }
 
-pub inline fn Serving.color_at(self, pixel: Fragment, stage: Stage) -> Rgba {
+// The place on the cut's plane that's drawn at `at`. Its height is negative in front of the cut.
+fn Serving.on_face(self, at: Vec2) -> Vec2 {
+  vec2(at.x, (@slice.y * @tilt.squash() - at.y) / @tilt.lift())
+}
+
+// The food that's behind the cut.
+pub fn Serving.remains_at(self, at: Vec2) -> Rgba {
+  height = @on_face(at).y
+  if height < 0 { shading.transparent } else { @crust_at(at, from_height: height) }
+}
+
+// The cut face, and the map that's left on the plate in front of it.
+pub inline fn Serving.maps_at(self, pixel: Fragment, stage: Stage) -> Rgba {
   at = pixel.position_2d()
-  ground = @tilt.unproject(at, 0)
-  on_face = vec2(at.x, (@slice.y * @tilt.squash() - at.y) / @tilt.lift())
-  footprint = thermal.overhead(pixel, ground, @food, stage, relief: 0)
+  (ground, on_face) = (@tilt.unproject(at, 0), @on_face(at))
+  footprint = thermal.overhead(pixel, ground, @food, @stacks, stage, relief: 0)
   face = @slice.face_at(pixel, on_face)
   if on_face.y < 0 {
-    shade = 0.8 - smoothstep(2.5, 0, ground.y - @slice.y) * 0.45
+    // A deeper shadow would make Ready look like Dried.
+    shade = 0.9 - smoothstep(2.5, 0, ground.y - @slice.y) * 0.2
     return (footprint.rgb() * shade).opaque() * footprint.a
   }
 
   above = on_face.y - @slice.top_at(@food, at.x)
   rim = gray(smoothstep(-0.25, 0, above) * 0.25)
-  @crust_at(at, from_height: on_face.y).mix((face + rim).opaque(), inside(above, stage.blur * 1.5))
+  (face + rim).opaque() * inside(above, stage.blur * 1.5)
 }
 
 // The food is drawn as a stack of thin sheets, each a little further up the picture than the one

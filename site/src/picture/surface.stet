@@ -2,7 +2,7 @@
 // add up to smooth maps of the food's height, color and heat.
 import gpu
 import graphics { Frame, Texture }
-import shading { Camera2d, Quad, Rgb, Rgba, Vec2, exp, rgb, rgba, transparent, vec2 }
+import shading { Camera2d, Quad, Rgb, Rgba, Vec2, exp, rgba, transparent, vec2 }
 import ./crumbs { Crumb }
 
 // The maps cover this part of the oven.
@@ -21,10 +21,7 @@ fn sharp_blot(offset: Vec2) -> F32 { exp(offset.length_squared() * -3) * 20 }
 pub data Surface { shape: Texture, paint: Texture, heat: Texture }
 
 pub fn Surface.of(edit frame: Frame, crumbs: gpu.Buffer<Crumb>, turn: Vec2) -> Surface {
-  shape = add_up(edit frame, crumbs, turn, (it, offset) => {
-    soft = rgb(1, it.least_warmth * it.on_top, it.on_top) * soft_blot(offset)
-    soft.with_alpha(it.stack_dried * it.on_top * sharp_blot(offset))
-  })
+  shape = add_up(edit frame, crumbs, turn, (_, offset) => rgba(soft_blot(offset), 0, 0, 0))
 
   paint = add_up(edit frame, crumbs, turn, (it, offset) => {
     it.color.opaque() * (it.on_top * sharp_blot(offset))
@@ -38,7 +35,7 @@ pub fn Surface.of(edit frame: Frame, crumbs: gpu.Buffer<Crumb>, turn: Vec2) -> S
 }
 
 // A map of the sum of `value`, which is given each crumb and a pixel's offset from it.
-inline fn add_up(
+pub inline fn add_up(
   edit frame: Frame,
   crumbs: gpu.Buffer<Crumb>,
   turn: Vec2,
@@ -59,17 +56,6 @@ pub fn map_uv(at: Vec2) -> Vec2 { (at - area.top_left) / area.size }
 
 // The food's height at a place in the oven, in morsels.
 pub fn Surface.height_at(self, at: Vec2) -> F32 { @shape.sample(map_uv(at)).r }
-
-// The warmth of the coldest food under a place.
-pub fn Surface.coldest_at(self, at: Vec2) -> F32 {
-  sums = @shape.sample(map_uv(at))
-  sums.g / max(sums.b, 0.0001)
-}
-
-// How much of the food around a place is in dried stacks, from 0 to 1. The nearest counts most.
-pub fn Surface.dried_at(self, at: Vec2) -> F32 {
-  @shape.sample(map_uv(at)).a / max(@paint.sample(map_uv(at)).a, 0.0001)
-}
 
 pub fn Surface.slope_at(self, at: Vec2) -> Vec2 {
   (across, down) = (vec2(0.25, 0), vec2(0, 0.25))

@@ -1,7 +1,7 @@
 // The three pictures of a scene: in the oven, on the table, and sliced from the side.
 import browser
 import gpu
-import graphics { Frame, RenderPass }
+import graphics { Frame, RenderPass, Texture }
 import shading { Camera2d, Quad, Vec2, black, transparent, vec2 }
 import ./cavity
 import ./cutaway { Slice }
@@ -40,16 +40,25 @@ fn draw_oven(scene: Scene, take frame: Frame) {
   camera = oven_camera(pixels_of(frame))
   stage = scene.stage(camera.size.y / F32(frame.height))
   food = Surface.of(edit frame, gpu.Buffer.of(scene.crumbs), scene.turn)
-  slice_y = scene.slice_y
+  stacks = if scene.heat_map > 0.01 {
+    thermal.map_stacks(edit frame, scene.crumbs, scene.turn)
+  } else {
+    none
+  }
+
+  (slice_y, dimming) = (scene.slice_y, scene.heat_map * 0.8)
   frame.render_to_screen(black, (edit pass) => {
     pass.camera = camera
     pass.fill(pixel => cavity.color_at(pixel.position_2d(), camera.size / 2, stage))
     draw_food(edit pass, scene, food, stage)
     draw_lid(edit pass, scene, stage)
     draw_steam(edit pass, scene.wisps(scene.crumbs, stage), stage)
-    if scene.heat_map > 0.01 { draw_heat_map(edit pass, food, stage, scene.heat_map) }
+
+    // The oven is dimmed for the heat map, which goes over the waves and dashes to keep its colors.
+    if stacks is not none { pass.fill_with_alpha(:alpha, _ => black.with_alpha(dimming)) }
     pass.fill_with_alpha(:add, pixel => cavity.veil_at(pixel.position_2d(), stage))
     pass.fill_with_alpha(:alpha, pixel => cutaway.guide_at(pixel.position_2d(), slice_y, stage))
+    if stacks is some(map) { draw_heat_map(edit pass, food, map, stage, scene.heat_map) }
     if scene.heat_map > 0.5 { draw_marker(edit pass, scene.coldest_place().xy(), stage) }
     draw_utensil(edit pass, scene, stage)
   })
@@ -67,13 +76,15 @@ fn draw_table(scene: Scene, take frame: Frame, tilt: Tilt) {
     draw_food(edit pass, scene, food, stage)
   })
 
-  serving = Serving { tilt, food, slice, top_view }
+  stacks = thermal.map_stacks(edit frame, scene.crumbs, scene.turn)
+  serving = Serving { tilt, food, stacks, slice, top_view }
   wisps = scene.wisps(scene.crumbs.filter(it => it.at.rotate(scene.turn).y < slice.y), stage)
   frame.render_to_screen(black, (edit pass) => {
     pass.camera = camera
     pass.fill(pixel => dining.setting_at(pixel.position_2d(), tilt, stage))
-    pass.fill_with_alpha(:premultiplied, pixel => serving.color_at(pixel, stage))
+    pass.fill_with_alpha(:premultiplied, pixel => serving.remains_at(pixel.position_2d()))
     draw_steam(edit pass, wisps.map(it => Wisp { ..it, at: tilt.project(it.at, 6) }), stage)
+    pass.fill_with_alpha(:premultiplied, pixel => serving.maps_at(pixel, stage))
 
     // The coldest morsel is ringed whenever the slice passes through it.
     coldest = scene.coldest_place()
@@ -111,11 +122,16 @@ fn draw_lid(edit pass: RenderPass, scene: Scene, stage: Stage) {
   pass.fill_with_alpha(:premultiplied, pixel => dome.color_at(pixel.position_2d(), mist, stage))
 }
 
-// The rest of the oven is dimmed, so that the colors stand out.
-fn draw_heat_map(edit pass: RenderPass, food: Surface, stage: Stage, opacity: F32) {
+fn draw_heat_map(
+  edit pass: RenderPass,
+  food: Surface,
+  stacks: Texture,
+  stage: Stage,
+  opacity: F32,
+) {
   pass.fill_with_alpha(:premultiplied, pixel => {
-    map = thermal.overhead(pixel, pixel.position_2d(), food, stage, relief: 0.7)
-    black.with_alpha(0.8).mix(map.rgb().opaque(), map.a) * opacity
+    map = thermal.overhead(pixel, pixel.position_2d(), food, stacks, stage, relief: 0.7)
+    map.rgb().opaque() * (map.a * opacity)
   })
 }
 

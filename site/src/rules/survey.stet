@@ -1,8 +1,30 @@
 // What the maps point out about the food on the plate.
 import ./meal { Meal, MorselId }
+import ./morsel { Morsel }
 import ./pile { Pile }
 import ./plate { Spot }
 import ./verdict
+
+// Which of the key's colors a morsel has, from the coldest up. Dried food is a kind of ready.
+pub type Band = ice | warming | ready
+
+pub fn band_of(morsel: Morsel) -> Band {
+  claim (result == :ice) == (morsel.heat < 7200 + morsel.food.water * 668)
+  claim (result == :ready) == (morsel.temperature() >= 700)
+
+  if morsel.has_ice() { return :ice }
+  if morsel.temperature() < meal.hot_enough { :warming } else { :ready }
+}
+
+// From above, a stack is in its coldest morsel's band.
+pub fn band_of_stack(dinner: Meal, stack: [MorselId]) -> Band {
+  require every id in stack { id < dinner.morsels.size }
+  claim (result == :ice) == (any id in stack { dinner.morsels[id].has_ice() })
+  claim (result == :ready) == (every id in stack { dinner.morsels[id].temperature() >= 700 })
+
+  if stack.any(id => band_of(dinner.morsels[id]) == :ice) { return :ice }
+  if stack.any(id => band_of(dinner.morsels[id]) == :warming) { :warming } else { :ready }
+}
 
 // Whether a stack is shown as dried from above.
 pub fn is_dried_stack(dinner: Meal, stack: [MorselId]) -> Bool {
