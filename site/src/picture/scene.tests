@@ -88,6 +88,25 @@ test "the slice goes through the coldest bite on the turned plate, unless a hand
   }
 }
 
+// The mash is well off the center, so the plate carries it quickly.
+test "the slice keeps up with the coldest bite while the plate turns, even in a hurry" {
+  var kitchen = Kitchen(:sausages)
+  var scene = scene_of(kitchen)
+  kitchen.obey(:set_power(:defrost))
+  var frames_on_bite = 0, checked = 0
+  for _ in 0..400 {
+    bite = scene.coldest
+    for _ in 0..3 { kitchen.step(none) }
+    scene.follow(kitchen, false, 1.0 / 60)
+    frames_on_bite = if scene.coldest == bite { frames_on_bite + 1 } else { 0 }
+    if frames_on_bite < 40 { continue }
+    expect (scene.slice_y - scene.coldest_place().y).abs() < 0.25
+    checked += 1
+  }
+
+  expect checked > 40
+}
+
 test "a fresh dish is cut where it's thickest, even if the last dinner was the same dish" {
   for dish in Dish.all {
     var kitchen = Kitchen(dish)
