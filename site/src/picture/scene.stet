@@ -49,11 +49,11 @@ pub fn Scene.follow(edit self, kitchen: Kitchen, shows_heat: Bool, seconds: F32)
 
   ease = 1 - exp(seconds * -10)
   @time += seconds
-  @turn = oven.turn()
   crumbs.follow(edit @crumbs, oven, ease)
 
   // This goes by the morsels, since crumbs that are still catching up with them don't tie.
   @coldest = survey.coldest_bite(oven.meal, oven.pile).id
+  @follow_turn(kitchen)
   @lamp = fade(@lamp, oven.is_running(), ease)
   @waves = fade(@waves, oven.is_heating(), ease)
   @ripple = shading.modulo(@ripple + @waves * seconds * 4, tau)
@@ -62,6 +62,13 @@ pub fn Scene.follow(edit self, kitchen: Kitchen, shows_heat: Bool, seconds: F32)
   @utensil = kitchen.hand.map(hand => Utensil { tool: kitchen.tool, at: hand.at, pressed })
   @follow_lid(oven, seconds, ease)
   @follow_serving(kitchen, seconds)
+}
+
+// A slice that's on the coldest bite rides round with it, since easing alone would always trail it.
+fn Scene.follow_turn(edit self, kitchen: Kitchen) {
+  before = @place_to_slice(kitchen).y
+  @turn = kitchen.oven.turn()
+  @slice_y += @place_to_slice(kitchen).y - before
 }
 
 // The lid may have been lifted and put back since the last frame, so the puff goes by the steam.
