@@ -1,13 +1,20 @@
 // Ways for the page's tests to open it, point at it and read its pictures.
 import test_tabs { BrowserTab, TestColor, css, open_blank_tab, wait }
 
-// The GPU is drawn in software, so it draws only when a test is about to look.
-pub fn open_page() -> BrowserTab {
-  tab = open_blank_tab()
-  tab.add_gpu()
-  tab.resize(960, 600)
+// The GPU is drawn in software, so it draws only when a test is about to look. A page without one
+// is much quicker still, and is laid out the same, but its clock never runs.
+pub fn open_page(
+  width: Int = 960,
+  height: Int = 600,
+  has_touch: Bool = false,
+  has_gpu: Bool = true,
+) -> BrowserTab {
+  tab = open_blank_tab(browser: if has_touch { "phone" } else { "tab" })
+  if has_touch { tab.add_touch_screen() }
+  if has_gpu { tab.add_gpu() }
+  tab.resize(width, height)
   tab.set_frame_rate(10)
-  tab.set_gpu_drawing(false)
+  if has_gpu { tab.set_gpu_drawing(false) }
   tab.visit("/")
   tab
 }

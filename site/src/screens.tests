@@ -1,0 +1,53 @@
+// Tests of what's in view, and what stays where it is, on screens of many sizes.
+import test_tabs { BoundingBox, BrowserTab, becomes_true, css, wait }
+import ./helpers { open_page }
+
+with test_tabs
+
+fn top_of(tab: BrowserTab, target: Str) -> F64 { tab.bounding_box(target).y }
+
+// Scrolls the page until the top of the target is this far down the screen, or as near as it can.
+fn scroll_until(tab: BrowserTab, target: Str, top: F64) {
+  tab.scroll_by(css("main"), 0.0, (top_of(tab, target) - top).ceil())
+  wait(100ms)
+}
+
+// The finger lands on whatever is at this point of the screen.
+fn tap_at(tab: BrowserTab, x: F64, y: F64) {
+  tab.finger_down(css("main"), x, y - top_of(tab, css("main")))
+  tab.finger_up()
+}
+
+fn middle_of(box: BoundingBox) -> (F64, F64) { (box.x + box.width / 2.0, box.y + box.height / 2.0) }
+
+// The table's picture is at least 45 by 37, and the plate's front edge is 17.6 below its center.
+fn shows_result(tab: BrowserTab, height: Int) -> Bool {
+  (picture, verdict) = (tab.bounding_box(css("#oven")), tab.bounding_box(css(".headline")))
+  plate_bottom = middle_of(picture).1 + min(picture.width / 45.0, picture.height / 37.0) * 17.6
+  verdict.y >= 0.0 and max(plate_bottom, verdict.y + verdict.height) <= F64(height)
+}
+
+fn settings(tab: BrowserTab) -> List<Text> { tab.texts(css("[aria-pressed=true]")) }
+
+test "on a phone, a tap or two on Serve brings the result into view, and does nothing else" {
+  set_time_limit(8m)
+  for (width, height) in [(390, 844), (320, 800), (667, 375)] {
+    tab = open_page(width, height, has_touch: true, has_gpu: false)
+    for taps in [1, 2] {
+      for button in ["Lasagne", "Full"] { tab.tap(button) }
+      scroll_until(tab, "Serve", F64(height) - tab.bounding_box("Serve").height)
+      (x, y) = middle_of(tab.bounding_box("Serve"))
+      for _ in 0..taps {
+        tap_at(tab, x, y)
+        wait(200ms)
+      }
+
+      wait(1s - 200ms * taps)
+      expect tab.texts(css(".headline h2")) == ["Frozen in the middle"]
+      expect shows_result(tab, height)
+      expect settings(tab) == ["Lasagne", "Rest", "Dig", "Turntable"]
+    }
+
+    tab.close()
+  }
+}
