@@ -51,3 +51,66 @@ test "on a phone, a tap or two on Serve brings the result into view, and does no
     tab.close()
   }
 }
+
+test "wherever the page is scrolled to, serving shows the result, and moves it only if it must" {
+  set_time_limit(20m)
+  tab = open_page(has_touch: true, has_gpu: false)
+  tab.press("s")
+  wait(1s)
+  var moves = 0, stays = 0
+  for (width, height) in [(320, 568), (390, 844), (760, 900), (568, 320), (844, 390), (960, 600)] {
+    tab.resize(width, height)
+    for picture_top in [200.0, 0.0, -8.0, -20.0, -200.0, -2000.0] {
+      // The last dinner shows whether a result would be in view from here.
+      scroll_until(tab, css("#oven"), picture_top)
+      (was_shown, before) = (shows_result(tab, height), top_of(tab, css("main")))
+      tab.click("Put it back")
+      scroll_until(tab, css("main"), before)
+      expect top_of(tab, css("main")) == before
+
+      tab.press("s")
+      wait(1s)
+      expect shows_result(tab, height)
+      expect (top_of(tab, css("main")) == before) == was_shown
+      if was_shown { stays += 1 } else { moves += 1 }
+    }
+  }
+
+  expect moves > 10 and stays > 10
+}
+
+test "wherever Serve is on the screen, the second half of a slow double tap does nothing" {
+  set_time_limit(20m)
+  tab = open_page(390, 500, has_touch: true, has_gpu: false)
+  for top in [450.0, 400.0, 350.0, 300.0, 250.0, 200.0] {
+    for button in ["Stew", "Full"] { tab.tap(button) }
+    scroll_until(tab, "Serve", top)
+    (x, y) = middle_of(tab.bounding_box("Serve"))
+    tap_at(tab, x, y)
+    wait(400ms)
+    expect middle_of(tab.bounding_box("Serve")) == (x, y)
+    tap_at(tab, x, y)
+    wait(600ms)
+    expect shows_result(tab, 500) and settings(tab) == ["Stew", "Rest", "Dig", "Turntable"]
+  }
+}
+
+test "the page stays where it is for the cook's dinner, and for one that has left the table" {
+  set_time_limit(20m)
+  tab = open_page(390, 844, has_touch: true)
+  tab.press("h")
+  scroll_until(tab, css(".ledger"), 0.0)
+  before = top_of(tab, css("main"))
+  expect becomes_true(20s, () => tab.count(css(".headline")) == 1)
+  wait(1s)
+  expect top_of(tab, css("main")) == before and not shows_result(tab, 844)
+
+  // The first S finds the cook's dinner already served.
+  for key in ["s", "g", "4", "s", "g"] {
+    tab.press(key)
+    wait(200ms)
+  }
+
+  wait(1s)
+  expect top_of(tab, css("main")) == before
+}
