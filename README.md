@@ -72,6 +72,10 @@ has its coldest morsel's color, since the cold matters more. In both cuts, a mor
 that's cut through has its own color at its middle, even if it's dried. That's Ice while it has any
 ice, and otherwise "0° to 70°". Colors blend between morsels, and take a moment to catch up.
 
+**Serving,** by the button or S, scrolls the picture into view if the stars, the verdict or the plate
+is partly off the screen. It waits half a second first, so that a double tap does no more than a
+single one. The cook's serving never moves the page.
+
 **These are proved.** The proofs are about the game's rules and figures. How the page hears a press,
 rounds and prints a figure, draws the food and stores the stars is only tested.
 
@@ -164,6 +168,7 @@ rounds and prints a figure, draws the food and stores the stars is only tested.
   gives the advice to rest, and is clear of the plate on a phone that's held either way. That no
   button moves when the lid's gauge appears or the clock starts, and that the display's labels are
   apart and each on one line on a phone.
+- That serving brings the result into view, and moves the page only when it has to.
 - That the guide stops the clock, the plate, the cook, a held tool and the shortcuts, and that the
   cook serves the very same dinner however often it's read.
 - What's drawn. The tests read pixels of the plate, waves, frost, crust, peas, steam, spoon, cutaway,

@@ -51,7 +51,7 @@ button[aria-pressed="true"] { border-color: var(--heat); background: #43301f; co
 
 /* The oven's window. */
 .window { grid-area: window; position: relative; overflow: hidden; border-radius: 1rem; background: black; }
-.window canvas { position: absolute; inset: 0; width: 100%; height: 100%; touch-action: none; cursor: crosshair; }
+.window canvas { position: absolute; inset: 0; width: 100%; height: 100%; scroll-margin: 0.4rem; touch-action: none; cursor: crosshair; }
 .window canvas:focus-visible { border-radius: 1rem; outline: 2px solid var(--heat); outline-offset: -2px; }
 .notice { position: absolute; inset: 0; display: grid; place-content: center; }
 

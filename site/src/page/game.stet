@@ -11,6 +11,7 @@ import ./bell { Bell }
 import ./hands { Hands }
 import ./history { History, Sample }
 import ./readout { Readout }
+import ./scrolling
 import ./scores
 
 // The oven takes 60 steps in a second, so its clock runs six times as fast as a real one.
@@ -135,6 +136,7 @@ task play {
 
     for order in replace(edit @orders, []) {
       obey(edit kitchen, order)
+      follow_serving(kitchen)
       show(Readout.of(kitchen))
     }
 
@@ -170,6 +172,15 @@ fn obey(edit kitchen: Kitchen, order: Order) {
 
   stars = kitchen.obey_player(order)
   scores.record(kitchen.dish, stars)
+}
+
+// The player has just given an order, and `shown` is from before it. The cook moves no page.
+fn follow_serving(kitchen: Kitchen) {
+  if kitchen.verdict is none {
+    scrolling.show_result.stop()
+  } else if @shown.verdict is none {
+    scrolling.show_result()
+  }
 }
 
 fn show(readout: Readout) {

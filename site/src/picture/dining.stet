@@ -14,12 +14,22 @@ import ./thermal
 // Once the plate is fully tipped, distances from front to back are drawn this much shorter.
 const full_squash: F32 = 0.62
 
+// The underside of the plate shows this far below its rim.
+const crockery_depth: F32 = 0.7
+
 pub fn camera_for(pixels: Vec2) -> Camera2d {
   paint.camera_around(vec2(0, -4), vec2(45, 37), pixels)
 }
 
 // The place on the table that's under a place in the picture.
 pub fn place_under(at: Vec2) -> Vec2 { at / vec2(1, full_squash) }
+
+// How far down a picture of this many pixels the tipped plate reaches.
+pub fn plate_bottom(pixels: Vec2) -> F32 {
+  camera = camera_for(pixels)
+  edge = Tilt { tip: 1 }.project(vec2(0, crockery.radius), -crockery_depth)
+  (edge.y - camera.top_left.y) / camera.size.y * pixels.y
+}
 
 // `tip` runs from 0, for the view from above, to 1.
 pub data Tilt { tip: F32 }
@@ -42,7 +52,8 @@ fn Tilt.unproject(self, at: Vec2, height: F32) -> Vec2 {
 pub fn setting_at(at: Vec2, tilt: Tilt, stage: Stage) -> Rgb {
   place = tilt.unproject(at, 0)
   shadow = inside((tilt.unproject(at, -2) + vec2(0.8, 0)).length() - crockery.radius, 2)
-  underside = inside(tilt.unproject(at, -0.7).length() - crockery.radius + 0.1, stage.blur)
+  underside =
+    inside(tilt.unproject(at, -crockery_depth).length() - crockery.radius + 0.1, stage.blur)
   plate = inside(place.length() - crockery.radius, stage.blur * 1.3)
   (cloth_at(place, stage.blur) * (1 - shadow * 0.75))
     .mix(srgb(0x0e3042), underside)
