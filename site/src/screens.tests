@@ -138,3 +138,22 @@ test "on a phone the guide opens at its heading, and does again after it's read 
     }
   }
 }
+
+test "in any window, and however it's opened, the guide starts at its very top" {
+  set_time_limit(20m)
+  tab = open_page(has_gpu: false)
+  for width in [240, 320, 667, 960, 1920] {
+    for height in [200, 375, 600, 1080] {
+      tab.resize(width, height)
+      for key in [none, some("enter"), "space"] {
+        if key is some(it) { tab.press_in("How it works", it) } else { tab.click("How it works") }
+        wait(300ms)
+        heading = top_of(tab, css(".help h2"))
+        expect guide_shows(tab, css(".help h2"), height)
+        tab.scroll_by(css(".help"), 0.0, -5000.0)
+        expect top_of(tab, css(".help h2")) == heading
+        tab.click("Close")
+      }
+    }
+  }
+}
