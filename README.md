@@ -169,8 +169,8 @@ rounds and prints a figure, draws the food and stores the stars is only tested.
   button moves when the lid's gauge appears or the clock starts, and that the display's labels are
   apart and each on one line on a phone.
 - That serving brings the result into view, and moves the page only when it has to.
-- That the guide stops the clock, the plate, the cook, a held tool and the shortcuts, and that the
-  cook serves the very same dinner however often it's read.
+- That the guide opens at its heading, that it stops the clock, the plate, the cook, a held tool and
+  the shortcuts, and that the cook serves the very same dinner however often it's read.
 - What's drawn. The tests read pixels of the plate, waves, frost, crust, peas, steam, spoon, cutaway,
   heat map, dried food, ring, lid, mist, served dinner and the holes that Same again keeps. Others
   check on the CPU that the picture follows each morsel, what the heat map's colors mean, each tool's
@@ -206,8 +206,9 @@ The brief leaves these open.
   player's, even if the cook had worked on the one that was thrown away.
 - A reload, Same again or a press on a dish throws the dinner away without asking, since a dinner is
   short and trying again should be quick. A tool that's still held down goes on in the new dinner.
-- The kitchen waits while "How it works" is open, and then goes on without catching up. Opening it
-  doesn't take over from the cook. The shortcuts do nothing meanwhile, so the settings can't change.
+- "How it works" always opens at its heading. The kitchen waits while it's open, and then goes on
+  without catching up. Opening it doesn't take over from the cook. The shortcuts do nothing
+  meanwhile, so the settings can't change.
 - A cut goes through a morsel if it's within half a morsel's width of its middle. The waves, the
   cut's dashes and steam pass behind the maps' colors. Only the ring and the tool are drawn over them.
 - The ring goes to the coldest bite, and so does the cut unless the pointer is over the plate. Of

@@ -45,6 +45,7 @@ button[aria-pressed="true"] { border-color: var(--heat); background: #43301f; co
 .menu button { flex: none; font-size: 0.85rem; }
 
 .help { width: min(46rem, 92vw); max-width: none; font-size: 0.92rem; }
+.help h2 { outline: none; }
 .help p { margin: 0.45rem 0; }
 .help .shortcuts { display: block; columns: 8rem 4; column-gap: 1.5rem; margin-bottom: 1rem; }
 .help .shortcuts > * { break-inside: avoid; }

@@ -89,7 +89,6 @@ test "the keys work the oven, and the guide lists them" {
     and tab.texts(css(".shortcuts dd"))[10] == "G"
   expect tab.has_text(css(".help"), "Same again, or G,")
 
-  // Close has the focus, so a guide that didn't fit would open with its heading out of sight.
   expect tab.bounding_box(css(".help h2")).y > tab.bounding_box(css(".help")).y + 16.0
   tab.click("Close")
   expect not tab.is_visible("Why is it frozen in the middle?")

@@ -11,7 +11,8 @@ pub view Help() {
   </button>
   if game.is_guide_open {
     <dialog.Dialog class="help" aria-label="How it works" on.close={game.close_guide()}>
-      <h2>"Why is it frozen in the middle?"</h2>
+      // A dialog scrolls to whatever has the focus, which would otherwise be Close, at its end.
+      <h2 tabindex="-1" autofocus>"Why is it frozen in the middle?"</h2>
       <ul>
         <li>"The waves stand still, in strong and weak spots. The plate turns through them."</li>
         <li>"Thawed food soaks up five to nine times as much as ice, so it runs away."</li>
