@@ -2,7 +2,7 @@ import random
 import test_tabs { BoundingBox, BrowserTab, becomes_true, css, open_tab, role, wait }
 import ./helpers {
   colors_around, cutaway_color, frost_around, is_dried_brown, is_hot_gold, is_ice_blue, look,
-  open_kitchen, open_page, oven_color, oven_pixel, point_in_oven, table_color,
+  open_kitchen, open_page, oven_color, oven_pixel, point_in_oven, seconds_on_clock, table_color,
 }
 import ./maps
 
@@ -258,11 +258,6 @@ test "the clock runs on while the door is open, and no heat goes in" {
   wait(2s)
   expect tab.is_visible("Door open") and tab.texts(css(".ledger b")) == absorbed
   expect seconds_on_clock(tab) == seconds + 12
-}
-
-fn seconds_on_clock(tab: BrowserTab) -> Int {
-  parts = tab.texts(role(:timer))[0].split(':').list().filter_map(it => it.to_int())
-  parts[0] * 60 + parts[1]
 }
 
 test "a second finger that comes and goes doesn't take the tool from the first" {

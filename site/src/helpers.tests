@@ -1,5 +1,5 @@
 // Ways for the page's tests to open it, point at it and read its pictures.
-import test_tabs { BrowserTab, TestColor, css, open_blank_tab, wait }
+import test_tabs { BrowserTab, TestColor, css, open_blank_tab, role, wait }
 
 // The GPU is drawn in software, so it draws only when a test is about to look. A page without one
 // is much quicker still, and is laid out the same, but its clock never runs.
@@ -25,6 +25,11 @@ pub fn open_kitchen() -> BrowserTab {
   tab.click("Lasagne")
   wait(500ms)
   tab
+}
+
+pub fn seconds_on_clock(tab: BrowserTab) -> Int {
+  parts = tab.texts(role(:timer))[0].split(':').list().filter_map(it => it.to_int())
+  parts[0] * 60 + parts[1]
 }
 
 pub fn look(tab: BrowserTab) {
