@@ -76,3 +76,107 @@ test "a held mouse doesn't dig a stew that's chosen by the keyboard, until it's 
   tab.press("g")
   expect state(tab) == "Door open"
 }
+
+type Holder = mouse | finger | space
+
+// `waiting_g` is G before the clock has started, which begins no dinner.
+type Beginning = g | same_again | dish | next_dish | waiting_g
+
+fn press(tab: BrowserTab, holder: Holder) {
+  (left, top) = oven_pixel(tab, 0.0, 0.0)
+  match holder {
+    :mouse => {
+      tab.point_at(css("#oven"), left, top)
+      tab.pointer_down()
+    }
+    :finger => tab.finger_down(css("#oven"), left, top)
+    :space => {
+      tab.focus(css("#oven"))
+      tab.key_down("space")
+    }
+  }
+}
+
+fn keep_holding(tab: BrowserTab, holder: Holder) {
+  (left, top) = oven_pixel(tab, 3.0, 1.0)
+  match holder {
+    :mouse => tab.point_at(css("#oven"), left, top)
+    :finger => tab.finger_move(css("#oven"), left, top)
+    :space => {
+      tab.focus(css("#oven"))
+      tab.key_repeat("space")
+    }
+  }
+}
+
+fn lift(tab: BrowserTab, holder: Holder) {
+  match holder {
+    :mouse => tab.pointer_up()
+    :finger => tab.finger_up()
+    :space => tab.key_up("space")
+  }
+}
+
+fn prepare_for(tab: BrowserTab, beginning: Beginning) {
+  tab.click("Lasagne")
+  if beginning != :waiting_g { tab.press("4") }
+  wait(200ms)
+  if beginning == :next_dish { tab.press("s") }
+  wait(100ms)
+}
+
+fn begin(tab: BrowserTab, beginning: Beginning) {
+  match beginning {
+    :g | :waiting_g => tab.press("g")
+    :same_again => tab.press_in("Same again", "enter")
+    :dish => tab.press_in("Stew", "enter")
+    :next_dish => tab.press_in("Next dish", "enter")
+  }
+}
+
+// Food only moves while the door is open, which is proved. The press may come in the very same
+// frame as the new dinner, before it or after.
+test "however a dinner is begun, its door opens for just the presses that came after" {
+  set_time_limit(40m)
+  tab = open_kitchen()
+  for holder in Holder.all {
+    for beginning in Beginning.all {
+      for gap in [0ms, 200ms] {
+        prepare_for(tab, beginning)
+        press(tab, holder)
+        wait(gap)
+        begin(tab, beginning)
+        for _ in 0..2 {
+          expect state(tab)
+            == (if beginning == :waiting_g { "Door open" } else { "Choose a power" })
+          keep_holding(tab, holder)
+        }
+
+        lift(tab, holder)
+        prepare_for(tab, beginning)
+        begin(tab, beginning)
+        wait(gap)
+        press(tab, holder)
+        expect state(tab) == "Door open"
+        lift(tab, holder)
+      }
+    }
+  }
+}
+
+test "a finger from before a dinner doesn't get the tool from a later one, or back after it" {
+  set_time_limit(8m)
+  tab = open_kitchen()
+  tab.press("4")
+  wait(200ms)
+  press(tab, :finger)
+
+  // The second G finds the clock waiting, though the page hasn't yet shown that.
+  tab.press("g")
+  (left, top) = oven_pixel(tab, 5.0, 0.0)
+  tab.finger_down(css("#oven"), left, top, finger: 2)
+  tab.press("g")
+  expect state(tab) == "Door open"
+  tab.finger_up(finger: 2)
+  expect state(tab) == "Choose a power"
+}
