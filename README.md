@@ -41,6 +41,7 @@ Besides the brief's rules, these must always hold:
   first time.
 - If dinner isn't ready, the maps show its coldest bite as cold. If it's ready, they show nothing
   cold.
+- A press from before the player began a dinner never moves its food.
 
 Heat is kept in whole millijoules, so the ledger is exact.
 
@@ -65,6 +66,10 @@ or more, and no more than 10% would be dried out with all the held water back.
 freezer, laid out as it was when the clock started. Later strokes aren't kept, but any that are made
 before the clock starts again are. The rest is as for any fresh dish. The button and G switch Auto
 cook off. Until the clock has started the button is disabled, and G does nothing else.
+
+**A held tool** stops when the player begins a dinner, by Same again, a dish's button or Next dish. Any
+finger, button or key that's already down neither moves the food nor opens the door, until it's let
+go and pressed again. While the clock is waiting, G begins no dinner, so a held tool goes on.
 
 **The maps.** From above, in the heat map and on the served plate, the middle of a stack has the
 color for Dried when all its morsels are at 70 °C or more and at least half have dried out. Any other
@@ -93,11 +98,9 @@ rounds and prints a figure, draws the food and stores the stars is only tested.
   isn't served. A new dinner starts with it off. Otherwise only a press changes it, and not on the
   table. The cook never presses it.
 - **Same again** brings back the same morsels, each exactly where it lay when the clock started, at
-  −18 °C and with all its water. That's at the moment of the press: a tool that's still held down
-  moves them at once, and the next Same again keeps that stroke. The clock, the plate's turn and the
-  ledger are at zero. The power is Rest, Turntable is on, Lid is off and the tool is unchanged. Until
-  the clock has started, Same again leaves the dinner as it is. Choosing a dish always gives it as
-  it comes.
+  −18 °C and with all its water. The clock, the plate's turn and the ledger are at zero. The power is
+  Rest, Turntable is on, Lid is off and the tool is unchanged. Until the clock has started, Same again
+  leaves the dinner as it is. Choosing a dish always gives it as it comes.
 - **Ice** takes its full melting heat before warming further, and stays at 0 °C while it does.
 - **The stars.** Dinner is ready, and earns a star, exactly when every morsel has reached 70 °C. It
   earns a second exactly when, as well, no more than 10% have dried out, and a third exactly when
@@ -131,7 +134,9 @@ rounds and prints a figure, draws the food and stores the stars is only tested.
   heat. A dinner that's frozen all through never slumps. Any two stacks can swap a morsel, as Stir
   needs, however full they are.
 - **The tool** is held down exactly while the page has a record of some press on the picture, and
-  lifting one finger, button or key never ends another's press. Recording each press is only tested.
+  lifting one finger, button or key never ends another's press. When the player begins a dinner, no
+  record is left of a press from before it, and no other order ends a press. Recording each press,
+  and which came before an order, is only tested.
 - **Creep.** When two morsels trade heat, one gains what the other loses, and it never runs from the
   colder to the hotter. If they're 0.3 °C or more apart some does cross, but never so much that the
   colder becomes the hotter.
@@ -205,7 +210,8 @@ The brief leaves these open.
   is the cook's, however often it's repeated or arranged further. Any other that it gives is the
   player's, even if the cook had worked on the one that was thrown away.
 - A reload, Same again or a press on a dish throws the dinner away without asking, since a dinner is
-  short and trying again should be quick. A tool that's still held down goes on in the new dinner.
+  short and trying again should be quick.
+- Space only presses the tool as it goes down on the oven, and its repeats do nothing.
 - "How it works" always opens at its heading. The kitchen waits while it's open, and then goes on
   without catching up. Opening it doesn't take over from the cook. The shortcuts do nothing
   meanwhile, so the settings can't change.

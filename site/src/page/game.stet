@@ -17,6 +17,9 @@ import ./scores
 // The oven takes 60 steps in a second, so its clock runs six times as fast as a real one.
 const step_seconds = 1.0 / 60.0
 
+// An order that's waiting for the next frame, and how many presses had been made when it was given.
+data Request { order: Order, presses_before: Int }
+
 pub var has_gpu: Bool? = none
 pub var shown = Readout.of(Kitchen(:lasagne))
 pub var history = History()
@@ -29,11 +32,11 @@ pub var cook: Cook? = Cook(:hasty)
 
 var oven_canvas: HTMLCanvasElement? = none
 var cutaway_canvas: HTMLCanvasElement? = none
-var orders: List<Order> = []
+var requests: List<Request> = []
 var hands = Hands()
 
 // Starting a dinner sends the cook away at once, though its own is shown until the next frame.
-pub live is_cooks_dinner = @shown.belongs_to_cook and not @orders.any(it => match it {
+pub live is_cooks_dinner = @shown.belongs_to_cook and not @requests.any(it => match it.order {
   :choose(_) => true
   :same_again => @shown.has_started and not @shown.has_cooks_layout
   else => false
@@ -45,7 +48,7 @@ pub fn draw_cutaway_on(canvas: HTMLCanvasElement) { @cutaway_canvas = canvas }
 
 pub fn order(order: Order) {
   @cook = none
-  @orders.push(order)
+  @requests.push(Request { order, presses_before: @hands.presses_made })
 }
 
 pub fn toggle_cook() {
@@ -134,8 +137,8 @@ task play {
     seconds = if @is_guide_open { 0.0 } else { min((now - last_frame) / 1000.0, 0.1) }
     last_frame = now
 
-    for order in replace(edit @orders, []) {
-      obey(edit kitchen, order)
+    for request in replace(edit @requests, []) {
+      obey(edit kitchen, edit @hands, request)
       follow_serving(kitchen)
       show(Readout.of(kitchen))
     }
@@ -161,16 +164,25 @@ task play {
 }
 
 // Only the player's orders come this way, and not the cook's.
-fn obey(edit kitchen: Kitchen, order: Order) {
+fn obey(edit kitchen: Kitchen, edit held: Hands, request: Request) {
   // The stars that the order wins are saved for its own dish, and no others are.
   claim Kitchen.obey_player.calls.size == 1 and scores.record.calls.size == 1
-  claim before scores.record(_, stars) { last Kitchen.obey_player(_, order) returned stars }
+  claim before scores.record(_, stars) { last Kitchen.obey_player(_, request.order) returned stars }
   claim scores.record(kitchen.dish, _) called
 
   // No stars are ever saved for the cook's dinner.
   claim if old kitchen.belongs_to_cook { scores.record(_, 0) called }
 
-  stars = kitchen.obey_player(order)
+  // No press from before a dinner was begun is still held in it. Other orders end no press.
+  claim if request.order is :choose(_)
+      or (request.order == :same_again and old kitchen.oven.steps > 0) {
+    not held.holds_any_of_first(request.presses_before)
+  } else {
+    identical(held, old held)
+  }
+
+  if kitchen.begins_dinner(request.order) { held.end_first(request.presses_before) }
+  stars = kitchen.obey_player(request.order)
   scores.record(kitchen.dish, stars)
 }
 

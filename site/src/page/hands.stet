@@ -10,16 +10,25 @@ const keyboard_reach: F32 = 23
 // The browser gives each pointer a number.
 pub type Source = pointer(Int) | keyboard
 
-data Press { source: Source, at: Vec2 }
+// `number` is how many presses came before it.
+data Press { number: Int, source: Source, at: Vec2 }
 
 // `presses` are in the order that they began. `hover` is where a pointer waits without pressing.
-pub type Hands { presses: List<Press> = [], hover: Vec2? = none }
+pub type Hands {
+  presses: List<Press> = [],
+  hover: Vec2? = none,
+  pub readonly presses_made: Int = 0,
+}
+  claim every press in @presses { press.number < @presses_made }
 
 pub fn Hands.new() -> Hands { Hands {} }
 
 pub fn Hands.press(edit self, source: Source, at: Vec2) {
+  claim @presses_made == old @presses_made + 1 and @presses.last()?.number == old @presses_made
+
   @release(source, hover: none)
-  @presses.push(Press { source, at })
+  @presses.push(Press { number: @presses_made, source, at })
+  @presses_made += 1
 }
 
 pub fn Hands.move(edit self, source: Source, at: Vec2) {
@@ -37,6 +46,18 @@ pub fn Hands.release(edit self, source: Source, hover: Vec2?) {
 
   @presses.retain(it => it.source != source)
   @hover = hover
+}
+
+// Ends the first `count` presses that were ever made. Whatever is still down then only hovers.
+pub fn Hands.end_first(edit self, count: Int) {
+  claim identical(@presses, (old @presses).filter(it => it.number >= count))
+
+  @hover = @on_tool()?.at
+  @presses.retain(it => it.number >= count)
+}
+
+pub spec fn Hands.holds_any_of_first(self, count: Int) -> Bool {
+  any press in @presses { press.number < count }
 }
 
 // The keyboard carries on from wherever the tool is, or else starts at the center.

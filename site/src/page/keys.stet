@@ -46,7 +46,8 @@ pub fn hear_in_oven(event: KeyEvent) {
     "ArrowRight" => game.steer(vec2(1, 0))
     "ArrowUp" => game.steer(vec2(0, -1))
     "ArrowDown" => game.steer(vec2(0, 1))
-    " " => game.press_by_key()
+    // A repeat isn't a new press, and may be from before this dinner.
+    " " => if not event.repeat { game.press_by_key() }
     else => return
   }
 

@@ -62,6 +62,10 @@ pub fn Kitchen.new(dish: Dish) -> Kitchen {
 // Where the food lay when the clock started, or where it lies if the clock is still waiting.
 pub spec fn Kitchen.layout(self) -> Pile { (@at_start else @oven).pile }
 
+pub fn Kitchen.begins_dinner(self, order: Order) -> Bool {
+  order is :choose(_) or (order == :same_again and @oven.steps > 0)
+}
+
 pub fn Kitchen.obey(edit self, order: Order) {
   spec is_repeat = order == :same_again and old @oven.steps > 0
   spec is_new = order is :choose(_) or is_repeat
