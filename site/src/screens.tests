@@ -157,3 +157,23 @@ test "in any window, and however it's opened, the guide starts at its very top" 
     }
   }
 }
+
+// The picture, the cutaway and the panel, and each button.
+fn layout(tab: BrowserTab) -> List<BoundingBox> {
+  tab.bounding_boxes(css("#oven, #cutaway, aside, button"))
+}
+
+fn picture_height(tab: BrowserTab) -> F64 { tab.bounding_box(css("#oven")).height.round() }
+
+test "a first star moves nothing on a phone that's held sideways" {
+  set_time_limit(20m)
+  tab = open_page(844, 390, has_touch: true)
+  for button in ["Stew", "Hurry", "Full"] { tab.tap(button) }
+  expect becomes_true(60s, () => tab.texts(css(".state")) == ["Ready"])
+  tab.hover("Serve")
+  before = layout(tab)
+  tab.tap("Serve")
+  wait(1s)
+  expect tab.texts(css(".menu .stars")) == ["★☆☆"]
+  expect picture_height(tab) == 212.0 and layout(tab) == before
+}
