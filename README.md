@@ -42,6 +42,7 @@ Besides the brief's rules, these must always hold:
 - If dinner isn't ready, the maps show its coldest bite as cold. If it's ready, they show nothing
   cold.
 - A press from before the player began a dinner never moves its food.
+- Saved stars never move or resize the picture or the panel.
 
 Heat is kept in whole millijoules, so the ledger is exact.
 
@@ -173,7 +174,8 @@ rounds and prints a figure, draws the food and stores the stars is only tested.
   gives the advice to rest, and is clear of the plate on a phone that's held either way. That no
   button moves when the lid's gauge appears or the clock starts, and that the display's labels are
   apart and each on one line on a phone.
-- That serving brings the result into view, and moves the page only when it has to.
+- That serving brings the result into view, and moves the page only when it has to. That saved stars
+  move nothing.
 - That the guide opens at its heading, that it stops the clock, the plate, the cook, a held tool and
   the shortcuts, and that the cook serves the very same dinner however often it's read.
 - What's drawn. The tests read pixels of the plate, waves, frost, crust, peas, steam, spoon, cutaway,
@@ -228,6 +230,7 @@ The brief leaves these open.
 - The ledger rounds its running totals, so that the four figures add up. So "to air" can show one
   more or less as steam escapes, though the loss itself never falls.
 - In a window that's over 760 pixels wide and at most 520 high, the caption is beside the picture.
+- A dish's stars are under its name, inside a button that's the same size without them.
 - Same again shares Serve's row, so that the panel is no taller. In a window that's at most 380 pixels
   wide, the display's three figures are under the clock.
 - Tests are enough for panics, and for whether creep, slump, tools and waves do anything.

@@ -42,7 +42,11 @@ button:enabled:hover { border-color: #ffffff50; }
 button[aria-pressed="true"] { border-color: var(--heat); background: #43301f; color: #ffd9ae; }
 
 .menu { display: flex; gap: 0.35rem; max-width: 100%; overflow-x: auto; }
-.menu button { flex: none; font-size: 0.85rem; }
+.menu button { position: relative; flex: none; font-size: 0.85rem; }
+
+/* A dish's stars take no room, so winning some moves nothing. Its name slides up to clear them. */
+.menu .stars { position: absolute; inset: calc(50% + 0.1rem) 0 auto; font-size: 0.75rem; line-height: 1; text-align: center; }
+.menu .dish:has(+ .stars) { translate: 0 -0.4rem; }
 
 .help { width: min(46rem, 92vw); max-width: none; font-size: 0.92rem; }
 .help h2 { outline: none; }

@@ -8,7 +8,7 @@ pub view Menu() {
   <nav class="menu" aria-label="Leftovers">
     for dish in Dish.all {
       <button aria-pressed={game.shown.dish == dish} on.click={game.order(:choose(dish))}>
-        {dish.title}
+        <span class="dish">{dish.title}</span>
         if scores.best_for(dish) > 0 { <Stars count={scores.best_for(dish)}/> }
       </button>
     }
