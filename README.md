@@ -222,6 +222,10 @@ The brief leaves these open.
 - The ring goes to the coldest bite, and so does the cut unless the pointer is over the plate. Of
   two that are melting, the one with more of its ice left is the colder. A tie goes to the tallest
   stack, and then to the one nearest the plate's center.
+- The cook leaves Turntable alone, even if the player has switched it off. Each new dinner has it on.
+- The bell rings each time the player's dinner becomes Ready, so it can ring again after a dinner has
+  slipped under 70 °C between pulses. It's silent while Auto cook is on.
+- In high contrast, the colors in the cutaway's key are lost. The maps keep theirs.
 - The steam's heat goes by tenths of a degree. What each morsel keeps at the vent is rounded down, so
   a venting lid holds a joule or two less than 40 kJ.
 - The lid's gauge is beside its switch. On the table it stays, at 0, if the switch is on. L takes
@@ -245,6 +249,8 @@ It's all in site/src.
   dinners under the lid, and again.tests cooks them twice.
 - **picture/** has the shaders. Start with views.stet. There are no images or meshes.
 - **page/** has the loop, in game.stet, and the controls.
+- The page's tests are in app.tests, screens.tests and held.tests. maps.tests has the checks that
+  compare the drawn maps with a kitchen of their own.
 
 The page uses Stet's look, icons, dialog and shortcuts. It leaves out tabs, since the dishes are
 buttons that start a dinner again and have no panels. It leaves out tooltips and toasts, since the
