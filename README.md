@@ -68,15 +68,15 @@ freezer, laid out as it was when the clock started. Later strokes aren't kept, b
 before the clock starts again are. The rest is as for any fresh dish. The button and G switch Auto
 cook off. Until the clock has started the button is disabled, and G does nothing else.
 
-**A held tool** stops when the player begins a dinner, by Same again, a dish's button or Next dish. Any
-finger, button or key that's already down neither moves the food nor opens the door, until it's let
-go and pressed again. While the clock is waiting, G begins no dinner, so a held tool goes on.
+**A held tool** stops when the player begins a dinner, by Same again, a dish's button or Next dish.
+Any finger, button or key that's already down neither moves the food nor opens the door, until it's
+let go and pressed again. While the clock is waiting, G begins no dinner, so a held tool goes on.
 
 **The maps.** From above, in the heat map and on the served plate, the middle of a stack has the
-color for Dried when all its morsels are at 70 °C or more and at least half have dried out. Any other
-has its coldest morsel's color, since the cold matters more. In both cuts, a morsel under 70 °C
-that's cut through has its own color at its middle, even if it's dried. That's Ice while it has any
-ice, and otherwise "0° to 70°". Colors blend between morsels, and take a moment to catch up.
+color for Dried when all its morsels are at 70 °C or more and at least half have dried out. Any
+other has its coldest morsel's color, since the cold matters more. In both cuts, a morsel under 70
+°C that's cut through has its own color at its middle, even if it's dried. That's Ice while it has
+any ice, and otherwise "0° to 70°". Colors blend between morsels, and take a moment to catch up.
 
 **Serving,** by the button or S, scrolls the picture into view if the stars, the verdict or the plate
 is partly off the screen. It waits half a second first, so that a double tap does no more than a
@@ -99,9 +99,9 @@ rounds and prints a figure, draws the food and stores the stars is only tested.
   isn't served. A new dinner starts with it off. Otherwise only a press changes it, and not on the
   table. The cook never presses it.
 - **Same again** brings back the same morsels, each exactly where it lay when the clock started, at
-  −18 °C and with all its water. The clock, the plate's turn and the ledger are at zero. The power is
-  Rest, Turntable is on, Lid is off and the tool is unchanged. Until the clock has started, Same again
-  leaves the dinner as it is. Choosing a dish always gives it as it comes.
+  −18 °C and with all its water. The clock, the plate's turn and the ledger are at zero. The power
+  is Rest, Turntable is on, Lid is off and the tool is unchanged. Until the clock has started, Same
+  again leaves the dinner as it is. Choosing a dish always gives it as it comes.
 - **Ice** takes its full melting heat before warming further, and stays at 0 °C while it does.
 - **The stars.** Dinner is ready, and earns a star, exactly when every morsel has reached 70 °C. It
   earns a second exactly when, as well, no more than 10% have dried out, and a third exactly when
@@ -146,9 +146,9 @@ rounds and prints a figure, draws the food and stores the stars is only tested.
   morsel's appetite. Working that out from its thirst, its shielding and the pattern is only tested,
   and so it's only tested that thawed spots run away and that outer food shields inner food.
 - **What the maps point out.** A morsel or a stack counts as Ice exactly when it has any ice, and as
-  ready exactly when all of it is at 70 °C or more. A stack counts as dried exactly when, as well, at
-  least half its morsels have dried out. The bite that's picked for the ring is a coldest one. A tie
-  goes to the least thawed, then to the tallest stack, and then to the nearest to the center.
+  ready exactly when all of it is at 70 °C or more. A stack counts as dried exactly when, as well,
+  at least half its morsels have dried out. The bite that's picked for the ring is a coldest one. A
+  tie goes to the least thawed, then to the tallest stack, and then to the nearest to the center.
   Measuring the thaw and that distance is only tested, and so is drawing each in its color.
 
 **The proofs stop here, and these are only tested:**
@@ -218,7 +218,8 @@ The brief leaves these open.
   without catching up. Opening it doesn't take over from the cook. The shortcuts do nothing
   meanwhile, so the settings can't change.
 - A cut goes through a morsel if it's within half a morsel's width of its middle. The waves, the
-  cut's dashes and steam pass behind the maps' colors. Only the ring and the tool are drawn over them.
+  cut's dashes and steam pass behind the maps' colors. Only the ring and the tool are drawn over
+  them.
 - The ring goes to the coldest bite, and so does the cut unless the pointer is over the plate. Of
   two that are melting, the one with more of its ice left is the colder. A tie goes to the tallest
   stack, and then to the one nearest the plate's center.
