@@ -74,9 +74,9 @@ let go and pressed again. While the clock is waiting, G begins no dinner, so a h
 
 **The maps.** From above, in the heat map and on the served plate, the middle of a stack has the
 color for Dried when all its morsels are at 70 °C or more and at least half have dried out. Any
-other has its coldest morsel's color, since the cold matters more. In both cuts, a morsel under 70
-°C that's cut through has its own color at its middle, even if it's dried. That's Ice while it has
-any ice, and otherwise "0° to 70°". Colors blend between morsels, and take a moment to catch up.
+other has its coldest morsel's color, since the cold matters more. In both cuts, a morsel under
+70 °C that's cut through has its own color at its middle, even if it's dried. That's Ice while it
+has any ice, and otherwise "0° to 70°". Colors blend between morsels, and take a moment to catch up.
 
 **Serving,** by the button or S, scrolls the picture into view if the stars, the verdict or the plate
 is partly off the screen. It waits half a second first, so that a double tap does no more than a

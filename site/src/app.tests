@@ -970,7 +970,7 @@ fn serve_again(tab: BrowserTab, power: Str, after: Duration) {
 fn stew_in_menu(tab: BrowserTab) -> Text { tab.texts(css(".menu button"))[2] }
 
 // Software GPUs that draw at the same time slow each other tenfold, and tests run side by side. So
-// all the checks that draw are in this one test.
+// all the checks that draw are in this one test. Overcooking leaves a star in the menu.
 test "each thing that the viewer watches is drawn" {
   set_time_limit(100m)
   in_new_kitchen(check_oven)
@@ -1000,9 +1000,6 @@ test "each thing that the viewer watches is drawn" {
 fn in_new_kitchen(check: fn(BrowserTab)) {
   tab = open_kitchen()
   check(tab)
-
-  // A star would change its dish's label in the next kitchen.
-  for key in tab.stored_keys(:local) { tab.store(:local, key, none) }
   tab.close()
 }
 

@@ -22,7 +22,7 @@ pub fn open_page(
 // Choosing a dish takes over from the cook.
 pub fn open_kitchen() -> BrowserTab {
   tab = open_page()
-  tab.click("Lasagne")
+  tab.click(css(".menu button", showing: "Lasagne"))
   wait(500ms)
   tab
 }

@@ -29,7 +29,7 @@ fn key_of(color: TestColor) -> Key {
 type Twins { tab: BrowserTab, kitchen: Kitchen, is_hurrying: Bool = false }
 
 fn Twins.new(tab: BrowserTab, dish: Dish) -> Twins {
-  for button in [dish.title, "Heat map"] { tab.click(button) }
+  for button in [css(".menu button", showing: dish.title), "Heat map"] { tab.click(button) }
   Twins { tab, kitchen: Kitchen(dish) }
 }
 
