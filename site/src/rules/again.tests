@@ -3,17 +3,13 @@ import shading { vec2 }
 import ./cook { Cook, Style }
 import ./dishes { Dish }
 import ./kitchen { Hand, Kitchen, Order }
-import ./plate
+import ./samples { height_at }
 import ./timing { is_about, is_dried_by, rest_from, run_until, run_until_ready }
 import ./tools { Tool }
 
 // Five seconds is 300 steps.
 fn hold(edit kitchen: Kitchen, x: F32, y: F32, steps: Int = 300) {
   for _ in 0..steps { kitchen.step(Hand { at: vec2(x, y), is_pressed: true }) }
-}
-
-fn has_hole(kitchen: Kitchen, x: F32, y: F32) -> Bool {
-  kitchen.oven.pile.height(plate.spot_at(vec2(x, y)) else panic("it's off the plate")) == 0
 }
 
 fn again_after(edit kitchen: Kitchen, seconds: Int) {
@@ -33,7 +29,7 @@ test "a lasagne that earned one star earns three with the same hole and a better
   expect is_about(kitchen, 7, 48) and is_dried_by(kitchen, 39) and kitchen.obey_player(:serve) == 1
 
   expect kitchen.obey_player(:same_again) == 0 and kitchen.verdict is none
-  expect kitchen.oven == arranged and has_hole(kitchen, 0, 0)
+  expect kitchen.oven == arranged and height_at(kitchen.oven.pile, 0, 0) == 0
   for order in [Order.flip_lid, :set_power(:full)] { kitchen.obey(order) }
   rest_from(edit kitchen, 6, 40)
   expect is_about(kitchen, 7, 47) and is_dried_by(kitchen, 7) and kitchen.obey_player(:serve) == 3
@@ -59,7 +55,9 @@ test "each arrangement adds to the last, until a dish is chosen" {
   again_after(edit kitchen, 30)
   hold(edit kitchen, 6, 0)
   again_after(edit kitchen, 30)
-  expect has_hole(kitchen, 0, 0) and has_hole(kitchen, 6, 0) and kitchen.oven.turn() == vec2(1, 0)
+  expect height_at(kitchen.oven.pile, 0, 0) == 0
+    and height_at(kitchen.oven.pile, 6, 0) == 0
+    and kitchen.oven.turn() == vec2(1, 0)
 
   kitchen.obey(:choose(:stew))
   again_after(edit kitchen, 30)
@@ -162,7 +160,7 @@ test "the cook's layout wins nothing, however often it's repeated or arranged fu
   kitchen.obey(:same_again)
   hold(edit kitchen, 9, 0)
   again_after(edit kitchen, 1)
-  expect has_hole(kitchen, 0, 0) and stars_on_full(edit kitchen) == 0
+  expect height_at(kitchen.oven.pile, 0, 0) == 0 and stars_on_full(edit kitchen) == 0
 
   kitchen.obey(:choose(:stew))
   again_after(edit kitchen, 1)
@@ -176,7 +174,7 @@ test "the player's layout wins its stars, though the cook heated and stirred the
   while not kitchen.oven.is_door_open or kitchen.oven.steps == 0 { cook.step(edit kitchen) }
   expect kitchen.belongs_to_cook
   kitchen.obey(:same_again)
-  expect has_hole(kitchen, 0, 0) and stars_on_full(edit kitchen) == 1
+  expect height_at(kitchen.oven.pile, 0, 0) == 0 and stars_on_full(edit kitchen) == 1
 }
 
 // The hasty cook only starts the clock, and the careful one first digs at its 47th step.

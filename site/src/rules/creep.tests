@@ -1,37 +1,26 @@
-import shading { vec2 }
-import ./food { Food }
 import ./heaps { Heap, Position, morsel_at }
-
-const center: Spot = plate.spot_at(vec2(0, 0)) else 0
-
-fn heap(spots: [Spot]) -> (Meal, Pile) {
-  var pile = Pile.empty()
-  for spot in spots { pile.add(spot) }
-  (Meal.frozen(spots.map(_ => Food.peas)), pile)
-}
+import ./samples { center, peas, pile_on }
 
 // The hot morsel starts 98 degrees above its neighbors, and each takes half a degree from it.
 // Peas conduct 3.5 mJ a tick for each degree, and the morsel on top is the fourth to get its turn.
 test "heat creeps upward and to all six sides, but not across a gap" {
   var spots: List<Spot> = [center, center, center + 3]
   for offset in plate.side_offsets { spots.push(center + offset) }
-  var (meal, pile) = heap(spots)
-  meal.absorb(0, 116_640)
-  spread_heat(edit meal, pile)
+  var meal = peas([116_640] + List.filled(8, 0))
+  spread_heat(edit meal, pile_on(spots))
   expect meal.morsels[1].heat == 965 * 35 / 100 and meal.morsels[2].heat == 0
   expect meal.morsels[3..].all(it => 320 < it.heat < 350)
   expect meal.lost_to_air == 0
 }
 
 test "a morsel on its own loses heat to the air from its top and all its sides" {
-  var (meal, pile) = heap([center])
-  meal.absorb(0, 109_640)
-  spread_heat(edit meal, pile)
+  var meal = peas([109_640])
+  spread_heat(edit meal, pile_on([center]))
   expect meal.lost_to_air == 160
 }
 
 test "a tower of peas stands while it's frozen, and falls once it has thawed" {
-  var (meal, pile) = heap([center; 6])
+  var meal = peas([0; 6]), pile = pile_on([center; 6])
   for tick in 0..200 { slump(edit pile, meal, tick) }
   expect pile.height(center) == 6
 
@@ -100,10 +89,10 @@ test "any heap slumps until no thawed food is too steep, and its ice stays put" 
 }
 
 test "thawed food takes a few seconds to slide, and favors no side" {
+  meal = peas([70_000; 2])
   var landed = List.filled(6, 0)
   for start in 0..300 {
-    var (meal, pile) = heap([center; 2])
-    for id in 0..2 { meal.absorb(id, 70_000) }
+    var pile = pile_on([center; 2])
     for tick in start * 5..start * 5 + 4 { slump(edit pile, meal, tick) }
     for side, offset in plate.side_offsets { landed[side] += pile.height(center + offset) }
   }

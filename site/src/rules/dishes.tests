@@ -1,3 +1,5 @@
+import ./samples { center }
+
 test "each dish is a frozen plateful of 250 to 450 grams" {
   for dish in Dish.all {
     (dinner, stacks) = dish.plate_up()
@@ -9,7 +11,6 @@ test "each dish is a frozen plateful of 250 to 450 grams" {
 
 test "the lasagne is stacked in layers" {
   (dinner, stacks) = Dish.lasagne.plate_up()
-  center = plate.spot_at(vec2(0, 0)) else panic("the center is on the plate")
   foods = stacks.stacks[center].map(id => dinner.morsels[id].food)
   expect foods[..4] == [:pasta, :ragu, :pasta, :ragu]
 }

@@ -1,5 +1,6 @@
 import ./cook { Cook }
 import ./heaps
+import ./samples { height_at }
 import ./verdict { Outcome }
 
 fn run(edit kitchen: Kitchen, steps: Int, hand: Hand? = none) {
@@ -8,14 +9,10 @@ fn run(edit kitchen: Kitchen, steps: Int, hand: Hand? = none) {
 
 fn press(x: F32, y: F32) -> Hand { Hand { at: vec2(x, y), is_pressed: true } }
 
-fn height_at(kitchen: Kitchen, x: F32, y: F32) -> Int {
-  kitchen.oven.pile.height(plate.spot_at(vec2(x, y)) else panic("it's off the plate"))
-}
-
 test "the clock waits for the power, and then runs through rests" {
   var kitchen = Kitchen(:lasagne)
   run(edit kitchen, 100, hand: press(0, 0))
-  expect kitchen.oven.seconds() == 0 and height_at(kitchen, 0, 0) == 0
+  expect kitchen.oven.seconds() == 0 and height_at(kitchen.oven.pile, 0, 0) == 0
 
   kitchen.obey(:set_power(:full))
   run(edit kitchen, 10)
@@ -44,7 +41,7 @@ test "a tool works where the hand is, however far the plate has turned" {
   kitchen.obey(:set_power(:full))
   run(edit kitchen, 180)
   run(edit kitchen, 120, hand: press(0, 6))
-  expect height_at(kitchen, 6, 0) == 0 and height_at(kitchen, -6, 0) == 7
+  expect height_at(kitchen.oven.pile, 6, 0) == 0 and height_at(kitchen.oven.pile, -6, 0) == 7
 }
 
 test "a served dinner stays as it was judged until it's put back" {

@@ -1,20 +1,18 @@
-// A morsel of peas is thawed by 60,640 mJ, and then takes 700 mJ for each degree.
-fn peas_at(degrees: [Int]) -> Meal {
-  var meal = Meal.frozen(degrees.map(_ => Food.peas))
-  for id, degree in degrees { meal.absorb(id, 60_640 + degree * 700) }
-  meal
-}
+import ./samples { peas }
+
+// The heat that brings a pea to each temperature. Each degree over 100 is 700 mJ of steam.
+fn degrees(temperatures: [Int]) -> List<Int> { temperatures.map(it => 60_640 + it * 700) }
 
 test "one lukewarm morsel keeps dinner from being ready" {
-  expect not peas_at([100, 69, 100]).is_ready()
-  expect peas_at([100, 69, 100]).coldest() == 1
-  expect peas_at([100, 70, 100]).is_ready()
+  expect not peas(degrees([100, 69, 100])).is_ready()
+  expect peas(degrees([100, 69, 100])).coldest() == 1
+  expect peas(degrees([100, 70, 100])).is_ready()
 }
 
 test "heat creeps from a hot morsel until its neighbor is as warm" {
-  var meal = peas_at([20, 80])
+  var meal = peas(degrees([20, 80]))
   meal.conduct(0, 1)
-  expect meal.morsels[0].heat > peas_at([20]).morsels[0].heat
+  expect meal.morsels[0].heat > peas(degrees([20])).morsels[0].heat
   for _ in 0..2000 { meal.conduct(1, 0) }
 
   // Across the last fifth of a degree, the flow is less than a millijoule.
@@ -22,7 +20,7 @@ test "heat creeps from a hot morsel until its neighbor is as warm" {
 }
 
 test "the air cools hot food toward room temperature, and leaves ice alone" {
-  var hot = peas_at([90]), frozen = Meal.frozen([:peas])
+  var hot = peas(degrees([90])), frozen = Meal.frozen([:peas])
   for _ in 0..20_000 {
     hot.air(0, 7)
     frozen.air(0, 7)
@@ -34,27 +32,19 @@ test "the air cools hot food toward room temperature, and leaves ice alone" {
 }
 
 test "heat beyond boiling is counted as steam" {
-  meal = peas_at([110])
+  meal = peas(degrees([110]))
   expect (meal.absorbed, meal.heat_in_food(), meal.lost_to_steam) == (137_640, 130_640, 7000)
 }
 
-// Peas that have been heated under the lid. Each degree over 100 is 700 mJ of held steam.
-fn covered_peas_at(degrees: [Int]) -> Meal {
-  var meal = Meal.frozen(degrees.map(_ => Food.peas))
-  meal.set_covered(true)
-  for id, degree in degrees { meal.absorb(id, 60_640 + degree * 700) }
-  meal
-}
-
 test "steam under the lid counts as in the food, until the lid is lifted" {
-  var meal = covered_peas_at([110, 50])
+  var meal = peas(degrees([110, 50]), is_covered: true)
   expect (meal.heat_in_food(), meal.under_lid, meal.lost_to_steam) == (233_280, 7000, 0)
   expect meal.morsels.map(it => it.steamed) == [7000, 0]
 
   meal.set_covered(true)
-  expect meal == covered_peas_at([110, 50])
+  expect meal == peas(degrees([110, 50]), is_covered: true)
   meal.set_covered(false)
-  expect meal == peas_at([110, 50])
+  expect meal == peas(degrees([110, 50]))
 }
 
 // The heat that each morsel has gained.
@@ -64,7 +54,7 @@ fn gains(before: Meal, after: Meal) -> List<Int> {
 
 // 140,700 and 700 mJ are held, of which 704 and 4 condense. At 50 °C, a face takes 250 mJ.
 test "steam drips back into its own morsel, and the heat that no open face takes goes to the air" {
-  before = covered_peas_at([301, 101, 50, 50])
+  before = peas(degrees([301, 101, 50, 50]), is_covered: true)
   var meal = copy before
   meal.condense([8, 8, 2, 0])
   expect meal.morsels.map(it => (it.steamed, it.held))
@@ -75,31 +65,28 @@ test "steam drips back into its own morsel, and the heat that no open face takes
 
 // Ice at −18 °C could take 590 mJ a face, so 1,180 and 750 are wanted, and there are 700.
 test "when there's too little steam for all, each morsel gets the same fraction, ice included" {
-  var before = Meal.frozen([Food.peas; 3])
-  before.set_covered(true)
-  before.absorb(0, 130_640 + 140_000)
-  before.absorb(2, 60_640 + 50 * 700)
+  before = peas([130_640 + 140_000, 0, 60_640 + 50 * 700], is_covered: true)
   var meal = copy before
   meal.condense([8, 2, 3])
   expect gains(before, meal) == [0, 427, 272] and meal.lost_to_air == 1
 }
 
 test "steam brings a morsel to the boil, and no further" {
-  var meal = covered_peas_at([300, 99])
+  var meal = peas(degrees([300, 99]), is_covered: true)
   meal.absorb(1, 699)
   meal.condense([8, 8])
-  expect meal.morsels[1] == peas_at([100]).morsels[0] and meal.lost_to_air == 699
+  expect meal.morsels[1] == peas(degrees([100])).morsels[0] and meal.lost_to_air == 699
 }
 
 test "the last millijoule of steam drips back too" {
-  var meal = covered_peas_at([300])
+  var meal = peas(degrees([300]), is_covered: true)
   for _ in 0..2000 { meal.condense([8]) }
-  expect meal.morsels == peas_at([100]).morsels and meal.lost_to_air == 140_000
+  expect meal.morsels == peas(degrees([100])).morsels and meal.lost_to_air == 140_000
 }
 
 // A hundred morsels hold 280,000 mJ each, and two hundred hold 140,000, which is 56 kJ in all.
 test "the vent lets out what's over 40 kJ, from every morsel's steam in proportion" {
-  var meal = covered_peas_at(List.filled(100, 500) + List.filled(200, 300) + [50])
+  var meal = peas(degrees(List.filled(100, 500) + List.filled(200, 300) + [50]), is_covered: true)
   meal.vent()
   expect meal.morsels.map(it => it.held)
     == List.filled(100, 200_000) + List.filled(200, 100_000) + [0]

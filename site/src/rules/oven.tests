@@ -1,26 +1,17 @@
 import shading { vec2 }
-import ./food { Food }
-import ./plate
+import ./plate { Spot }
+import ./samples { center, peas, pile_on, spot_at }
 
 fn run(edit oven: Oven, seconds: Int) {
   for _ in 0..seconds * steps_per_second { oven.step() }
 }
 
-fn spot_at(x: F32, y: F32) -> Int { plate.spot_at(vec2(x, y)) else panic("it's off the plate") }
-
 fn temperature_at(oven: Oven, x: F32, y: F32, layer: Int) -> Int {
   oven.meal.morsels[oven.pile.stacks[spot_at(x, y)][layer]].temperature()
 }
 
-// An oven with a pea on each of these spots, which has taken the matching amount of heat.
-fn peas_on(spots: [Int], heats: [Int]) -> Oven {
-  var meal = Meal.frozen(spots.map(_ => Food.peas)), pile = Pile.empty()
-  for id, spot in spots {
-    pile.add(spot)
-    meal.absorb(id, heats[id])
-  }
-
-  Oven { meal, pile, supplied: meal.absorbed }
+fn oven_with(meal: Meal, spots: [Spot]) -> Oven {
+  Oven { meal, pile: pile_on(spots), supplied: meal.absorbed }
 }
 
 test "on full power, the lasagne boils at the edge while it's frozen in the middle" {
@@ -68,7 +59,7 @@ test "each morsel is heated by the waves at the place that the plate has carried
   spots = [spot_at(5, 0), spot_at(-9, 4), spot_at(2, -12), spot_at(11, 9)]
   for degrees in [0, 30, 90, 135, 200, 270, 390] {
     // The plate turns half a degree in each step, and does so before the heat moves.
-    var oven = Oven { ..peas_on(spots, [0; 4]), steps_turned: degrees * 2 + 719 }
+    var oven = Oven { ..oven_with(peas([0; 4]), spots), steps_turned: degrees * 2 + 719 }
     oven.step()
 
     angle = F32(degrees) * 0.017453292
@@ -87,10 +78,9 @@ test "each morsel is heated by the waves at the place that the plate has carried
 }
 
 test "thawed food slumps at every setting, with the door open or shut" {
-  center = spot_at(0, 0)
   for power in Power.all {
     for is_door_open in [false, true] {
-      var oven = Oven { ..peas_on([center; 6], [70_000; 6]), power, is_door_open }
+      var oven = Oven { ..oven_with(peas([70_000; 6]), [center; 6]), power, is_door_open }
       run(edit oven, 60)
       expect oven.pile.height(center) == 1
     }
@@ -98,11 +88,10 @@ test "thawed food slumps at every setting, with the door open or shut" {
 }
 
 test "heat creeps during a rest, between pulses and while the door is open" {
-  center = spot_at(0, 0)
   for (power, is_door_open) in [(Power.rest, false), (Power.defrost, false), (Power.full, true)] {
     // One pea is hot, and only the first of the two melting ones touches it.
-    peas = peas_on([center, center + 1, center + 5], [108_000, 8000, 8000])
-    var oven = Oven { ..peas, power, is_door_open, steps: 100 }
+    loaded = oven_with(peas([108_000, 8000, 8000]), [center, center + 1, center + 5])
+    var oven = Oven { ..loaded, power, is_door_open, steps: 100 }
     run(edit oven, 1)
     expect oven.meal.morsels[1].heat > 8400 and oven.meal.morsels[2].heat == 8000
     expect oven.meal.lost_to_air > 0 and oven.meal.absorbed == 124_000

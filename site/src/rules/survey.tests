@@ -1,18 +1,11 @@
-import ./food { Food }
 import ./heaps { Heap }
+import ./samples { peas }
 
-// A pea reaches 70 °C with 109,640 millijoules. It boils with 130,640, and has dried out after
-// 36,160 more.
+// The millijoules in a pea, on each side of 70 °C and of drying out.
 const cold = 109_639
 const hot = 109_640
 const nearly_dried = 166_799
 const dried = 166_800
-
-fn peas(heats: [Int]) -> Meal {
-  var dinner = Meal.frozen(heats.map(_ => Food.peas))
-  for id, heat in heats { dinner.absorb(id, heat) }
-  dinner
-}
 
 test "a stack is dried when it's hot all through, and at least half of it has dried out" {
   dinner = peas([cold, hot, hot, nearly_dried, dried, dried])

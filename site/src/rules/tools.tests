@@ -2,10 +2,7 @@ import shading { vec2 }
 import ./dishes { Dish }
 import ./food { Food }
 import ./heaps { Heap, center_of }
-
-fn height_at(pile: Pile, x: F32, y: F32) -> Int {
-  pile.height(plate.spot_at(vec2(x, y)) else panic("it's off the plate"))
-}
+import ./samples { height_at }
 
 fn covered_spots(pile: Pile) -> Int { plate.spots.count(spot => pile.height(spot) > 0) }
 

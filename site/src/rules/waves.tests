@@ -2,14 +2,11 @@ import shading { vec2 }
 import ./dishes { Dish }
 import ./food { Food }
 import ./heaps { Heap, Position, morsel_at }
-
-fn spot_at(x: F32, y: F32) -> Int { plate.spot_at(vec2(x, y)) else panic("it's off the plate") }
+import ./samples { peas, pile_on, spot_at }
 
 // Three morsels in a row across the center of the plate, with a fourth on top of the middle one.
 fn little_heap() -> (Meal, Pile) {
-  var pile = Pile.empty()
-  for x in [-1.0, 0.0, 1.0, 0.0] { pile.add(spot_at(F32(x), 0)) }
-  (Meal.frozen(List.filled(4, Food.ragu)), pile)
+  (Meal.frozen([Food.ragu; 4]), pile_on([-1, 0, 1, 0].map(x => spot_at(F32(x), 0))))
 }
 
 // Ice passes 86.4% of a beam. A lone morsel gets 2,000 from above and 1,000 from each side.
@@ -42,9 +39,7 @@ test "a thawed morsel is several times as hungry as it was frozen" {
 }
 
 test "turning carries a morsel through strong and weak spots" {
-  var pile = Pile.empty()
-  pile.add(spot_at(5, 0))
-  meal = Meal.frozen([:peas])
+  (meal, pile) = (peas([0]), pile_on([spot_at(5, 0)]))
   expect appetites(meal, pile, vec2(1, 0))[0] > 3 * appetites(meal, pile, vec2(0, 1))[0] / 2
 }
 
