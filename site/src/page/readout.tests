@@ -1,6 +1,4 @@
-import shading { vec2 }
-import ../rules/kitchen { Hand }
-import ../rules/timing { is_about, is_dried_by, on_full, run_until, run_until_ready }
+import ../rules/cooking { hold, is_about, is_dried_by, on_full, run, run_until, run_until_ready }
 
 expect [0, 59, 605].map(clock) == ["0:00", "0:59", "10:05"]
 expect degrees(-1) == "−1°" and degrees(0) == "0°" and degrees(699) == "69°"
@@ -13,8 +11,8 @@ test "every temperature is shown rounded down, so 70° always means hot enough" 
   }
 }
 
-fn label_after(edit kitchen: Kitchen, steps: Int, hand: Hand? = none) -> Text {
-  for _ in 0..steps { kitchen.step(hand) }
+fn label_after(edit kitchen: Kitchen, steps: Int) -> Text {
+  run(edit kitchen, steps)
   Readout.of(kitchen).status.label
 }
 
@@ -27,8 +25,8 @@ test "the display says what the oven is doing" {
   expect label_after(edit kitchen, 59) == "Heating"
   expect label_after(edit kitchen, 1) == "Between pulses"
   expect label_after(edit kitchen, 140) == "Heating"
-  expect label_after(edit kitchen, 1, hand: Hand { at: vec2(0, 0), is_pressed: true })
-    == "Door open"
+  hold(edit kitchen, 0, 0, steps: 1)
+  expect label_after(edit kitchen, 0) == "Door open"
 
   kitchen.obey(:set_power(:rest))
   expect label_after(edit kitchen, 1) == "Resting"
@@ -37,10 +35,8 @@ test "the display says what the oven is doing" {
 }
 
 test "the lid's gauge is to the nearest kilojoule, and its steam is in the food" {
-  var kitchen = Kitchen(:lasagne)
-  kitchen.obey(:flip_lid)
-  kitchen.obey(:set_power(:full))
-  for _ in 0..3600 { kitchen.step(none) }
+  var kitchen = on_full(:lasagne, has_lid: true)
+  run(edit kitchen, 3600)
   expect Readout.of(kitchen).books
     == Books { absorbed: 280, in_food: 240, air: 40, steam: 0, under_lid: 31 }
 
@@ -71,7 +67,7 @@ fn percent_past_saving(kitchen: Kitchen) -> Int {
 
 test "a rest isn't advised for a lasagne that has lost too much steam" {
   set_time_limit(2m)
-  var kitchen = on_full(:lasagne)
+  var kitchen = on_full(:lasagne, has_lid: true)
   run_until_ready(edit kitchen)
   expect is_about(kitchen, 10, 1) and is_dried_by(kitchen, 57)
   expect (percent_past_saving(kitchen) - 28).abs() <= 2 and not Readout.of(kitchen).needs_rest()
@@ -79,7 +75,7 @@ test "a rest isn't advised for a lasagne that has lost too much steam" {
 
 test "a rest is advised for a curry that it can save, and wins a second star" {
   set_time_limit(2m)
-  var kitchen = on_full(:curry)
+  var kitchen = on_full(:curry, has_lid: true)
   run_until_ready(edit kitchen)
   expect is_about(kitchen, 10, 6) and is_dried_by(kitchen, 42)
   expect (percent_past_saving(kitchen) - 6).abs() <= 2 and Readout.of(kitchen).needs_rest()
@@ -91,10 +87,10 @@ test "a rest is advised for a curry that it can save, and wins a second star" {
 
 test "on full power, a rest is advised from when dinner is ready until too much steam has escaped" {
   set_time_limit(2m)
-  var kitchen = on_full(:lasagne, digging_steps: 300)
+  var kitchen = on_full(:lasagne, has_lid: true, has_hole: true)
   for (is_advised, minutes, seconds) in [(false, 7, 22), (true, 9, 23), (false, 11, 0)] {
     while Readout.of(kitchen).needs_rest() == is_advised and kitchen.oven.seconds() < 660 {
-      for _ in 0..5 { kitchen.step(none) }
+      run(edit kitchen, 5)
     }
 
     expect is_about(kitchen, minutes, seconds) and Readout.of(kitchen).status == :ready

@@ -1,13 +1,13 @@
+import ../rules/cooking { hold, on_full, run, run_until }
 import ../rules/heaps
 import ../rules/kitchen { Hand }
 import ./thermal
 
 // A dinner that's been dug into and turned, and has both ice and boiling food in it.
 fn half_cooked() -> Kitchen {
-  var kitchen = Kitchen(:curry)
-  kitchen.obey(:set_power(:full))
-  for _ in 0..60 { kitchen.step(Hand { at: vec2(5, 0), is_pressed: true }) }
-  for _ in 0..2000 { kitchen.step(none) }
+  var kitchen = on_full(:curry)
+  hold(edit kitchen, 5, 0, steps: 60)
+  run(edit kitchen, 2000)
   kitchen
 }
 
@@ -47,9 +47,8 @@ test "each morsel is drawn where it is, with its own heat and its stack's coldes
 }
 
 test "a crumb is marked as dried just when its stack is hot all through and half dried out" {
-  var kitchen = Kitchen(:sausages)
-  kitchen.obey(:set_power(:full))
-  for _ in 0..3000 { kitchen.step(none) }
+  var kitchen = on_full(:sausages)
+  run(edit kitchen, 3000)
   scene = scene_of(kitchen)
   for stack in kitchen.oven.pile.stacks {
     morsels = stack.map(id => kitchen.oven.meal.morsels[id])
@@ -96,7 +95,7 @@ test "the slice keeps up with the coldest bite while the plate turns, even in a 
   var frames_on_bite = 0, checked = 0
   for _ in 0..400 {
     bite = scene.coldest
-    for _ in 0..3 { kitchen.step(none) }
+    run(edit kitchen, 3)
     scene.follow(kitchen, false, 1.0 / 60)
     frames_on_bite = if scene.coldest == bite { frames_on_bite + 1 } else { 0 }
     if frames_on_bite < 40 { continue }
@@ -109,9 +108,8 @@ test "the slice keeps up with the coldest bite while the plate turns, even in a 
 
 test "a fresh dish is cut where it's thickest, even if the last dinner was the same dish" {
   for dish in Dish.all {
-    var kitchen = Kitchen(dish)
-    kitchen.obey(:set_power(:full))
-    for _ in 0..600 { kitchen.step(none) }
+    var kitchen = on_full(dish)
+    run(edit kitchen, 600)
     var scene = scene_of(kitchen)
     kitchen.obey(:choose(dish))
     for _ in 0..15 { scene.follow(kitchen, false, 0.1) }
@@ -127,11 +125,9 @@ test "a fresh dish is cut where it's thickest, even if the last dinner was the s
   }
 }
 
-fn covered_lasagne(seconds: Int) -> Kitchen {
-  var kitchen = Kitchen(:lasagne)
-  kitchen.obey(:flip_lid)
-  kitchen.obey(:set_power(:full))
-  for _ in 0..seconds * 10 { kitchen.step(none) }
+fn lasagne_under_lid_at(seconds: Int) -> Kitchen {
+  var kitchen = on_full(:lasagne, has_lid: true)
+  run_until(edit kitchen, 0, seconds)
   kitchen
 }
 
@@ -139,14 +135,14 @@ fn covered_lasagne(seconds: Int) -> Kitchen {
 fn lifted(kitchen: Kitchen) -> List<Kitchen> {
   var switched = copy kitchen, opened = copy kitchen, served = copy kitchen
   switched.obey(:flip_lid)
-  opened.step(Hand { at: vec2(0, 0), is_pressed: true })
+  hold(edit opened, 0, 0, steps: 1)
   served.obey(:serve)
   [switched, opened, served]
 }
 
 test "the lid is as misty as it's full, and is gone in the very frame that it's lifted" {
-  expect scene_of(covered_lasagne(120)).mist == F32(0)
-  kitchen = covered_lasagne(360)
+  expect scene_of(lasagne_under_lid_at(120)).mist == F32(0)
+  kitchen = lasagne_under_lid_at(360)
   covered = scene_of(kitchen)
   expect 0.72 < (covered.mist else 0) < 0.82
   for uncovered in lifted(kitchen) {
@@ -159,22 +155,22 @@ test "the lid is as misty as it's full, and is gone in the very frame that it's 
 fn wisps_of(scene: Scene) -> List<Wisp> { scene.wisps(scene.crumbs, scene.stage(0.1)) }
 
 test "steam rises from a covered dinner only by the vent, and only while some is escaping" {
-  expect wisps_of(scene_of(covered_lasagne(360))).is_empty()
+  expect wisps_of(scene_of(lasagne_under_lid_at(360))).is_empty()
 
-  var kitchen = covered_lasagne(450)
+  var kitchen = lasagne_under_lid_at(450)
   var scene = scene_of(kitchen)
   vent = vec2(0, 12.5).rotate(kitchen.oven.turn())
   expect wisps_of(scene).size > 10
   expect wisps_of(scene).all(it => (it.at - vent).length() <= it.age * 10.2 + 0.01)
 
   kitchen.obey(:set_power(:rest))
-  for _ in 0..5 { kitchen.step(none) }
+  run(edit kitchen, 5)
   for _ in 0..5 { scene.follow(kitchen, false, 0.1) }
   expect wisps_of(scene).is_empty()
 }
 
 test "a lid with steam in it puffs once however it's lifted, even if it's put straight back" {
-  kitchen = covered_lasagne(360)
+  kitchen = lasagne_under_lid_at(360)
   covered = scene_of(kitchen)
   var flicked = copy kitchen
   for _ in 0..2 { flicked.obey(:flip_lid) }
@@ -196,8 +192,8 @@ test "a lid with steam in it puffs once however it's lifted, even if it's put st
 }
 
 test "there's no puff from an empty lid, or from a dinner that's thrown away" {
-  empty = covered_lasagne(120)
-  steaming = covered_lasagne(360)
+  empty = lasagne_under_lid_at(120)
+  steaming = lasagne_under_lid_at(360)
   var repeated = copy steaming
   repeated.obey(:same_again)
   for (before, after) in lifted(empty).map(it => (empty, it))

@@ -1,16 +1,11 @@
 // Dinners that are cooked again. Their figures may be off by 2 points or 5 seconds.
 import shading { vec2 }
 import ./cook { Cook, Style }
+import ./cooking { hold, is_about, is_dried_by, rest_from, run, run_until, run_until_ready }
 import ./dishes { Dish }
-import ./kitchen { Hand, Kitchen, Order }
+import ./kitchen { Kitchen, Order }
 import ./samples { height_at }
-import ./timing { is_about, is_dried_by, rest_from, run_until, run_until_ready }
 import ./tools { Tool }
-
-// Five seconds is 300 steps.
-fn hold(edit kitchen: Kitchen, x: F32, y: F32, steps: Int = 300) {
-  for _ in 0..steps { kitchen.step(Hand { at: vec2(x, y), is_pressed: true }) }
-}
 
 fn again_after(edit kitchen: Kitchen, seconds: Int) {
   kitchen.obey(:set_power(:full))
@@ -125,7 +120,7 @@ test "whatever is done before and after the clock starts, the dinner comes back 
 fn cook_and_serve(edit kitchen: Kitchen) {
   for order in [Order.flip_lid, :set_power(:full), :set_turntable(false), :set_power(:pulse)] {
     kitchen.obey(order)
-    for _ in 0..1111 { kitchen.step(none) }
+    run(edit kitchen, 1111)
   }
 
   kitchen.obey(:serve)

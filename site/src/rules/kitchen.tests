@@ -1,17 +1,12 @@
 import ./cook { Cook }
+import ./cooking { hold, on_full, run, run_until }
 import ./heaps
 import ./samples { height_at }
 import ./verdict { Outcome }
 
-fn run(edit kitchen: Kitchen, steps: Int, hand: Hand? = none) {
-  for _ in 0..steps { kitchen.step(hand) }
-}
-
-fn press(x: F32, y: F32) -> Hand { Hand { at: vec2(x, y), is_pressed: true } }
-
 test "the clock waits for the power, and then runs through rests" {
   var kitchen = Kitchen(:lasagne)
-  run(edit kitchen, 100, hand: press(0, 0))
+  hold(edit kitchen, 0, 0, steps: 100)
   expect kitchen.oven.seconds() == 0 and height_at(kitchen.oven.pile, 0, 0) == 0
 
   kitchen.obey(:set_power(:full))
@@ -22,36 +17,29 @@ test "the clock waits for the power, and then runs through rests" {
 }
 
 test "a press on the food opens the door, but a hover or a press far from it doesn't" {
-  for (hand, is_open) in [
-    (press(0, 0), true),
-    (press(30, 0), false),
-    (Hand { at: vec2(0, 0), is_pressed: false }, false),
-  ] {
-    var kitchen = Kitchen(:lasagne)
-    kitchen.obey(:set_power(:full))
+  for (x, is_pressed, is_open) in [(0, true, true), (30, true, false), (0, false, false)] {
+    var kitchen = on_full(:lasagne)
     run(edit kitchen, 1)
     absorbed = kitchen.oven.meal.absorbed
-    run(edit kitchen, 20, hand: hand)
+    for _ in 0..20 { kitchen.step(Hand { at: vec2(F32(x), 0), is_pressed }) }
     expect (kitchen.oven.meal.absorbed == absorbed) == is_open
   }
 }
 
 test "a tool works where the hand is, however far the plate has turned" {
-  var kitchen = Kitchen(:lasagne)
-  kitchen.obey(:set_power(:full))
+  var kitchen = on_full(:lasagne)
   run(edit kitchen, 180)
-  run(edit kitchen, 120, hand: press(0, 6))
+  hold(edit kitchen, 0, 6, steps: 120)
   expect height_at(kitchen.oven.pile, 6, 0) == 0 and height_at(kitchen.oven.pile, -6, 0) == 7
 }
 
 test "a served dinner stays as it was judged until it's put back" {
-  var kitchen = Kitchen(:stew)
-  kitchen.obey(:set_power(:full))
+  var kitchen = on_full(:stew)
   run(edit kitchen, 50)
   kitchen.obey(:serve)
   served = copy kitchen.oven
   kitchen.obey(:set_power(:full))
-  run(edit kitchen, 50, hand: press(0, 0))
+  hold(edit kitchen, 0, 0, steps: 50)
   expect kitchen.oven == served and kitchen.verdict?.outcome == :frozen
 
   kitchen.obey(:put_back)
@@ -68,29 +56,29 @@ test "a dinner is judged by the oven's clock, against its own dish's par" {
   for (seconds, outcome) in [(480, Outcome.perfect), (481, :slow)] {
     kitchen.obey(:put_back)
     kitchen.obey(:set_power(:pulse))
-    while kitchen.oven.seconds() < seconds { kitchen.step(none) }
+    run_until(edit kitchen, 0, seconds)
     kitchen.obey(:serve)
     expect kitchen.verdict?.outcome == outcome and kitchen.verdict?.seconds == seconds
   }
 }
 
 test "the door stops the waves, but not the clock, the creeping or the cooling" {
-  var held = Kitchen(:lasagne)
-  held.obey(:set_power(:full))
-  run(edit held, 2000)
-  var rested = copy held
-  before = copy held.oven.meal
+  var opened = on_full(:lasagne)
+  run(edit opened, 2000)
+  var rested = copy opened
+  before = copy opened.oven.meal
 
   // This is near enough to open the door, and too far for the spoon to reach any food.
-  run(edit held, 300, hand: press(0, 18.5))
-  expect held.oven.is_door_open and held.oven.seconds() == 230
-  expect held.oven.meal.absorbed == before.absorbed
-  expect held.oven.meal.lost_to_air > before.lost_to_air
-  expect held.oven.meal.morsels.count(it => it.has_ice()) < before.morsels.count(it => it.has_ice())
+  hold(edit opened, 0, 18.5, steps: 300)
+  expect opened.oven.is_door_open and opened.oven.seconds() == 230
+  expect opened.oven.meal.absorbed == before.absorbed
+  expect opened.oven.meal.lost_to_air > before.lost_to_air
+  expect opened.oven.meal.morsels.count(it => it.has_ice())
+    < before.morsels.count(it => it.has_ice())
 
   rested.obey(:set_power(:rest))
   run(edit rested, 300)
-  expect held.oven.meal == rested.oven.meal and held.oven.pile == rested.oven.pile
+  expect opened.oven.meal == rested.oven.meal and opened.oven.pile == rested.oven.pile
 }
 
 // The middle of all the food, as a place in the oven.
@@ -129,7 +117,7 @@ test "a stew that has been heaped as high as it goes can still be stirred" {
   expect middle.all(spot => heaped.height(spot) == 10)
 
   kitchen.obey(:pick(:stir))
-  run(edit kitchen, 120, hand: press(0, 0))
+  hold(edit kitchen, 0, 0, steps: 120)
   expect middle.count(spot => kitchen.oven.pile.stacks[spot] == heaped.stacks[spot]) == 0
 }
 
@@ -138,7 +126,7 @@ test "a press opens the door from as far as its tool can reach the plate" {
     for (beyond, is_open) in [(F32(-0.1), true), (F32(0.1), false)] {
       var kitchen = Kitchen(:stew)
       kitchen.obey(:pick(tool))
-      run(edit kitchen, 1, hand: press(0, 16.2 + tool.reach + beyond))
+      hold(edit kitchen, 0, 16.2 + tool.reach + beyond, steps: 1)
       expect kitchen.oven.is_door_open == is_open
     }
   }
@@ -153,13 +141,12 @@ test "whatever the player does, the kitchen goes on and keeps all its food" (
   moves: Moves,
 ) {
   set_time_limit(2m)
-  var kitchen = Kitchen(dish)
-  kitchen.obey(:set_power(:full))
+  var kitchen = on_full(dish)
   for move in moves {
     match move {
       :order(order) => kitchen.obey(order)
-      :press(x, y) => run(edit kitchen, 5, hand: press(F32(x) / 5, F32(y) / 5))
-      :press_anywhere(x, y) => run(edit kitchen, 5, hand: press(x, y))
+      :press(x, y) => hold(edit kitchen, F32(x) / 5, F32(y) / 5, steps: 5)
+      :press_anywhere(x, y) => hold(edit kitchen, x, y, steps: 5)
       :wait => run(edit kitchen, 10)
     }
   }
@@ -181,7 +168,7 @@ test "the lid can't be switched on the table, and each new dinner starts without
 
 test "a lid that's switched on while the door is open waits for it to shut" {
   var kitchen = Kitchen(:stew)
-  run(edit kitchen, 1, hand: press(0, 0))
+  hold(edit kitchen, 0, 0, steps: 1)
   kitchen.obey(:flip_lid)
   expect not kitchen.oven.meal.is_covered
   run(edit kitchen, 1)

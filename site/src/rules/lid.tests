@@ -1,11 +1,12 @@
 // Whole dinners under the lid. Their figures may be off by 2 kJ, 2 points or 5 seconds.
 import random
-import shading { vec2 }
 import ./cook { Cook }
+import ./cooking {
+  hold, is_about, is_dried_by, on_full, rest_from, run, run_until, run_until_ready,
+}
 import ./dishes { Dish }
-import ./kitchen { Hand, Kitchen, Order }
+import ./kitchen { Kitchen, Order }
 import ./survey
-import ./timing { is_about, is_dried_by, on_full, rest_from, run_until, run_until_ready }
 
 fn is_near(millijoules: Int, kilojoules: Int) -> Bool {
   (millijoules - kilojoules * 1_000_000).abs() <= 2_000_000
@@ -21,7 +22,7 @@ fn has_ledger(kitchen: Kitchen, absorbed: Int, in_food: Int, air: Int, steam: In
 
 test "a lasagne on full power fills the lid, vents, and still dries out" {
   set_time_limit(2m)
-  var covered = on_full(:lasagne), bare = on_full(:lasagne, has_lid: false)
+  var covered = on_full(:lasagne, has_lid: true), bare = on_full(:lasagne)
   run_until(edit covered, 2, 0)
   run_until(edit bare, 2, 0)
   var lifted = copy covered
@@ -43,7 +44,7 @@ test "a lasagne on full power fills the lid, vents, and still dries out" {
 }
 
 fn resting_lasagne() -> Kitchen {
-  var kitchen = on_full(:lasagne)
+  var kitchen = on_full(:lasagne, has_lid: true)
   run_until(edit kitchen, 6, 0)
   kitchen.obey(:set_power(:rest))
   kitchen
@@ -68,7 +69,7 @@ test "a tool, the switch and serving each let the steam out for good, and the li
   set_time_limit(2m)
   resting = resting_lasagne()
   var dug = copy resting, switched = copy resting, served = copy resting
-  dug.step(Hand { at: vec2(0, 15.5), is_pressed: true })
+  hold(edit dug, 0, 15.5, steps: 1)
   for _ in 0..2 { switched.obey(:flip_lid) }
   for order in [Order.serve, :put_back] { served.obey(order) }
 
@@ -87,8 +88,8 @@ test "a tool, the switch and serving each let the steam out for good, and the li
 
 test "a lasagne with a hole in it earns three stars by standing under the lid" {
   set_time_limit(2m)
-  var covered = on_full(:lasagne, digging_steps: 300)
-  var bare = on_full(:lasagne, has_lid: false, digging_steps: 300)
+  var covered = on_full(:lasagne, has_lid: true, has_hole: true)
+  var bare = on_full(:lasagne, has_hole: true)
   rest_from(edit covered, 6, 40)
   expect is_about(covered, 7, 47) and is_dried_by(covered, 7) and covered.obey_player(:serve) == 3
   rest_from(edit bare, 6, 40)
@@ -97,7 +98,7 @@ test "a lasagne with a hole in it earns three stars by standing under the lid" {
 
 test "a dinner that's ready but dry earns one star at once, and two after a rest past par" {
   set_time_limit(2m)
-  var kitchen = on_full(:lasagne, digging_steps: 300)
+  var kitchen = on_full(:lasagne, has_lid: true, has_hole: true)
   run_until_ready(edit kitchen)
   var at_once = copy kitchen
   expect is_about(at_once, 7, 22) and is_dried_by(at_once, 25) and at_once.obey_player(:serve) == 1
@@ -109,7 +110,7 @@ test "a dinner that's ready but dry earns one star at once, and two after a rest
 
 test "sausage and mash earns three stars untouched, but only under the lid" {
   set_time_limit(2m)
-  var covered = on_full(:sausages), bare = on_full(:sausages, has_lid: false)
+  var covered = on_full(:sausages, has_lid: true), bare = on_full(:sausages)
   run_until(edit covered, 7, 30)
   expect is_dried_by(covered, 35)
   rest_from(edit covered, 7, 30)
@@ -137,18 +138,18 @@ test "an hour of random play around the lid accounts for every drop of water" {
   set_time_limit(5m)
   var rng = random.new(1)
   for dish in Dish.all {
-    var kitchen = on_full(dish), most_held = 0
+    var kitchen = on_full(dish, has_lid: true), most_held = 0
     while kitchen.oven.seconds() < 3600 {
       match rng.below(12) {
         0 => kitchen.obey(:flip_lid)
-        1 => kitchen.step(Hand { at: vec2(F32(rng.below(20) - 10), 0), is_pressed: true })
+        1 => hold(edit kitchen, F32(rng.below(20) - 10), 0, steps: 1)
         2 => for order in [Order.serve, :flip_lid, :put_back] { kitchen.obey(order) }
         3 => kitchen.obey(:set_power(:rest))
         4 | 5 => if not kitchen.has_lid { kitchen.obey(:flip_lid) }
         else => kitchen.obey(:set_power(:full))
       }
 
-      for _ in 0..rng.below(900) { kitchen.step(none) }
+      run(edit kitchen, rng.below(900))
       meal = kitchen.oven.meal
       expect meal.morsels.sum(it => it.steamed) == meal.under_lid + meal.lost_to_steam
       expect meal.under_lid <= (if kitchen.has_lid { 40_000_000 } else { 0 })

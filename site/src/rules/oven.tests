@@ -2,7 +2,7 @@ import shading { vec2 }
 import ./plate { Spot }
 import ./samples { center, peas, pile_on, spot_at }
 
-fn run(edit oven: Oven, seconds: Int) {
+fn run_seconds(edit oven: Oven, seconds: Int) {
   for _ in 0..seconds * steps_per_second { oven.step() }
 }
 
@@ -16,17 +16,17 @@ fn oven_with(meal: Meal, spots: [Spot]) -> Oven {
 
 test "on full power, the lasagne boils at the edge while it's frozen in the middle" {
   var oven = Oven(:lasagne)
-  run(edit oven, 210)
+  run_seconds(edit oven, 210)
   expect temperature_at(oven, 0.5, 6, 4) > 950 and oven.meal.lost_to_steam > 0
   expect temperature_at(oven, 0, 0, 2) <= 0
 }
 
 test "a rest evens the heat out, and adds none" {
   var oven = Oven(:lasagne)
-  run(edit oven, 240)
+  run_seconds(edit oven, 240)
   (absorbed, icy) = (oven.meal.absorbed, oven.meal.morsels.count(it => it.has_ice()))
   oven.power = :rest
-  run(edit oven, 120)
+  run_seconds(edit oven, 120)
   expect oven.meal.absorbed == absorbed
   expect oven.meal.morsels.count(it => it.has_ice()) < icy / 2
   expect oven.meal.morsels.all(it => it.temperature() < 900)
@@ -36,7 +36,7 @@ test "each setting supplies its part of 800 watts, and the food takes most of th
   for (power, kilojoules) in [(Power.full, 32), (:pulse, 19), (:defrost, 9)] {
     var oven = Oven(:curry)
     oven.power = power
-    run(edit oven, 40)
+    run_seconds(edit oven, 40)
     expect oven.supplied / 1_000_000 == kilojoules
     expect oven.meal.absorbed * 2 > oven.supplied
   }
@@ -46,9 +46,9 @@ test "the plate makes a quarter turn in 18 seconds, unless something stops it" {
   var turning = Oven(:stew), open = Oven(:stew), fixed = Oven(:stew)
   open.is_door_open = true
   fixed.has_turntable = false
-  run(edit turning, 18)
-  run(edit open, 18)
-  run(edit fixed, 18)
+  run_seconds(edit turning, 18)
+  run_seconds(edit open, 18)
+  run_seconds(edit fixed, 18)
   expect (turning.turn() - vec2(0, 1)).length() < 0.001
   expect open.turn() == vec2(1, 0) and fixed.turn() == vec2(1, 0)
 }
@@ -81,7 +81,7 @@ test "thawed food slumps at every setting, with the door open or shut" {
   for power in Power.all {
     for is_door_open in [false, true] {
       var oven = Oven { ..oven_with(peas([70_000; 6]), [center; 6]), power, is_door_open }
-      run(edit oven, 60)
+      run_seconds(edit oven, 60)
       expect oven.pile.height(center) == 1
     }
   }
@@ -92,7 +92,7 @@ test "heat creeps during a rest, between pulses and while the door is open" {
     // One pea is hot, and only the first of the two melting ones touches it.
     loaded = oven_with(peas([108_000, 8000, 8000]), [center, center + 1, center + 5])
     var oven = Oven { ..loaded, power, is_door_open, steps: 100 }
-    run(edit oven, 1)
+    run_seconds(edit oven, 1)
     expect oven.meal.morsels[1].heat > 8400 and oven.meal.morsels[2].heat == 8000
     expect oven.meal.lost_to_air > 0 and oven.meal.absorbed == 124_000
   }

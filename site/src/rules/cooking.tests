@@ -1,16 +1,26 @@
-// Ways for tests to cook a whole dinner by the clock, and to check its figures to within 2 points
-// or 5 seconds.
+// Ways for tests to cook a dinner, and to check its figures to within 2 points or 5 seconds.
 import shading { vec2 }
 import ./dishes { Dish }
 import ./kitchen { Hand, Kitchen }
 import ./verdict
 
-pub fn on_full(dish: Dish, has_lid: Bool = true, digging_steps: Int = 0) -> Kitchen {
+// `has_hole` digs at the center before the clock starts.
+pub fn on_full(dish: Dish, has_lid: Bool = false, has_hole: Bool = false) -> Kitchen {
   var kitchen = Kitchen(dish)
-  for _ in 0..digging_steps { kitchen.step(Hand { at: vec2(0, 0), is_pressed: true }) }
+  if has_hole { hold(edit kitchen, 0, 0) }
   if has_lid { kitchen.obey(:flip_lid) }
   kitchen.obey(:set_power(:full))
   kitchen
+}
+
+// Holds the tool down at a place in the oven. For the player, 300 steps take five seconds.
+pub fn hold(edit kitchen: Kitchen, x: F32, y: F32, steps: Int = 300) {
+  for _ in 0..steps { kitchen.step(Hand { at: vec2(x, y), is_pressed: true }) }
+}
+
+// Leaves the dinner alone for a number of steps.
+pub fn run(edit kitchen: Kitchen, steps: Int) {
+  for _ in 0..steps { kitchen.step(none) }
 }
 
 pub fn run_until(edit kitchen: Kitchen, minutes: Int, seconds: Int) {
