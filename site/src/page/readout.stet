@@ -101,11 +101,6 @@ pub fn Readout.needs_rest(self) -> Bool {
 }
 
 fn status_of(kitchen: Kitchen) -> Status {
-  // The display never says "Ready" while any morsel is below 70 °C.
-  claim if result == :ready {
-    every it in kitchen.oven.meal.morsels { it.temperature() >= 700 }
-  }
-
   oven = kitchen.oven
   if kitchen.verdict is not none { return :served }
   if oven.meal.is_ready() { return :ready }

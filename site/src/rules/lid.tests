@@ -6,6 +6,7 @@ import ./cooking {
 }
 import ./dishes { Dish }
 import ./kitchen { Kitchen, Order }
+import ./samples { heat_in_food }
 import ./survey
 
 fn is_near(millijoules: Int, kilojoules: Int) -> Bool {
@@ -15,7 +16,7 @@ fn is_near(millijoules: Int, kilojoules: Int) -> Bool {
 fn has_ledger(kitchen: Kitchen, absorbed: Int, in_food: Int, air: Int, steam: Int) -> Bool {
   meal = kitchen.oven.meal
   is_near(meal.absorbed, absorbed)
-    and is_near(meal.heat_in_food(), in_food)
+    and is_near(heat_in_food(meal), in_food)
     and is_near(meal.lost_to_air, air)
     and is_near(meal.lost_to_steam, steam)
 }

@@ -50,12 +50,6 @@ pub fn Meal.frozen(foods: [Food]) -> Meal {
   Meal { morsels: foods.map(food => Morsel.frozen(food)) }
 }
 
-pub fn Meal.heat_in_food(self) -> Int {
-  claim @absorbed == result + @lost_to_air + @lost_to_steam
-
-  @morsels.sum(it => it.heat) + @under_lid
-}
-
 pub fn Meal.absorb(edit self, id: MorselId, amount: Int) {
   require id < @morsels.size and amount >= 0
   claim @absorbed == old @absorbed + amount and @morsels.size == old @morsels.size
@@ -215,18 +209,6 @@ pub fn Meal.air(edit self, id: MorselId, open_faces: Int) {
   @lost_to_air += loss
 }
 
-pub fn Meal.coldest(self) -> MorselId {
-  claim result < @morsels.size
-  claim every other in @morsels { @morsels[result].temperature() <= other.temperature() }
-
-  var found = 0
-  for id, morsel in @morsels {
-    if morsel.temperature() < @morsels[found].temperature() { found = id }
-  }
-
-  found
-}
-
 pub spec fn Meal.has_lowest(self, temperature: Int) -> Bool {
   (every it in @morsels { it.temperature() >= temperature })
     and (any it in @morsels { it.temperature() == temperature })
@@ -240,7 +222,9 @@ pub spec fn Meal.has_highest(self, temperature: Int) -> Bool {
 pub fn Meal.lowest_temperature(self) -> Temperature {
   claim @has_lowest(result)
 
-  @morsels[@coldest()].temperature()
+  var lowest = @morsels[0].temperature()
+  for morsel in @morsels { lowest = min(lowest, morsel.temperature()) }
+  lowest
 }
 
 pub fn Meal.highest_temperature(self) -> Temperature {

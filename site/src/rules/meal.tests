@@ -1,11 +1,11 @@
-import ./samples { peas }
+import ./samples { heat_in_food, peas }
 
 // The heat that brings a pea to each temperature. Each degree over 100 is 700 mJ of steam.
 fn degrees(temperatures: [Int]) -> List<Int> { temperatures.map(it => 60_640 + it * 700) }
 
 test "one lukewarm morsel keeps dinner from being ready" {
   expect not peas(degrees([100, 69, 100])).is_ready()
-  expect peas(degrees([100, 69, 100])).coldest() == 1
+  expect peas(degrees([100, 69, 100])).lowest_temperature() == 690
   expect peas(degrees([100, 70, 100])).is_ready()
 }
 
@@ -27,18 +27,18 @@ test "the air cools hot food toward room temperature, and leaves ice alone" {
   }
 
   expect 200 <= hot.lowest_temperature() <= 205
-  expect hot.lost_to_air == hot.absorbed - hot.heat_in_food()
+  expect hot.lost_to_air == hot.absorbed - heat_in_food(hot)
   expect frozen == Meal.frozen([:peas])
 }
 
 test "heat beyond boiling is counted as steam" {
   meal = peas(degrees([110]))
-  expect (meal.absorbed, meal.heat_in_food(), meal.lost_to_steam) == (137_640, 130_640, 7000)
+  expect (meal.absorbed, heat_in_food(meal), meal.lost_to_steam) == (137_640, 130_640, 7000)
 }
 
 test "steam under the lid counts as in the food, until the lid is lifted" {
   var meal = peas(degrees([110, 50]), is_covered: true)
-  expect (meal.heat_in_food(), meal.under_lid, meal.lost_to_steam) == (233_280, 7000, 0)
+  expect (heat_in_food(meal), meal.under_lid, meal.lost_to_steam) == (233_280, 7000, 0)
   expect meal.morsels.map(it => it.steamed) == [7000, 0]
 
   meal.set_covered(true)

@@ -1,4 +1,4 @@
-// Small meals and piles for tests to start from, and ways to look a place up on the plate.
+// Small meals and piles for tests to start from, and ways to look things up in them.
 import shading { vec2 }
 import ./food { Food }
 import ./meal { Meal }
@@ -13,6 +13,9 @@ pub fn peas(heats: [Int], is_covered: Bool = false) -> Meal {
   for id, heat in heats { dinner.absorb(id, heat) }
   dinner
 }
+
+// Steam under the lid counts as in the food.
+pub fn heat_in_food(dinner: Meal) -> Int { dinner.morsels.sum(it => it.heat) + dinner.under_lid }
 
 // A morsel on each of these spots, in the order of their ids.
 pub fn pile_on(spots: [Spot]) -> Pile {
