@@ -1,3 +1,4 @@
+import ./cooking { on_full, run }
 import ./dishes { Dish }
 import ./verdict { Verdict }
 
@@ -31,12 +32,12 @@ test "with care, every dish can earn three stars" {
 test "full power alone dries every dish out before it's ready" {
   set_time_limit(2m)
   for dish in Dish.all {
-    var oven = Oven(dish)
-    while verdict.dried_percent(oven.meal) <= verdict.most_dried_percent {
-      for _ in 0..50 { oven.step() }
+    var kitchen = on_full(dish)
+    while verdict.dried_percent(kitchen.oven.meal) <= verdict.most_dried_percent {
+      run(edit kitchen, 50)
     }
 
-    expect not oven.meal.is_ready()
+    expect not kitchen.oven.meal.is_ready()
   }
 }
 

@@ -53,11 +53,7 @@ pub type Kitchen {
   // A dinner that the cook laid out is never the player's.
   claim if @has_cooks_layout { @belongs_to_cook }
 
-pub fn Kitchen.new(dish: Dish) -> Kitchen {
-  var oven = Oven(dish)
-  oven.power = :rest
-  Kitchen { dish, oven }
-}
+pub fn Kitchen.new(dish: Dish) -> Kitchen { Kitchen { dish, oven: Oven(dish) } }
 
 // Where the food lay when the clock started, or where it lies if the clock is still waiting.
 pub spec fn Kitchen.layout(self) -> Pile { (@at_start else @oven).pile }

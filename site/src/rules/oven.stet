@@ -31,7 +31,7 @@ pub table Power | label: Str | percent: Int {
 pub type Oven {
   pub readonly meal: Meal,
   pub readonly pile: Pile,
-  pub power: Power = :full,
+  pub power: Power = :rest,
   pub is_door_open: Bool = false,
   pub has_turntable: Bool = true,
   pub readonly steps: Int = 0,

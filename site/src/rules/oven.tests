@@ -10,19 +10,21 @@ fn temperature_at(oven: Oven, x: F32, y: F32, layer: Int) -> Int {
   oven.meal.morsels[oven.pile.stacks[spot_at(x, y)][layer]].temperature()
 }
 
+fn switched_on(dish: Dish) -> Oven { Oven { ..Oven(dish), power: :full } }
+
 fn oven_with(meal: Meal, spots: [Spot]) -> Oven {
   Oven { meal, pile: pile_on(spots), supplied: meal.absorbed }
 }
 
 test "on full power, the lasagne boils at the edge while it's frozen in the middle" {
-  var oven = Oven(:lasagne)
+  var oven = switched_on(:lasagne)
   run_seconds(edit oven, 210)
   expect temperature_at(oven, 0.5, 6, 4) > 950 and oven.meal.lost_to_steam > 0
   expect temperature_at(oven, 0, 0, 2) <= 0
 }
 
 test "a rest evens the heat out, and adds none" {
-  var oven = Oven(:lasagne)
+  var oven = switched_on(:lasagne)
   run_seconds(edit oven, 240)
   (absorbed, icy) = (oven.meal.absorbed, oven.meal.morsels.count(it => it.has_ice()))
   oven.power = :rest
@@ -43,7 +45,7 @@ test "each setting supplies its part of 800 watts, and the food takes most of th
 }
 
 test "the plate makes a quarter turn in 18 seconds, unless something stops it" {
-  var turning = Oven(:stew), open = Oven(:stew), fixed = Oven(:stew)
+  var turning = switched_on(:stew), open = switched_on(:stew), fixed = switched_on(:stew)
   open.is_door_open = true
   fixed.has_turntable = false
   run_seconds(edit turning, 18)
@@ -59,7 +61,12 @@ test "each morsel is heated by the waves at the place that the plate has carried
   spots = [spot_at(5, 0), spot_at(-9, 4), spot_at(2, -12), spot_at(11, 9)]
   for degrees in [0, 30, 90, 135, 200, 270, 390] {
     // The plate turns half a degree in each step, and does so before the heat moves.
-    var oven = Oven { ..oven_with(peas([0; 4]), spots), steps_turned: degrees * 2 + 719 }
+    var oven = Oven {
+      ..oven_with(peas([0; 4]), spots),
+      power: :full,
+      steps_turned: degrees * 2 + 719,
+    }
+
     oven.step()
 
     angle = F32(degrees) * 0.017453292
