@@ -5,7 +5,7 @@
 :root {
   --night: #0c0d13;
   --casing: #171922;
-  --key: #242734;
+  --button: #242734;
   --ink: #ece7de;
   --faint: #9a9db0;
   --glow: #7df3c4;
@@ -37,7 +37,7 @@ h1 {
   color: transparent;
 }
 
-button { border: 1px solid #ffffff14; background: var(--key); color: var(--ink); box-shadow: none; }
+button { border: 1px solid #ffffff14; background: var(--button); color: var(--ink); box-shadow: none; }
 button:enabled:hover { border-color: #ffffff50; }
 button[aria-pressed="true"] { border-color: var(--heat); background: #43301f; color: #ffd9ae; }
 
@@ -76,16 +76,16 @@ button[aria-pressed="true"] { border-color: var(--heat); background: #43301f; co
 .steering { display: none; right: 0.7rem; left: auto; max-width: 9rem; }
 canvas:focus-visible + .steering { display: block; }
 
-/* The cutaway, with a key to its colors. */
+/* The cutaway, with a legend of its colors. */
 .cutaway { grid-area: cutaway; position: relative; overflow: hidden; border-radius: 1rem; }
 .cutaway canvas { position: absolute; inset: 0; width: 100%; height: 100%; }
 .cutaway figcaption { position: absolute; top: 0.5rem; left: 0.9rem; }
-.key { position: absolute; top: 0.6rem; right: 0.9rem; display: grid; gap: 0.15rem; color: var(--faint); font-size: 0.7rem; }
-.key span::before { content: ""; display: inline-block; width: 1.8rem; height: 0.55rem; margin-right: 0.4rem; border-radius: 2px; background: var(--swatch); }
-.key-ice { --swatch: linear-gradient(90deg, #d8f6ff, #3d9bf0); }
-.key-warming { --swatch: linear-gradient(90deg, #2b2a86, #8a2390, #e8383f); }
-.key-ready { --swatch: linear-gradient(90deg, #ff9420, #fff0a0); }
-.key-dried { --swatch: #7a4524; }
+.legend { position: absolute; top: 0.6rem; right: 0.9rem; display: grid; gap: 0.15rem; color: var(--faint); font-size: 0.7rem; }
+.legend span::before { content: ""; display: inline-block; width: 1.8rem; height: 0.55rem; margin-right: 0.4rem; border-radius: 2px; background: var(--swatch); }
+.legend-ice { --swatch: linear-gradient(90deg, #d8f6ff, #3d9bf0); }
+.legend-warming { --swatch: linear-gradient(90deg, #2b2a86, #8a2390, #e8383f); }
+.legend-ready { --swatch: linear-gradient(90deg, #ff9420, #fff0a0); }
+.legend-dried { --swatch: #7a4524; }
 
 /* The front panel. */
 aside {
@@ -120,8 +120,8 @@ aside {
 .display .cold { color: var(--ice); }
 .display .hot { color: var(--heat); }
 
-.keys { display: grid; grid-template-columns: repeat(4, 1fr); gap: 0.35rem; margin: 0; padding: 0; border: 0; }
-.keys legend, figcaption {
+.choices { display: grid; grid-template-columns: repeat(4, 1fr); gap: 0.35rem; margin: 0; padding: 0; border: 0; }
+.choices legend, figcaption {
   margin: 0 0 0.25rem;
   padding: 0;
   color: var(--faint);
@@ -130,7 +130,7 @@ aside {
   letter-spacing: 0.08em;
   text-transform: uppercase;
 }
-.keys button { display: grid; place-items: center; gap: 0.25rem; height: auto; padding: 0.5rem 0 0.35rem; font-size: 0.8rem; }
+.choices button { display: grid; place-items: center; gap: 0.25rem; height: auto; padding: 0.5rem 0 0.35rem; font-size: 0.8rem; }
 .duty { display: flex; width: 2rem; height: 0.55rem; margin: 0.2rem 0; overflow: hidden; border-radius: 2px; background: #00000066; }
 .duty i { background: var(--heat); }
 .advice { grid-column: 1 / -1; min-height: 2.7em; color: var(--faint); font-size: 0.78rem; line-height: 1.35; }
@@ -138,7 +138,7 @@ aside {
 .switches { display: grid; grid-template-columns: 1fr 1fr; gap: 0.35rem; }
 .switch { justify-content: start; font-size: 0.8rem; }
 .switch::before { content: ""; width: 0.5rem; height: 0.5rem; border-radius: 50%; background: #00000088; }
-.switch[aria-pressed="true"] { border-color: #ffffff14; background: var(--key); color: var(--ink); }
+.switch[aria-pressed="true"] { border-color: #ffffff14; background: var(--button); color: var(--ink); }
 .switch[aria-pressed="true"]::before { background: var(--glow); box-shadow: 0 0 0.5rem var(--glow); }
 
 /* The gauge is beside the lid's switch and no taller, so nothing moves when it appears. */
@@ -146,7 +146,7 @@ aside {
 .lid-gauge { display: grid; gap: 0.15rem; height: 0; align-content: center; font-size: 0.78rem; line-height: 1.2; font-variant-numeric: tabular-nums; white-space: nowrap; }
 .lid-gauge .shares { height: 0.45rem; margin: 0; }
 
-/* The keys share one row, so that the ledger stays in view. Their labels may take two lines. */
+/* The buttons share one row, so that the ledger stays in view. Their labels may take two lines. */
 .serving { display: flex; gap: 0.35rem; }
 .serving button { flex: 1; height: 2.6rem; padding: 0 0.4rem; font-size: 0.8rem; line-height: 1.1; white-space: normal; }
 .serving .serve { flex: 1.9; border-color: #ffa34770; font-size: 1rem; }
@@ -186,7 +186,7 @@ aside {
   aside { gap: 0.4rem; padding: 0.6rem 0.8rem; }
   .clock { font-size: 1.8rem; }
   .display dl { margin-top: 0.2rem; }
-  .keys button { gap: 0.1rem; padding: 0.3rem 0 0.2rem; }
+  .choices button { gap: 0.1rem; padding: 0.3rem 0 0.2rem; }
   .serving button { height: 2.2rem; }
 }
 
@@ -197,8 +197,8 @@ aside {
   .caption { inset: auto 0 0; box-sizing: border-box; min-height: 4.8rem; align-content: center; max-width: none; padding: 0.3rem 0.7rem; border-radius: 0; background: var(--casing); font-size: 0.78rem; }
   .caption small { margin: 0; }
   .steering { bottom: 5.2rem; }
-  .key { gap: 0; font-size: 0.6rem; }
-  .key span::before { width: 0.7rem; }
+  .legend { gap: 0; font-size: 0.6rem; }
+  .legend span::before { width: 0.7rem; }
   .display { display: grid; grid-template-columns: minmax(8.75rem, max-content) 1fr; column-gap: 0.75rem; padding: 0.4rem 0.7rem; white-space: nowrap; }
   .display dl { grid-area: 1 / 2 / 3; column-gap: 0.5rem; }
   .clock { font-size: 1.4rem; }

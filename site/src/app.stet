@@ -8,8 +8,8 @@ import ./page/gauges { Chart, Cutaway, Ledger }
 import ./page/help { Help }
 import ./page/keys
 import ./page/menu { Menu }
-import ./page/panel { Display, PowerKeys, Switches, ToolKeys }
-import ./page/review { Headline, ServingKeys }
+import ./page/panel { Display, PowerButtons, Switches, ToolButtons }
+import ./page/review { Headline, ServingButtons }
 import ./page/scores
 
 with Bell = Speaker {}
@@ -29,10 +29,10 @@ view Page() {
     <Cutaway/>
     <aside>
       <Display/>
-      <PowerKeys/>
-      <ToolKeys/>
+      <PowerButtons/>
+      <ToolButtons/>
       <Switches/>
-      <ServingKeys/>
+      <ServingButtons/>
       <Chart/>
       <Ledger/>
     </aside>

@@ -82,7 +82,7 @@ pub fn is_ice_blue(color: TestColor) -> Bool {
 
 pub fn is_hot_gold(color: TestColor) -> Bool { color.r > 200 and color.g > 120 and color.b < 170 }
 
-// The key's color for Dried is (122, 69, 36), and the maps shade it a little.
+// The legend's color for Dried is (122, 69, 36), and the maps shade it a little.
 pub fn is_dried_brown(color: TestColor) -> Bool {
   100 < color.r < 135 and 55 < color.g < 76 and 25 < color.b < 45
 }

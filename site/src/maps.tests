@@ -14,11 +14,11 @@ import ./rules/survey
 import ./rules/tools { Tool }
 import ./rules/verdict
 
-// The colors in the key. `neither` is any that isn't there.
-type Key = ice | warming | ready | dried | neither
+// The colors in the legend. `neither` is any that isn't there.
+type Swatch = ice | warming | ready | dried | neither
 
 // The maps shade their colors a little, so this goes mostly by the hue.
-fn key_of(color: TestColor) -> Key {
+fn swatch_of(color: TestColor) -> Swatch {
   TestColor { r, g, b, .. } = color
   if b > 170 and b > r + 10 and g * 2 > b { return :ice }
   if max(r, b) > 90 and b >= g and g * 5 < max(r, b) * 2 { return :warming }
@@ -122,20 +122,20 @@ fn Twins.color_on_table(self, x: F64, y: F64, height: F64) -> TestColor {
 }
 
 // The colors of the coldest bite, in the middle of the table's ring and in the cutaway.
-fn Twins.keys_of_coldest(self) -> List<Key> {
+fn Twins.swatches_of_coldest(self) -> List<Swatch> {
   bite = @coldest()
   [@color_on_table(bite.x, bite.y, bite.height), cutaway_color(@tab, bite.x, bite.height)].map(
-    key_of
+    swatch_of
   )
 }
 
-fn cold_key_of(morsel: Morsel) -> Key? {
+fn cold_swatch_of(morsel: Morsel) -> Swatch? {
   if morsel.has_ice() { return :ice }
   if morsel.temperature() < 700 { :warming } else { none }
 }
 
 // A stack's place in the oven, and the color that README.md promises for it.
-data Promise { x: F64, y: F64, color: Key }
+data Promise { x: F64, y: F64, color: Swatch }
 
 fn Twins.promises(self) -> List<Promise> {
   var promises = List<Promise>()
@@ -143,8 +143,8 @@ fn Twins.promises(self) -> List<Promise> {
     stack = @kitchen.oven.pile.stacks[spot].map(id => @kitchen.oven.meal.morsels[id])
     if stack.is_empty() { continue }
     is_dried = stack.count(verdict.is_dried) * 2 >= stack.size
-    color = stack.filter_map(cold_key_of).min_by(it => Int(it))
-      else (if is_dried { Key.dried } else { Key.ready })
+    color = stack.filter_map(cold_swatch_of).min_by(it => Int(it))
+      else (if is_dried { Swatch.dried } else { Swatch.ready })
     at = plate.place_of(spot).rotate(@kitchen.oven.turn())
     promises.push(Promise { x: F64(at.x), y: F64(at.y), color })
   }
@@ -167,7 +167,7 @@ fn Twins.check_heat_map(edit self) {
   expect settled.size * 2 > before.size
   expect settled.filter(
     it => not is_under_ring(it.x - ring.x, it.y - ring.y)
-      and key_of(oven_color(@tab, it.x, it.y)) != it.color
+      and swatch_of(oven_color(@tab, it.x, it.y)) != it.color
   ) == []
 }
 
@@ -179,7 +179,7 @@ fn Twins.check_table(self, y: F64) {
   expect @promises().filter(
     it => it.y > y + 0.3
       and not (is_ringed and is_under_ring(it.x - ring.x, it.y * 0.62 - ring_y))
-      and key_of(@color_on_table(it.x, it.y, 0.0)) != it.color
+      and swatch_of(@color_on_table(it.x, it.y, 0.0)) != it.color
   ) == []
 
   // A ready morsel that's only grazed may give way to a cold one.
@@ -194,8 +194,8 @@ fn Twins.check_table(self, y: F64) {
 
 // In a cut, food that's ready may be charred to any brown.
 fn Placed.is_shown_by(self, color: TestColor) -> Bool {
-  if cold_key_of(@morsel) is some(cold) { return key_of(color) == cold }
-  key_of(color) is not :ice | :warming and color.r > color.b
+  if cold_swatch_of(@morsel) is some(cold) { return swatch_of(color) == cold }
+  swatch_of(color) is not :ice | :warming and color.r > color.b
 }
 
 // Dinner has to be on the table. This checks the cut through the coldest bite, and then one that
@@ -223,7 +223,7 @@ pub fn check_stirred_lasagne(tab: BrowserTab) {
   twins.serve()
   expect tab.texts(css(".headline h2")) == ["Not hot enough"]
   expect 400 <= twins.coldest().morsel.temperature() <= 550
-  expect twins.keys_of_coldest() == [:warming, :warming]
+  expect twins.swatches_of_coldest() == [:warming, :warming]
   twins.check_table(twins.coldest().y)
 
   twins.put_back()
@@ -231,7 +231,7 @@ pub fn check_stirred_lasagne(tab: BrowserTab) {
   twins.run(4)
   twins.look()
   bite = twins.coldest()
-  expect bite.morsel.temperature() < 700 and key_of(oven_color(tab, bite.x, bite.y)) == :warming
+  expect bite.morsel.temperature() < 700 and swatch_of(oven_color(tab, bite.x, bite.y)) == :warming
 }
 
 // A stew that's stirred and served shows the last of its ice.
@@ -240,7 +240,7 @@ pub fn check_stirred_stew(tab: BrowserTab) {
   twins.serve()
   expect tab.texts(css(".headline h2")) == ["Frozen in the middle"]
   expect twins.morsels().count(it => it.morsel.has_ice()) < 10
-  expect twins.keys_of_coldest() == [:ice, :ice]
+  expect twins.swatches_of_coldest() == [:ice, :ice]
   twins.check_table(twins.coldest().y)
 }
 
@@ -253,13 +253,13 @@ pub fn check_last_degree(tab: BrowserTab) {
   twins.serve()
   expect tab.texts(css(".display dd"))[0] == "69°"
   expect twins.morsels().count(it => it.morsel.temperature() < 700) <= 2
-  expect twins.keys_of_coldest() == [:warming, :warming]
+  expect twins.swatches_of_coldest() == [:warming, :warming]
 
   twins.put_back()
   twins.order("4", :set_power(:full))
   while not twins.kitchen.oven.meal.is_ready() { twins.run(1) }
   twins.serve()
-  expect twins.keys_of_coldest() == [:ready, :ready]
+  expect twins.swatches_of_coldest() == [:ready, :ready]
   twins.check_cuts()
 }
 

@@ -124,7 +124,7 @@ fn opening_kitchen() -> Kitchen {
   kitchen
 }
 
-// Nothing is kept on the GPU between frames, so losing it only stops the clock. The keys still
+// Nothing is kept on the GPU between frames, so losing it only stops the clock. The controls still
 // work.
 task play {
   var kitchen = opening_kitchen()

@@ -14,11 +14,11 @@ pub view Cutaway() {
       on.mount={game.draw_cutaway_on(element)}
     ></canvas>
     <figcaption>"Cutaway"</figcaption>
-    <p class="key">
-      <span class="key-ice">"Ice"</span>
-      <span class="key-warming">"0° to 70°"</span>
-      <span class="key-ready">"Ready"</span>
-      <span class="key-dried">"Dried"</span>
+    <p class="legend">
+      <span class="legend-ice">"Ice"</span>
+      <span class="legend-warming">"0° to 70°"</span>
+      <span class="legend-ready">"Ready"</span>
+      <span class="legend-dried">"Dried"</span>
     </p>
   </figure>
 }

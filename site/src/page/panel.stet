@@ -32,8 +32,8 @@ pub view Display() {
   </section>
 }
 
-pub view PowerKeys() {
-  <fieldset class="keys" disabled={game.shown.verdict is not none}>
+pub view PowerButtons() {
+  <fieldset class="choices" disabled={game.shown.verdict is not none}>
     <legend>"Power"</legend>
     for power in Power.all {
       <button aria-pressed={game.shown.power == power} on.click={game.order(:set_power(power))}>
@@ -60,8 +60,8 @@ table advice_on(tool: Tool) -> Str {
   :heap   => "Hold to gather food up. A heap keeps its warmth."
 }
 
-pub view ToolKeys() {
-  <fieldset class="keys" disabled={game.shown.verdict is not none}>
+pub view ToolButtons() {
+  <fieldset class="choices" disabled={game.shown.verdict is not none}>
     <legend>"Tool"</legend>
     for tool in Tool.all {
       <button aria-pressed={game.shown.tool == tool} on.click={game.order(:pick(tool))}>

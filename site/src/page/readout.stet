@@ -61,7 +61,7 @@ pub fn Readout.of(kitchen: Kitchen) -> Readout {
       and meal.under_lid >= 500_000
       and verdict.morsels_dried_for_good(meal) * 10 <= meal.morsels.size)
 
-  // The keys show how the controls are set.
+  // The buttons show how the controls are set.
   claim result.tool == kitchen.tool and result.power == kitchen.oven.power
   claim result.has_turntable == kitchen.oven.has_turntable and result.has_lid == kitchen.has_lid
 

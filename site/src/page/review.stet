@@ -41,8 +41,8 @@ pub view Headline(served: Verdict) {
   </div>
 }
 
-// Each key keeps its place, so that the second half of a double click can't land on another.
-pub view ServingKeys() {
+// Each button keeps its place, so that the second half of a double click can't land on another.
+pub view ServingButtons() {
   live is_served = game.shown.verdict is not none
 
   <div class="serving">

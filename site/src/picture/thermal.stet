@@ -36,7 +36,7 @@ pub fn Heat.of_blots(sums: Rgba) -> Heat {
 pub fn Heat.readiness(self) -> F32 { smoothstep(1.35, 1.65, @band) }
 
 // Ice is blue and white. Thawed food goes from indigo through crimson, and is gold once it's ready.
-// The key in style.css has the same colors.
+// The legend in style.css has the same colors.
 fn color_of(heat: Heat) -> Rgb {
   warmth = heat.warmth
   ice = srgb(0x3d9bf0).mix(srgb(0xd8f6ff), saturate(-warmth / 20).powi(2) * 0.5 + 0.12)
@@ -66,8 +66,8 @@ pub fn map_stacks(edit frame: Frame, crumbs: [Crumb], turn: Vec2) -> Texture {
   })
 }
 
-// The food from above. Each stack has the color of its coldest morsel, or else the key's color for
-// dried food. `relief` is how strongly its slopes are shaded.
+// The food from above. Each stack has the color of its coldest morsel, or else the legend's color
+// for dried food. `relief` is how strongly its slopes are shaded.
 pub inline fn overhead(
   pixel: Fragment,
   at: Vec2,

@@ -4,8 +4,8 @@ fn still_stage() -> Stage {
 
 // The tool is held at (3, -2), and its handle points down and to the right.
 fn color_of(tool: Tool, along: F32, across: F32) -> Rgba {
-  held = Utensil { tool, at: vec2(3, -2), pressed: 0 }
-  held.color_at(held.at + vec2(along, across).rotate(direction(0.9)), still_stage())
+  utensil = Utensil { tool, at: vec2(3, -2), pressed: 0 }
+  utensil.color_at(utensil.at + vec2(along, across).rotate(direction(0.9)), still_stage())
 }
 
 // A line across the head, from its middle outward, with # for steel.

@@ -145,9 +145,9 @@ fn draw_steam(edit pass: RenderPass, wisps: [Wisp], stage: Stage) {
 }
 
 fn draw_utensil(edit pass: RenderPass, scene: Scene, stage: Stage) {
-  held = scene.utensil else return
+  tool = scene.utensil else return
   pass.draw_quads(
-    gpu.Buffer.of([held]),
+    gpu.Buffer.of([tool]),
     :premultiplied,
     it => it.quad(),
     (pixel, it) => it.color_at(pixel.position_2d(), stage),

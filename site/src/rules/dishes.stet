@@ -5,7 +5,8 @@ import ./meal { Meal }
 import ./pile { Pile }
 import ./plate
 
-// `par_seconds` is the time to beat, and is a little more than the careful cook needs.
+// `par_seconds` is the time to beat. The careful cook is usually a little inside it, but not
+// always, since a stroke that falls differently can change its time by a minute.
 pub table Dish | title: Str         | par_seconds: Int {
   lasagne      | "Lasagne"          | 510
   curry        | "Curry and rice"   | 510

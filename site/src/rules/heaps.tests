@@ -6,28 +6,29 @@ import ./meal { Meal }
 import ./pile { Pile }
 import ./plate { Spot }
 
-// There are few places, so that the bites often touch and stack.
+// There are few places, so that the scraps often touch and stack.
 pub type Offset = Int where -1 <= it <= 1
 
-// A bite of any food is frozen with no warmth, and boiling with 15.
+// A scrap of any food is frozen with no warmth, and boiling with 15.
 pub type Warmth = Int where 0 <= it <= 15
 
-pub data Bite { column: Offset, row: Offset, food: Food, warmth: Warmth }
-pub data Heap { first: Bite, others: List<Bite>, is_at_rim: Bool }
+// What one morsel of a heap is made from.
+pub data Scrap { column: Offset, row: Offset, food: Food, warmth: Warmth }
+pub data Heap { first: Scrap, others: List<Scrap>, is_at_rim: Bool }
 
 pub fn Heap.plate_up(self) -> (Meal, Pile) {
-  var bites = List<Bite>(), stacks = Pile.empty()
-  for bite in [@first] + @others {
+  var scraps = List<Scrap>(), stacks = Pile.empty()
+  for scrap in [@first] + @others {
     middle = vec2(if @is_at_rim { 15 } else { 0 }, 0)
-    place = middle + vec2(F32(bite.column), 0) + sides[1] * F32(bite.row)
+    place = middle + vec2(F32(scrap.column), 0) + sides[1] * F32(scrap.row)
     spot = plate.spot_at(place) else plate.spot_at(middle) else panic("it's off the plate")
     if not stacks.has_room(spot) { continue }
     stacks.add(spot)
-    bites.push(bite)
+    scraps.push(scrap)
   }
 
-  var dinner = Meal.frozen(bites.map(it => it.food))
-  for id, bite in bites { dinner.absorb(id, bite.warmth * 10_000) }
+  var dinner = Meal.frozen(scraps.map(it => it.food))
+  for id, scrap in scraps { dinner.absorb(id, scrap.warmth * 10_000) }
   (dinner, stacks)
 }
 
