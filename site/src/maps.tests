@@ -7,8 +7,9 @@ import ./helpers { cutaway_color, oven_color, table_color }
 import ./page/readout { clock, degrees }
 import ./rules/dishes { Dish }
 import ./rules/heaps
-import ./rules/kitchen { Hand, Kitchen, Order }
+import ./rules/kitchen { Hand, Kitchen }
 import ./rules/morsel { Morsel }
+import ./rules/orders { Order }
 import ./rules/plate
 import ./rules/survey
 import ./rules/tools { Tool }

@@ -6,7 +6,9 @@ import shading { Vec2, vec2 }
 import ../picture/scene { Scene }
 import ../picture/views
 import ../rules/cook { Cook }
-import ../rules/kitchen { Kitchen, Order }
+import ../rules/kitchen { Kitchen }
+import ../rules/orders { Order }
+import ../rules/owner { Owner }
 import ./bell { Bell }
 import ./hands { Hands }
 import ./history { History, Sample }
@@ -36,11 +38,16 @@ var requests: List<Request> = []
 var hands = Hands()
 
 // Starting a dinner sends the cook away at once, though its own is shown until the next frame.
-pub live is_cooks_dinner = @shown.belongs_to_cook and not @requests.any(it => match it.order {
-  :choose(_) => true
-  :same_again => @shown.has_started and not @shown.has_cooks_layout
-  else => false
-})
+pub live is_cooks_dinner = owner_once_obeyed(@shown) != :player
+
+fn owner_once_obeyed(readout: Readout) -> Owner {
+  var owner = readout.owner
+  for request in @requests {
+    owner = owner.after_order(request.order, readout.has_started)
+  }
+
+  owner
+}
 
 pub fn draw_oven_on(canvas: HTMLCanvasElement) { @oven_canvas = canvas }
 
@@ -111,7 +118,7 @@ task find_gpu {
 
 // The page opens partway through a dinner, when the first thawed spots are running away.
 fn opening_kitchen() -> Kitchen {
-  claim result.belongs_to_cook
+  claim result.owner != :player
 
   var kitchen = Kitchen(:lasagne)
   kitchen.give_to_cook()
@@ -171,7 +178,7 @@ fn obey(edit kitchen: Kitchen, edit held: Hands, request: Request) {
   claim scores.record(kitchen.dish, _) called
 
   // No stars are ever saved for the cook's dinner.
-  claim if old kitchen.belongs_to_cook { scores.record(_, 0) called }
+  claim if old kitchen.owner != :player { scores.record(_, 0) called }
 
   // No press from before a dinner was begun is still held in it. Other orders end no press.
   claim if request.order is :choose(_)
@@ -181,7 +188,7 @@ fn obey(edit kitchen: Kitchen, edit held: Hands, request: Request) {
     identical(held, old held)
   }
 
-  if kitchen.begins_dinner(request.order) { held.end_first(request.presses_before) }
+  if request.order.begins_dinner(kitchen.has_started()) { held.end_first(request.presses_before) }
   stars = kitchen.obey_player(request.order)
   scores.record(kitchen.dish, stars)
 }

@@ -1,7 +1,7 @@
 // The keyboard's shortcuts, and the keys that work the tool.
 import shading { vec2 }
 import widgets/shortcuts { Command }
-import ../rules/kitchen { Order }
+import ../rules/orders { Order }
 import ./game
 
 pub type Action = order(Order) | toggle_heat | toggle_hurry | toggle_cook

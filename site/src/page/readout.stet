@@ -4,6 +4,7 @@ import ../rules/dishes { Dish }
 import ../rules/kitchen { Kitchen }
 import ../rules/morsel { Temperature }
 import ../rules/oven { Power }
+import ../rules/owner { Owner }
 import ../rules/tools { Tool }
 import ../rules/verdict { Verdict }
 import ./books { Books }
@@ -33,8 +34,7 @@ pub data Readout {
   is_dried_for_good: Bool,
   books: Books,
   verdict: Verdict?,
-  belongs_to_cook: Bool,
-  has_cooks_layout: Bool,
+  owner: Owner,
 }
 
 pub fn Readout.of(kitchen: Kitchen) -> Readout {
@@ -49,8 +49,7 @@ pub fn Readout.of(kitchen: Kitchen) -> Readout {
   claim verdict.is_dried_percent(result.dried_percent, meal) and result.books.are_true_of(meal)
   claim result.seconds == kitchen.oven.steps / 10 and result.dish == kitchen.dish
   claim result.has_started == (kitchen.oven.steps > 0)
-  claim result.belongs_to_cook == kitchen.belongs_to_cook
-  claim result.has_cooks_layout == kitchen.has_cooks_layout
+  claim result.owner == kitchen.owner
 
   // A rest is advised exactly when dinner is ready but too dry, the lid's gauge shows some steam,
   // and getting all of that back would be enough.
@@ -80,7 +79,7 @@ pub fn Readout.of(kitchen: Kitchen) -> Readout {
     has_turntable: oven.has_turntable,
     has_lid: kitchen.has_lid,
     status: status_of(kitchen),
-    has_started: oven.steps > 0,
+    has_started: kitchen.has_started(),
     seconds: oven.seconds(),
     coldest: oven.meal.lowest_temperature(),
     hottest: oven.meal.highest_temperature(),
@@ -88,8 +87,7 @@ pub fn Readout.of(kitchen: Kitchen) -> Readout {
     is_dried_for_good: verdict.is_dried_for_good(oven.meal),
     books: Books.of(oven.meal),
     verdict: kitchen.verdict,
-    belongs_to_cook: kitchen.belongs_to_cook,
-    has_cooks_layout: kitchen.has_cooks_layout,
+    owner: kitchen.owner,
   }
 }
 
@@ -107,7 +105,7 @@ fn status_of(kitchen: Kitchen) -> Status {
   if oven.is_door_open { return :door_open }
   if oven.is_heating() { return :heating }
   if oven.is_running() { return :pulsed_off }
-  if oven.steps == 0 { :waiting } else { :resting }
+  if kitchen.has_started() { :resting } else { :waiting }
 }
 
 pub fn clock(seconds: Int) -> Text { "{seconds / 60}:{(seconds % 60).zero_pad(2)}" }

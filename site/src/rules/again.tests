@@ -3,7 +3,9 @@ import shading { vec2 }
 import ./cook { Cook, Style }
 import ./cooking { hold, is_about, is_dried_by, rest_from, run, run_until, run_until_ready }
 import ./dishes { Dish }
-import ./kitchen { Kitchen, Order }
+import ./kitchen { Kitchen }
+import ./orders { Order }
+import ./owner { Owner }
 import ./samples { height_at }
 import ./tools { Tool }
 
@@ -167,7 +169,7 @@ test "the player's layout wins its stars, though the cook heated and stirred the
   var cook = Cook(:careful, has_begun: true), kitchen = Kitchen(:stew)
   hold(edit kitchen, 0, 0)
   while not kitchen.oven.is_door_open or kitchen.oven.steps == 0 { cook.step(edit kitchen) }
-  expect kitchen.belongs_to_cook
+  expect kitchen.owner == :cook
   kitchen.obey(:same_again)
   expect height_at(kitchen.oven.pile, 0, 0) == 0 and stars_on_full(edit kitchen) == 1
 }
@@ -182,7 +184,7 @@ test "a repeated dinner is the cook's just if the cook used a tool before the cl
     var cook = Cook(style), kitchen = Kitchen(:stew)
     for _ in 0..steps { cook.step(edit kitchen) }
     again_after(edit kitchen, 20)
-    expect kitchen.belongs_to_cook == is_cooks
+    expect kitchen.owner == (if is_cooks { Owner.cook_and_layout } else { :player })
     expect (kitchen.oven == Kitchen(:stew).oven) == not is_cooks
   }
 }

@@ -33,22 +33,22 @@ pub fn Cook.new(style: Style, has_begun: Bool = false) -> Cook {
 
 pub fn Cook.step(edit self, edit kitchen: Kitchen) {
   // A dinner becomes the cook's exactly when the cook finds it in the oven, or puts it there.
-  claim kitchen.belongs_to_cook
-    == (old kitchen.belongs_to_cook or old kitchen.verdict is none or kitchen.verdict is none)
+  claim (kitchen.owner != :player)
+    == (old kitchen.owner != :player or old kitchen.verdict is none or kitchen.verdict is none)
 
   // The cook has no part in a dinner that's still the player's.
-  claim if not kitchen.belongs_to_cook {
+  claim if kitchen.owner == :player {
     identical(kitchen.oven, old kitchen.oven) and kitchen.verdict == old kitchen.verdict
   }
 
   // The layout becomes the cook's exactly when the cook uses a tool before the clock starts.
-  claim if not old kitchen.has_cooks_layout {
-    kitchen.has_cooks_layout == (Oven.work called and kitchen.oven.steps == 0)
+  claim if old kitchen.owner != :cook_and_layout {
+    (kitchen.owner == :cook_and_layout) == (Oven.work called and kitchen.oven.steps == 0)
   }
 
   // Same again never passes the cook's work off as the player's. A layout that isn't the cook's is
   // as the cook found it, or as a dish comes.
-  claim kitchen.has_cooks_layout
+  claim kitchen.owner == :cook_and_layout
     or identical(kitchen.layout(), old kitchen.layout())
     or identical(kitchen.layout(), kitchen.dish.plate_up().1)
 
@@ -77,9 +77,7 @@ fn Cook.begin(edit self, job: Job) { (@job, @steps) = (job, 0) }
 fn Cook.move_hand(edit self, edit kitchen: Kitchen, toward: Vec2, is_pressed: Bool) {
   @hand = @hand.mix(toward, 0.09)
   is_away = (@hand - off_stage).length() < 1
-  kitchen.step(if is_away { none } else { Hand { at: @hand, is_pressed } })
-  is_using_tool = kitchen.verdict is none and kitchen.oven.is_door_open
-  if is_using_tool and kitchen.oven.steps == 0 { kitchen.credit_layout_to_cook() }
+  kitchen.step(if is_away { none } else { Hand { at: @hand, is_pressed } }, is_cooks_hand: true)
 }
 
 fn Cook.dig(edit self, edit kitchen: Kitchen) {

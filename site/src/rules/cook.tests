@@ -92,13 +92,13 @@ test "a dinner on the table stays the player's, and the one that the cook moves 
   var cook = Cook(:careful), kitchen = Kitchen(:stew)
   _ = kitchen.obey_player(:serve)
   while kitchen.dish == :stew {
-    expect not kitchen.belongs_to_cook
+    expect kitchen.owner == :player
     cook.step(edit kitchen)
   }
 
-  expect kitchen.belongs_to_cook
+  expect kitchen.owner == :cook
   _ = kitchen.obey_player(:choose(kitchen.dish))
-  expect not kitchen.belongs_to_cook
+  expect kitchen.owner == :player
 }
 
 // These figures were recorded before the game had a lid. The last sums up every morsel's place,

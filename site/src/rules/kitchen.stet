@@ -2,29 +2,20 @@
 import shading { Vec2, vec2 }
 import ./dishes { Dish }
 import ./meal { Meal }
-import ./oven { Oven, Power }
+import ./orders { Order }
+import ./oven { Oven }
+import ./owner { Owner }
 import ./pile { Pile }
 import ./plate
 import ./tools { Stroke, Tool }
 import ./verdict { Verdict }
 
-pub type Order =
-  | choose(Dish)
-  | same_again
-  | set_power(Power)
-  | set_turntable(Bool)
-  | flip_lid
-  | pick(Tool)
-  | serve
-  | put_back
-
 // `at` is a place in the oven, and doesn't turn with the plate.
 pub data Hand { at: Vec2, is_pressed: Bool }
 
-// The dinner is on the table while it has a `verdict`, and in the oven otherwise. It's the player's
-// until it's given to the cook. `has_lid` is the switch, which stays on while the lid is lifted.
-// `at_start` is the oven as it was when the clock started, but with its controls as for a fresh
-// dish. `has_cooks_layout` says whether the cook had a hand in how the food was laid out by then.
+// The dinner is on the table while it has a `verdict`, and in the oven otherwise. `has_lid` is the
+// switch, which stays on while the lid is lifted. `at_start` is the oven as it was when the clock
+// started, but with its controls as for a fresh dish.
 pub type Kitchen {
   pub readonly dish: Dish,
   pub readonly oven: Oven,
@@ -32,8 +23,7 @@ pub type Kitchen {
   pub readonly has_lid: Bool = false,
   pub readonly hand: Hand? = none,
   pub readonly verdict: Verdict? = none,
-  pub readonly belongs_to_cook: Bool = false,
-  pub readonly has_cooks_layout: Bool = false,
+  pub readonly owner: Owner = :player,
   at_start: Oven? = none,
   strokes: Int = 0,
 }
@@ -50,17 +40,13 @@ pub type Kitchen {
   claim if @at_start is some(start) {
     start.power == :rest and start.has_turntable and not start.meal.is_covered
   }
-  // A dinner that the cook laid out is never the player's.
-  claim if @has_cooks_layout { @belongs_to_cook }
 
 pub fn Kitchen.new(dish: Dish) -> Kitchen { Kitchen { dish, oven: Oven(dish) } }
 
 // Where the food lay when the clock started, or where it lies if the clock is still waiting.
 pub spec fn Kitchen.layout(self) -> Pile { (@at_start else @oven).pile }
 
-pub fn Kitchen.begins_dinner(self, order: Order) -> Bool {
-  order is :choose(_) or (order == :same_again and @oven.steps > 0)
-}
+pub fn Kitchen.has_started(self) -> Bool { @oven.steps > 0 }
 
 pub fn Kitchen.obey(edit self, order: Order) {
   spec is_repeat = order == :same_again and old @oven.steps > 0
@@ -121,20 +107,15 @@ pub fn Kitchen.obey(edit self, order: Order) {
 
   // No order gives a dinner to the cook or takes it back. A new one is the player's, unless it
   // repeats the cook's layout.
-  claim @has_cooks_layout == (old @has_cooks_layout and order is not :choose(_))
-  claim @belongs_to_cook == (if is_new { @has_cooks_layout } else { old @belongs_to_cook })
+  claim @owner == match order {
+    :choose(_) => :player
+    :same_again if is_repeat and old @owner == :cook => :player
+    else => old @owner
+  }
 
+  @owner = @owner.after_order(order, @has_started())
   match order {
-    :choose(dish) => self = Kitchen { ..Kitchen(dish), tool: @tool }
-    :same_again => if @at_start.take() is some(oven) {
-      self = Kitchen {
-        dish: @dish,
-        oven,
-        tool: @tool,
-        belongs_to_cook: @has_cooks_layout,
-        has_cooks_layout: @has_cooks_layout,
-      }
-    }
+    :choose(_) | :same_again => if order.begins_dinner(@has_started()) { @begin_dinner(order) }
     :set_power(power) => if @verdict is none { @oven.power = power }
     :set_turntable(is_on) => @oven.has_turntable = is_on
     :flip_lid => if @verdict is none { @has_lid = not @has_lid }
@@ -149,39 +130,47 @@ pub fn Kitchen.obey(edit self, order: Order) {
   @oven.set_covered(@has_lid and @verdict is none and not @oven.is_door_open)
 }
 
-pub fn Kitchen.give_to_cook(edit self) {
-  claim identical(self, Kitchen { ..old self, belongs_to_cook: true })
+// Only the tool and the owner carry over from the dinner that's thrown away.
+fn Kitchen.begin_dinner(edit self, order: Order) {
+  (dish, oven) = if order is :choose(chosen) {
+    (chosen, Oven(chosen))
+  } else {
+    (@dish, @at_start.take() else panic("the clock has started"))
+  }
 
-  @belongs_to_cook = true
+  self = Kitchen { dish, oven, tool: @tool, owner: @owner }
 }
 
-pub fn Kitchen.credit_layout_to_cook(edit self) {
-  claim identical(self, Kitchen { ..old self, belongs_to_cook: true, has_cooks_layout: true })
+pub fn Kitchen.give_to_cook(edit self) {
+  spec was_players = old @owner == :player
+  claim identical(self, Kitchen { ..old self, owner: if was_players { :cook } else { old @owner } })
 
-  (@belongs_to_cook, @has_cooks_layout) = (true, true)
+  @owner = @owner.after_cook_tends()
 }
 
 // Returns the stars that the order wins. Only the player's own dinner wins any, as it leaves the
 // oven.
 pub fn Kitchen.obey_player(edit self, order: Order) -> Int {
-  claim if order == :serve and old @verdict is none and not old @belongs_to_cook {
+  claim if order == :serve and old @verdict is none and old @owner == :player {
     result == verdict.stars_earned(@oven.meal, @oven.steps / 10, @dish.par_seconds)
   } else {
     result == 0
   }
 
   claim Kitchen.obey.calls.size == 1 and Kitchen.obey(_, order) called
-  spec is_new = order is :choose(_) or (order == :same_again and old @oven.steps > 0)
-  claim @has_cooks_layout == (old @has_cooks_layout and order is not :choose(_))
-  claim @belongs_to_cook == (if is_new { @has_cooks_layout } else { old @belongs_to_cook })
+  claim @owner == match order {
+    :choose(_) => :player
+    :same_again if old @oven.steps > 0 and old @owner == :cook => :player
+    else => old @owner
+  }
 
-  can_win = @verdict is none and not @belongs_to_cook
+  can_win = @verdict is none and @owner == :player
   @obey(order)
   if can_win and @verdict is some(served) { verdict.stars_for(served.outcome) } else { 0 }
 }
 
 // Moves everything on by one of the oven's steps. `hand` is none if there's none near the oven.
-pub fn Kitchen.step(edit self, hand: Hand?) {
+pub fn Kitchen.step(edit self, hand: Hand?, is_cooks_hand: Bool = false) {
   // Nothing happens to a dinner while it's on the table.
   claim @verdict == old @verdict and @dish == old @dish
   claim if @verdict is not none { identical(@oven, old @oven) }
@@ -218,7 +207,13 @@ pub fn Kitchen.step(edit self, hand: Hand?) {
   claim @oven.has_turntable == old @oven.has_turntable and @has_lid == old @has_lid
 
   // Neither time nor the player's hand changes whose dinner it is.
-  claim @belongs_to_cook == old @belongs_to_cook and @has_cooks_layout == old @has_cooks_layout
+  claim if not (is_cooks_hand and Oven.work called) { @owner == old @owner }
+
+  // The cook's stroke makes the dinner the cook's, and the layout too if the clock is waiting.
+  claim if is_cooks_hand and Oven.work called {
+    @owner != :player
+      and (@owner == :cook_and_layout) == (@oven.steps == 0 or old @owner == :cook_and_layout)
+  }
 
   // The hand is followed even on the table, where it moves the slice.
   claim identical(@hand, hand)
@@ -231,10 +226,13 @@ pub fn Kitchen.step(edit self, hand: Hand?) {
   @oven.is_door_open =
     hand is some(now) and now.is_pressed and now.at.length() < plate.radius + @tool.reach
   @oven.set_covered(@has_lid and not @oven.is_door_open)
-  if @oven.is_door_open and hand is some(now) { @use_tool(now.at, from: last?.at else now.at) }
+  if @oven.is_door_open and hand is some(now) {
+    @use_tool(now.at, from: last?.at else now.at)
+    if is_cooks_hand { @owner = @owner.after_cooks_stroke(@has_started()) }
+  }
 
   // The clock waits until the oven first runs, so arranging the frozen food costs no time.
-  if @oven.steps == 0 {
+  if not @has_started() {
     if not @oven.is_running() { return }
     @at_start = with_controls_reset(@oven)
   }

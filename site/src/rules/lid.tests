@@ -5,7 +5,8 @@ import ./cooking {
   hold, is_about, is_dried_by, on_full, rest_from, run, run_until, run_until_ready,
 }
 import ./dishes { Dish }
-import ./kitchen { Kitchen, Order }
+import ./kitchen { Kitchen }
+import ./orders { Order }
 import ./samples { heat_in_food }
 import ./survey
 
