@@ -9,6 +9,8 @@ import ./page/help { Help }
 import ./page/keys
 import ./page/menu { Menu }
 import ./page/panel { Display, PowerButtons, Switches, ToolButtons }
+import ./page/player
+import ./page/pointer
 import ./page/review { Headline, ServingButtons }
 import ./page/scores
 
@@ -16,7 +18,7 @@ with Bell = Speaker {}
 
 // Stars are only saved as the player's orders are obeyed. package.stet keeps every other module
 // away from the browser's storage.
-claim never uses scores.record except [game.obey]
+claim never uses scores.record except [player.obey]
 
 view Page() {
   <main class="dark" on.keydown={keys.hear(event)}>
@@ -48,14 +50,14 @@ view OvenWindow() {
       aria-label="A plate of food in a microwave oven. Press on the food to use a tool."
       aria-describedby="steering"
       on.mount={game.draw_oven_on(element)}
-      on.pointerdown={game.press(event)}
-      on.pointermove={game.move(event)}
-      on.pointerup={game.release(event)}
-      on.pointercancel={game.leave(event)}
-      on.pointerleave={game.leave(event)}
+      on.pointerdown={pointer.press(event)}
+      on.pointermove={pointer.move(event)}
+      on.pointerup={pointer.release(event)}
+      on.pointercancel={pointer.leave(event)}
+      on.pointerleave={pointer.leave(event)}
       on.keydown={keys.hear_in_oven(event)}
-      on.keyup={if event.key == " " { game.release_by_key() }}
-      on.blur={game.leave_by_key()}
+      on.keyup={keys.hear_release_in_oven(event)}
+      on.blur={keys.leave_oven()}
     ></canvas>
     <p id="steering" class="steering">"The arrow keys move the tool. Hold Space to use it."</p>
     if game.shown.verdict is some(served) { <Headline served={served}/> }

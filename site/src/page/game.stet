@@ -2,25 +2,19 @@
 import browser
 import gpu
 import graphics
-import shading { Vec2, vec2 }
 import ../picture/scene { Scene }
 import ../picture/views
 import ../rules/cook { Cook }
 import ../rules/kitchen { Kitchen }
 import ../rules/orders { Order }
-import ../rules/owner { Owner }
 import ./bell { Bell }
-import ./hands { Hands }
 import ./history { History, Sample }
+import ./player { Input }
 import ./readout { Readout }
 import ./scrolling
-import ./scores
 
 // The oven takes 60 steps in a second, so its clock runs six times as fast as a real one.
 const step_seconds = 1.0 / 60.0
-
-// An order that's waiting for the next frame, and how many presses had been made when it was given.
-data Request { order: Order, presses_before: Int }
 
 pub var has_gpu: Bool? = none
 pub var shown = Readout.of(Kitchen(:lasagne))
@@ -34,29 +28,20 @@ pub var cook: Cook? = Cook(:hasty)
 
 var oven_canvas: HTMLCanvasElement? = none
 var cutaway_canvas: HTMLCanvasElement? = none
-var requests: List<Request> = []
-var hands = Hands()
 
 // Starting a dinner sends the cook away at once, though its own is shown until the next frame.
-pub live is_cooks_dinner = owner_once_obeyed(@shown) != :player
-
-fn owner_once_obeyed(readout: Readout) -> Owner {
-  var owner = readout.owner
-  for request in @requests {
-    owner = owner.after_order(request.order, readout.has_started)
-  }
-
-  owner
-}
+pub live is_cooks_dinner = player.next_owner(@shown.owner, @shown.has_started) != :player
 
 pub fn draw_oven_on(canvas: HTMLCanvasElement) { @oven_canvas = canvas }
 
 pub fn draw_cutaway_on(canvas: HTMLCanvasElement) { @cutaway_canvas = canvas }
 
-pub fn order(order: Order) {
-  @cook = none
-  @requests.push(Request { order, presses_before: @hands.presses_made })
+pub fn hear(input: Input) {
+  if input.takes_over() { @cook = none }
+  player.record(input)
 }
+
+pub fn order(order: Order) { hear(:order(order)) }
 
 pub fn toggle_cook() {
   @cook = if @cook is none { Cook(:careful, has_begun: @shown.seconds > 0) } else { none }
@@ -69,39 +54,6 @@ pub fn toggle_heat() { @shows_heat = not @shows_heat }
 pub fn open_guide() { @is_guide_open = true }
 
 pub fn close_guide() { @is_guide_open = false }
-
-pub fn press(event: PointerEvent) {
-  @cook = none
-  if event.button == 0 { @hands.press(:pointer(event.id), place_of(event)) }
-}
-
-pub fn move(event: PointerEvent) { @hands.move(:pointer(event.id), place_of(event)) }
-
-// A mouse is still there after it lets go, but a finger isn't.
-pub fn release(event: PointerEvent) {
-  @hands.release(:pointer(event.id), hover: if event.touch { none } else { place_of(event) })
-}
-
-pub fn leave(event: PointerEvent) { @hands.release(:pointer(event.id), hover: none) }
-
-pub fn steer(step: Vec2) {
-  @cook = none
-  @hands.move(:keyboard, @hands.keyboard_place(step: step))
-}
-
-pub fn press_by_key() {
-  @cook = none
-  @hands.press(:keyboard, @hands.keyboard_place())
-}
-
-pub fn release_by_key() { @hands.release(:keyboard, hover: @hands.keyboard_place()) }
-
-pub fn leave_by_key() { @hands.release(:keyboard, hover: none) }
-
-fn place_of(event: PointerEvent) -> Vec2 {
-  pixels = vec2(F32(max(event.width, 1.0)), F32(max(event.height, 1.0)))
-  views.place_under(vec2(F32(event.x), F32(event.y)), pixels, @shown.verdict is not none)
-}
 
 // A browser may take its GPU away, as after a long sleep, and then have none for a while.
 task find_gpu {
@@ -144,8 +96,8 @@ task play {
     seconds = if @is_guide_open { 0.0 } else { min((now - last_frame) / 1000.0, 0.1) }
     last_frame = now
 
-    for request in replace(edit @requests, []) {
-      obey(edit kitchen, edit @hands, request)
+    for request in player.take_requests() {
+      player.carry_out(edit kitchen, request)
       follow_serving(kitchen)
       show(Readout.of(kitchen))
     }
@@ -158,7 +110,7 @@ task play {
       if edit @cook is some(cook) {
         cook.step(edit kitchen)
       } else {
-        kitchen.step(@hands.on_tool())
+        kitchen.step(player.hands.on_tool())
       }
 
       unspent -= step_seconds
@@ -168,29 +120,6 @@ task play {
     picture.follow(kitchen, @shows_heat, F32(seconds))
     draw(picture)
   }
-}
-
-// Only the player's orders come this way, and not the cook's.
-fn obey(edit kitchen: Kitchen, edit held: Hands, request: Request) {
-  // The stars that the order wins are saved for its own dish, and no others are.
-  claim Kitchen.obey_player.calls.size == 1 and scores.record.calls.size == 1
-  claim before scores.record(_, stars) { last Kitchen.obey_player(_, request.order) returned stars }
-  claim scores.record(kitchen.dish, _) called
-
-  // No stars are ever saved for the cook's dinner.
-  claim if old kitchen.owner != :player { scores.record(_, 0) called }
-
-  // No press from before a dinner was begun is still held in it. Other orders end no press.
-  claim if request.order is :choose(_)
-      or (request.order == :same_again and old kitchen.oven.steps > 0) {
-    not held.holds_any_of_first(request.presses_before)
-  } else {
-    identical(held, old held)
-  }
-
-  if request.order.begins_dinner(kitchen.has_started()) { held.end_first(request.presses_before) }
-  stars = kitchen.obey_player(request.order)
-  scores.record(kitchen.dish, stars)
 }
 
 // The player has just given an order, and `shown` is from before it. The cook moves no page.

@@ -1,8 +1,9 @@
 // The keyboard's shortcuts, and the keys that work the tool.
-import shading { vec2 }
+import shading { Vec2, vec2 }
 import widgets/shortcuts { Command }
 import ../rules/orders { Order }
 import ./game
+import ./player
 
 pub type Action = order(Order) | toggle_heat | toggle_hurry | toggle_cook
 
@@ -42,14 +43,25 @@ pub fn hear(event: KeyEvent) {
 pub fn hear_in_oven(event: KeyEvent) {
   if event.ctrl or event.alt or event.meta { return }
   match event.key {
-    "ArrowLeft" => game.steer(vec2(-1, 0))
-    "ArrowRight" => game.steer(vec2(1, 0))
-    "ArrowUp" => game.steer(vec2(0, -1))
-    "ArrowDown" => game.steer(vec2(0, 1))
+    "ArrowLeft" => steer(vec2(-1, 0))
+    "ArrowRight" => steer(vec2(1, 0))
+    "ArrowUp" => steer(vec2(0, -1))
+    "ArrowDown" => steer(vec2(0, 1))
     // A repeat isn't a new press, and may be from before this dinner.
-    " " => if not event.repeat { game.press_by_key() }
+    " " => if not event.repeat { game.hear(:press(:keyboard, player.hands.keyboard_place())) }
     else => return
   }
 
   event.prevent_default()
 }
+
+fn steer(step: Vec2) { game.hear(:steer(player.hands.keyboard_place(step: step))) }
+
+pub fn hear_release_in_oven(event: KeyEvent) {
+  if event.key == " " {
+    game.hear(:release(:keyboard, player.hands.keyboard_place()))
+  }
+}
+
+// A key that's let go somewhere else would never be heard, so losing the focus lets go too.
+pub fn leave_oven() { game.hear(:release(:keyboard, none)) }
