@@ -1,9 +1,15 @@
 // The oven's bell.
 import browser
+import ./readout { Status }
 
 // It's a port so that a test can count the rings.
 pub port Bell {
   ring()
+}
+
+// It rings each time dinner becomes ready, unless the cook is there to serve it.
+pub fn follow(before: Status, now: Status, is_cook_on: Bool) {
+  if now == :ready and before != :ready and not is_cook_on { Bell.ring() }
 }
 
 pub data Speaker {}

@@ -1,4 +1,5 @@
-// The page's state, and the loop that steps the kitchen and draws it.
+// The page's state, and the loop that steps the kitchen and draws it. What the player asks for
+// waits in player.stet until the next frame.
 import browser
 import gpu
 import graphics
@@ -7,14 +8,17 @@ import ../picture/views
 import ../rules/cook { Cook }
 import ../rules/kitchen { Kitchen }
 import ../rules/orders { Order }
-import ./bell { Bell }
+import ./bell
 import ./history { History, Sample }
 import ./player { Input }
 import ./readout { Readout }
-import ./scrolling
 
 // The oven takes 60 steps in a second, so its clock runs six times as fast as a real one.
 const step_seconds = 1.0 / 60.0
+
+// A frame usually lasts a whole number of steps, or half of one. Without a head start, frames would
+// end just where steps do, and the least jitter would give one no step and the next one two.
+const head_start = step_seconds / 4.0
 
 pub var has_gpu: Bool? = none
 pub var shown = Readout.of(Kitchen(:lasagne))
@@ -88,7 +92,7 @@ fn opening_kitchen() -> Kitchen {
 task play {
   var kitchen = opening_kitchen()
   var picture = Scene(kitchen)
-  var last_frame = await Window.next_frame(), unspent = step_seconds / 4.0
+  var last_frame = await Window.next_frame(), unspent = head_start
   loop {
     now = await Window.next_frame()
 
@@ -98,7 +102,6 @@ task play {
 
     for request in player.take_requests() {
       player.carry_out(edit kitchen, request)
-      follow_serving(kitchen)
       show(Readout.of(kitchen))
     }
 
@@ -122,17 +125,8 @@ task play {
   }
 }
 
-// The player has just given an order, and `shown` is from before it. The cook moves no page.
-fn follow_serving(kitchen: Kitchen) {
-  if kitchen.verdict is none {
-    scrolling.show_result.stop()
-  } else if @shown.verdict is none {
-    scrolling.show_result()
-  }
-}
-
 fn show(readout: Readout) {
-  if readout.status == :ready and @shown.status != :ready and @cook is none { Bell.ring() }
+  bell.follow(@shown.status, readout.status, @cook is not none)
   @shown = readout
   @history.record(Sample {
     seconds: readout.seconds,

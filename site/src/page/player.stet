@@ -6,6 +6,7 @@ import ../rules/orders { Order }
 import ../rules/owner { Owner }
 import ./hands { Hands, Source }
 import ./scores
+import ./scrolling
 
 // `other_press` is by a mouse button that doesn't work the tool, and `steer` is by an arrow key.
 // `hover` is where the tool stays, or none if it has gone.
@@ -51,11 +52,13 @@ pub fn next_owner(owner: Owner, has_started: Bool) -> Owner {
 
 pub fn take_requests() -> List<Request> { replace(edit @requests, []) }
 
+// Only the player's orders come this way, so the cook's never save a star or scroll the page.
 pub fn carry_out(edit kitchen: Kitchen, request: Request) {
+  was_served = kitchen.verdict is not none
   obey(edit kitchen, edit @hands, request)
+  scrolling.follow_order(was_served, kitchen.verdict is not none)
 }
 
-// Only the player's orders come this way, and not the cook's.
 fn obey(edit kitchen: Kitchen, edit presses: Hands, request: Request) {
   // The stars that the order wins are saved for its own dish, and no others are.
   claim Kitchen.obey_player.calls.size == 1 and scores.record.calls.size == 1

@@ -3,9 +3,14 @@ import page
 import shading { vec2 }
 import ../picture/dining
 
+// Each of the player's orders comes here, with where dinner was before it and where it is now.
+pub fn follow_order(was_served: Bool, is_served: Bool) {
+  if not is_served { show_result.stop() } else if not was_served { show_result() }
+}
+
 // The page keeps still for as long as a double tap can take. Otherwise its second half would land
 // on whatever had scrolled under the finger.
-pub action show_result() {
+action show_result() {
   restart if running
 
   await sleep(500ms)
