@@ -1,17 +1,16 @@
 // A crumb is a morsel as it's drawn. It glides after its morsel, so that moved food is seen to
 // move.
-import shading { Rgb, Vec2, mix, saturate, srgb }
+import shading { Rgb, Vec2, mix, srgb }
 import ../rules/food { Food }
 import ../rules/morsel { Morsel }
 import ../rules/oven { Oven }
 import ../rules/plate
 import ../rules/survey
-import ./thermal
+import ./heat { Heat }
 
-// `at` is its place on the plate, and `level` is its height in morsels. `on_top`, `ice` and `burn`
-// run from 0 to 1. `warmth` and `band` are on thermal.stet's scales, and `least_warmth` and
-// `least_band` are its stack's lowest. `stack_dried` goes from 0 to 1 when its stack is to be shown
-// as dried.
+// `at` is its place on the plate, and `level` is its height in morsels. `on_top` and `ice` run from
+// 0 to 1. `heat` is its own, which the cuts show, and whose dryness also browns it. `stack_heat` is
+// what its stack shows from above: the coldest of its morsels, with a dryness of 1 if it's dried.
 pub data Crumb {
   id: u32,
   food: Food,
@@ -22,12 +21,8 @@ pub data Crumb {
   on_top: F32 = 0,
   celsius: F32 = 0,
   ice: F32 = 1,
-  burn: F32 = 0,
-  warmth: F32 = 0,
-  band: F32 = 0,
-  least_warmth: F32 = 0,
-  least_band: F32 = 0,
-  stack_dried: F32 = 0,
+  heat: Heat = Heat {},
+  stack_heat: Heat = Heat {},
 }
 
 // The color and gloss of each food in bulk. Loose foods are dark here, since this is what shows
@@ -62,28 +57,29 @@ pub fn crumbs_of(oven: Oven) -> List<Crumb> {
 pub fn follow(edit crumbs: List<Crumb>, oven: Oven, ease: F32) {
   for spot in plate.spots {
     (stack, place) = (oven.pile.stacks[spot], plate.place_of(spot))
-    is_dried = survey.is_dried_stack(oven.meal, stack)
-    least_band = F32(Int(survey.band_of_stack(oven.meal, stack)))
+    band = heat.number_of(survey.band_of_stack(oven.meal, stack))
+    dryness: F32 = if survey.is_dried_stack(oven.meal, stack) { 1 } else { 0 }
     var least: F32 = 100
     for layer, id in stack {
       edit crumb = crumbs[id]
       crumb.at = crumb.at.mix(place, ease)
       crumb.level = mix(crumb.level, F32(layer) + 0.5, ease)
       crumb.on_top = mix(crumb.on_top, if layer == stack.size - 1 { 1 } else { 0 }, ease)
-      crumb.stack_dried = mix(crumb.stack_dried, if is_dried { 1 } else { 0 }, ease)
-      crumb.least_band = mix(crumb.least_band, least_band, ease)
+      crumb.stack_heat.band = mix(crumb.stack_heat.band, band, ease)
+      crumb.stack_heat.dryness = mix(crumb.stack_heat.dryness, dryness, ease)
       crumb.take_heat_of(oven.meal.morsels[id], ease)
-      least = min(least, crumb.warmth)
+      least = min(least, crumb.heat.warmth)
     }
 
-    for id in stack { crumbs[id].least_warmth = least }
+    for id in stack { crumbs[id].stack_heat.warmth = least }
   }
 }
 
 fn Crumb.take_heat_of(edit self, morsel: Morsel, ease: F32) {
   @celsius = mix(@celsius, F32(morsel.temperature()) / 10, ease)
   @ice = mix(@ice, 1 - F32(morsel.thaw()) / 100, ease)
-  @warmth = mix(@warmth, thermal.warmth_of(morsel), ease)
-  @band = mix(@band, F32(Int(survey.band_of(morsel))), ease)
-  @burn = saturate(F32(morsel.steamed) / F32(morsel.food.drying_heat()) * 2)
+  goal = Heat.of(morsel)
+  @heat.warmth = mix(@heat.warmth, goal.warmth, ease)
+  @heat.band = mix(@heat.band, goal.band, ease)
+  @heat.dryness = goal.dryness
 }

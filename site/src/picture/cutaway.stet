@@ -6,10 +6,11 @@ import shading { Camera2d, Quad, Rgb, Rgba, Vec2, fract, gray, rgb, smoothstep, 
 import ./crockery
 import ./crumbs { Crumb }
 import ./dinner
+import ./heat { Heat }
 import ./paint { inside, line }
 import ./stage { Stage }
 import ./surface { Surface }
-import ./thermal { Heat }
+import ./thermal
 
 const area = Camera2d { top_left: vec2(-20, -1), size: vec2(40, 12) }
 
@@ -53,9 +54,8 @@ fn specks_near(crumbs: [Crumb], turn: Vec2, y: F32) -> List<Speck> {
     at = crumb.at.rotate(turn)
     distance = (at.y - y).abs()
     if distance >= surface.blot_radius { continue }
-    heat = Heat { warmth: crumb.warmth, band: crumb.band, dryness: crumb.burn }
-    miss = if distance <= 0.5 { distance * heat.readiness() } else { distance }
-    specks.push(Speck { at: vec2(at.x, crumb.level), miss, heat })
+    miss = if distance <= 0.5 { distance * crumb.heat.readiness() } else { distance }
+    specks.push(Speck { at: vec2(at.x, crumb.level), miss, heat: crumb.heat })
   }
 
   specks

@@ -1,7 +1,6 @@
 // These add up the slice's blots on the CPU, for any cut through a generated heap.
 import shading { direction }
 import ../rules/heaps { Heap }
-import ../rules/survey
 
 test "a morsel that's cut has its own band around its middle, and is under the cut's outline" (
   heap: Heap,
@@ -19,7 +18,7 @@ test "a morsel that's cut has its own band around its middle, and is under the c
       gloss: 0,
       at: position.place,
       level: F32(position.layer) + 0.5,
-      band: F32(Int(survey.band_of(dinner.morsels[id]))),
+      heat: Heat.of(dinner.morsels[id]),
     })
   }
 
@@ -27,12 +26,13 @@ test "a morsel that's cut has its own band around its middle, and is under the c
   specks = specks_near(crumbs, turn, y)
   for crumb in crumbs {
     // A ready morsel that's only grazed may give way to a cold one.
-    if (crumb.at.rotate(turn).y - y).abs() > (if crumb.band == 2 { 0.2 } else { 0.46 }) { continue }
+    reach: F32 = if crumb.heat.band == heat.number_of(:ready) { 0.2 } else { 0.46 }
+    if (crumb.at.rotate(turn).y - y).abs() > reach { continue }
     for side in heaps.sides {
       at = vec2(crumb.at.rotate(turn).x, crumb.level) + side * 0.1
       var sums = shading.transparent
       for speck in specks { sums += speck.blot_at(at) }
-      expect (Heat.of_blots(sums).band - crumb.band).abs() < 0.35
+      expect (Heat.of_blots(sums).band - crumb.heat.band).abs() < 0.35
       expect specks.any(it => it.top_at(at.x) > at.y + 0.3)
     }
   }

@@ -67,7 +67,14 @@ pub fn color_at(at: Vec2, crumb: Crumb, food: Surface, stage: Stage) -> Rgba? {
   normal = Vec3.of(tilt - food.slope_at(at) * 0.2, sqrt(saturate(1 - tilt.length_squared())) + 0.3)
     .normalize_or_zero()
   color = shape.color * (0.85 + random(crumb.id) * 0.3 + roughness * shape.bumps * 2)
-  skin = Skin { color, celsius: crumb.celsius, ice: crumb.ice * 0.85, burn: crumb.burn, gloss: 0.7 }
+  skin = Skin {
+    color,
+    celsius: crumb.celsius,
+    ice: crumb.ice * 0.85,
+    burn: crumb.heat.dryness,
+    gloss: 0.7,
+  }
+
   shown = paint.lit(dinner.weathered(skin, grain), normal, skin.gloss * (1 - skin.burn))
     * stage.light_at(at) * food.sunlight_at(at, food.height_at(at))
   (shown * coverage).with_alpha(max(coverage, shadow))

@@ -1,7 +1,7 @@
 import ../rules/cooking { hold, on_full, run, run_until }
 import ../rules/heaps
 import ../rules/kitchen { Hand }
-import ./thermal
+import ./heat { Heat }
 
 // A dinner that's been dug into and turned, and has both ice and boiling food in it.
 fn half_cooked() -> Kitchen {
@@ -27,7 +27,7 @@ test "each morsel is drawn where it is, with its own heat and its stack's coldes
 
   for spot in plate.spots {
     stack = kitchen.oven.pile.stacks[spot]
-    least = stack.map(id => thermal.warmth_of(morsels[id])).min() else continue
+    least = stack.map(id => Heat.of(morsels[id]).warmth).min() else continue
     for layer, id in stack {
       (crumb, morsel) = (scene.crumbs[id], morsels[id])
       errors = [
@@ -35,13 +35,13 @@ test "each morsel is drawn where it is, with its own heat and its stack's coldes
         crumb.level - F32(layer) - 0.5,
         crumb.celsius - F32(morsel.temperature()) / 10,
         crumb.ice * 100 - F32(100 - morsel.thaw()),
-        crumb.warmth - thermal.warmth_of(morsel),
-        crumb.least_warmth - least,
+        crumb.heat.warmth - Heat.of(morsel).warmth,
+        crumb.stack_heat.warmth - least,
       ]
 
       expect errors.all(it => it.abs() < 0.01)
       expect (crumb.on_top > 0.5) == (stack.last() == id)
-        and (crumb.burn > 0) == (morsel.steamed > 0)
+        and (crumb.heat.dryness > 0) == (morsel.steamed > 0)
     }
   }
 }
@@ -54,23 +54,23 @@ test "a crumb is marked as dried just when its stack is hot all through and half
     morsels = stack.map(id => kitchen.oven.meal.morsels[id])
     dried = morsels.count(it => it.steamed * 10 >= it.food.drying_heat())
     is_dried = morsels.all(it => it.temperature() >= 700) and dried >= morsels.size - dried
-    expect stack.all(id => (scene.crumbs[id].stack_dried > 0.5) == is_dried)
+    expect stack.all(id => (scene.crumbs[id].stack_heat.dryness > 0.5) == is_dried)
   }
 
-  expect scene.crumbs.all(it => it.food != :sausage or it.stack_dried > 0.99)
+  expect scene.crumbs.all(it => it.food != :sausage or it.stack_heat.dryness > 0.99)
   peas = scene.crumbs.filter(it => it.food == :peas)
-  expect peas.count(it => it.stack_dried > 0.01) * 20 < peas.size
+  expect peas.count(it => it.stack_heat.dryness > 0.01) * 20 < peas.size
 
   // The same dish, fresh from the freezer, uses the same crumbs.
   var fresh = copy scene
   for _ in 0..10 { fresh.follow(Kitchen(:sausages), false, 0.1) }
-  expect fresh.crumbs.all(it => it.stack_dried < 0.01)
+  expect fresh.crumbs.all(it => it.stack_heat.dryness < 0.01)
 }
 
 test "the slice goes through the coldest bite on the turned plate, unless a hand is over the plate" {
   var kitchen = half_cooked()
   oven = copy kitchen.oven
-  least = oven.meal.morsels.map(thermal.warmth_of).min() else panic("a meal is never empty")
+  least = oven.meal.morsels.map(it => Heat.of(it).warmth).min() else panic("a meal is never empty")
   marked = scene_of(kitchen).coldest_place()
   id = heaps.morsel_at(
     heaps.positions(oven.pile),
@@ -78,7 +78,7 @@ test "the slice goes through the coldest bite on the turned plate, unless a hand
     marked.z.to_int_clamped(),
   ) else panic("the marker is on no morsel")
 
-  expect thermal.warmth_of(oven.meal.morsels[id]) == least
+  expect Heat.of(oven.meal.morsels[id]).warmth == least
 
   kitchen.obey(:serve)
   for (at, slice_y) in [(vec2(0, 17), marked.y), (vec2(3, 9), F32(9))] {

@@ -1,5 +1,5 @@
 // The food's surface. Each crumb is drawn as a soft blot on a few small textures, where the blots
-// add up to smooth maps of the food's height, color and heat.
+// add up to smooth maps of the food's height, its color and how it has weathered.
 import gpu
 import graphics { Frame, Texture }
 import shading { Camera2d, Quad, Rgb, Rgba, Vec2, exp, rgba, transparent, vec2 }
@@ -17,21 +17,22 @@ fn soft_blot(offset: Vec2) -> F32 { max(exp(offset.length_squared() * -1.3) - 0.
 // This one lets the nearest morsel win, which keeps the borders between foods crisp.
 fn sharp_blot(offset: Vec2) -> F32 { exp(offset.length_squared() * -3) * 20 }
 
-// Apart from the height, the maps hold weighted sums over the top layer, along with their weights.
-pub data Surface { shape: Texture, paint: Texture, heat: Texture }
+// `paint` and `finish` are weighted sums over the top layer. One has a Skin's color and the weight,
+// and the other has the rest of the Skin.
+pub data Surface { height: Texture, paint: Texture, finish: Texture }
 
 pub fn Surface.of(edit frame: Frame, crumbs: gpu.Buffer<Crumb>, turn: Vec2) -> Surface {
-  shape = add_up(edit frame, crumbs, turn, (_, offset) => rgba(soft_blot(offset), 0, 0, 0))
+  height = add_up(edit frame, crumbs, turn, (_, offset) => rgba(soft_blot(offset), 0, 0, 0))
 
   paint = add_up(edit frame, crumbs, turn, (it, offset) => {
     it.color.opaque() * (it.on_top * sharp_blot(offset))
   })
 
-  heat = add_up(edit frame, crumbs, turn, (it, offset) => {
-    rgba(it.celsius, it.ice, it.burn, it.gloss) * (it.on_top * sharp_blot(offset))
+  finish = add_up(edit frame, crumbs, turn, (it, offset) => {
+    rgba(it.celsius, it.ice, it.heat.dryness, it.gloss) * (it.on_top * sharp_blot(offset))
   })
 
-  Surface { shape, paint, heat }
+  Surface { height, paint, finish }
 }
 
 // A map of the sum of `value`, which is given each crumb and a pixel's offset from it.
@@ -55,7 +56,7 @@ pub inline fn add_up(
 pub fn map_uv(at: Vec2) -> Vec2 { (at - area.top_left) / area.size }
 
 // The food's height at a place in the oven, in morsels.
-pub fn Surface.height_at(self, at: Vec2) -> F32 { @shape.sample(map_uv(at)).r }
+pub fn Surface.height_at(self, at: Vec2) -> F32 { @height.sample(map_uv(at)).r }
 
 pub fn Surface.slope_at(self, at: Vec2) -> Vec2 {
   (across, down) = (vec2(0.25, 0), vec2(0, 0.25))
@@ -71,8 +72,14 @@ pub data Skin { color: Rgb, celsius: F32, ice: F32, burn: F32, gloss: F32 }
 pub fn Surface.skin_at(self, at: Vec2) -> Skin {
   paint = @paint.sample(map_uv(at))
   weight = max(paint.a, 0.0001)
-  heat = @heat.sample(map_uv(at)) / weight
-  Skin { color: paint.rgb() / weight, celsius: heat.r, ice: heat.g, burn: heat.b, gloss: heat.a }
+  finish = @finish.sample(map_uv(at)) / weight
+  Skin {
+    color: paint.rgb() / weight,
+    celsius: finish.r,
+    ice: finish.g,
+    burn: finish.b,
+    gloss: finish.a,
+  }
 }
 
 // How much light reaches a point at this height, past the food between it and the lamp.

@@ -5,7 +5,7 @@ import ./pile { Pile }
 import ./plate { Spot }
 import ./verdict
 
-// Which of the legend's colors a morsel has, from the coldest up. Dried food is a kind of ready.
+// Which of the legend's colors a morsel has. Dried food is a kind of ready.
 pub type Band = ice | warming | ready
 
 pub fn band_of(morsel: Morsel) -> Band {
