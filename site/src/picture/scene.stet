@@ -2,7 +2,7 @@
 import math { tau }
 import shading { Vec2, Vec3, exp, mix, vec2 }
 import ../rules/dishes { Dish }
-import ../rules/kitchen { Kitchen }
+import ../rules/kitchen { Hand, Kitchen }
 import ../rules/lid
 import ../rules/meal { MorselId }
 import ../rules/oven { Oven }
@@ -53,7 +53,6 @@ pub fn Scene.follow(edit self, kitchen: Kitchen, shows_heat: Bool, seconds: F32)
 
   // This goes by the morsels, since crumbs that are still catching up with them don't tie.
   @coldest = survey.coldest_bite(oven.meal, oven.pile).id
-  @follow_turn(kitchen)
   @lamp = fade(@lamp, oven.is_running(), ease)
   @waves = fade(@waves, oven.is_heating(), ease)
   @ripple = shading.modulo(@ripple + @waves * seconds * 4, tau)
@@ -61,14 +60,11 @@ pub fn Scene.follow(edit self, kitchen: Kitchen, shows_heat: Bool, seconds: F32)
   pressed = fade(@utensil?.pressed else 0, oven.is_door_open, ease)
   @utensil = kitchen.hand.map(hand => Utensil { tool: kitchen.tool, at: hand.at, pressed })
   @follow_lid(oven, seconds, ease)
-  @follow_serving(kitchen, seconds)
-}
 
-// A slice that's on the coldest bite rides round with it, since easing alone would always trail it.
-fn Scene.follow_turn(edit self, kitchen: Kitchen) {
-  before = @place_to_slice(kitchen).y
-  @turn = kitchen.oven.turn()
-  @slice_y += @place_to_slice(kitchen).y - before
+  (last_turn, was_served) = (@turn, @tip is not none)
+  @turn = oven.turn()
+  @tip = if kitchen.verdict is none { none } else { fade(@tip else 0, true, 1 - exp(seconds * -3)) }
+  @move_slice(kitchen.hand, last_turn, was_served, seconds)
 }
 
 // The lid may have been lifted and put back since the last frame, so the puff goes by the steam.
@@ -93,23 +89,25 @@ fn fade(level: F32, is_on: Bool, ease: F32) -> F32 {
   mix(level, if is_on { 1 } else { 0 }, ease)
 }
 
-// A served plate arrives whole, and the slice then works back from its front edge.
-fn Scene.follow_serving(edit self, kitchen: Kitchen, seconds: F32) {
-  if kitchen.verdict is none {
-    @tip = none
+// `last_turn` and `was_served` are from the last frame.
+fn Scene.move_slice(edit self, hand: Hand?, last_turn: Vec2, was_served: Bool, seconds: F32) {
+  goal = @y_to_slice(hand, @turn)
+  if @tip is not none and not was_served {
+    // A served plate arrives whole, and the slice then works back from its front edge.
+    @slice_y = plate.radius + 2
   } else {
-    if @tip is none { @slice_y = plate.radius + 2 }
-    @tip = fade(@tip else 0, true, 1 - exp(seconds * -3))
+    // A slice on the coldest bite rides round with it, since easing alone would always trail it.
+    @slice_y += goal - @y_to_slice(hand, last_turn)
   }
 
   haste: F32 = if (@tip else 1) < 0.99 { 1.2 } else { 6 }
-  @slice_y = mix(@slice_y, @place_to_slice(kitchen).y, 1 - exp(seconds * -haste))
+  @slice_y = mix(@slice_y, goal, 1 - exp(seconds * -haste))
 }
 
 // The slice goes through the hand if it's over the plate, and otherwise through the coldest crumb.
-fn Scene.place_to_slice(self, kitchen: Kitchen) -> Vec2 {
-  if kitchen.hand is some(hand) and hand.at.length() < plate.radius { return hand.at }
-  @coldest_place().xy()
+fn Scene.y_to_slice(self, hand: Hand?, turn: Vec2) -> F32 {
+  if hand is some(near) and near.at.length() < plate.radius { return near.at.y }
+  @crumbs[@coldest].at.rotate(turn).y
 }
 
 // The place in the oven of the coldest crumb, and its height.

@@ -1,6 +1,5 @@
 import ../rules/cooking { hold, on_full, run, run_until }
 import ../rules/heaps
-import ../rules/kitchen { Hand }
 import ./heat { Heat }
 
 // A dinner that's been dug into and turned, and has both ice and boiling food in it.
