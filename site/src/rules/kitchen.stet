@@ -132,13 +132,13 @@ pub fn Kitchen.obey(edit self, order: Order) {
 
 // Only the tool and the owner carry over from the dinner that's thrown away.
 fn Kitchen.begin_dinner(edit self, order: Order) {
-  (dish, oven) = if order is :choose(chosen) {
-    (chosen, Oven(chosen))
+  fresh = if order is :choose(dish) {
+    Kitchen(dish)
   } else {
-    (@dish, @at_start.take() else panic("the clock has started"))
+    Kitchen { dish: @dish, oven: @at_start.take() else panic("the clock has started") }
   }
 
-  self = Kitchen { dish, oven, tool: @tool, owner: @owner }
+  self = Kitchen { ..fresh, tool: @tool, owner: @owner }
 }
 
 pub fn Kitchen.give_to_cook(edit self) {
