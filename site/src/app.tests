@@ -1,10 +1,16 @@
 import random
 import test_tabs { BoundingBox, BrowserTab, becomes_true, css, open_tab, role, wait }
-import ./helpers {
-  colors_around, cutaway_color, frost_around, is_dried_brown, is_hot_gold, is_ice_blue, look,
-  open_kitchen, open_page, oven_color, oven_pixel, point_in_oven, seconds_on_clock, table_color,
-}
 import ./maps
+import ./tests/helpers {
+  Exit, caption, check_is_fresh, choose, click_each, click_twice, close_guide, dry_hint, figures,
+  headline, hold_tool, is_about, is_on, ledger, lid_gauge, menu, open_kitchen, open_page,
+  oven_pixel, point_in_oven, press_in_oven, press_times, says_cook_helped, seconds_on_clock, serve,
+  settings, status, tab_to, touch_in_oven, wait_for_clock, wait_for_status, whole_panel,
+}
+import ./tests/pixels {
+  colors_around, cutaway_color, frost_around, is_dried_brown, is_hot_gold, is_ice_blue, look,
+  oven_color, table_color,
+}
 
 with test_tabs
 
@@ -18,8 +24,7 @@ test "the display keeps the oven's time, and starts afresh with a new dish" {
   set_time_limit(8m)
   tab = open_kitchen()
   wait(1s)
-  expect tab.texts(css(".display dd")) == ["−18°", "−18°", "0%"]
-    and tab.is_visible("Choose a power")
+  expect figures(tab) == ["−18°", "−18°", "0%"] and tab.is_visible("Choose a power")
 
   tab.click("Full")
   wait(2s)
@@ -31,7 +36,7 @@ test "the display keeps the oven's time, and starts afresh with a new dish" {
 
   tab.click("Stew")
   wait(1s)
-  expect tab.texts(role(:timer)) == ["0:00"] and tab.attribute("Stew", "aria-pressed") == "true"
+  expect tab.texts(role(:timer)) == ["0:00"] and is_on(tab, "Stew")
 }
 
 test "the cook is at work when the page opens, until someone presses the food" {
@@ -41,10 +46,9 @@ test "the cook is at work when the page opens, until someone presses the food" {
   expect tab.is_visible("Heating") and tab.has_text(css(".caption"), "The hasty cook")
   expect tab.texts(role(:timer))[0].starts_with("1:3")
 
-  point_in_oven(tab, 0.0, 0.0)
-  tab.pointer_down()
+  press_in_oven(tab, 0.0, 0.0)
   wait(200ms)
-  expect tab.attribute("Auto cook", "aria-pressed") == "false"
+  expect not is_on(tab, "Auto cook")
 
   tab.pointer_up()
   tab.click("Stew")
@@ -57,18 +61,17 @@ test "the cook is at work when the page opens, until someone presses the food" {
 test "the ledger adds up, and the chart shows the hottest bite running away from the coldest" {
   set_time_limit(8m)
   tab = open_kitchen()
-  expect tab.texts(css(".ledger b, .ledger span"))
-    == ["0 kJ", "0 in food", "0 to air", "0 to steam"]
+  expect ledger(tab) == ["0 kJ", "0 in food", "0 to air", "0 to steam"]
 
-  for button in ["Hurry", "Full"] { tab.click(button) }
+  click_each(tab, ["Hurry", "Full"])
   wait(15s)
-  figures = tab.texts(css(".ledger b, .ledger span")).filter_map(text => text.cut(' ').0.to_int())
-  [absorbed, in_food, air, steam] = figures else panic("the ledger has four figures")
+  kilojoules = ledger(tab).filter_map(text => text.cut(' ').0.to_int())
+  [absorbed, in_food, air, steam] = kilojoules else panic("the ledger has four figures")
 
   // In 270 seconds the oven sends out 216 kJ.
   expect 180 < absorbed <= 216 and absorbed == in_food + air + steam
   expect in_food > steam > air > 0
-  expect tab.texts(css(".display dd"))[..2] == ["0°", "100°"]
+  expect figures(tab)[..2] == ["0°", "100°"]
 
   // The chart has 100° at a height of 6, and 0° at 90.7.
   expect (tab.attribute(css(".hottest"), "points") else "").contains(",6.")
@@ -80,7 +83,7 @@ test "the keys work the oven, and the guide lists them" {
   tab = open_kitchen()
   for key in ["3", "e", "m"] { tab.press(key) }
   wait(200ms)
-  expect tab.texts(css("aside [aria-pressed=true]")) == ["Pulse", "Stir", "Heat map", "Turntable"]
+  expect settings(tab)[1..] == ["Pulse", "Stir", "Heat map", "Turntable"]
 
   tab.click("How it works")
   expect tab.is_visible("Why is it frozen in the middle?") and tab.count(css(".shortcuts dt")) == 14
@@ -109,7 +112,7 @@ test "the oven waits while the guide is open, however it's closed, and doesn't c
       close_guide(tab, way)
       wait(1s)
       expect seconds_on_clock(tab) == seconds + gain
-      expect tab.attribute("Full", "aria-pressed") == "true"
+      expect is_on(tab, "Full")
     }
 
     tab.click("Hurry")
@@ -120,7 +123,7 @@ test "the cook serves the very same dinner, however often the guide is read" {
   set_time_limit(20m)
   tab = open_page()
   tab.click("Hurry")
-  expect becomes_true(20s, () => tab.texts(css(".state")) == ["Served"])
+  wait_for_status(tab, "Served", within: 20s)
   usual = whole_panel(tab)
 
   tab.reload()
@@ -132,11 +135,11 @@ test "the cook serves the very same dinner, however often the guide is read" {
     wait(10s)
     expect whole_panel(tab) == panel
     close_guide(tab, way)
-    expect tab.attribute("Auto cook", "aria-pressed") == "true"
+    expect is_on(tab, "Auto cook")
   }
 
-  expect becomes_true(20s, () => tab.texts(css(".state")) == ["Served"])
-  expect whole_panel(tab) == usual and tab.texts(css(".headline h2")) == ["Frozen in the middle"]
+  wait_for_status(tab, "Served", within: 20s)
+  expect whole_panel(tab) == usual and headline(tab) == "Frozen in the middle"
 }
 
 test "no key changes the dinner or its settings while the guide is open" {
@@ -153,7 +156,7 @@ test "no key changes the dinner or its settings while the guide is open" {
 
   close_guide(tab, :escape)
   wait(200ms)
-  expect tab.texts(css("aside [aria-pressed=true]")) == ["Full", "Dig", "Turntable", "Auto cook"]
+  expect settings(tab)[1..] == ["Full", "Dig", "Turntable", "Auto cook"]
 }
 
 test "a press outlasts the guide, unless it's lifted while the guide is open" {
@@ -172,32 +175,9 @@ test "a press outlasts the guide, unless it's lifted while the guide is open" {
       }
 
       close_guide(tab, :escape)
-      wait(100ms)
-      expect tab.texts(css(".state")) == [if is_lifted { "Choose a power" } else { "Door open" }]
+      expect status(tab, after: 100ms) == (if is_lifted { "Choose a power" } else { "Door open" })
     }
   }
-}
-
-type Exit = button | escape | click_outside
-
-fn close_guide(tab: BrowserTab, way: Exit) {
-  match way {
-    :button => tab.click("Close")
-    :escape => tab.press("escape")
-    :click_outside => {
-      // This is over the picture of the oven, to the left of the guide.
-      tab.point_at(css(".help"), -60.0, 200.0)
-      tab.pointer_down()
-      tab.pointer_up()
-    }
-  }
-
-  expect tab.count(css(".help")) == 0
-}
-
-// The clock, the temperatures, the ledger and the settings.
-fn whole_panel(tab: BrowserTab) -> List<Text> {
-  tab.texts(css(".display, .ledger, [aria-pressed=true]"))
 }
 
 test "each key does the same as its button" {
@@ -212,12 +192,12 @@ test "each key does the same as its button" {
   ] {
     for key in keys.split(' ') { tab.press(key) }
     wait(100ms)
-    expect tab.texts(css("aside [aria-pressed=true]")).join(", ") == pressed
+    expect settings(tab)[1..].join(", ") == pressed
   }
 
   tab.press("s")
   wait(200ms)
-  expect tab.texts(css(".headline h2")) == ["Frozen in the middle"]
+  expect headline(tab) == "Frozen in the middle"
 }
 
 test "holding M down leaves the heat map on" {
@@ -225,7 +205,7 @@ test "holding M down leaves the heat map on" {
   tab.key_down("m")
   tab.key_repeat("m")
   tab.key_up("m")
-  expect tab.attribute("Heat map", "aria-pressed") == "true"
+  expect is_on(tab, "Heat map")
 }
 
 test "a shortcut that's held down does no more than one that's tapped" {
@@ -246,10 +226,9 @@ test "a shortcut that's held down does no more than one that's tapped" {
 test "the clock runs on while the door is open, and no heat goes in" {
   set_time_limit(8m)
   tab = open_kitchen()
-  for button in ["Full", "Hurry"] { tab.click(button) }
+  click_each(tab, ["Full", "Hurry"])
   wait(1s)
-  point_in_oven(tab, 0.0, 0.0)
-  tab.pointer_down()
+  press_in_oven(tab, 0.0, 0.0)
   wait(200ms)
   (absorbed, seconds) = (tab.texts(css(".ledger b")), seconds_on_clock(tab))
   expect absorbed != ["0 kJ"]
@@ -264,12 +243,10 @@ test "a second finger that comes and goes doesn't take the tool from the first" 
   set_time_limit(8m)
   tab = open_kitchen()
   tab.click("Full")
-  (left, top) = oven_pixel(tab, 0.0, 0.0)
-  tab.finger_down(css("#oven"), left, top)
+  touch_in_oven(tab, 0.0, 0.0)
   tab.finger_down(css("#oven"), 20.0, 20.0, finger: 2)
   tab.finger_up(finger: 2)
-  wait(200ms)
-  expect tab.texts(css(".state")) == ["Door open"]
+  expect status(tab, after: 200ms) == "Door open"
 }
 
 // Two fingers land on the food, and the third on the oven's floor.
@@ -291,9 +268,8 @@ test "however fingers land, slide and lift, the door is open just while one is o
       is_down[k] = false
     }
 
-    wait(100ms)
-    expect tab.texts(css(".state"))
-      == [if is_down[0] or is_down[1] { "Door open" } else { "Choose a power" }]
+    expect status(tab, after: 100ms)
+      == (if is_down[0] or is_down[1] { "Door open" } else { "Choose a power" })
   }
 }
 
@@ -302,8 +278,7 @@ test "someone with only a keyboard can dig" {
   tab = open_kitchen()
   tab_to(tab, css("#oven"))
   tab.key_down("space")
-  wait(200ms)
-  expect tab.texts(css(".state")) == ["Door open"]
+  expect status(tab, after: 200ms) == "Door open"
 }
 
 test "the keyboard reaches every control, and takes each tool to the plate's edge and off it" {
@@ -326,32 +301,20 @@ test "the keyboard reaches every control, and takes each tool to the plate's edg
   ] {
     tab.press(tool)
     tab.key_down("space")
-    expect state_after(tab, out, times: 16) == "Door open"
-    expect state_after(tab, out, times: 7) == "Choose a power"
-    expect state_after(tab, back, times: 23) == "Door open"
+    press_times(tab, out, 16)
+    expect status(tab, after: 100ms) == "Door open"
+    press_times(tab, out, 7)
+    expect status(tab, after: 100ms) == "Choose a power"
+    press_times(tab, back, 23)
+    expect status(tab, after: 100ms) == "Door open"
     tab.key_up("space")
-    wait(100ms)
-    expect tab.texts(css(".state")) == ["Choose a power"]
+    expect status(tab, after: 100ms) == "Choose a power"
   }
 
   // A key that's let go somewhere else is never heard.
   tab.key_down("space")
-  expect state_after(tab, "tab", times: 1) == "Choose a power"
-}
-
-fn state_after(tab: BrowserTab, key: Str, times: Int) -> Text {
-  for _ in 0..times { tab.press(key) }
-  wait(100ms)
-  tab.texts(css(".state"))[0]
-}
-
-fn tab_to(tab: BrowserTab, target: Str) {
-  for _ in 0..30 {
-    if tab.is_focused(target) { break }
-    tab.press("tab")
-  }
-
-  expect tab.is_focused(target)
+  tab.press("tab")
+  expect status(tab, after: 100ms) == "Choose a power"
 }
 
 test "a double click on Serve doesn't throw the dinner away" {
@@ -362,12 +325,12 @@ test "a double click on Serve doesn't throw the dinner away" {
   box = tab.bounding_box("Serve")
   tab.point_at("Serve", box.width * 0.75, box.height / 2.0)
   click_twice(tab)
-  expect tab.attribute("Lasagne", "aria-pressed") == "true" and seconds_on_clock(tab) >= 6
-  expect tab.texts(css(".state")) == ["Served"]
+  expect is_on(tab, "Lasagne") and seconds_on_clock(tab) >= 6
+  expect status(tab) == "Served"
 
   // Serve had the focus and is now disabled, but the keyboard still works.
   tab.press("m")
-  expect tab.attribute("Heat map", "aria-pressed") == "true"
+  expect is_on(tab, "Heat map")
   tab_to(tab, "Put it back")
 }
 
@@ -391,15 +354,6 @@ test "no click leaves another button under the pointer, with dinner in the oven 
         if box.overlaps(clicked) { expect names[at] == name }
       }
     }
-  }
-}
-
-// The page is redrawn between a person's clicks, which it isn't in `double_click`.
-fn click_twice(tab: BrowserTab) {
-  for _ in 0..2 {
-    tab.pointer_down()
-    tab.pointer_up()
-    wait(100ms)
   }
 }
 
@@ -456,8 +410,7 @@ test "the page goes on through random clicks, keys and reloads" {
   tab.press("escape")
   tab.click("Stew")
   tab.press("3")
-  wait(200ms)
-  expect tab.texts(css(".state")) == ["Heating"] and tab.attribute("Stew", "aria-pressed") == "true"
+  expect status(tab, after: 200ms) == "Heating" and is_on(tab, "Stew")
 }
 
 test "L takes over from the cook and puts the lid on, but not in the guide or on the table" {
@@ -486,10 +439,10 @@ test "L takes over from the cook and puts the lid on, but not in the guide or on
   expect not is_on(tab, "Lid") and lid_gauge(tab).is_empty()
 
   // Serving early saves waiting for the whole dinner. The cook then admires it for nine seconds.
-  for button in ["Lid", "Auto cook"] { tab.click(button) }
+  click_each(tab, ["Lid", "Auto cook"])
   wait(2s)
   expect is_on(tab, "Lid") and is_on(tab, "Auto cook")
-  for button in ["Serve", "Auto cook"] { tab.click(button) }
+  click_each(tab, ["Serve", "Auto cook"])
   wait(8s)
   expect is_on(tab, "Lid") and is_on(tab, "Curry and rice")
   wait(2s)
@@ -499,15 +452,11 @@ test "L takes over from the cook and puts the lid on, but not in the guide or on
 test "two presses of L within one frame leave the lid as it was" {
   tab = open_tab("/")
   for (presses, has_lid) in [(1, true), (2, true), (3, false)] {
-    for _ in 0..presses { tab.press("l") }
+    press_times(tab, "l", presses)
     wait(200ms)
     expect is_on(tab, "Lid") == has_lid
   }
 }
-
-fn is_on(tab: BrowserTab, button: Str) -> Bool { tab.attribute(button, "aria-pressed") == "true" }
-
-fn lid_gauge(tab: BrowserTab) -> List<Text> { tab.texts(css(".lid-gauge p")) }
 
 test "on any screen the lid and its gauge fit across it, and no button moves when that appears" {
   set_time_limit(20m)
@@ -529,54 +478,39 @@ test "on any screen the lid and its gauge fit across it, and no button moves whe
   }
 }
 
-fn hold_tool(tab: BrowserTab, x: F64, y: F64) {
-  point_in_oven(tab, x, y)
-  tab.pointer_down()
-  wait(5s)
-  tab.pointer_up()
-}
-
-fn check_is_fresh(tab: BrowserTab) {
-  expect seconds_on_clock(tab) == 0 and tab.texts(css(".state")) == ["Choose a power"]
-  expect tab.texts(css(".display dd")) == ["−18°", "−18°", "0%"] and tab.is_disabled("Same again")
-  expect tab.texts(css(".ledger b, .ledger span"))
-    == ["0 kJ", "0 in food", "0 to air", "0 to steam"]
-  expect tab.attribute(css(".hottest"), "points") == "0.0,106.0"
-  expect lid_gauge(tab).is_empty() and tab.count(css(".headline")) == 0
-}
-
 test "Same again gives a served lasagne back with its hole, and a better timing saves three stars" {
   set_time_limit(40m)
   tab = open_kitchen()
   hold_tool(tab, 0.0, 0.0)
-  for button in ["Hurry", "Full"] { tab.click(button) }
-  serve_when_ready(tab)
-  expect (seconds_on_clock(tab) - (7 * 60 + 48)).abs() <= 5
-  expect tab.texts(css(".menu button"))[0] == "Lasagne ★☆☆"
+  click_each(tab, ["Hurry", "Full"])
+  wait_for_status(tab, "Ready")
+  serve(tab)
+  expect is_about(tab, 7, 48)
+  expect menu(tab)[0] == "Lasagne ★☆☆"
 
   tab.click("Same again")
   wait(1s)
   check_is_fresh(tab)
-  for button in ["Lid", "Full"] { tab.click(button) }
-  while seconds_on_clock(tab) < 6 * 60 + 40 { wait(100ms) }
+  click_each(tab, ["Lid", "Full"])
+  wait_for_clock(tab, 6, 40)
   tab.click("Rest")
-  serve_when_ready(tab)
-  expect (seconds_on_clock(tab) - (7 * 60 + 47)).abs() <= 5
-  expect tab.texts(css(".menu button"))[0] == "Lasagne ★★★"
+  wait_for_status(tab, "Ready")
+  serve(tab)
+  expect is_about(tab, 7, 47)
+  expect menu(tab)[0] == "Lasagne ★★★"
 }
 
 test "Same again resets the oven's controls and not the others, even while the GPU is away" {
   set_time_limit(20m)
   tab = open_kitchen()
-  for button in ["Lid", "Hurry", "Full"] { tab.click(button) }
+  click_each(tab, ["Lid", "Hurry", "Full"])
   wait(20s)
   expect lid_gauge(tab) == ["Under the lid: 31 of 40 kJ"]
-  for button in ["Turntable", "Heat map", "Stir", "Same again"] { tab.click(button) }
+  click_each(tab, ["Turntable", "Heat map", "Stir", "Same again"])
   wait(1s)
   check_is_fresh(tab)
   fresh = whole_panel(tab)
-  expect tab.texts(css("[aria-pressed=true]"))
-    == ["Lasagne", "Rest", "Stir", "Heat map", "Turntable", "Hurry"]
+  expect settings(tab) == ["Lasagne", "Rest", "Stir", "Heat map", "Turntable", "Hurry"]
 
   tab.click("Full")
   wait(1s)
@@ -591,12 +525,12 @@ test "G only sends the cook away until the clock starts, and then brings back th
   set_time_limit(20m)
   tab = open_page()
   choose(tab, "Stew")
-  for button in ["Lid", "Auto cook"] { tab.click(button) }
+  click_each(tab, ["Lid", "Auto cook"])
   wait(2s)
   expect tab.is_disabled("Same again")
   tab.press("g")
   wait(200ms)
-  expect tab.texts(css("aside [aria-pressed=true]")) == ["Rest", "Dig", "Turntable", "Lid"]
+  expect settings(tab)[1..] == ["Rest", "Dig", "Turntable", "Lid"]
 
   // The clock has started, though it still reads 0:00.
   tab.click("Full")
@@ -659,10 +593,11 @@ test "on any screen Same again fits across it, and no button moves when the cloc
 test "a dish keeps the stars of the best dinner that the player has served" {
   set_time_limit(80m)
   tab = open_kitchen()
-  for button in ["Stew", "Hurry", "Defrost"] { tab.click(button) }
-  serve_when_ready(tab)
-  expect (seconds_on_clock(tab) - (23 * 60 + 10)).abs() <= 10
-  expect tab.texts(css(".headline h2")) == ["Lovely, but late"]
+  click_each(tab, ["Stew", "Hurry", "Defrost"])
+  wait_for_status(tab, "Ready")
+  serve(tab)
+  expect is_about(tab, 23, 10, within: 10)
+  expect headline(tab) == "Lovely, but late"
   expect tab.texts(css(".headline p"))[0]
     .starts_with("It took {tab.texts(role(:timer))[0]}, and par is 8:00.")
   expect tab.texts(css(".headline .stars")) == ["★★☆"] and stew_in_menu(tab) == "Stew ★★☆"
@@ -676,7 +611,7 @@ test "a dish keeps the stars of the best dinner that the player has served" {
   serve_again(tab, "Full", 200ms)
   expect tab.texts(css(".headline .stars")) == ["★☆☆"]
   tab.reload()
-  expect tab.texts(css(".menu button"))[..3] == ["Lasagne", "Curry and rice ★★☆", "Stew ★★★"]
+  expect menu(tab)[..3] == ["Lasagne", "Curry and rice ★★☆", "Stew ★★★"]
 
   // With just the player's two stars left, the cook's three add nothing, and take nothing away.
   tab.store(:local, "scores", none)
@@ -698,7 +633,7 @@ test "the cook's dinner is judged, but wins nothing however it's served" {
   expect tab.texts(css(".menu .stars")).is_empty()
 
   put_back_and_serve(tab)
-  expect tab.texts(css(".headline h2")) == ["Piping hot all through"]
+  expect headline(tab) == "Piping hot all through"
   expect tab.texts(css(".stars")) == ["★★★"] and says_cook_helped(tab)
   tab.reload()
   wait(200ms)
@@ -712,16 +647,18 @@ test "the lasagne that the page opens with wins nothing, and the player's own do
   tab.click("Full")
   expect says_cook_helped(tab)
   tab.click("Hurry")
-  serve_when_ready(tab)
-  expect tab.texts(css(".headline h2")) == ["Hot, but leathery"] and says_cook_helped(tab)
-  expect tab.texts(css(".stars")) == ["★☆☆"] and tab.texts(css(".menu button"))[0] == "Lasagne"
+  wait_for_status(tab, "Ready")
+  serve(tab)
+  expect headline(tab) == "Hot, but leathery" and says_cook_helped(tab)
+  expect tab.texts(css(".stars")) == ["★☆☆"] and menu(tab)[0] == "Lasagne"
 
   choose(tab, "Lasagne")
   expect not says_cook_helped(tab)
   tab.click("Full")
-  serve_when_ready(tab)
-  expect (seconds_on_clock(tab) - (10 * 60 + 2)).abs() <= 10
-  expect tab.texts(css(".menu button"))[0] == "Lasagne ★☆☆"
+  wait_for_status(tab, "Ready")
+  serve(tab)
+  expect is_about(tab, 10, 2, within: 10)
+  expect menu(tab)[0] == "Lasagne ★☆☆"
 }
 
 test "a cook who only sees the player's dinner on the table doesn't cost it its stars" {
@@ -734,16 +671,17 @@ test "a cook who only sees the player's dinner on the table doesn't cost it its 
       choose(tab, "Stew")
       tab.click("Full")
       wait(10s)
-      for button in ["Serve", "Auto cook"] { tab.click(button) }
+      click_each(tab, ["Serve", "Auto cook"])
       wait(2s)
       tab.click("Put it back")
       wait(200ms)
-      for button in ["Full", "Hurry"] { tab.click(button) }
-      serve_when_ready(tab)
+      click_each(tab, ["Full", "Hurry"])
+      wait_for_status(tab, "Ready")
+      serve(tab)
     },
   )
 
-  expect (seconds_on_clock(tab) - (11 * 60 + 51)).abs() <= 10 and stew_in_menu(tab) == "Stew ★☆☆"
+  expect is_about(tab, 11, 51, within: 10) and stew_in_menu(tab) == "Stew ★☆☆"
 }
 
 test "two seconds of the cook's help in the oven cost a dinner its stars" {
@@ -754,8 +692,9 @@ test "two seconds of the cook's help in the oven cost a dinner its stars" {
   wait(10s)
   tab.click("Auto cook")
   wait(2s)
-  for button in ["Auto cook", "Full", "Hurry"] { tab.click(button) }
-  serve_when_ready(tab)
+  click_each(tab, ["Auto cook", "Full", "Hurry"])
+  wait_for_status(tab, "Ready")
+  serve(tab)
   expect tab.texts(css(".stars")) == ["★☆☆"] and stew_in_menu(tab) == "Stew"
   expect says_cook_helped(tab)
 
@@ -792,7 +731,7 @@ test "on a phone held either way, the longest captions fit and cover none of the
   set_time_limit(40m)
   tab = open_page()
   choose_with_cooks_help(tab, "Curry and rice")
-  for button in ["Lid", "Hurry", "Full"] { tab.click(button) }
+  click_each(tab, ["Lid", "Hurry", "Full"])
   expect becomes_true(40s, () => tab.has_text(css(".caption"), dry_hint))
   check_caption_is_clear(tab)
 
@@ -827,10 +766,10 @@ fn check_caption_is_clear(tab: BrowserTab) {
 test "on a phone, the display's labels are apart and each on one line, early and late" {
   set_time_limit(40m)
   tab = open_kitchen()
-  for button in ["Lid", "Hurry", "Full"] { tab.click(button) }
-  while seconds_on_clock(tab) < 10 * 60 + 26 { wait(100ms) }
-  expect tab.texts(css(".caption")) == ["Every bite has reached 70°. Serve it now!"]
-  expect tab.texts(css(".display dd"))[1] == "100°"
+  click_each(tab, ["Lid", "Hurry", "Full"])
+  wait_for_clock(tab, 10, 26)
+  expect caption(tab) == "Every bite has reached 70°. Serve it now!"
+  expect figures(tab)[1] == "100°"
   check_labels_are_apart(tab)
 
   // This has the longest par, and starts with the widest temperatures and status.
@@ -858,29 +797,10 @@ fn room_below_picture(tab: BrowserTab) -> F64 {
   (tab.bounding_box(css("aside")).y - tab.bounding_box(css("#oven")).y).round()
 }
 
-fn says_cook_helped(tab: BrowserTab) -> Bool {
-  tab.has_text(
-    css(".caption"),
-    "The cook helped, so this dinner's stars won't be kept. Choose a dish to start your own.",
-  )
-}
-
-// A dish's button has its stars in its label.
-fn choose(tab: BrowserTab, dish: Str) {
-  tab.click(css(".menu button", showing: dish))
-  wait(200ms)
-}
-
 fn let_cook_serve_stew(tab: BrowserTab) {
   choose(tab, "Stew")
   tab.click("Auto cook")
   expect becomes_true(60s, () => tab.is_visible("Piping hot all through"))
-}
-
-fn serve_when_ready(tab: BrowserTab) {
-  expect becomes_true(90s, () => tab.texts(css(".state")) == ["Ready"])
-  tab.click("Serve")
-  wait(200ms)
 }
 
 fn put_back_and_serve(tab: BrowserTab) {
@@ -894,31 +814,28 @@ fn put_back_and_serve(tab: BrowserTab) {
 test "stars outlast a save by another tab that hadn't seen them" {
   set_time_limit(40m)
   tab = open_kitchen()
-  for button in ["Stew", "Hurry", "Full"] { tab.click(button) }
-  expect becomes_true(60s, () => tab.texts(css(".state")) == ["Ready"])
-  tab.click("Serve")
-  wait(200ms)
+  click_each(tab, ["Stew", "Hurry", "Full"])
+  wait_for_status(tab, "Ready", within: 60s)
+  serve(tab)
   expect stew_in_menu(tab) == "Stew ★☆☆"
 
   tab.store(:local, "scores", `{"stars":{"curry":2}}`)
   tab.reload()
   wait(200ms)
-  expect tab.texts(css(".menu button"))[..3] == ["Lasagne", "Curry and rice ★★☆", "Stew ★☆☆"]
+  expect menu(tab)[..3] == ["Lasagne", "Curry and rice ★★☆", "Stew ★☆☆"]
 }
 
 test "two tabs that serve in the same frame both keep their stars" {
   set_time_limit(40m)
   tabs = [open_kitchen(), open_kitchen()]
   tabs[1].click("Stew")
-  for tab in tabs {
-    for button in ["Hurry", "Full"] { tab.click(button) }
-  }
+  for tab in tabs { click_each(tab, ["Hurry", "Full"]) }
 
-  expect becomes_true(60s, () => tabs.all(it => it.texts(css(".state")) == ["Ready"]))
+  expect becomes_true(60s, () => tabs.all(it => status(it) == "Ready"))
   for tab in tabs { tab.click("Serve") }
   wait(500ms)
   for tab in tabs {
-    expect tab.texts(css(".menu button"))[..3] == ["Lasagne ★☆☆", "Curry and rice", "Stew ★☆☆"]
+    expect menu(tab)[..3] == ["Lasagne ★☆☆", "Curry and rice", "Stew ★☆☆"]
   }
 }
 
@@ -931,31 +848,28 @@ SilentBell is Bell {
 test "the bell rings once, when the player's dinner is ready" with Bell = SilentBell {} {
   set_time_limit(40m)
   tab = open_kitchen()
-  for button in ["Stew", "Hurry", "Full"] { tab.click(button) }
-  expect becomes_true(60s, () => Bell.ring.calls.size > 0 or tab.texts(css(".state")) == ["Ready"])
-  expect Bell.ring.calls.size == 1 and tab.texts(css(".state")) == ["Ready"]
+  click_each(tab, ["Stew", "Hurry", "Full"])
+  expect becomes_true(60s, () => Bell.ring.calls.size > 0 or status(tab) == "Ready")
+  expect Bell.ring.calls.size == 1 and status(tab) == "Ready"
   wait(2s)
   expect Bell.ring.calls.size == 1
 }
-
-const dry_hint = "Hot enough, but dry. Rest it under the lid, and the steam will drip back."
 
 test "a dry dinner rings the bell, is advised to rest under the lid, and wins a star by it"
     with Bell = SilentBell {} {
   set_time_limit(40m)
   tab = open_kitchen()
   hold_tool(tab, 0.0, 0.0)
-  for button in ["Lid", "Hurry", "Full"] { tab.click(button) }
-  expect becomes_true(30s, () => tab.texts(css(".state")) == ["Ready"])
-  expect (seconds_on_clock(tab) - (7 * 60 + 22)).abs() <= 5
-  expect Bell.ring.calls.size == 1 and tab.texts(css(".caption")) == [dry_hint]
+  click_each(tab, ["Lid", "Hurry", "Full"])
+  wait_for_status(tab, "Ready", within: 30s)
+  expect is_about(tab, 7, 22)
+  expect Bell.ring.calls.size == 1 and caption(tab) == dry_hint
 
   tab.click("Rest")
   expect becomes_true(10s, () => seconds_on_clock(tab) >= 9 * 60)
-  expect tab.texts(css(".caption")) == ["Every bite has reached 70°. Serve it now!"]
-  tab.click("Serve")
-  wait(200ms)
-  expect Bell.ring.calls.size == 1 and tab.texts(css(".menu button"))[0] == "Lasagne ★★☆"
+  expect caption(tab) == "Every bite has reached 70°. Serve it now!"
+  serve(tab)
+  expect Bell.ring.calls.size == 1 and menu(tab)[0] == "Lasagne ★★☆"
 }
 
 fn serve_again(tab: BrowserTab, power: Str, after: Duration) {
@@ -963,11 +877,10 @@ fn serve_again(tab: BrowserTab, power: Str, after: Duration) {
   wait(200ms)
   tab.click(power)
   wait(after)
-  tab.click("Serve")
-  wait(200ms)
+  serve(tab)
 }
 
-fn stew_in_menu(tab: BrowserTab) -> Text { tab.texts(css(".menu button"))[2] }
+fn stew_in_menu(tab: BrowserTab) -> Text { menu(tab)[2] }
 
 // Software GPUs that draw at the same time slow each other tenfold, and tests run side by side. So
 // all the checks that draw are in this one test. Overcooking leaves a star in the menu.
@@ -1034,8 +947,7 @@ fn check_frost(tab: BrowserTab) {
 // Digging opens the door, shows the spoon, and leaves a hole down to the plate.
 fn check_digging(tab: BrowserTab) {
   tab.click("Full")
-  point_in_oven(tab, 0.0, 0.0)
-  tab.pointer_down()
+  press_in_oven(tab, 0.0, 0.0)
   wait(2s)
   expect tab.is_visible("Door open")
   look(tab)
@@ -1062,7 +974,7 @@ fn check_keyboard(tab: BrowserTab) {
   tab.key_down("space")
   wait(2s)
   tab.key_up("space")
-  for _ in 0..17 { tab.press("right") }
+  press_times(tab, "right", 17)
   wait(1s)
   look(tab)
 
@@ -1076,8 +988,7 @@ fn check_keyboard(tab: BrowserTab) {
 fn check_guide(tab: BrowserTab) {
   tab.click("Full")
   wait(1s)
-  (left, top) = oven_pixel(tab, 0.0, 0.0)
-  tab.finger_down(css("#oven"), left, top)
+  touch_in_oven(tab, 0.0, 0.0)
   tab.press_in("How it works", "enter")
   look(tab)
   before = colors_around(tab, 8.0)
@@ -1094,7 +1005,7 @@ fn check_guide(tab: BrowserTab) {
 // The cutaway and the heat map show ice in the middle of a dinner that's boiling.
 // With the turntable off, the lasagne has a strong spot under its left end.
 fn check_cutaway(tab: BrowserTab) {
-  for button in ["Turntable", "Heat map", "Hurry", "Full"] { tab.click(button) }
+  click_each(tab, ["Turntable", "Heat map", "Hurry", "Full"])
   wait(8s)
   point_in_oven(tab, 15.0, 0.5)
   wait(1s)
@@ -1107,11 +1018,11 @@ fn check_cutaway(tab: BrowserTab) {
 
 // A dinner that's served too soon is cut open on the cloth, and can be put back.
 fn check_serving(tab: BrowserTab) {
-  for button in ["Turntable", "Hurry", "Full"] { tab.click(button) }
+  click_each(tab, ["Turntable", "Hurry", "Full"])
   wait(9s)
   tab.click("Serve")
   wait(5s)
-  expect tab.texts(css(".headline h2")) == ["Frozen in the middle"]
+  expect headline(tab) == "Frozen in the middle"
   expect tab.is_visible(role(:img, "0 stars")) and tab.is_disabled("Full")
 
   // The pointer takes the slice to the center of the plate.
@@ -1132,7 +1043,7 @@ fn check_serving(tab: BrowserTab) {
 // After five minutes on full power the sausages are leather, in the heat map and on the table. The
 // plate has turned them upright, on the right, with the mash and the peas to their left.
 fn check_dried_sausages(tab: BrowserTab) {
-  for button in ["Sausage and mash", "Heat map", "Hurry", "Full"] { tab.click(button) }
+  click_each(tab, ["Sausage and mash", "Heat map", "Hurry", "Full"])
   wait(16700ms)
   expect seconds_on_clock(tab) == 300
   tab.click("Rest")
@@ -1157,16 +1068,15 @@ fn check_dried_sausages(tab: BrowserTab) {
 
 // A stew that has hardly dried at all is in the colors for Ready.
 fn check_ready_stew(tab: BrowserTab) {
-  for button in ["Stew", "Heat map", "Hurry", "Defrost"] { tab.click(button) }
-  wait(78s)
-  expect tab.texts(css(".state")) == ["Ready"] and tab.texts(css(".display dd"))[2] == "1%"
+  click_each(tab, ["Stew", "Heat map", "Hurry", "Defrost"])
+  expect status(tab, after: 78s) == "Ready" and figures(tab)[2] == "1%"
   look(tab)
   for radius in [2.0, 6.0, 9.0] { expect colors_around(tab, radius).count(is_hot_gold) >= 18 }
 }
 
 // Peas are drawn one by one.
 fn check_peas(tab: BrowserTab) {
-  for button in ["Sausage and mash", "Hurry", "Full"] { tab.click(button) }
+  click_each(tab, ["Sausage and mash", "Hurry", "Full"])
 
   // Four whole turns thaw the peas, and bring them back to where they were.
   wait(16s)
@@ -1261,14 +1171,13 @@ fn is_sliced_at(tab: BrowserTab, y: F64) -> Bool {
 
 // The lid starts clear, mists up and vents. The heat map has no mist, and a tool lifts the lid.
 fn check_lid(tab: BrowserTab) {
-  for button in ["Lid", "Hurry", "Full"] { tab.click(button) }
+  click_each(tab, ["Lid", "Hurry", "Full"])
   look_at(tab, 120)
   expect has_rim(tab) and pale_places(tab) <= 4
 
   look_at(tab, 360)
   expect lid_gauge(tab) == ["Under the lid: 31 of 40 kJ"]
-  expect tab.texts(css(".ledger b, .ledger span"))
-    == ["280 kJ", "240 in food", "40 to air", "0 to steam"]
+  expect ledger(tab) == ["280 kJ", "240 in food", "40 to air", "0 to steam"]
   expect pale_places(tab) == 20 and colors_around(tab, 4.5).all(it => it.r > it.b + 40)
   expect oven_color(tab, -0.8, 9.8).r < 140
 
@@ -1281,9 +1190,8 @@ fn check_lid(tab: BrowserTab) {
   look(tab)
   expect colors_around(tab, 14.5).count(it => it.r < 35) >= 10
 
-  for button in ["Heat map", "Rest"] { tab.click(button) }
-  point_in_oven(tab, 0.0, 0.0)
-  tab.pointer_down()
+  click_each(tab, ["Heat map", "Rest"])
+  press_in_oven(tab, 0.0, 0.0)
   wait(400ms)
   look(tab)
 
@@ -1300,7 +1208,7 @@ fn check_lid(tab: BrowserTab) {
 
 // With Hurry on, the oven's clock gains 18 seconds in each real one.
 fn look_at(tab: BrowserTab, seconds: Int) {
-  while seconds_on_clock(tab) < seconds - 4 { wait(100ms) }
+  wait_for_clock(tab, 0, seconds - 4)
   look(tab)
 }
 
@@ -1373,11 +1281,10 @@ fn check_again_from_table(tab: BrowserTab) {
 
 // A dinner that's left on full power gets ready, steams, and earns one star, which is kept.
 fn check_overcooking(tab: BrowserTab) {
-  for button in ["Hurry", "Full"] { tab.click(button) }
+  click_each(tab, ["Hurry", "Full"])
   wait(30s)
   expect tab.is_visible("Heating")
-  wait(8s)
-  expect tab.texts(css(".state")) == ["Ready"]
+  expect status(tab, after: 8s) == "Ready"
 
   // The top of it has burnt. Steam drifts up the picture, and pales the plate there.
   look(tab)
@@ -1385,12 +1292,11 @@ fn check_overcooking(tab: BrowserTab) {
   (above, below) = (oven_color(tab, -2.0, -12.5), oven_color(tab, -2.0, 13.5))
   expect above.r > below.r + 15
 
-  tab.click("Serve")
-  wait(200ms)
-  expect tab.texts(css(".headline h2")) == ["Hot, but leathery"]
+  serve(tab)
+  expect headline(tab) == "Hot, but leathery"
   tab.click("Next dish")
   wait(200ms)
-  expect tab.attribute("Curry and rice", "aria-pressed") == "true"
+  expect is_on(tab, "Curry and rice")
   tab.reload()
-  expect tab.texts(css(".menu button"))[..2] == ["Lasagne ★☆☆", "Curry and rice"]
+  expect menu(tab)[..2] == ["Lasagne ★☆☆", "Curry and rice"]
 }

@@ -1,36 +1,27 @@
 // Tests of a tool that's held down while a dinner is begun.
-import test_tabs { BrowserTab, becomes_true, css, wait }
-import ./helpers { open_kitchen, oven_pixel, point_in_oven, seconds_on_clock }
+import test_tabs { BrowserTab, css, wait }
+import ./tests/helpers {
+  figures, hold_tool, is_about, open_kitchen, oven_pixel, point_in_oven, press_in_oven, status,
+  touch_in_oven, wait_for_status, whole_panel,
+}
 
 with test_tabs
-
-fn state(tab: BrowserTab) -> Text {
-  wait(200ms)
-  tab.texts(css(".state"))[0]
-}
-
-// One morsel out of place would change the ledger or the time.
-fn cook_until_ready(tab: BrowserTab) -> List<Text> {
-  expect becomes_true(40s, () => tab.texts(css(".state")) == ["Ready"])
-  tab.texts(css(".display, .ledger"))
-}
 
 test "a tool that's held through Same again leaves the lasagne with just its first hole" {
   set_time_limit(40m)
   tab = open_kitchen()
-  point_in_oven(tab, 0.0, 0.0)
-  tab.pointer_down()
-  wait(5s)
-  tab.pointer_up()
+  hold_tool(tab, 0.0, 0.0)
   wait(100ms)
   for key in ["h", "4"] { tab.press(key) }
-  first = cook_until_ready(tab)
-  expect (seconds_on_clock(tab) - (7 * 60 + 48)).abs() <= 5
-  expect any percent in 37..=41 { tab.texts(css(".display dd"))[2] == "{percent}%" }
+  wait_for_status(tab, "Ready", within: 40s)
 
-  point_in_oven(tab, 8.0, 0.0)
-  tab.pointer_down()
-  expect state(tab) == "Ready"
+  // One morsel out of place would change the ledger or the time.
+  first = whole_panel(tab)
+  expect is_about(tab, 7, 48)
+  expect any percent in 37..=41 { figures(tab)[2] == "{percent}%" }
+
+  press_in_oven(tab, 8.0, 0.0)
+  expect status(tab, after: 200ms) == "Ready"
   tab.press("g")
   for k in 0..10 {
     point_in_oven(tab, 8.0 - F64(k), 3.0)
@@ -38,8 +29,9 @@ test "a tool that's held through Same again leaves the lasagne with just its fir
   }
 
   tab.press("4")
-  expect state(tab) == "Heating"
-  expect cook_until_ready(tab) == first
+  expect status(tab, after: 200ms) == "Heating"
+  wait_for_status(tab, "Ready", within: 40s)
+  expect whole_panel(tab) == first
   tab.pointer_up()
 
   tab.key_down("space")
@@ -52,29 +44,29 @@ test "a tool that's held through Same again leaves the lasagne with just its fir
 
   tab.press("4")
   tab.key_repeat("space")
-  expect state(tab) == "Heating"
-  expect cook_until_ready(tab) == first
+  expect status(tab, after: 200ms) == "Heating"
+  wait_for_status(tab, "Ready", within: 40s)
+  expect whole_panel(tab) == first
 
   tab.press("g")
   tab.key_up("space")
   tab.pointer_down()
-  expect state(tab) == "Door open"
+  expect status(tab, after: 200ms) == "Door open"
 }
 
 test "a held mouse doesn't dig a stew that's chosen by the keyboard, until it's pressed again" {
   set_time_limit(8m)
   tab = open_kitchen()
-  point_in_oven(tab, 0.0, 0.0)
-  tab.pointer_down()
-  expect state(tab) == "Door open"
+  press_in_oven(tab, 0.0, 0.0)
+  expect status(tab, after: 200ms) == "Door open"
   tab.press_in("Stew", "enter")
-  for _ in 0..5 { expect state(tab) == "Choose a power" }
+  for _ in 0..5 { expect status(tab, after: 200ms) == "Choose a power" }
 
   tab.pointer_up()
   tab.pointer_down()
-  expect state(tab) == "Door open"
+  expect status(tab, after: 200ms) == "Door open"
   tab.press("g")
-  expect state(tab) == "Door open"
+  expect status(tab, after: 200ms) == "Door open"
 }
 
 type Holder = mouse | finger | space
@@ -83,13 +75,9 @@ type Holder = mouse | finger | space
 type Beginning = g | same_again | dish | next_dish | waiting_g
 
 fn press(tab: BrowserTab, holder: Holder) {
-  (left, top) = oven_pixel(tab, 0.0, 0.0)
   match holder {
-    :mouse => {
-      tab.point_at(css("#oven"), left, top)
-      tab.pointer_down()
-    }
-    :finger => tab.finger_down(css("#oven"), left, top)
+    :mouse => press_in_oven(tab, 0.0, 0.0)
+    :finger => touch_in_oven(tab, 0.0, 0.0)
     :space => {
       tab.focus(css("#oven"))
       tab.key_down("space")
@@ -147,7 +135,7 @@ test "however a dinner is begun, its door opens for just the presses that came a
         wait(gap)
         begin(tab, beginning)
         for _ in 0..2 {
-          expect state(tab)
+          expect status(tab, after: 200ms)
             == (if beginning == :waiting_g { "Door open" } else { "Choose a power" })
           keep_holding(tab, holder)
         }
@@ -157,7 +145,7 @@ test "however a dinner is begun, its door opens for just the presses that came a
         begin(tab, beginning)
         wait(gap)
         press(tab, holder)
-        expect state(tab) == "Door open"
+        expect status(tab, after: 200ms) == "Door open"
         lift(tab, holder)
       }
     }
@@ -173,10 +161,9 @@ test "a finger from before a dinner doesn't get the tool from a later one, or ba
 
   // The second G finds the clock waiting, though the page hasn't yet shown that.
   tab.press("g")
-  (left, top) = oven_pixel(tab, 5.0, 0.0)
-  tab.finger_down(css("#oven"), left, top, finger: 2)
+  touch_in_oven(tab, 5.0, 0.0, finger: 2)
   tab.press("g")
-  expect state(tab) == "Door open"
+  expect status(tab, after: 200ms) == "Door open"
   tab.finger_up(finger: 2)
-  expect state(tab) == "Choose a power"
+  expect status(tab, after: 200ms) == "Choose a power"
 }

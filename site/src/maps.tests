@@ -3,7 +3,6 @@
 import random
 import shading { Vec2, vec2 }
 import test_tabs { BrowserTab, TestColor, css, role, wait }
-import ./helpers { cutaway_color, oven_color, table_color }
 import ./page/readout { clock, degrees }
 import ./rules/dishes { Dish }
 import ./rules/heaps
@@ -14,6 +13,8 @@ import ./rules/plate
 import ./rules/survey
 import ./rules/tools { Tool }
 import ./rules/verdict
+import ./tests/helpers { click_each, figures, headline, press_times }
+import ./tests/pixels { cutaway_color, oven_color, table_color }
 
 // The colors in the legend. `neither` is any that isn't there.
 type Swatch = ice | warming | ready | dried | neither
@@ -30,7 +31,7 @@ fn swatch_of(color: TestColor) -> Swatch {
 type Twins { tab: BrowserTab, kitchen: Kitchen, is_hurrying: Bool = false }
 
 fn Twins.new(tab: BrowserTab, dish: Dish) -> Twins {
-  for button in [css(".menu button", showing: dish.title), "Heat map"] { tab.click(button) }
+  click_each(tab, [css(".menu button", showing: dish.title), "Heat map"])
   Twins { tab, kitchen: Kitchen(dish) }
 }
 
@@ -60,14 +61,8 @@ fn Twins.heat_until(edit self, minutes: Int, seconds: Int) {
 // The keyboard finds an exact place, and leaves no tool over the plate once it has gone.
 fn Twins.hold(edit self, frames: Int, across: Int = 0, down: Int = 0) {
   @tab.focus(css("#oven"))
-  for _ in 0..across.abs() {
-    @tab.press(if across < 0 { "left" } else { "right" })
-  }
-
-  for _ in 0..down.abs() {
-    @tab.press(if down < 0 { "up" } else { "down" })
-  }
-
+  press_times(@tab, if across < 0 { "left" } else { "right" }, across.abs())
+  press_times(@tab, if down < 0 { "up" } else { "down" }, down.abs())
   @tab.key_down("space")
   @run(frames, hand: Hand { at: vec2(F32(across), F32(down)), is_pressed: true })
   @tab.key_up("space")
@@ -80,7 +75,7 @@ fn Twins.look(edit self) {
   @run(1)
   @tab.set_gpu_drawing(false)
   expect @tab.texts(role(:timer)) == [clock(@kitchen.oven.seconds())]
-  expect @tab.texts(css(".display dd"))[0] == degrees(@kitchen.oven.meal.lowest_temperature())
+  expect figures(@tab)[0] == degrees(@kitchen.oven.meal.lowest_temperature())
 }
 
 // The cut takes a few seconds to reach the coldest bite.
@@ -222,7 +217,7 @@ fn stirred(tab: BrowserTab, dish: Dish, minutes: Int) -> Twins {
 pub fn check_stirred_lasagne(tab: BrowserTab) {
   var twins = stirred(tab, :lasagne, 8)
   twins.serve()
-  expect tab.texts(css(".headline h2")) == ["Not hot enough"]
+  expect headline(tab) == "Not hot enough"
   expect 400 <= twins.coldest().morsel.temperature() <= 550
   expect twins.swatches_of_coldest() == [:warming, :warming]
   twins.check_table(twins.coldest().y)
@@ -239,7 +234,7 @@ pub fn check_stirred_lasagne(tab: BrowserTab) {
 pub fn check_stirred_stew(tab: BrowserTab) {
   var twins = stirred(tab, :stew, 7)
   twins.serve()
-  expect tab.texts(css(".headline h2")) == ["Frozen in the middle"]
+  expect headline(tab) == "Frozen in the middle"
   expect twins.morsels().count(it => it.morsel.has_ice()) < 10
   expect twins.swatches_of_coldest() == [:ice, :ice]
   twins.check_table(twins.coldest().y)
@@ -252,7 +247,7 @@ pub fn check_last_degree(tab: BrowserTab) {
   twins.heat_until(7, 45)
   while twins.kitchen.oven.meal.lowest_temperature() < 690 { twins.run(1) }
   twins.serve()
-  expect tab.texts(css(".display dd"))[0] == "69°"
+  expect figures(tab)[0] == "69°"
   expect twins.morsels().count(it => it.morsel.temperature() < 700) <= 2
   expect twins.swatches_of_coldest() == [:warming, :warming]
 

@@ -1,10 +1,8 @@
 // Tests of what's in view, and what stays where it is, on screens of many sizes.
 import test_tabs { BoundingBox, BrowserTab, becomes_true, css, wait }
-import ./helpers { open_page }
+import ./tests/helpers { headline, is_on, open_page, settings, top_of, wait_for_status }
 
 with test_tabs
-
-fn top_of(tab: BrowserTab, target: Str) -> F64 { tab.bounding_box(target).y }
 
 // Scrolls the page until the top of the target is this far down the screen, or as near as it can.
 fn scroll_until(tab: BrowserTab, target: Str, top: F64) {
@@ -27,8 +25,6 @@ fn shows_result(tab: BrowserTab, height: Int) -> Bool {
   verdict.y >= 0.0 and max(plate_bottom, verdict.y + verdict.height) <= F64(height)
 }
 
-fn settings(tab: BrowserTab) -> List<Text> { tab.texts(css("[aria-pressed=true]")) }
-
 test "on a phone, a tap or two on Serve brings the result into view, and does nothing else" {
   set_time_limit(8m)
   for (width, height) in [(390, 844), (320, 800), (667, 375)] {
@@ -43,7 +39,7 @@ test "on a phone, a tap or two on Serve brings the result into view, and does no
       }
 
       wait(1s - 200ms * taps)
-      expect tab.texts(css(".headline h2")) == ["Frozen in the middle"]
+      expect headline(tab) == "Frozen in the middle"
       expect shows_result(tab, height)
       expect settings(tab) == ["Lasagne", "Rest", "Dig", "Turntable"]
     }
@@ -169,7 +165,7 @@ test "a first star moves nothing on a phone that's held sideways" {
   set_time_limit(20m)
   tab = open_page(844, 390, has_touch: true)
   for button in ["Stew", "Hurry", "Full"] { tab.tap(button) }
-  expect becomes_true(60s, () => tab.texts(css(".state")) == ["Ready"])
+  wait_for_status(tab, "Ready", within: 60s)
   tab.hover("Serve")
   before = layout(tab)
   tab.tap("Serve")
@@ -219,7 +215,7 @@ test "with stars for every dish, each can be pressed, and has its stars inside i
       dish = ".menu button:nth-child({k + 1})"
       tab.click(css(dish))
       wait(200ms)
-      expect tab.attribute(css(dish), "aria-pressed") == "true"
+      expect is_on(tab, css(dish))
       expect tab.texts(css("{dish} .stars")) == [count]
       (button, name) = (tab.bounding_box(css(dish)), tab.bounding_box(css("{dish} .dish")))
       for star in tab.bounding_boxes(css("{dish} .stars span")) {
