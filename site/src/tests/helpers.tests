@@ -2,14 +2,16 @@
 import test_tabs { BrowserTab, becomes_true, css, open_blank_tab, role, wait }
 
 // The GPU is drawn in software, so it draws only when a test is about to look. A page without one
-// is much quicker still, and is laid out the same, but its clock never runs.
+// is much quicker still, and is laid out the same, but its clock never runs. Tabs in the same
+// `browser` share their saved stars.
 pub fn open_page(
   width: Int = 960,
   height: Int = 600,
   has_touch: Bool = false,
   has_gpu: Bool = true,
+  browser: Str = "tab",
 ) -> BrowserTab {
-  tab = open_blank_tab(browser: if has_touch { "phone" } else { "tab" })
+  tab = open_blank_tab(browser: if has_touch { "phone" } else { browser })
   if has_touch { tab.add_touch_screen() }
   if has_gpu { tab.add_gpu() }
   tab.resize(width, height)
@@ -20,9 +22,9 @@ pub fn open_page(
 }
 
 // Choosing a dish takes over from the cook.
-pub fn open_kitchen() -> BrowserTab {
-  tab = open_page()
-  tab.click(css(".menu button", showing: "Lasagne"))
+pub fn open_kitchen(browser: Str = "tab") -> BrowserTab {
+  tab = open_page(browser: browser)
+  tab.click("Lasagne")
   wait(500ms)
   tab
 }

@@ -1,11 +1,24 @@
 // Ways for the drawing checks to read the pictures.
 import test_tabs { BrowserTab, TestColor, css, wait }
-import ./helpers { oven_pixel }
+import ./helpers { oven_pixel, point_in_oven, wait_for_clock }
 
 pub fn look(tab: BrowserTab) {
   tab.set_gpu_drawing(true)
   wait(200ms)
   tab.set_gpu_drawing(false)
+}
+
+// With Hurry on, the oven's clock gains 18 seconds in each real one.
+pub fn look_at(tab: BrowserTab, seconds: Int) {
+  wait_for_clock(tab, 0, seconds - 4)
+  look(tab)
+}
+
+// The pointer takes the cutaway through the center of the plate.
+pub fn look_through_middle(tab: BrowserTab) {
+  point_in_oven(tab, 15.0, 0.0)
+  wait(1s)
+  look(tab)
 }
 
 pub fn oven_color(tab: BrowserTab, x: F64, y: F64) -> TestColor {
@@ -42,6 +55,14 @@ pub fn table_color(tab: BrowserTab, x: F64, y: F64) -> TestColor {
   tab.color_at(css("#oven"), box.width / 2.0 + x * scale, box.height / 2.0 + (y + 4.0) * scale)
 }
 
+// Points at the table, this far down the picture from the plate's center.
+pub fn point_on_table(tab: BrowserTab, y: F64) {
+  box = tab.bounding_box(css("#oven"))
+  tab.point_at(css("#oven"), box.width / 2.0, box.height * (0.5 + (y + 4.0) / 37.0))
+}
+
+pub fn is_bare_plate(color: TestColor) -> Bool { color.b > color.r + 20 and color.r < 70 }
+
 pub fn is_ice_blue(color: TestColor) -> Bool {
   color.b > 200 and color.b > color.r + 20 and color.g > 140
 }
@@ -52,3 +73,24 @@ pub fn is_hot_gold(color: TestColor) -> Bool { color.r > 200 and color.g > 120 a
 pub fn is_dried_brown(color: TestColor) -> Bool {
   100 < color.r < 135 and 55 < color.g < 76 and 25 < color.b < 45
 }
+
+// The ring is white, and frozen food is blue.
+pub fn is_ringed(tab: BrowserTab, x: F64, y: F64) -> Bool {
+  [-1.0, 1.0].all(side => any k in 0..12 {
+    oven_color(tab, x, y + side * (0.5 + F64(k) * 0.1)).r > 200
+  })
+}
+
+pub fn is_sliced_at(tab: BrowserTab, y: F64) -> Bool {
+  along_slice = List.filled_by(12, k => oven_color(tab, 14.0 + F64(k) * 0.1, y))
+  along_slice.any(color => color.r > 80) and along_slice.any(color => color.r < 50)
+}
+
+// The plate's own edge is teal, and the lid's rim is pale.
+pub fn has_rim(tab: BrowserTab) -> Bool { colors_around(tab, 20.8).count(it => it.r > 95) > 15 }
+
+// Mist and steam pale the bare plate. So do the waves' rings, in a few places.
+pub fn pale_places(tab: BrowserTab) -> Int { colors_around(tab, 14.5).count(it => it.r > 80) }
+
+// Digging one hole throws a little food into another, so this looks two morsels above the plate.
+pub fn has_hole(tab: BrowserTab, x: F64) -> Bool { cutaway_color(tab, x, 2.0).b < 60 }

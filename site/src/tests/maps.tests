@@ -3,18 +3,18 @@
 import random
 import shading { Vec2, vec2 }
 import test_tabs { BrowserTab, TestColor, css, role, wait }
-import ./page/readout { clock, degrees }
-import ./rules/dishes { Dish }
-import ./rules/heaps
-import ./rules/kitchen { Hand, Kitchen }
-import ./rules/morsel { Morsel }
-import ./rules/orders { Order }
-import ./rules/plate
-import ./rules/survey
-import ./rules/tools { Tool }
-import ./rules/verdict
-import ./tests/helpers { click_each, figures, headline, press_times }
-import ./tests/pixels { cutaway_color, oven_color, table_color }
+import ../page/readout { clock, degrees }
+import ../rules/dishes { Dish }
+import ../rules/heaps
+import ../rules/kitchen { Hand, Kitchen }
+import ../rules/morsel { Morsel }
+import ../rules/orders { Order }
+import ../rules/plate
+import ../rules/survey
+import ../rules/tools { Tool }
+import ../rules/verdict
+import ./helpers { click_each, figures, headline, press_times }
+import ./pixels { cutaway_color, oven_color, point_on_table, table_color }
 
 // The colors in the legend. `neither` is any that isn't there.
 type Swatch = ice | warming | ready | dried | neither
@@ -31,7 +31,7 @@ fn swatch_of(color: TestColor) -> Swatch {
 type Twins { tab: BrowserTab, kitchen: Kitchen, is_hurrying: Bool = false }
 
 fn Twins.new(tab: BrowserTab, dish: Dish) -> Twins {
-  click_each(tab, [css(".menu button", showing: dish.title), "Heat map"])
+  click_each(tab, [dish.title, "Heat map"])
   Twins { tab, kitchen: Kitchen(dish) }
 }
 
@@ -198,8 +198,8 @@ fn Placed.is_shown_by(self, color: TestColor) -> Bool {
 // the pointer makes at the back of the plate, which leaves most of the stacks in front of it.
 fn Twins.check_cuts(edit self) {
   @check_table(@coldest().y)
-  (box, y) = (@tab.bounding_box(css("#oven")), -5.6)
-  @tab.point_at(css("#oven"), box.width / 2.0, box.height * (0.5 + (y * 0.62 + 4.0) / 37.0))
+  y = -5.6
+  point_on_table(@tab, y * 0.62)
   @run(10)
   @look()
   @check_table(y)
