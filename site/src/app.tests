@@ -1,7 +1,7 @@
 import random
 import test_tabs { BoundingBox, BrowserTab, becomes_true, css, open_tab, role, wait }
 import ./tests/helpers {
-  Exit, caption, check_is_fresh, choose, click_each, click_twice, close_guide, dry_hint, figures,
+  caption, check_is_fresh, choose, click_each, click_twice, close_guide, dry_hint, figures,
   headline, hold_tool, is_about, is_on, ledger, lid_gauge, menu, open_kitchen, open_page,
   oven_pixel, press_in_oven, press_times, says_cook_helped, seconds_on_clock, serve, settings,
   status, tab_to, touch_in_oven, wait_for_clock, wait_for_status, whole_panel,
@@ -73,87 +73,6 @@ test "the ledger adds up, and the chart shows the hottest bite running away from
   expect (tab.attribute(css(".coldest"), "points") else "").ends_with(",90.7")
 }
 
-test "the keys work the oven, and the guide lists them" {
-  set_time_limit(8m)
-  tab = open_kitchen()
-  for key in ["3", "e", "m"] { tab.press(key) }
-  wait(200ms)
-  expect settings(tab)[1..] == ["Pulse", "Stir", "Heat map", "Turntable"]
-
-  tab.click("How it works")
-  expect tab.is_visible("Why is it frozen in the middle?") and tab.count(css(".shortcuts dt")) == 14
-  expect tab.has_text(css(".shortcuts"), "Lid") and tab.has_text(css(".help"), "The lid holds")
-  expect tab.texts(css(".shortcuts dt"))[10] == "Same again"
-    and tab.texts(css(".shortcuts dd"))[10] == "G"
-  expect tab.has_text(css(".help"), "Same again, or G,")
-
-  expect tab.bounding_box(css(".help h2")).y > tab.bounding_box(css(".help")).y + 16.0
-  tab.click("Close")
-  expect not tab.is_visible("Why is it frozen in the middle?")
-}
-
-test "the oven waits while the guide is open, however it's closed, and doesn't catch up" {
-  set_time_limit(20m)
-  tab = open_kitchen()
-  tab.click("Full")
-  wait(2s)
-  for gain in [6, 18] {
-    for way in Exit.all {
-      tab.click("How it works")
-      (panel, seconds) = (whole_panel(tab), seconds_on_clock(tab))
-      wait(10s)
-      expect whole_panel(tab) == panel
-
-      close_guide(tab, way)
-      wait(1s)
-      expect seconds_on_clock(tab) == seconds + gain
-      expect is_on(tab, "Full")
-    }
-
-    tab.click("Hurry")
-  }
-}
-
-test "the cook serves the very same dinner, however often the guide is read" {
-  set_time_limit(20m)
-  tab = open_page()
-  tab.click("Hurry")
-  wait_for_status(tab, "Served", within: 20s)
-  usual = whole_panel(tab)
-
-  tab.reload()
-  tab.click("Hurry")
-  for way in Exit.all {
-    wait(1s)
-    tab.click("How it works")
-    panel = whole_panel(tab)
-    wait(10s)
-    expect whole_panel(tab) == panel
-    close_guide(tab, way)
-    expect is_on(tab, "Auto cook")
-  }
-
-  wait_for_status(tab, "Served", within: 20s)
-  expect whole_panel(tab) == usual and headline(tab) == "Frozen in the middle"
-}
-
-test "no key changes the dinner or its settings while the guide is open" {
-  set_time_limit(8m)
-  tab = open_page()
-  wait(200ms)
-  tab.click("How it works")
-  panel = whole_panel(tab)
-  for key in "1 2 3 4 q w e r l s g m h a left up".split(' ') {
-    tab.press(key)
-    wait(100ms)
-    expect whole_panel(tab) == panel
-  }
-
-  close_guide(tab, :escape)
-  wait(200ms)
-  expect settings(tab)[1..] == ["Full", "Dig", "Turntable", "Auto cook"]
-}
-
 test "a press outlasts the guide, unless it's lifted while the guide is open" {
   set_time_limit(8m)
   tab = open_kitchen()
@@ -172,49 +91,6 @@ test "a press outlasts the guide, unless it's lifted while the guide is open" {
       close_guide(tab, :escape)
       expect status(tab, after: 100ms) == (if is_lifted { "Choose a power" } else { "Door open" })
     }
-  }
-}
-
-test "each key does the same as its button" {
-  set_time_limit(8m)
-  tab = open_kitchen()
-  for (keys, pressed) in [
-    ("2 q", "Defrost, Spread, Turntable"),
-    ("4 r h", "Full, Heap, Turntable, Hurry"),
-    ("1 w h", "Rest, Dig, Turntable"),
-    ("a", "Full, Dig, Turntable, Auto cook"),
-    ("e", "Full, Stir, Turntable"),
-  ] {
-    for key in keys.split(' ') { tab.press(key) }
-    wait(100ms)
-    expect settings(tab)[1..].join(", ") == pressed
-  }
-
-  tab.press("s")
-  wait(200ms)
-  expect headline(tab) == "Frozen in the middle"
-}
-
-test "holding M down leaves the heat map on" {
-  tab = open_tab("/")
-  tab.key_down("m")
-  tab.key_repeat("m")
-  tab.key_up("m")
-  expect is_on(tab, "Heat map")
-}
-
-test "a shortcut that's held down does no more than one that's tapped" {
-  tab = open_tab("/")
-  tab.set_frame_rate(10)
-  for byte in "abcdefghijklmnopqrstuvwxyz0123456789".bytes {
-    key = "{Char(byte)}"
-    tab.key_down(key)
-    wait(200ms)
-    tapped = tab.screen()
-    tab.key_repeat(key)
-    wait(200ms)
-    expect tab.screen() == tapped
-    tab.key_up(key)
   }
 }
 

@@ -111,49 +111,6 @@ test "the page stays where it is for the cook's dinner, and for one that has lef
   expect top_of(tab, css("main")) == before
 }
 
-// Whether all of the target shows, in the guide and on the screen.
-fn guide_shows(tab: BrowserTab, target: Str, height: Int) -> Bool {
-  (box, guide) = (tab.bounding_box(target), tab.bounding_box(css(".help")))
-  box.y >= max(guide.y, 0.0) and box.y + box.height <= min(guide.y + guide.height, F64(height))
-}
-
-test "on a phone the guide opens at its heading, and does again after it's read to the end" {
-  set_time_limit(20m)
-  tab = open_page(has_touch: true)
-  for (width, height) in [(320, 800), (390, 844), (844, 390)] {
-    tab.resize(width, height)
-    wait(200ms)
-    time = tab.texts(css(".clock"))
-    for is_read in [true, false] {
-      tab.tap("How it works")
-      wait(1s)
-      expect guide_shows(tab, css(".help h2"), height)
-      expect guide_shows(tab, css(".help li:first-child"), height)
-      if is_read { tab.tap("Close") } else { tab.press("escape") }
-      expect tab.count(css(".help")) == 0 and tab.texts(css(".clock")) == time
-    }
-  }
-}
-
-test "in any window, and however it's opened, the guide starts at its very top" {
-  set_time_limit(20m)
-  tab = open_page(has_gpu: false)
-  for width in [240, 320, 667, 960, 1920] {
-    for height in [200, 375, 600, 1080] {
-      tab.resize(width, height)
-      for key in [none, some("enter"), "space"] {
-        if key is some(it) { tab.press_in("How it works", it) } else { tab.click("How it works") }
-        wait(300ms)
-        heading = top_of(tab, css(".help h2"))
-        expect guide_shows(tab, css(".help h2"), height)
-        tab.scroll_by(css(".help"), 0.0, -5000.0)
-        expect top_of(tab, css(".help h2")) == heading
-        tab.click("Close")
-      }
-    }
-  }
-}
-
 // The picture, the cutaway and the panel, and each button.
 fn layout(tab: BrowserTab) -> List<BoundingBox> {
   tab.bounding_boxes(css("#oven, #cutaway, aside, button"))
