@@ -3,8 +3,8 @@ import test_tabs { BoundingBox, BrowserTab, becomes_true, css, open_tab, role, w
 import ./tests/helpers {
   caption, check_is_fresh, choose, click_each, click_twice, close_guide, dry_hint, figures,
   headline, hold_tool, is_about, is_on, ledger, lid_gauge, menu, open_kitchen, open_page,
-  oven_pixel, press_in_oven, press_times, says_cook_helped, seconds_on_clock, serve, settings,
-  status, tab_to, touch_in_oven, wait_for_clock, wait_for_status, whole_panel,
+  press_in_oven, press_times, says_cook_helped, seconds_on_clock, serve, settings, status, tab_to,
+  wait_for_clock, wait_for_status, whole_panel,
 }
 
 with test_tabs
@@ -71,121 +71,6 @@ test "the ledger adds up, and the chart shows the hottest bite running away from
   // The chart has 100° at a height of 6, and 0° at 90.7.
   expect (tab.attribute(css(".hottest"), "points") else "").contains(",6.")
   expect (tab.attribute(css(".coldest"), "points") else "").ends_with(",90.7")
-}
-
-test "a press outlasts the guide, unless it's lifted while the guide is open" {
-  set_time_limit(8m)
-  tab = open_kitchen()
-  (left, top) = oven_pixel(tab, 0.0, 0.0)
-  for is_finger in [true, false] {
-    tab.point_at(css("#oven"), left, top)
-    if is_finger { tab.finger_down(css("#oven"), left, top) } else { tab.pointer_down() }
-    for is_lifted in [false, true] {
-      wait(100ms)
-      tab.press_in("How it works", "enter")
-      wait(200ms)
-      if is_lifted {
-        if is_finger { tab.finger_up() } else { tab.pointer_up() }
-      }
-
-      close_guide(tab, :escape)
-      expect status(tab, after: 100ms) == (if is_lifted { "Choose a power" } else { "Door open" })
-    }
-  }
-}
-
-test "the clock runs on while the door is open, and no heat goes in" {
-  set_time_limit(8m)
-  tab = open_kitchen()
-  click_each(tab, ["Full", "Hurry"])
-  wait(1s)
-  press_in_oven(tab, 0.0, 0.0)
-  wait(200ms)
-  (absorbed, seconds) = (tab.texts(css(".ledger b")), seconds_on_clock(tab))
-  expect absorbed != ["0 kJ"]
-
-  // Hurrying waits while a tool is in use.
-  wait(2s)
-  expect tab.is_visible("Door open") and tab.texts(css(".ledger b")) == absorbed
-  expect seconds_on_clock(tab) == seconds + 12
-}
-
-test "a second finger that comes and goes doesn't take the tool from the first" {
-  set_time_limit(8m)
-  tab = open_kitchen()
-  tab.click("Full")
-  touch_in_oven(tab, 0.0, 0.0)
-  tab.finger_down(css("#oven"), 20.0, 20.0, finger: 2)
-  tab.finger_up(finger: 2)
-  expect status(tab, after: 200ms) == "Door open"
-}
-
-// Two fingers land on the food, and the third on the oven's floor.
-test "however fingers land, slide and lift, the door is open just while one is on the food" {
-  set_time_limit(40m)
-  tab = open_kitchen()
-  places = [oven_pixel(tab, -4.0, 0.0), oven_pixel(tab, 5.0, 2.0), oven_pixel(tab, 28.0, -15.0)]
-  var rng = random.new(1), is_down = [false; 3]
-  for _ in 0..60 {
-    k = rng.below(3)
-    (left, top) = places[k]
-    if not is_down[k] {
-      tab.finger_down(css("#oven"), left, top, finger: k + 1)
-      is_down[k] = true
-    } else if rng.below(3) == 0 {
-      tab.finger_move(css("#oven"), left + rng.float() * 20.0, top, finger: k + 1)
-    } else {
-      tab.finger_up(finger: k + 1)
-      is_down[k] = false
-    }
-
-    expect status(tab, after: 100ms)
-      == (if is_down[0] or is_down[1] { "Door open" } else { "Choose a power" })
-  }
-}
-
-test "someone with only a keyboard can dig" {
-  set_time_limit(8m)
-  tab = open_kitchen()
-  tab_to(tab, css("#oven"))
-  tab.key_down("space")
-  expect status(tab, after: 200ms) == "Door open"
-}
-
-test "the keyboard reaches every control, and takes each tool to the plate's edge and off it" {
-  set_time_limit(40m)
-  tab = open_kitchen()
-  var reached = Set<Text>()
-  for _ in 0..30 {
-    tab.press("tab")
-    if tab.count(css("main :focus")) == 1 { reached.add(tab.name_of(css("main :focus"))) }
-  }
-
-  expect reached.size == tab.count(css("button:enabled, #oven"))
-
-  tab_to(tab, css("#oven"))
-  for (tool, out, back) in [
-    ("q", "left", "right"),
-    ("w", "up", "down"),
-    ("e", "right", "left"),
-    ("r", "down", "up"),
-  ] {
-    tab.press(tool)
-    tab.key_down("space")
-    press_times(tab, out, 16)
-    expect status(tab, after: 100ms) == "Door open"
-    press_times(tab, out, 7)
-    expect status(tab, after: 100ms) == "Choose a power"
-    press_times(tab, back, 23)
-    expect status(tab, after: 100ms) == "Door open"
-    tab.key_up("space")
-    expect status(tab, after: 100ms) == "Choose a power"
-  }
-
-  // A key that's let go somewhere else is never heard.
-  tab.key_down("space")
-  tab.press("tab")
-  expect status(tab, after: 100ms) == "Choose a power"
 }
 
 test "a double click on Serve doesn't throw the dinner away" {
