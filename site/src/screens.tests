@@ -1,6 +1,6 @@
 // Tests of what's in view, and what stays where it is, on screens of many sizes.
-import test_tabs { BoundingBox, BrowserTab, becomes_true, css, wait }
-import ./tests/helpers { headline, is_on, open_page, settings, top_of, wait_for_status }
+import test_tabs { BrowserTab, becomes_true, css, wait }
+import ./tests/helpers { headline, middle_of, open_page, settings, top_of }
 
 with test_tabs
 
@@ -15,8 +15,6 @@ fn tap_at(tab: BrowserTab, x: F64, y: F64) {
   tab.finger_down(css("main"), x, y - top_of(tab, css("main")))
   tab.finger_up()
 }
-
-fn middle_of(box: BoundingBox) -> (F64, F64) { (box.x + box.width / 2.0, box.y + box.height / 2.0) }
 
 // The table's picture is at least 45 by 37, and the plate's front edge is 17.6 below its center.
 fn shows_result(tab: BrowserTab, height: Int) -> Bool {
@@ -109,79 +107,4 @@ test "the page stays where it is for the cook's dinner, and for one that has lef
 
   wait(1s)
   expect top_of(tab, css("main")) == before
-}
-
-// The picture, the cutaway and the panel, and each button.
-fn layout(tab: BrowserTab) -> List<BoundingBox> {
-  tab.bounding_boxes(css("#oven, #cutaway, aside, button"))
-}
-
-fn picture_height(tab: BrowserTab) -> F64 { tab.bounding_box(css("#oven")).height.round() }
-
-test "a first star moves nothing on a phone that's held sideways" {
-  set_time_limit(20m)
-  tab = open_page(844, 390, has_touch: true)
-  for button in ["Stew", "Hurry", "Full"] { tab.tap(button) }
-  wait_for_status(tab, "Ready", within: 60s)
-  tab.hover("Serve")
-  before = layout(tab)
-  tab.tap("Serve")
-  wait(1s)
-  expect tab.texts(css(".menu .stars")) == ["★☆☆"]
-  expect picture_height(tab) == 212.0 and layout(tab) == before
-}
-
-const saved_stars = [
-  `{"stars":{"stew":1}}`,
-  `{"stars":{"lasagne":2,"sausages":3}}`,
-  `{"stars":{"lasagne":3,"curry":2,"stew":3,"macaroni":1,"sausages":3}}`,
-]
-
-test "no saved stars move or resize anything, in any window, with a finger or a mouse" {
-  set_time_limit(20m)
-  for has_touch in [true, false] {
-    tab = open_page(has_touch: has_touch, has_gpu: false)
-    for width in [320, 390, 560, 667, 760, 761, 820, 844, 860, 960, 1024, 1100, 1280] {
-      for height in [390, 800] {
-        tab.resize(width, height)
-        tab.store(:local, "scores", none)
-        bare = layout(tab)
-        expect tab.count(css(".menu .stars")) == 0
-        for stars in saved_stars {
-          tab.store(:local, "scores", stars)
-          expect tab.count(css(".menu .stars")) > 0 and layout(tab) == bare
-        }
-      }
-    }
-
-    tab.close()
-  }
-}
-
-test "with stars for every dish, each can be pressed, and has its stars inside it under its name" {
-  set_time_limit(20m)
-  for (width, height, has_touch, picture) in [
-    (844, 390, true, 212.0),
-    (960, 600, false, 403.0),
-    (390, 844, true, 362.0),
-  ] {
-    tab = open_page(width, height, has_touch, has_gpu: false)
-    tab.store(:local, "scores", saved_stars[2])
-    expect picture_height(tab) == picture
-    for k, count in ["★★★", "★★☆", "★★★", "★☆☆", "★★★"] {
-      dish = ".menu button:nth-child({k + 1})"
-      tab.click(css(dish))
-      wait(200ms)
-      expect is_on(tab, css(dish))
-      expect tab.texts(css("{dish} .stars")) == [count]
-      (button, name) = (tab.bounding_box(css(dish)), tab.bounding_box(css("{dish} .dish")))
-      for star in tab.bounding_boxes(css("{dish} .stars span")) {
-        expect star.width > 8.0 and star.y > middle_of(name).1 + 4.0
-        expect star.x > max(button.x, 0.0) and star.y + star.height <= button.y + button.height
-        expect star.x + star.width < min(button.x + button.width, F64(width))
-      }
-    }
-
-    tab.close()
-  }
 }

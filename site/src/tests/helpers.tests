@@ -1,5 +1,5 @@
 // What the page's tests share: ways to open it, read it, work it and wait for it.
-import test_tabs { BrowserTab, becomes_true, css, open_blank_tab, role, wait }
+import test_tabs { BoundingBox, BrowserTab, becomes_true, css, open_blank_tab, role, wait }
 
 // The GPU is drawn in software, so it draws only when a test is about to look. A page without one
 // is much quicker still, and is laid out the same, but its clock never runs. Tabs in the same
@@ -94,6 +94,10 @@ pub fn check_is_fresh(tab: BrowserTab) {
 }
 
 pub fn top_of(tab: BrowserTab, target: Str) -> F64 { tab.bounding_box(target).y }
+
+pub fn middle_of(box: BoundingBox) -> (F64, F64) {
+  (box.x + box.width / 2.0, box.y + box.height / 2.0)
+}
 
 pub fn click_each(tab: BrowserTab, buttons: [Str]) {
   for button in buttons { tab.click(button) }
