@@ -1,10 +1,10 @@
 import random
 import test_tabs { BrowserTab, becomes_true, css, open_tab, role, wait }
 import ./tests/helpers {
-  caption, check_is_fresh, choose, click_each, click_twice, close_guide, dry_hint, figures,
-  headline, hold_tool, is_about, is_on, ledger, lid_gauge, menu, open_kitchen, open_page,
-  press_in_oven, press_times, says_cook_helped, seconds_on_clock, serve, settings, status, tab_to,
-  wait_for_clock, wait_for_status, whole_panel,
+  caption, check_is_fresh, choose, click_each, close_guide, dry_hint, figures, headline, hold_tool,
+  is_about, is_on, ledger, lid_gauge, menu, open_kitchen, open_page, press_in_oven, press_times,
+  says_cook_helped, seconds_on_clock, serve, settings, status, wait_for_clock, wait_for_status,
+  whole_panel,
 }
 
 with test_tabs
@@ -71,23 +71,6 @@ test "the ledger adds up, and the chart shows the hottest bite running away from
   // The chart has 100° at a height of 6, and 0° at 90.7.
   expect (tab.attribute(css(".hottest"), "points") else "").contains(",6.")
   expect (tab.attribute(css(".coldest"), "points") else "").ends_with(",90.7")
-}
-
-test "a double click on Serve doesn't throw the dinner away" {
-  set_time_limit(8m)
-  tab = open_kitchen()
-  tab.click("Full")
-  wait(1s)
-  box = tab.bounding_box("Serve")
-  tab.point_at("Serve", box.width * 0.75, box.height / 2.0)
-  click_twice(tab)
-  expect is_on(tab, "Lasagne") and seconds_on_clock(tab) >= 6
-  expect status(tab) == "Served"
-
-  // Serve had the focus and is now disabled, but the keyboard still works.
-  tab.press("m")
-  expect is_on(tab, "Heat map")
-  tab_to(tab, "Put it back")
 }
 
 test "a cook who's called to a new dish while the GPU is away still arranges it" {

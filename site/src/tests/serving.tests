@@ -1,6 +1,9 @@
-// Tests of what's in view, and what stays where it is, on screens of many sizes.
+// Serving dinner: what the verdict says, and how it comes into view.
 import test_tabs { BrowserTab, becomes_true, css, wait }
-import ./tests/helpers { headline, middle_of, open_page, settings, top_of }
+import ./helpers {
+  click_twice, headline, is_on, middle_of, open_kitchen, open_page, seconds_on_clock, settings,
+  status, tab_to, top_of,
+}
 
 with test_tabs
 
@@ -21,6 +24,23 @@ fn shows_result(tab: BrowserTab, height: Int) -> Bool {
   (picture, verdict) = (tab.bounding_box(css("#oven")), tab.bounding_box(css(".headline")))
   plate_bottom = middle_of(picture).1 + min(picture.width / 45.0, picture.height / 37.0) * 17.6
   verdict.y >= 0.0 and max(plate_bottom, verdict.y + verdict.height) <= F64(height)
+}
+
+test "a double click on Serve doesn't throw the dinner away" {
+  set_time_limit(8m)
+  tab = open_kitchen()
+  tab.click("Full")
+  wait(1s)
+  box = tab.bounding_box("Serve")
+  tab.point_at("Serve", box.width * 0.75, box.height / 2.0)
+  click_twice(tab)
+  expect is_on(tab, "Lasagne") and seconds_on_clock(tab) >= 6
+  expect status(tab) == "Served"
+
+  // Serve had the focus and is now disabled, but the keyboard still works.
+  tab.press("m")
+  expect is_on(tab, "Heat map")
+  tab_to(tab, "Put it back")
 }
 
 test "on a phone, a tap or two on Serve brings the result into view, and does nothing else" {
