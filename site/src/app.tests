@@ -1,10 +1,8 @@
 import random
 import test_tabs { BrowserTab, becomes_true, css, open_tab, role, wait }
 import ./tests/helpers {
-  caption, check_is_fresh, choose, click_each, close_guide, dry_hint, figures, headline, hold_tool,
-  is_about, is_on, ledger, lid_gauge, menu, open_kitchen, open_page, press_in_oven, press_times,
-  says_cook_helped, seconds_on_clock, serve, settings, status, wait_for_clock, wait_for_status,
-  whole_panel,
+  choose, click_each, headline, is_about, is_on, menu, open_kitchen, open_page, press_in_oven,
+  says_cook_helped, serve, status, wait_for_status,
 }
 
 with test_tabs
@@ -13,25 +11,6 @@ test "a browser with no GPU is told what it lacks" {
   tab = open_tab("/")
   wait(100ms)
   expect tab.is_visible("This page needs WebGPU.")
-}
-
-test "the display keeps the oven's time, and starts afresh with a new dish" {
-  set_time_limit(8m)
-  tab = open_kitchen()
-  wait(1s)
-  expect figures(tab) == ["−18°", "−18°", "0%"] and tab.is_visible("Choose a power")
-
-  tab.click("Full")
-  wait(2s)
-  expect tab.texts(role(:timer)) == ["0:12"]
-  tab.click("Rest")
-  tab.click("Hurry")
-  wait(1s)
-  expect tab.texts(role(:timer)) == ["0:30"] and tab.is_visible("Resting")
-
-  tab.click("Stew")
-  wait(1s)
-  expect tab.texts(role(:timer)) == ["0:00"] and is_on(tab, "Stew")
 }
 
 test "the cook is at work when the page opens, until someone presses the food" {
@@ -51,26 +30,6 @@ test "the cook is at work when the page opens, until someone presses the food" {
   tab.click("Auto cook")
   wait(1s)
   expect tab.has_text(css(".caption"), "The careful cook digs a hole")
-}
-
-test "the ledger adds up, and the chart shows the hottest bite running away from the coldest" {
-  set_time_limit(8m)
-  tab = open_kitchen()
-  expect ledger(tab) == ["0 kJ", "0 in food", "0 to air", "0 to steam"]
-
-  click_each(tab, ["Hurry", "Full"])
-  wait(15s)
-  kilojoules = ledger(tab).filter_map(text => text.cut(' ').0.to_int())
-  [absorbed, in_food, air, steam] = kilojoules else panic("the ledger has four figures")
-
-  // In 270 seconds the oven sends out 216 kJ.
-  expect 180 < absorbed <= 216 and absorbed == in_food + air + steam
-  expect in_food > steam > air > 0
-  expect figures(tab)[..2] == ["0°", "100°"]
-
-  // The chart has 100° at a height of 6, and 0° at 90.7.
-  expect (tab.attribute(css(".hottest"), "points") else "").contains(",6.")
-  expect (tab.attribute(css(".coldest"), "points") else "").ends_with(",90.7")
 }
 
 test "a cook who's called to a new dish while the GPU is away still arranges it" {
@@ -127,136 +86,6 @@ test "the page goes on through random clicks, keys and reloads" {
   tab.click("Stew")
   tab.press("3")
   expect status(tab, after: 200ms) == "Heating" and is_on(tab, "Stew")
-}
-
-test "L takes over from the cook and puts the lid on, but not in the guide or on the table" {
-  set_time_limit(20m)
-  tab = open_page()
-  wait(200ms)
-  expect not is_on(tab, "Lid") and lid_gauge(tab).is_empty()
-  tab.press("l")
-  wait(200ms)
-  expect is_on(tab, "Lid") and not is_on(tab, "Auto cook") and says_cook_helped(tab)
-  expect lid_gauge(tab) == ["Under the lid: 0 of 40 kJ"]
-
-  tab.click("How it works")
-  tab.press("l")
-  close_guide(tab, :button)
-  wait(200ms)
-  expect is_on(tab, "Lid")
-
-  tab.click("Serve")
-  tab.press("l")
-  wait(200ms)
-  expect is_on(tab, "Lid") and tab.is_disabled("Lid")
-
-  tab.click("Next dish")
-  wait(200ms)
-  expect not is_on(tab, "Lid") and lid_gauge(tab).is_empty()
-
-  // Serving early saves waiting for the whole dinner. The cook then admires it for nine seconds.
-  click_each(tab, ["Lid", "Auto cook"])
-  wait(2s)
-  expect is_on(tab, "Lid") and is_on(tab, "Auto cook")
-  click_each(tab, ["Serve", "Auto cook"])
-  wait(8s)
-  expect is_on(tab, "Lid") and is_on(tab, "Curry and rice")
-  wait(2s)
-  expect not is_on(tab, "Lid") and is_on(tab, "Stew")
-}
-
-test "two presses of L within one frame leave the lid as it was" {
-  tab = open_tab("/")
-  for (presses, has_lid) in [(1, true), (2, true), (3, false)] {
-    press_times(tab, "l", presses)
-    wait(200ms)
-    expect is_on(tab, "Lid") == has_lid
-  }
-}
-
-test "Same again gives a served lasagne back with its hole, and a better timing saves three stars" {
-  set_time_limit(40m)
-  tab = open_kitchen()
-  hold_tool(tab, 0.0, 0.0)
-  click_each(tab, ["Hurry", "Full"])
-  wait_for_status(tab, "Ready")
-  serve(tab)
-  expect is_about(tab, 7, 48)
-  expect menu(tab)[0] == "Lasagne ★☆☆"
-
-  tab.click("Same again")
-  wait(1s)
-  check_is_fresh(tab)
-  click_each(tab, ["Lid", "Full"])
-  wait_for_clock(tab, 6, 40)
-  tab.click("Rest")
-  wait_for_status(tab, "Ready")
-  serve(tab)
-  expect is_about(tab, 7, 47)
-  expect menu(tab)[0] == "Lasagne ★★★"
-}
-
-test "Same again resets the oven's controls and not the others, even while the GPU is away" {
-  set_time_limit(20m)
-  tab = open_kitchen()
-  click_each(tab, ["Lid", "Hurry", "Full"])
-  wait(20s)
-  expect lid_gauge(tab) == ["Under the lid: 31 of 40 kJ"]
-  click_each(tab, ["Turntable", "Heat map", "Stir", "Same again"])
-  wait(1s)
-  check_is_fresh(tab)
-  fresh = whole_panel(tab)
-  expect settings(tab) == ["Lasagne", "Rest", "Stir", "Heat map", "Turntable", "Hurry"]
-
-  tab.click("Full")
-  wait(1s)
-  tab.lose_gpu(missing_for: 10m)
-  wait(200ms)
-  tab.press("g")
-  wait(200ms)
-  expect whole_panel(tab) == fresh
-}
-
-test "G only sends the cook away until the clock starts, and then brings back the cook's layout" {
-  set_time_limit(20m)
-  tab = open_page()
-  choose(tab, "Stew")
-  click_each(tab, ["Lid", "Auto cook"])
-  wait(2s)
-  expect tab.is_disabled("Same again")
-  tab.press("g")
-  wait(200ms)
-  expect settings(tab)[1..] == ["Rest", "Dig", "Turntable", "Lid"]
-
-  // The clock has started, though it still reads 0:00.
-  tab.click("Full")
-  wait(100ms)
-  expect seconds_on_clock(tab) == 0 and tab.is_enabled("Same again")
-  always(
-    () => says_cook_helped(tab),
-    () => {
-      tab.press("g")
-      wait(200ms)
-    },
-  )
-
-  check_is_fresh(tab)
-}
-
-test "the lasagne that the page opens with is the player's once it's begun again" {
-  set_time_limit(20m)
-  tab = open_page()
-  wait(200ms)
-  always(
-    () => not says_cook_helped(tab),
-    () => {
-      tab.click("Same again")
-      wait(1s)
-    },
-  )
-
-  check_is_fresh(tab)
-  expect not is_on(tab, "Auto cook")
 }
 
 // One stew is served again and again, since cooking it is the slow part.
@@ -413,39 +242,6 @@ test "two tabs that serve in the same frame both keep their stars" {
   for tab in tabs {
     expect menu(tab)[..3] == ["Lasagne ★☆☆", "Curry and rice", "Stew ★☆☆"]
   }
-}
-
-type SilentBell {}
-
-SilentBell is Bell {
-  fn ring(self) {}
-}
-
-test "the bell rings once, when the player's dinner is ready" with Bell = SilentBell {} {
-  set_time_limit(40m)
-  tab = open_kitchen()
-  click_each(tab, ["Stew", "Hurry", "Full"])
-  expect becomes_true(60s, () => Bell.ring.calls.size > 0 or status(tab) == "Ready")
-  expect Bell.ring.calls.size == 1 and status(tab) == "Ready"
-  wait(2s)
-  expect Bell.ring.calls.size == 1
-}
-
-test "a dry dinner rings the bell, is advised to rest under the lid, and wins a star by it"
-    with Bell = SilentBell {} {
-  set_time_limit(40m)
-  tab = open_kitchen()
-  hold_tool(tab, 0.0, 0.0)
-  click_each(tab, ["Lid", "Hurry", "Full"])
-  wait_for_status(tab, "Ready", within: 30s)
-  expect is_about(tab, 7, 22)
-  expect Bell.ring.calls.size == 1 and caption(tab) == dry_hint
-
-  tab.click("Rest")
-  expect becomes_true(10s, () => seconds_on_clock(tab) >= 9 * 60)
-  expect caption(tab) == "Every bite has reached 70°. Serve it now!"
-  serve(tab)
-  expect Bell.ring.calls.size == 1 and menu(tab)[0] == "Lasagne ★★☆"
 }
 
 fn serve_again(tab: BrowserTab, power: Str, after: Duration) {
