@@ -1,6 +1,6 @@
-import ./cooking { on_full, run }
+import ./cooking { is_about, is_dried_by, on_full, run }
 import ./dishes { Dish }
-import ./verdict { Verdict }
+import ./verdict { Outcome, Verdict }
 
 fn cook_until_served(edit cook: Cook, edit kitchen: Kitchen) -> Verdict {
   for _ in 0..20_000 {
@@ -9,6 +9,10 @@ fn cook_until_served(edit cook: Cook, edit kitchen: Kitchen) -> Verdict {
   }
 
   panic("dinner was never served")
+}
+
+fn wait_for_next_dinner(edit cook: Cook, edit kitchen: Kitchen) {
+  while kitchen.verdict is not none { cook.step(edit kitchen) }
 }
 
 fn verdict_on(dish: Dish, style: Style) -> Verdict {
@@ -49,6 +53,36 @@ test "the cook tries a failed dish again with care, and then goes on to the next
     for _ in 0..600 { cook.step(edit kitchen) }
     expect kitchen.verdict is none and kitchen.dish == dish and cook.style == style
   }
+}
+
+// The page opens with a lasagne that has had 80 seconds.
+test "from the page's opening, the careful cook is late with the lasagne and wins with the rest" {
+  set_time_limit(2m)
+  var cook = Cook(:hasty), kitchen = on_full(:lasagne)
+  run(edit kitchen, 800)
+  for (dish, outcome, minutes, seconds) in [
+    (Dish.lasagne, Outcome.slow, 8, 43),
+    (Dish.curry, Outcome.perfect, 7, 5),
+    (Dish.stew, Outcome.perfect, 7, 8),
+    (Dish.macaroni, Outcome.perfect, 7, 57),
+    (Dish.sausages, Outcome.perfect, 12, 7),
+  ] {
+    expect cook_until_served(edit cook, edit kitchen).outcome == :frozen
+    wait_for_next_dinner(edit cook, edit kitchen)
+    expect cook_until_served(edit cook, edit kitchen).outcome == outcome
+    expect kitchen.dish == dish and is_about(kitchen, minutes, seconds)
+    wait_for_next_dinner(edit cook, edit kitchen)
+  }
+}
+
+test "the cook leaves Turntable off, and the next dish has it on" {
+  set_time_limit(2m)
+  var cook = Cook(:careful), kitchen = Kitchen(:stew)
+  kitchen.obey(:set_turntable(false))
+  expect cook_until_served(edit cook, edit kitchen).outcome == :dried_out
+  expect is_about(kitchen, 21, 4) and is_dried_by(kitchen, 15) and not kitchen.oven.has_turntable
+  wait_for_next_dinner(edit cook, edit kitchen)
+  expect kitchen.dish == :macaroni and kitchen.oven.has_turntable
 }
 
 test "par is no more than a fifth over the time that the careful cook takes" {

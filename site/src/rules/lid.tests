@@ -121,6 +121,17 @@ test "sausage and mash earns three stars untouched, but only under the lid" {
   expect is_dried_by(bare, 40) and not bare.oven.meal.is_ready()
 }
 
+test "under the lid, a rest from anywhere between 7:00 and 7:50 wins sausage and mash three stars" {
+  set_time_limit(2m)
+  var heating = on_full(:sausages, has_lid: true)
+  for seconds in 0..=50 by 5 {
+    run_until(edit heating, 7, seconds)
+    var rested = copy heating
+    rest_from(edit rested, 7, seconds)
+    expect rested.obey_player(:serve) == 3
+  }
+}
+
 test "the cook finishes any dish with the lid left on, and it's off for the next" {
   set_time_limit(2m)
   for dish in Dish.all {

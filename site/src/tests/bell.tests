@@ -2,8 +2,8 @@
 import test_tabs { becomes_true, wait }
 import ../page/bell { Bell }
 import ./helpers {
-  caption, click_each, dry_hint, hold_tool, is_about, menu, open_kitchen, seconds_on_clock, serve,
-  status, wait_for_status,
+  caption, choose, click_each, dry_hint, headline, hold_tool, is_about, menu, open_kitchen,
+  seconds_on_clock, serve, status, wait_for_clock, wait_for_status,
 }
 
 with test_tabs
@@ -39,4 +39,25 @@ test "a dry dinner rings the bell, is advised to rest under the lid, and wins a 
   expect caption(tab) == "Every bite has reached 70°. Serve it now!"
   serve(tab)
   expect Bell.ring.calls.size == 1 and menu(tab)[0] == "Lasagne ★★☆"
+}
+
+test "the bell rings each time a dinner becomes ready between pulses, but never for the cook"
+    with Bell = SilentBell {} {
+  set_time_limit(80m)
+  tab = open_kitchen()
+  choose(tab, "Curry and rice")
+  hold_tool(tab, 0.0, 0.0)
+  click_each(tab, ["Hurry", "Defrost"])
+  wait_for_clock(tab, 22, 50)
+  tab.click("Hurry")
+  for rings, (minutes, seconds) in [(23, 5), (23, 23), (23, 42), (24, 0), (25, 1)] {
+    expect becomes_true(15s, () => Bell.ring.calls.size > rings)
+    expect is_about(tab, minutes, seconds)
+  }
+
+  wait_for_clock(tab, 25, 30)
+  choose(tab, "Stew")
+  click_each(tab, ["Hurry", "Auto cook"])
+  wait_for_status(tab, "Served")
+  expect headline(tab) == "Piping hot all through" and Bell.ring.calls.size == 5
 }

@@ -1,8 +1,13 @@
 // The display, the ledger and the chart.
-import test_tabs { css, role, wait }
-import ./helpers { click_each, figures, is_on, ledger, open_kitchen }
+import test_tabs { BrowserTab, css, wait }
+import ./helpers { click_each, clock, figures, is_on, ledger, open_kitchen, wait_for_clock }
 
 with test_tabs
+
+// The points of one of the chart's lines, whose time axis is 250 long.
+fn points_of(tab: BrowserTab, line: Str) -> List<Text> {
+  (tab.attribute(css(line), "points") else "").split(' ').list().map(it => "{it}")
+}
 
 test "the display keeps the oven's time, and starts afresh with a new dish" {
   set_time_limit(8m)
@@ -12,15 +17,15 @@ test "the display keeps the oven's time, and starts afresh with a new dish" {
 
   tab.click("Full")
   wait(2s)
-  expect tab.texts(role(:timer)) == ["0:12"]
+  expect clock(tab) == "0:12"
   tab.click("Rest")
   tab.click("Hurry")
   wait(1s)
-  expect tab.texts(role(:timer)) == ["0:30"] and tab.is_visible("Resting")
+  expect clock(tab) == "0:30" and tab.is_visible("Resting")
 
   tab.click("Stew")
   wait(1s)
-  expect tab.texts(role(:timer)) == ["0:00"] and is_on(tab, "Stew")
+  expect clock(tab) == "0:00" and is_on(tab, "Stew")
 }
 
 test "the ledger adds up, and the chart shows the hottest bite running away from the coldest" {
@@ -41,4 +46,20 @@ test "the ledger adds up, and the chart shows the hottest bite running away from
   // The chart has 100° at a height of 6, and 0° at 90.7.
   expect (tab.attribute(css(".hottest"), "points") else "").contains(",6.")
   expect (tab.attribute(css(".coldest"), "points") else "").ends_with(",90.7")
+}
+
+test "the chart's time axis runs to par, and then stretches to hold the whole dinner" {
+  set_time_limit(40m)
+  tab = open_kitchen()
+  click_each(tab, ["Hurry", "Full"])
+  for (minutes, seconds, share) in [(4, 15, 0.5), (12, 0, 1.0)] {
+    wait_for_clock(tab, minutes, seconds)
+    for line in [".hottest", ".coldest"] {
+      points = points_of(tab, line)
+      end = points[points.size - 1].cut(',').0.to_float() else panic("it's a number")
+
+      // The chart has −18° at a height of 106.
+      expect points[0] == "0.0,106.0" and (end / 250.0 - share).abs() <= 0.02
+    }
+  }
 }

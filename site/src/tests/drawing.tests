@@ -2,8 +2,8 @@
 // maps.tests.
 import test_tabs { BrowserTab, css, role, wait }
 import ./helpers {
-  check_is_fresh, choose, click_each, click_twice, close_guide, figures, headline, hold_tool, is_on,
-  ledger, lid_gauge, menu, open_kitchen, point_in_oven, press_in_oven, press_times,
+  check_is_fresh, choose, click_each, click_twice, clock, close_guide, figures, headline, hold_tool,
+  is_on, ledger, lid_gauge, menu, open_kitchen, point_in_oven, press_in_oven, press_times,
   says_cook_helped, seconds_on_clock, serve, status, tab_to, touch_in_oven, whole_panel,
 }
 import ./maps
@@ -240,12 +240,12 @@ fn check_lost_gpu(tab: BrowserTab) {
   wait(5s)
   tab.lose_gpu(missing_for: 5s)
   wait(4s)
-  expect tab.texts(role(:timer)) == ["0:30"]
+  expect clock(tab) == "0:30"
 
   wait(4s)
   look(tab)
   plate = oven_color(tab, 0.0, 16.0)
-  expect tab.texts(role(:timer))[0].starts_with("0:4") and plate.b > plate.r + 30
+  expect clock(tab).starts_with("0:4") and plate.b > plate.r + 30
 }
 
 // The food turns clockwise with the plate.

@@ -41,6 +41,8 @@ pub fn status(tab: BrowserTab, after: Duration = 0ms) -> Text {
 
 pub fn headline(tab: BrowserTab) -> Text { text_of(tab, css(".headline h2")) }
 
+pub fn remarks(tab: BrowserTab) -> Text { text_of(tab, css(".headline p")) }
+
 pub fn caption(tab: BrowserTab) -> Text { text_of(tab, css(".caption")) }
 
 pub const dry_hint = "Hot enough, but dry. Rest it under the lid, and the steam will drip back."
@@ -52,8 +54,10 @@ pub fn says_cook_helped(tab: BrowserTab) -> Bool {
   )
 }
 
+pub fn clock(tab: BrowserTab) -> Text { text_of(tab, role(:timer)) }
+
 pub fn seconds_on_clock(tab: BrowserTab) -> Int {
-  parts = tab.texts(role(:timer))[0].split(':').list().filter_map(it => it.to_int())
+  parts = clock(tab).split(':').list().filter_map(it => it.to_int())
   parts[0] * 60 + parts[1]
 }
 
@@ -63,6 +67,10 @@ pub fn is_about(tab: BrowserTab, minutes: Int, seconds: Int, within: Int = 5) ->
 
 // The coldest and hottest bites, and the share that has dried out.
 pub fn figures(tab: BrowserTab) -> List<Text> { tab.texts(css(".display dd")) }
+
+pub fn is_dried_by(tab: BrowserTab, percent: Int) -> Bool {
+  any near in percent - 2..=percent + 2 { figures(tab)[2] == "{near}%" }
+}
 
 pub fn ledger(tab: BrowserTab) -> List<Text> { tab.texts(css(".ledger b, .ledger span")) }
 

@@ -2,9 +2,9 @@
 import random
 import test_tabs { BrowserTab, css, wait }
 import ./helpers {
-  click_each, close_guide, figures, hold_tool, is_about, open_kitchen, oven_pixel, point_in_oven,
-  press_in_oven, press_times, seconds_on_clock, status, tab_to, touch_in_oven, wait_for_status,
-  whole_panel,
+  click_each, close_guide, hold_tool, is_about, is_dried_by, open_kitchen, oven_pixel,
+  point_in_oven, press_in_oven, press_times, seconds_on_clock, status, tab_to, touch_in_oven,
+  wait_for_status, whole_panel,
 }
 
 with test_tabs
@@ -183,8 +183,7 @@ test "a tool that's held through Same again leaves the lasagne with just its fir
 
   // One morsel out of place would change the ledger or the time.
   first = whole_panel(tab)
-  expect is_about(tab, 7, 48)
-  expect any percent in 37..=41 { figures(tab)[2] == "{percent}%" }
+  expect is_about(tab, 7, 48) and is_dried_by(tab, 39)
 
   press_in_oven(tab, 8.0, 0.0)
   expect status(tab, after: 200ms) == "Ready"

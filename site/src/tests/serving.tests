@@ -1,8 +1,9 @@
 // Serving dinner: what the verdict says, and how it comes into view.
 import test_tabs { BrowserTab, becomes_true, css, wait }
 import ./helpers {
-  click_twice, headline, is_on, middle_of, open_kitchen, open_page, seconds_on_clock, settings,
-  status, tab_to, top_of,
+  caption, choose, click_each, click_twice, clock, figures, headline, hold_tool, is_about,
+  is_dried_by, is_on, menu, middle_of, open_kitchen, open_page, remarks, seconds_on_clock, serve,
+  settings, status, tab_to, top_of, wait_for_clock, wait_for_status,
 }
 
 with test_tabs
@@ -24,6 +25,49 @@ fn shows_result(tab: BrowserTab, height: Int) -> Bool {
   (picture, verdict) = (tab.bounding_box(css("#oven")), tab.bounding_box(css(".headline")))
   plate_bottom = middle_of(picture).1 + min(picture.width / 45.0, picture.height / 37.0) * 17.6
   verdict.y >= 0.0 and max(plate_bottom, verdict.y + verdict.height) <= F64(height)
+}
+
+test "README.md's dinner goes as it says" {
+  set_time_limit(40m)
+  tab = open_kitchen()
+  click_each(tab, ["Sausage and mash", "Lid", "Hurry", "Full"])
+  wait_for_clock(tab, 7, 30)
+  tab.click("Rest")
+  wait_for_status(tab, "Ready")
+  serve(tab)
+  expect is_about(tab, 10, 40) and is_dried_by(tab, 1)
+  expect headline(tab) == "Piping hot all through" and menu(tab)[4] == "Sausage and mash ★★★"
+  expect remarks(tab)
+    == "The coldest bite is 70°, and it took {clock(tab)}, against a par of 13:00."
+  expect caption(tab) == "Move over the plate to cut somewhere else."
+
+  tab.click("Next dish")
+  expect status(tab, after: 200ms) == "Choose a power" and is_on(tab, "Lasagne")
+}
+
+test "the diner says what's wrong with a dinner that's frozen, cold or dry" {
+  set_time_limit(40m)
+  tab = open_kitchen()
+  serve(tab)
+  expect remarks(tab)
+    == "The hottest bite is −18°, and there's still ice. Dig a hole, or stir it in."
+
+  choose(tab, "Lasagne")
+  hold_tool(tab, 0.0, 0.0)
+  click_each(tab, ["Hurry", "Full"])
+  wait_for_clock(tab, 7, 30)
+  tab.click("Hurry")
+  expect becomes_true(5s, () => figures(tab)[0] == "69°")
+  serve(tab)
+  expect remarks(tab) == "The coldest bite is 69°, and needs to be 70°. Stir it, or give it longer."
+
+  tab.click("Put it back")
+  wait(200ms)
+  tab.click("Full")
+  wait_for_status(tab, "Ready")
+  serve(tab)
+  expect remarks(tab) == "{figures(tab)[2]} of it dried out. Pulse the power, or stir sooner."
+  expect is_dried_by(tab, 39)
 }
 
 test "a double click on Serve doesn't throw the dinner away" {

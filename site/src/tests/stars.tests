@@ -1,8 +1,8 @@
 // Which dinners win stars, and how those are saved.
-import test_tabs { BrowserTab, becomes_true, css, role, wait }
+import test_tabs { BrowserTab, becomes_true, css, wait }
 import ./helpers {
-  choose, click_each, headline, is_about, menu, open_kitchen, open_page, says_cook_helped, serve,
-  status, wait_for_status,
+  choose, click_each, clock, headline, is_about, menu, open_kitchen, open_page, remarks,
+  says_cook_helped, serve, status, wait_for_status,
 }
 
 with test_tabs
@@ -39,8 +39,7 @@ test "a dish keeps the stars of the best dinner that the player has served" {
   serve(tab)
   expect is_about(tab, 23, 10, within: 10)
   expect headline(tab) == "Lovely, but late"
-  expect tab.texts(css(".headline p"))[0]
-    .starts_with("It took {tab.texts(role(:timer))[0]}, and par is 8:00.")
+  expect remarks(tab).starts_with("It took {clock(tab)}, and par is 8:00.")
   expect tab.texts(css(".headline .stars")) == ["★★☆"] and stew_in_menu(tab) == "Stew ★★☆"
 
   serve_again(tab, "Full", 12s)
