@@ -27,8 +27,6 @@ keyboard's shortcuts.
 `stet prove` proves the claims in the code, for every input. `stet test` runs the tests, some of
 them in Chromium. The numbers and the names in bold refer to [the rules](#the-rules).
 
-These are proved:
-
 - Rules 1 to 5 are proved, and so is the first sentence of rule 7.
 - For **the food,** it's proved that moving it loses no morsel and no heat, that it boils and trades
   heat as the rules say, and that a frozen dinner never slumps. Which morsels trade heat or slump,
@@ -36,8 +34,8 @@ These are proved:
 - For **the waves,** the thirst, the weakening of a beam and the sharing by appetite are proved.
   Working out each appetite is compared with a plain model. So it's only tested that thawed spots
   run away, that outer food shields inner food, and that the food absorbs any power at all.
-- For **the oven,** the power and when the clock runs are proved. The clock's speed and each
-  setting's part of the pulse are only tested.
+- For **the oven,** the power is proved, and so is when the clock starts and that the door and rests
+  don't stop it. Its speed, the page's pauses and each setting's part of the pulse are only tested.
 - For **the lid,** the switch and the three steps are proved. So is when a rest is advised, and that
   the cook never presses Lid. Counting a morsel's open faces is only tested.
 - The **stars** and the verdict are proved true of the dinner on the table.
